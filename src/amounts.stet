@@ -1,4 +1,5 @@
 // Measured values and ranges of them. All are whole thousandths, so no bound is ever rounded.
+import bytes { Bytes }
 
 const scale = 1000
 
@@ -24,6 +25,7 @@ pub fn format(thousandths: i128) -> Text {
 
 // Both ends are included.
 pub data Range { low: Value, high: Value } where low <= high
+pub Range is Bytes
 
 // Reads a range such as "-2..7.5".
 pub fn Range.parse(text: Str) -> Range? {

@@ -14,8 +14,17 @@ pub data Fleet { turbines: List<Turbine> = [] }
 
 // Adds these turbines. Each replaces any that has its name.
 pub fn Fleet.put_all(edit self, take turbines: List<Turbine>) {
-  names = Set.of(turbines.map(turbine => turbine.name))
-  @turbines.retain(turbine => not names.has(turbine.name))
+  @remove_all(Set.of(turbines.map(turbine => turbine.name)))
   @turbines.append(turbines)
   @turbines.sort_by(turbine => turbine.name[..])
+}
+
+// Removes the turbines that have these names. Other names are ignored.
+pub fn Fleet.remove_all(edit self, names: Set<Text>) {
+  @turbines.retain(turbine => not names.has(turbine.name))
+}
+
+pub fn Fleet.find(self, name: Str) -> Size? {
+  index = @turbines.partition_point(turbine => turbine.name < name)
+  if index < @turbines.size and @turbines[index].name == name { index } else { none }
 }

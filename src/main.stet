@@ -2,31 +2,65 @@
 import cli
 import io
 import system
-import ./fleet { Fleet }
 import ./fleet_file
-import ./lines { Mistake }
+import ./lines { Mistake, refuse }
+import ./store
 
-// Checks a fleet file, and prints its turbines.
-data Options { file: cli.File }
+// Answers questions about turbines from stored ranges, and calls only as many as it needs to.
+data Options {
+  database: cli.File,  // the folder that holds the database
+  command: Command,
+}
 
-Options is cli.Cli { file as "FILE" }
+type Command =
+  | load(file: cli.File)     // add or replace the turbines in a fleet file
+  | remove(turbines: Names)  // forget some turbines
+  | show                     // print the agreed ranges, as a fleet file
 
-fn run(options: Options) {
-  var fleet = Fleet {}
-  fleet.put_all(fleet_file.parse(io.read_text(options.file.path())))
-  io.write_stdout(fleet_file.format(fleet))
+type Names = List<Text> where it.size > 0
+
+Options is cli.Cli { database as "DB", command as "COMMAND" }
+
+fn load(database: Path, file: Path) {
+  turbines = fleet_file.parse(io.read_text(file)) catch Mistake(mistake) {
+    refuse("{file}: {mistake.message}")
+  }
+
+  store.change(database, may_create: true, fleet => fleet.put_all(turbines))
+  io.write_stdout("loaded {turbines.size.with_noun("turbine", "turbines")}\n")
+}
+
+fn remove(database: Path, names: Set<Text>) {
+  count = store.change(database, fleet => {
+    count_before = fleet.turbines.size
+    fleet.remove_all(names)
+    count_before - fleet.turbines.size
+  })
+
+  io.write_stdout("removed {count.with_noun("turbine", "turbines")}\n")
+}
+
+fn run(database: Path, command: Command) -> u8 {
+  match command {
+    :load(file) => load(database, file.path())
+    :remove(names) => remove(database, Set.of(names))
+    :show => io.write_stdout(fleet_file.format(store.read(database)))
+  }
+
+  0
 }
 
 fn report(message: Str) -> u8 { io.report(1, "ballpark: {system.unquoted_line(message)}") }
 
 fn main() -> u8 {
   options = cli.read<Options>("ballpark") catch e { return cli.report(e) }
-  run(options) catch e {
-    return match e {
+  database = options.database.path()
+  run(database, options.command) catch e {
+    match e {
       Mistake(mistake) => report(mistake.message)
+      store.Problem(:no_database) => report("{database} has no database: `load` makes one")
+      store.Problem(:damaged(file)) => report("{database}/{file} is damaged or missing")
       io.Error(error) => report("{error}")
     }
   }
-
-  0
 }

@@ -1,9 +1,87 @@
 // These tests run the real main on a simulated machine.
-import server/scenarios { CommandResult, run_command }
+import server/scenarios {
+  CommandResult, check_all_or_nothing, check_concurrent, read_file_bytes, run_command, write_file,
+}
 
-test "a fleet file is printed in order of name" with scenarios {
-  files = [("fleet", "B cost=1 p=1..2\nA cost=2 p=3..4\n")]
-  scenarios.run(main, autostart: false, files: files.map(x => (x.0, x.1.bytes)), () => {
-    expect run_command("fleet") == CommandResult { stdout: "A cost=2 p=3..4\nB cost=1 p=1..2\n" }
+const farm = """
+  A cost=1 power=100..110 bearing=60..70 wind=8..12
+  B cost=5 power=200..240 bearing=65..80 wind=11..13
+  C cost=2 power=300..330 bearing=40..50 wind=4..6
+
+  """
+
+// Runs a test's commands on a machine where the database `db` holds the farm.
+fn with_farm(scene: fn()) {
+  scenarios.run(main, autostart: false, () => {
+    write_file("farm", farm)
+    write_file("more", "B cost=7 power=1..2\nAA cost=0 wind=0..0\n")
+    expect output_of("db load farm") == "loaded 3 turbines\n"
+    scene()
   })
+}
+
+fn output_of(command: Str) -> Text {
+  outcome = run_command(command)
+  expect (outcome.exit_code, outcome.stderr) == (0, "")
+  outcome.stdout
+}
+
+fn refusal(message: Str) -> CommandResult {
+  CommandResult { exit_code: 1, stderr: "ballpark: {message}\n" }
+}
+
+test "turbines are added, replaced and removed" with scenarios {
+  with_farm(() => {
+    expect output_of("db show") == farm
+    expect output_of("db load more") == "loaded 2 turbines\n"
+    expect output_of("db remove A C Z") == "removed 2 turbines\n"
+    expect output_of("db show") == "AA cost=0 wind=0..0\nB cost=7 power=1..2\n"
+  })
+}
+
+test "a file with a mistake loads nothing" with scenarios {
+  with_farm(() => {
+    write_file("bad", "D cost=1 power=1..2\nD cost=1 power=1..2\n")
+    expect run_command("db load bad") == refusal("bad: line 2: D is listed twice")
+    expect output_of("db show") == farm
+  })
+}
+
+test "only load makes a database" with scenarios {
+  with_farm(() => {
+    expect run_command("other {each("show", "remove A")}")
+      == refusal("other has no database: `load` makes one")
+  })
+}
+
+test "any changed byte or lost end is refused" (position: u16, bit: u8?) with scenarios {
+  with_farm(() => {
+    var file = read_file_bytes("db/head") else panic("load wrote it")
+    index = Int(position) % file.size
+    if bit is some(n) { file[index] ^= 1 << (n % 8) } else { file.truncate(index) }
+    write_file("db/head", file)
+    for command in ["db show", "db load more"] {
+      expect run_command(command) == refusal("db/head is damaged or missing")
+    }
+  })
+}
+
+table Step | command: Str {
+  load     | "db load more"
+  remove   | "db remove B"
+  show     | "db show"
+}
+
+test "two commands at once act as if one ran after the other" with scenarios {
+  (first, second) = (each(Step.all), each(Step.all))
+  with_farm(() => check_concurrent(first.command, second.command, reads: ["db show"]))
+}
+
+test "whatever fails, a change is saved whole or not at all" with scenarios {
+  step = each(Step.all)
+  with_farm(() => check_all_or_nothing(step.command, reads: ["db show"]))
+}
+
+test "whatever fails, a new database appears whole or not at all" with scenarios {
+  with_farm(() => check_all_or_nothing("new load farm", reads: ["new show"]))
 }

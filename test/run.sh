@@ -3,4 +3,5 @@
 set -eu
 
 echo 'A1 cost=3 power=1..2' > fleet.txt
-"$PROGRAM" fleet.txt | diff fleet.txt -
+"$PROGRAM" db load fleet.txt
+"$PROGRAM" db show | diff fleet.txt -
