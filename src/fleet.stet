@@ -7,6 +7,9 @@ pub type Cost = Int where 0 <= it <= 1_000_000_000
 // One sensor of one turbine. The turbine has promised to report if the value leaves `agreed`.
 pub data Reading { agreed: Range }
 
+// Where the value lies now, if the turbine keeps its promise.
+pub fn Reading.known(self) -> Range { @agreed }
+
 pub data Turbine { name: Text, cost: Cost, readings: Map<Text, Reading> }
 
 // The turbines are in order of name, and no two have the same one.

@@ -2,8 +2,11 @@
 import cli
 import io
 import system
+import ./bounds
+import ./display
 import ./fleet_file
 import ./lines { Mistake, refuse }
+import ./query { Query }
 import ./store
 
 // Answers questions about turbines from stored ranges, and calls only as many as it needs to.
@@ -14,10 +17,11 @@ data Options {
 
 type Command =
   | load(file: cli.File)     // add or replace the turbines in a fleet file
-  | remove(turbines: Names)  // forget some turbines
+  | remove(turbines: Words)  // forget some turbines
   | show                     // print the agreed ranges, as a fleet file
+  | bounds(question: Words)  // answer from the stored ranges alone
 
-type Names = List<Text> where it.size > 0
+type Words = List<Text> where it.size > 0
 
 Options is cli.Cli { database as "DB", command as "COMMAND" }
 
@@ -40,11 +44,18 @@ fn remove(database: Path, names: Set<Text>) {
   io.write_stdout("removed {count.with_noun("turbine", "turbines")}\n")
 }
 
+fn print_bounds(database: Path, query: Query) {
+  fleet = store.read(database)
+  query.check_sensors(fleet)
+  io.write_stdout(display.estimate(bounds.estimate(query, fleet.turbines)))
+}
+
 fn run(database: Path, command: Command) -> u8 {
   match command {
     :load(file) => load(database, file.path())
     :remove(names) => remove(database, Set.of(names))
     :show => io.write_stdout(fleet_file.format(store.read(database)))
+    :bounds(words) => print_bounds(database, Query.parse(words.join(" ")))
   }
 
   0

@@ -54,6 +54,16 @@ test "only load makes a database" with scenarios {
   })
 }
 
+test "a sum is bounded by the stored ranges" with scenarios {
+  with_farm(() => {
+    expect output_of("db bounds sum power") == "range: 600..680\nwidth: 80\n"
+    expect output_of("db bounds 'sum power where wind > 10'") == "range: 200..350\nwidth: 150\n"
+    expect output_of("db bounds 'sum power where wind > 20'") == "range: 0..0\nwidth: 0\n"
+    expect run_command("db bounds {each("sum powr", "'sum power where powr > 1'")}")
+      == refusal("no turbine has a sensor called powr")
+  })
+}
+
 test "any changed byte or lost end is refused" (position: u16, bit: u8?) with scenarios {
   with_farm(() => {
     var file = read_file_bytes("db/head") else panic("load wrote it")

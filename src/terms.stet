@@ -1,0 +1,37 @@
+// What one turbine may contribute to a question, going by its stored ranges.
+import ./amounts { Range, Value }
+import ./fleet { Turbine }
+import ./query { Condition, Query }
+
+// Whether the turbine passes the filter, and where its value lies if it does.
+pub type Term = excluded | maybe(Range) | sure(Range)
+
+pub fn term_of(query: Query, turbine: Turbine) -> Term {
+  var is_sure = true
+  for condition in query.conditions {
+    reading = turbine.readings.get(condition.sensor) else return :excluded
+    passing =
+      passing_part(reading.known(), condition.sensor, query.conditions) else return :excluded
+    if passing != reading.known() { is_sure = false }
+  }
+
+  measured = turbine.readings.get(query.sensor) else return :excluded
+  range = passing_part(measured.known(), query.sensor, query.conditions) else return :excluded
+  if is_sure { :sure(range) } else { :maybe(range) }
+}
+
+// The part of a sensor's range that meets all the conditions on that sensor.
+fn passing_part(range: Range, sensor: Str, conditions: [Condition]) -> Range? {
+  var low: Int = range.low, high: Int = range.high
+  for condition in conditions {
+    if condition.sensor != sensor { continue }
+    match condition.comparison {
+      :at_most => high = min(high, condition.threshold)
+      :at_least => low = max(low, condition.threshold)
+      :below => high = min(high, condition.threshold - 1)
+      :above => low = max(low, condition.threshold + 1)
+    }
+  }
+
+  if low <= high { Range { low, high } } else { none }
+}
