@@ -27,6 +27,8 @@ pub fn format(thousandths: i128) -> Text {
 pub data Range { low: Value, high: Value } where low <= high
 pub Range is Bytes
 
+pub fn Range.negated(self) -> Range { Range { low: -@high, high: -@low } }
+
 // Reads a range such as "-2..7.5".
 pub fn Range.parse(text: Str) -> Range? {
   (low_text, some(high_text)) = text.cut_text("..") else return none

@@ -1,8 +1,20 @@
 // Answers as the operator reads them.
 import ./amounts { format }
-import ./estimates { Estimate }
+import ./estimates { Estimate, Fraction }
 
-pub fn estimate(estimate: Estimate) -> Text {
-  "range: {format(estimate.low.floor())}..{format(estimate.high.ceiling())}\n"
-    + "width: {format(estimate.width().ceiling())}\n"
+// The ends are rounded outward and the width upward, so rounding never overstates the precision.
+pub fn estimate(found: Estimate?) -> Text {
+  some(estimate) = found else return "range: none, since no turbine passes the filter\n"
+  var text = "range: {format(estimate.low.floor())}..{format(estimate.high.ceiling())}"
+  if not (estimate.low.is_whole() and estimate.high.is_whole()) {
+    text.add(" (exactly {exactly(estimate.low)}..{exactly(estimate.high)})")
+  }
+
+  if estimate.may_be_empty { text.add(", if any turbine passes the filter") }
+  text + "\nwidth: {format(estimate.width().ceiling())}\n"
+}
+
+fn exactly(fraction: Fraction) -> Text {
+  if fraction.is_whole() { return format(fraction.floor()) }
+  "{format(fraction.total)}/{fraction.count}"
 }

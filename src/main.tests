@@ -64,6 +64,17 @@ test "a sum is bounded by the stored ranges" with scenarios {
   })
 }
 
+test "a maximum or an average may have no turbine to go by" with scenarios {
+  with_farm(() => {
+    expect output_of("db bounds max bearing") == "range: 65..80\nwidth: 15\n"
+    expect output_of("db bounds 'avg power where wind > 10'") == "range: 150..240\nwidth: 90\n"
+    expect output_of("db bounds '{each("max", "avg")} power where wind > 12'")
+      == "range: 200..240, if any turbine passes the filter\nwidth: 40\n"
+    expect output_of("db bounds 'avg power where wind > 13'")
+      == "range: none, since no turbine passes the filter\n"
+  })
+}
+
 test "any changed byte or lost end is refused" (position: u16, bit: u8?) with scenarios {
   with_farm(() => {
     var file = read_file_bytes("db/head") else panic("load wrote it")

@@ -3,7 +3,7 @@ import ./amounts { Value }
 import ./fleet { Fleet }
 import ./lines { refuse }
 
-pub type Aggregate = sum
+pub type Aggregate = sum | max | avg
 
 pub table Comparison | symbol: Str {
   at_most            | "<="
@@ -20,7 +20,7 @@ pub data Query { aggregate: Aggregate, sensor: Text, conditions: List<Condition>
 pub fn Query.parse(text: Str) -> Query {
   words = text.words().list()
   if words.size < 2 or (words.size > 2 and words[2] != "where") {
-    refuse("a question is like 'sum power' or 'sum power where wind > 12 and bearing <= 80'")
+    refuse("a question is like 'sum power' or 'avg power where wind > 12 and bearing <= 80'")
   }
 
   aggregate = Aggregate.from_name(words[0])

@@ -6,6 +6,25 @@ import ./query { Condition, Query }
 // Whether the turbine passes the filter, and where its value lies if it does.
 pub type Term = excluded | maybe(Range) | sure(Range)
 
+pub fn Term.range(self) -> Range? {
+  match self {
+    :excluded => none
+    :maybe(range) | :sure(range) => range
+  }
+}
+
+pub fn Term.sure_range(self) -> Range? {
+  if self is :sure(range) { range } else { none }
+}
+
+pub fn Term.negated(self) -> Term {
+  match self {
+    :excluded => :excluded
+    :maybe(range) => :maybe(range.negated())
+    :sure(range) => :sure(range.negated())
+  }
+}
+
 pub fn term_of(query: Query, turbine: Turbine) -> Term {
   var is_sure = true
   for condition in query.conditions {

@@ -1,0 +1,35 @@
+import ./amounts { max_value }
+import ./display
+import ./fleet_file
+import ./model { Question, Sketches, parts, turbines_of }
+
+test "the bounds are the lowest and highest answers that could be true" (
+  question: Question,
+  sketches: Sketches,
+) {
+  answers = question.answers(sketches)
+  numbers = answers.filter_map(answer => answer)
+  found = estimate(question.query(), turbines_of(sketches)) else {
+    expect numbers.is_empty()
+    return
+  }
+
+  expect numbers.min().map(low => i128(low) * found.low.count) == found.low.total * parts
+  expect numbers.max().map(high => i128(high) * found.high.count) == found.high.total * parts
+  expect found.may_be_empty == answers.has(none)
+}
+
+test "the largest values don't overflow" {
+  turbine = fleet_file.parse("A cost=1 p=-1e12..1e12")[0]
+  turbines = List.filled(20_000, turbine)
+  (question, high) = each(("sum p", i128(max_value) * 20_000), ("avg p", i128(max_value)))
+  found = estimate(Query.parse(question), turbines) else panic("they all pass")
+  expect (found.low.floor(), found.high.ceiling()) == (-high, high)
+  expect found.width().ceiling() == 2 * high
+}
+
+test "an average is rounded outward, and its exact ends are shown too" {
+  turbines = fleet_file.parse("A cost=1 p=-1..0\nB cost=1 p=0..1\nC cost=1 p=0..1")
+  expect display.estimate(estimate(Query.parse("avg p"), turbines))
+    == "range: -0.334..0.667 (exactly -1/3..2/3)\nwidth: 1\n"
+}

@@ -1,0 +1,93 @@
+// A slow model of questions, for tests. It tries every state that a small fleet could be in.
+import ./amounts { Range }
+import ./fleet { Reading, Turbine }
+import ./query { Aggregate, Comparison, Condition, Query }
+
+// A few thousandths around 0, so that ties and touching ranges are common.
+pub type Small = Int where -2 <= it <= 2
+pub type Sensor = power | wind
+pub type SmallCost = Int where 0 <= it <= 5
+
+// Each triple is a sensor's low end, true value and high end, in any order.
+pub data Sketch { cost: SmallCost, power: [Small; 3], wind: [Small; 3]? }
+pub type Sketches = List<Sketch> where it.size <= 5
+
+pub data Question { aggregate: Aggregate, conditions: Conditions }
+pub type Conditions = List<(Sensor, Comparison, Small)> where it.size <= 3
+
+pub fn Question.query(self) -> Query {
+  conditions = @conditions.map(((sensor, comparison, threshold)) => {
+    Condition { sensor: sensor.name, comparison, threshold }
+  })
+
+  Query { aggregate: @aggregate, sensor: "power", conditions }
+}
+
+pub fn turbines_of(sketches: [Sketch]) -> List<Turbine> {
+  List.filled_by(sketches.size, index => {
+    sketch = sketches[index]
+    var readings: Map<Text, Reading> = Map.of_pairs([("power", reading_of(sketch.power))])
+    if sketch.wind is some(wind) { readings["wind"] = reading_of(wind) }
+    Turbine { name: "T{index}", cost: sketch.cost, readings }
+  })
+}
+
+fn reading_of(triple: [Small; 3]) -> Reading {
+  sorted = triple.sorted()
+  Reading { agreed: Range { low: sorted[0], high: sorted[2] } }
+}
+
+fn Question.passes(self, power: Int, wind: Int?) -> Bool {
+  @conditions.all(((sensor, comparison, threshold)) => {
+    value = if sensor is :power { power } else { wind else return false }
+    match comparison {
+      :at_most => value <= threshold
+      :at_least => value >= threshold
+      :below => value < threshold
+      :above => value > threshold
+    }
+  })
+}
+
+// What the turbine gives in each state that its ranges allow: its power, or none if it's left out.
+fn Question.outcomes(self, sketch: Sketch) -> List<Int?> {
+  var winds: List<Int?> = [none]
+  if sketch.wind is some(wind) { winds = span(wind).map(value => some(value)) }
+  var outcomes = List<Int?>()
+  for power in span(sketch.power) {
+    for wind in winds {
+      outcomes.push_unique(if @passes(power, wind) { power } else { none })
+    }
+  }
+
+  outcomes
+}
+
+fn span(triple: [Small; 3]) -> List<Int> {
+  sorted = triple.sorted()
+  List.filled_by(sorted[2] - sorted[0] + 1, offset => sorted[0] + offset)
+}
+
+// Any average of five or fewer turbines is a whole number of sixtieths.
+pub const parts = 60
+
+// Every answer that the question could have, in sixtieths of a thousandth.
+pub fn Question.answers(self, sketches: [Sketch]) -> List<Int?> {
+  var worlds: List<List<Int>> = [[]]
+  for sketch in sketches {
+    var next = Set<List<Int>>()
+    for outcome in @outcomes(sketch) {
+      for world in worlds {
+        next.add(if outcome is some(value) { (world + [value]).sorted() } else { world })
+      }
+    }
+
+    worlds = next.keys()
+  }
+
+  worlds.map(values => match @aggregate {
+    :sum => some(values.sum() * parts)
+    :max => values.max().map(value => value * parts)
+    :avg => if values.is_empty() { none } else { some(values.sum() * parts / values.size) }
+  })
+}
