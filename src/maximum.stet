@@ -1,9 +1,15 @@
 // Maximums.
+import ./amounts { Value }
 import ./estimates { Estimate, Fraction }
-import ./terms { Term }
+import ./terms { Term, all_admit }
+import ./truth { covers }
 
 // Returns none if no turbine can pass the filter.
 pub fn estimate(terms: [Term]) -> Estimate? {
+  claim every values: List<Value?> {
+    if all_admit(terms, values) { covers(result, :max, values) }
+  }
+
   high = try terms.filter_map(term => term.range()?.high).max()
   sure_low = terms.filter_map(term => term.sure_range()?.low).max()
 

@@ -2,9 +2,23 @@
 import ./amounts { Range, Value }
 import ./fleet { Turbine }
 import ./query { Condition, Query }
+import ./truth { State, contribution, honors, meets }
 
 // Whether the turbine passes the filter, and where its value lies if it does.
 pub type Term = excluded | maybe(Range) | sure(Range)
+
+// Whether the turbine could contribute this value, where none means that it's left out.
+pub spec fn Term.admits(self, value: Value?) -> Bool {
+  match self {
+    :excluded => value is none
+    :maybe(range) => if value is some(v) { range.low <= v <= range.high } else { true }
+    :sure(range) => value is some(v) and range.low <= v <= range.high
+  }
+}
+
+pub spec fn all_admit(terms: [Term], values: [Value?]) -> Bool {
+  terms.size == values.size and every i in 0..terms.size { terms[i].admits(values[i]) }
+}
 
 pub fn Term.range(self) -> Range? {
   match self {
@@ -26,6 +40,10 @@ pub fn Term.negated(self) -> Term {
 }
 
 pub fn term_of(query: Query, turbine: Turbine) -> Term {
+  claim every state: State {
+    if honors(turbine, state) { result.admits(contribution(query, state)) }
+  }
+
   var is_sure = true
   for condition in query.conditions {
     reading = turbine.readings.get(condition.sensor) else return :excluded
@@ -41,6 +59,12 @@ pub fn term_of(query: Query, turbine: Turbine) -> Term {
 
 // The part of a sensor's range that meets all the conditions on that sensor.
 fn passing_part(range: Range, sensor: Str, conditions: [Condition]) -> Range? {
+  claim every value: Value {
+    (result is some(part) and part.low <= value <= part.high)
+      == (range.low <= value <= range.high
+        and every condition in conditions { condition.sensor != sensor or meets(value, condition) })
+  }
+
   var low: Int = range.low, high: Int = range.high
   for condition in conditions {
     if condition.sensor != sensor { continue }

@@ -1,8 +1,14 @@
 // Sums.
+import ./amounts { Value }
 import ./estimates { Estimate, Fraction }
-import ./terms { Term }
+import ./terms { Term, all_admit }
+import ./truth { covers }
 
 pub fn estimate(terms: [Term]) -> Estimate {
+  claim every values: List<Value?> {
+    if all_admit(terms, values) { covers(result, :sum, values) }
+  }
+
   Estimate {
     low: Fraction { total: terms.sum(term => i128(least(term))) },
     high: Fraction { total: terms.sum(term => i128(most(term))) },
