@@ -27,6 +27,17 @@ pub fn format(thousandths: i128) -> Text {
 pub data Range { low: Value, high: Value } where low <= high
 pub Range is Bytes
 
+pub fn Range.has(self, value: Value) -> Bool { @low <= value <= @high }
+
+// A range as wide as this one, with `value` as near its middle as the limits of a Value allow.
+pub fn Range.centered_on(self, value: Value) -> Range {
+  claim result.low <= value <= result.high and result.high - result.low == @high - @low
+
+  width = @high - @low
+  low = (value - width / 2).clamp(-max_value, max_value - width)
+  Range { low, high: low + width }
+}
+
 pub fn Range.negated(self) -> Range { Range { low: -@high, high: -@low } }
 
 // Reads a range such as "-2..7.5".

@@ -11,3 +11,6 @@ expect Range.parse("-2..7.5") == Range { low: -2000, high: 7500 }
 expect Range.parse(each("3", "3..", "..3", "4..3", "0...5", "1..2..3")) is none
 
 test "a range reads back as it's written" (range: Range) { expect Range.parse("{range}") == range }
+
+expect Range { low: 0, high: 10 }.centered_on(100) == Range { low: 95, high: 105 }
+expect Range { low: 0, high: 10 }.centered_on(max_value).high == max_value

@@ -1,6 +1,7 @@
 // Answers as the operator reads them.
 import ./amounts { format }
 import ./estimates { Estimate, Fraction }
+import ./sea { Report }
 
 // The ends are rounded outward and the width upward, so rounding never overstates the precision.
 pub fn estimate(found: Estimate?) -> Text {
@@ -17,4 +18,14 @@ pub fn estimate(found: Estimate?) -> Text {
 fn exactly(fraction: Fraction) -> Text {
   if fraction.is_whole() { return format(fraction.floor()) }
   "{format(fraction.total)}/{fraction.count}"
+}
+
+pub fn reports(reports: [Report]) -> Text {
+  var text = ""
+  for report in reports {
+    text.add("tick {report.tick}: {report.turbine} reported {report.sensor}={format(report.value)}")
+    text.add(", so its range is now {report.agreed}\n")
+  }
+
+  text
 }

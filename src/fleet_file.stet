@@ -39,7 +39,7 @@ fn parse_cost(word: Str) -> Cost? {
 }
 
 pub fn format(fleet: Fleet) -> Text {
-  var text = ""
+  var text = "# at tick {fleet.now}\n"
   for turbine in fleet.turbines {
     text.add("{turbine.name} cost={turbine.cost}")
     for sensor, reading in turbine.readings { text.add(" {sensor}={reading.agreed}") }

@@ -4,9 +4,12 @@ import io
 import system
 import ./bounds
 import ./display
+import ./fleet { Fleet, Tick }
 import ./fleet_file
 import ./lines { Mistake, refuse }
 import ./query { Query }
+import ./script { Event }
+import ./sea
 import ./store
 
 // Answers questions about turbines from stored ranges, and calls only as many as it needs to.
@@ -20,10 +23,17 @@ type Command =
   | remove(turbines: Words)  // forget some turbines
   | show                     // print the agreed ranges, as a fleet file
   | bounds(question: Words)  // answer from the stored ranges alone
+  | advance(Advance)         // let time pass, and store what the turbines report
+
+data Advance {
+  to: Tick,          // the tick to move the clock to
+  script: cli.File,  // what the turbines really do
+}
 
 type Words = List<Text> where it.size > 0
 
 Options is cli.Cli { database as "DB", command as "COMMAND" }
+Advance is cli.Cli { to as "--to TICK" }
 
 fn load(database: Path, file: Path) {
   turbines = fleet_file.parse(io.read_text(file)) catch Mistake(mistake) {
@@ -50,12 +60,30 @@ fn print_bounds(database: Path, query: Query) {
   io.write_stdout(display.estimate(bounds.estimate(query, fleet.turbines)))
 }
 
+fn parse_script(file: Path, text: Str, fleet: Fleet) -> List<Event> {
+  script.parse(text, fleet) catch mistake { refuse("{file}: {mistake.message}") }
+}
+
+fn advance(database: Path, to: Tick, script_file: Path) {
+  script_text = io.read_text(script_file)
+  reports = store.change(database, fleet => {
+    if to < fleet.now {
+      refuse("it's already tick {fleet.now}, and the clock can't go back")
+    }
+
+    sea.play(parse_script(script_file, script_text, fleet), edit fleet, to).1
+  })
+
+  io.write_stdout("{display.reports(reports)}it's now tick {to}\n")
+}
+
 fn run(database: Path, command: Command) -> u8 {
   match command {
     :load(file) => load(database, file.path())
     :remove(names) => remove(database, Set.of(names))
     :show => io.write_stdout(fleet_file.format(store.read(database)))
     :bounds(words) => print_bounds(database, Query.parse(words.join(" ")))
+    :advance(options) => advance(database, options.to, options.script.path())
   }
 
   0

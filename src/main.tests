@@ -4,9 +4,23 @@ import server/scenarios {
 }
 
 const farm = """
+  # at tick 0
   A cost=1 power=100..110 bearing=60..70 wind=8..12
   B cost=5 power=200..240 bearing=65..80 wind=11..13
   C cost=2 power=300..330 bearing=40..50 wind=4..6
+
+  """
+
+const weather = """
+  0 A power=104 bearing=62 wind=9
+  0 B power=230 bearing=77 wind=12
+  0 C power=301 bearing=45 wind=5
+  1 A power=110
+  2 A power=130
+  3 B down
+  4 C silent power=400
+  5 B bearing=90
+  6 B up
 
   """
 
@@ -14,6 +28,7 @@ const farm = """
 fn with_farm(scene: fn()) {
   scenarios.run(main, autostart: false, () => {
     write_file("farm", farm)
+    write_file("sea", weather)
     write_file("more", "B cost=7 power=1..2\nAA cost=0 wind=0..0\n")
     expect output_of("db load farm") == "loaded 3 turbines\n"
     scene()
@@ -35,7 +50,7 @@ test "turbines are added, replaced and removed" with scenarios {
     expect output_of("db show") == farm
     expect output_of("db load more") == "loaded 2 turbines\n"
     expect output_of("db remove A C Z") == "removed 2 turbines\n"
-    expect output_of("db show") == "AA cost=0 wind=0..0\nB cost=7 power=1..2\n"
+    expect output_of("db show") == "# at tick 0\nAA cost=0 wind=0..0\nB cost=7 power=1..2\n"
   })
 }
 
@@ -75,6 +90,21 @@ test "a maximum or an average may have no turbine to go by" with scenarios {
   })
 }
 
+test "a turbine reports only when it leaves its range, and only if it can" with scenarios {
+  with_farm(() => {
+    expect output_of("db advance --to 1 --script sea") == "it's now tick 1\n"
+    expect output_of("db advance --to 2 --script sea")
+      == "tick 2: A reported power=130, so its range is now 125..135\nit's now tick 2\n"
+    expect output_of("db bounds sum power") == "range: 630..700\nwidth: 70\n"
+    expect output_of("db advance --to 5 --script sea") == "it's now tick 5\n"
+    expect output_of("db bounds sum power") == "range: 625..705\nwidth: 80\n"
+    expect output_of("db advance --to 9 --script sea")
+      == "tick 6: B reported bearing=90, so its range is now 82.5..97.5\nit's now tick 9\n"
+    expect run_command("db advance --to 8 --script sea")
+      == refusal("it's already tick 9, and the clock can't go back")
+  })
+}
+
 test "any changed byte or lost end is refused" (position: u16, bit: u8?) with scenarios {
   with_farm(() => {
     var file = read_file_bytes("db/head") else panic("load wrote it")
@@ -89,7 +119,8 @@ test "any changed byte or lost end is refused" (position: u16, bit: u8?) with sc
 
 table Step | command: Str {
   load     | "db load more"
-  remove   | "db remove B"
+  remove   | "db remove C"
+  advance  | "db advance --to 2 --script sea"
   show     | "db show"
 }
 

@@ -3,17 +3,17 @@
 import bytes { Bytes }
 import crc
 import io
-import ./fleet { Fleet, Turbine }
+import ./fleet { Fleet, Tick, Turbine }
 
 pub type Problem = no_database | damaged(file: Text)
 
-data Head { turbines: List<Turbine> = [] }
+data Head { now: Tick = 0, turbines: List<Turbine> = [] }
 Head is Bytes { is_saved = true }
 
 pub fn read(folder: Path) -> Fleet {
   _lock = lock(folder, shared: true)
   head = read_head(folder) else fail Problem.no_database
-  Fleet { turbines: head.turbines }
+  Fleet { now: head.now, turbines: head.turbines }
 }
 
 // Saves what `work` does to the fleet, or nothing if it fails. Other commands wait meanwhile.
@@ -25,9 +25,9 @@ pub fn change<R, E>(
   if may_create { io.make_folders(folder) }
   _lock = lock(folder, shared: false)
   head = read_head(folder) else if may_create { Head {} } else { fail Problem.no_database }
-  var fleet = Fleet { turbines: head.turbines }
+  var fleet = Fleet { now: head.now, turbines: head.turbines }
   outcome = work(edit fleet)
-  io.save("{folder}/head", seal(bytes.encode(Head { turbines: fleet.turbines })))
+  io.save("{folder}/head", seal(bytes.encode(Head { now: fleet.now, turbines: fleet.turbines })))
   outcome
 }
 

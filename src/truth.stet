@@ -11,7 +11,10 @@ pub type State = Map<Text, Value>
 pub spec fn honors(turbine: Turbine, state: State) -> Bool {
   every sensor: Text {
     match (turbine.readings.get(sensor), state.get(sensor)) {
-      (some(reading), some(value)) => reading.agreed.low <= value <= reading.agreed.high
+      (some(reading), some(value)) => match reading.exact {
+        some(told) => value == told
+        none => reading.agreed.low <= value <= reading.agreed.high
+      }
       (none, none) => true
       else => false
     }
