@@ -8,6 +8,7 @@ pub data Fraction { total: i128, count: Count = 1 }
 pub fn Fraction.floor(self) -> i128 { @total.floor_div(@count) }
 pub fn Fraction.ceiling(self) -> i128 { -(-@total).floor_div(@count) }
 pub fn Fraction.is_whole(self) -> Bool { @total % @count == 0 }
+pub fn Fraction.is_at_most(self, limit: Int) -> Bool { @total <= i128(limit) * @count }
 pub fn Fraction.negated(self) -> Fraction { Fraction { total: -@total, count: @count } }
 
 pub fn Fraction.minus(self, other: Fraction) -> Fraction {

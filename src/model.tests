@@ -12,6 +12,13 @@ pub type SmallCost = Int where 0 <= it <= 5
 pub data Sketch { cost: SmallCost, power: [Small; 3], wind: [Small; 3]? }
 pub type Sketches = List<Sketch> where it.size <= 5
 
+// The same turbine, with each range narrowed to its true value.
+pub fn Sketch.revealed(self) -> Sketch {
+  Sketch { cost: @cost, power: middle_of(@power), wind: @wind.map(wind => middle_of(wind)) }
+}
+
+fn middle_of(triple: [Small; 3]) -> [Small; 3] { [triple.sorted()[1]; 3] }
+
 pub data Question { aggregate: Aggregate, conditions: Conditions }
 pub type Conditions = List<(Sensor, Comparison, Small)> where it.size <= 3
 

@@ -1,6 +1,8 @@
 // Sums.
 import ./amounts { Value }
 import ./estimates { Estimate, Fraction }
+import ./knapsack { Offer }
+import ./planning { Candidate, Round }
 import ./terms { Term, all_admit }
 import ./truth { covers }
 
@@ -29,5 +31,38 @@ fn most(term: Term) -> Int {
     :excluded => 0
     :maybe(range) => max(range.high, 0)
     :sure(range) => range.high
+  }
+}
+
+// How much of the sum's width is due to this term. An answered call removes all of it.
+fn width_of(term: Term) -> Int { most(term) - least(term) }
+
+pub fn least_width(candidates: [Candidate]) -> i128 {
+  candidates.sum(candidate => i128(if candidate.is_stuck { width_of(candidate.term) } else { 0 }))
+}
+
+// What a call removes is known in advance, so only a turbine that doesn't answer upsets the plan.
+pub fn narrow(round: Round, call: fn(Size) -> Term?) {
+  var offers = List<Offer>()
+  for index, candidate in round.candidates {
+    gain = width_of(candidate.term)
+    if gain > 0 and not candidate.is_stuck {
+      offers.push(Offer { index, cost: candidate.cost, gain })
+    }
+  }
+
+  var width = round.candidates.sum(candidate => i128(width_of(candidate.term)))
+  var stuck_width = least_width(round.candidates), misses = 0
+  for offer in knapsack.call_order(offers, width - round.tolerance) {
+    if call(offer.index) is none {
+      stuck_width += offer.gain
+      misses += 1
+    } else {
+      width -= offer.gain
+    }
+
+    if width <= round.tolerance or stuck_width > round.tolerance or misses >= round.patience {
+      return
+    }
   }
 }

@@ -1,0 +1,104 @@
+// Answers a question to a tolerance, by rounds of calls to turbines.
+import ./amounts { Range, Value }
+import ./bounds
+import ./estimates { Estimate, Fraction }
+import ./fleet { Cost, Turbine }
+import ./planning { Candidate, Round, Tolerance }
+import ./query { Aggregate, Query }
+import ./terms { Term, term_of }
+import ./total
+
+pub port Turbines {
+  // One call brings the current values of all the turbine's sensors.
+  call(turbine: Str) -> answered(Map<Text, Value>) | no_answer
+}
+
+// A value that a call found outside its bounds, which the turbine hadn't reported.
+pub data Breach { sensor: Text, value: Value, bounds: Range }
+
+pub data Call { turbine: Text, cost: Cost, is_answered: Bool, breaches: List<Breach> = [] }
+
+// `least_width` is a width that no further calls could get under.
+pub type Verdict = met | out_of_reach(least_width: Fraction)
+
+pub data Answer { estimate: Estimate?, verdict: Verdict, calls: List<Call> }
+
+pub fn Answer.cost(self) -> Int { @calls.sum(call => call.cost) }
+
+// Each round looks at the whole fleet. So after this many, a plan is kept for longer and longer,
+// or a large outage would take a round for every turbine.
+const careful_rounds = 32
+
+// What the turbines tell is recorded in `turbines`.
+pub fn answer(edit turbines: List<Turbine>, query: Query, tolerance: Tolerance) -> Answer {
+  var calls = List<Call>(), is_stuck = List.filled(turbines.size, false)
+  var rounds = 0, patience = 1
+  loop {
+    estimate = bounds.estimate(query, turbines)
+    if suffices(estimate, tolerance) { return Answer { estimate, verdict: :met, calls } }
+
+    candidates = List.filled_by(turbines.size, index => {
+      turbine = turbines[index]
+      Candidate { term: term_of(query, turbine), cost: turbine.cost, is_stuck: is_stuck[index] }
+    })
+
+    least_width = least_width_of(query.aggregate, candidates)
+    calls_before = calls.size
+    if least_width.is_at_most(tolerance) {
+      narrow(query.aggregate, Round { candidates, tolerance, patience }, index => {
+        call = refresh(edit turbines[index])
+        is_stuck[index] = not call.is_answered
+        calls.push(call)
+        if is_stuck[index] { none } else { term_of(query, turbines[index]) }
+      })
+    }
+
+    if calls.size == calls_before {
+      return Answer { estimate, verdict: :out_of_reach(least_width), calls }
+    }
+
+    rounds += 1
+    if rounds >= careful_rounds { patience = min(patience * 2, turbines.size) }
+  }
+}
+
+// Knowing that there's no answer is exact. Not knowing whether there is one never suffices.
+fn suffices(found: Estimate?, tolerance: Tolerance) -> Bool {
+  estimate = found else return true
+  not estimate.may_be_empty and estimate.width().is_at_most(tolerance)
+}
+
+fn least_width_of(aggregate: Aggregate, candidates: [Candidate]) -> Fraction {
+  match aggregate {
+    :sum => Fraction { total: total.least_width(candidates) }
+    :max | :avg => Fraction { total: 0 }
+  }
+}
+
+// `call` calls the turbine at an index, and returns its new term, or none if it doesn't answer.
+fn narrow(aggregate: Aggregate, round: Round, call: fn(Size) -> Term?) {
+  match aggregate {
+    :sum => total.narrow(round, call)
+    // These have no planner yet, so they call the turbines in turn.
+    :max | :avg => if round.candidates.find_where(each => each.is_open()) is some(index) {
+      _ = call(index)
+    }
+  }
+}
+
+fn refresh(edit turbine: Turbine) -> Call {
+  var call = Call { turbine: turbine.name, cost: turbine.cost, is_answered: false }
+  :answered(values) = Turbines.call(turbine.name) else return call
+
+  // A reply that leaves out a sensor is no use, since the turbine can't be asked again.
+  if not turbine.readings.all((sensor, _) => values.has(sensor)) { return call }
+  call.is_answered = true
+  for sensor, edit reading in turbine.readings {
+    value = values.get(sensor) else panic("the reply has every sensor")
+    known = reading.known()
+    if not known.has(value) { call.breaches.push(Breach { sensor, value, bounds: known }) }
+    reading.record(value)
+  }
+
+  call
+}

@@ -1,0 +1,26 @@
+// What the executor and the planners pass each other.
+//
+// Each aggregate has a planner, which makes one round of calls. It ends the round as soon as the
+// range may be narrow enough, and makes no call at all only if none could help. Planners only
+// decide what's spent: the executor works out the answer by itself.
+import ./amounts { Value }
+import ./fleet { Cost }
+import ./terms { Term }
+
+// The greatest width, high minus low, that the operator accepts.
+pub type Tolerance = Value where it >= 0
+
+// A turbine is stuck if it didn't answer, so that its term can't be narrowed.
+pub data Candidate { term: Term, cost: Cost, is_stuck: Bool }
+
+// Whether a call could tell anything new.
+pub fn Candidate.is_open(self) -> Bool {
+  not @is_stuck and match @term {
+    :excluded => false
+    :maybe(_) => true
+    :sure(range) => range.low < range.high
+  }
+}
+
+// `patience` is how many outcomes that the plan didn't foresee end the round, for a new plan.
+pub data Round { candidates: List<Candidate>, tolerance: Tolerance, patience: Int }
