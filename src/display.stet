@@ -1,6 +1,8 @@
 // Answers as the operator reads them.
 import ./amounts { format }
 import ./estimates { Estimate, Fraction }
+import ./executor { Answer }
+import ./planning { Tolerance }
 import ./sea { Report }
 
 // The ends are rounded outward and the width upward, so rounding never overstates the precision.
@@ -28,4 +30,28 @@ pub fn reports(reports: [Report]) -> Text {
   }
 
   text
+}
+
+pub fn answer(answer: Answer, tolerance: Tolerance) -> Text {
+  var text = ""
+  for call in answer.calls {
+    outcome = if call.is_answered { "" } else { ": no answer" }
+    text.add("called {call.turbine} for {call.cost}{outcome}\n")
+    for breach in call.breaches {
+      text.add("warning: {call.turbine} has {breach.sensor}={format(breach.value)}, ")
+      text.add("and never reported leaving {breach.bounds}\n")
+    }
+  }
+
+  text.add(estimate(answer.estimate))
+  text.add("cost: {answer.cost()} for {answer.calls.size.with_noun("call", "calls")}\n")
+  text + "precision: {verdict(answer, tolerance)}\n"
+}
+
+fn verdict(answer: Answer, tolerance: Tolerance) -> Text {
+  :out_of_reach(least_width) = answer.verdict else return "met"
+  missing = answer.calls.filter(call => not call.is_answered).map(call => call.turbine)
+  text = "NOT met, because {missing.join(", ")} couldn't be reached"
+  if least_width.is_at_most(tolerance) { return text }
+  "{text}, which leaves a width of at least {format(least_width.ceiling())}"
 }

@@ -2,11 +2,14 @@
 import cli
 import io
 import system
+import ./amounts
 import ./bounds
 import ./display
+import ./executor { Turbines }
 import ./fleet { Fleet, Tick }
 import ./fleet_file
 import ./lines { Mistake, refuse }
+import ./planning { Tolerance }
 import ./query { Query }
 import ./script { Event }
 import ./sea
@@ -19,11 +22,17 @@ data Options {
 }
 
 type Command =
-  | load(file: cli.File)     // add or replace the turbines in a fleet file
-  | remove(turbines: Words)  // forget some turbines
-  | show                     // print the agreed ranges, as a fleet file
-  | bounds(question: Words)  // answer from the stored ranges alone
-  | advance(Advance)         // let time pass, and store what the turbines report
+  | load(file: cli.File)       // add or replace the turbines in a fleet file
+  | remove(turbines: Words)    // forget some turbines
+  | show                       // print the agreed ranges, as a fleet file
+  | bounds(question: Words)    // answer from the stored ranges alone
+  | ask(question: Words, Ask)  // answer to a tolerance, calling turbines if need be
+  | advance(Advance)           // let time pass, and store what the turbines report
+
+data Ask {
+  within: Text,      // the widest range that will do
+  script: cli.File,  // what the turbines really do
+}
 
 data Advance {
   to: Tick,          // the tick to move the clock to
@@ -33,6 +42,7 @@ data Advance {
 type Words = List<Text> where it.size > 0
 
 Options is cli.Cli { database as "DB", command as "COMMAND" }
+Ask is cli.Cli { within as "--within WIDTH" }
 Advance is cli.Cli { to as "--to TICK" }
 
 fn load(database: Path, file: Path) {
@@ -77,12 +87,40 @@ fn advance(database: Path, to: Tick, script_file: Path) {
   io.write_stdout("{display.reports(reports)}it's now tick {to}\n")
 }
 
+fn parse_tolerance(text: Str) -> Tolerance {
+  value = amounts.parse_value(text) else refuse("--within has to be {amounts.value_rule}")
+  Tolerance.of(value) else refuse("--within can't be negative")
+}
+
+const precision_not_met: u8 = 3
+
+fn ask(database: Path, query: Query, tolerance: Tolerance, script_file: Path) -> u8 {
+  script_text = io.read_text(script_file)
+  (reports, answer) = store.change(database, fleet => {
+    query.check_sensors(fleet)
+
+    // Reports cost nothing, and some may be due, as for a range that was loaded during this tick.
+    now = fleet.now
+    (turbines, due) = sea.play(parse_script(script_file, script_text, fleet), edit fleet, now)
+    with Turbines = turbines {
+      (due, executor.answer(edit fleet.turbines, query, tolerance))
+    }
+  })
+
+  io.write_stdout(display.reports(reports) + display.answer(answer, tolerance))
+  if answer.verdict is :met { 0 } else { precision_not_met }
+}
+
 fn run(database: Path, command: Command) -> u8 {
   match command {
     :load(file) => load(database, file.path())
     :remove(names) => remove(database, Set.of(names))
     :show => io.write_stdout(fleet_file.format(store.read(database)))
     :bounds(words) => print_bounds(database, Query.parse(words.join(" ")))
+    :ask(words, options) => {
+      query = Query.parse(words.join(" "))
+      return ask(database, query, parse_tolerance(options.within), options.script.path())
+    }
     :advance(options) => advance(database, options.to, options.script.path())
   }
 

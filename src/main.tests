@@ -105,6 +105,88 @@ test "a turbine reports only when it leaves its range, and only if it can" with 
   })
 }
 
+fn ask_total(within: Str) -> Text { "db ask sum power --within {within} --script sea" }
+
+test "nothing is refreshed when the stored ranges suffice" with scenarios {
+  with_farm(() => {
+    expect output_of(ask_total("80"))
+      == "range: 600..680\nwidth: 80\ncost: 0 for 0 calls\nprecision: met\n"
+    expect output_of(ask_total("79.999"))
+      == "called A for 1\nrange: 604..674\nwidth: 70\ncost: 1 for 1 call\nprecision: met\n"
+  })
+}
+
+test "a refresh is reused during its tick, and not after it" with scenarios {
+  with_farm(() => {
+    expect output_of(ask_total("40"))
+      == "called C for 2\ncalled A for 1\nrange: 605..645\nwidth: 40\ncost: 3 for 2 calls\n"
+        + "precision: met\n"
+    expect output_of(ask_total("40")).starts_with("range: 605..645\nwidth: 40\ncost: 0 ")
+    expect output_of("db bounds avg wind").starts_with("range: 8.333..9 (exactly 25/3..9)\n")
+    expect output_of("db show") == farm
+    _ = output_of("db advance --to 1 --script sea")
+    expect output_of("db bounds sum power") == "range: 600..680\nwidth: 80\n"
+  })
+}
+
+test "the answer says when an unreachable turbine prevents the precision" with scenarios {
+  with_farm(() => {
+    _ = output_of("db advance --to 3 --script sea")
+    expect run_command(ask_total("39")) == CommandResult {
+      exit_code: 3,
+      stdout: """
+        called A for 1
+        called B for 5: no answer
+        range: 630..700
+        width: 70
+        cost: 6 for 2 calls
+        precision: NOT met, because B couldn't be reached, which leaves a width of at least 40
+
+        """,
+    }
+
+    expect output_of(ask_total("40")).ends_with("precision: met\n")
+  })
+}
+
+test "a turbine that the script gives no values is unreachable" with scenarios {
+  script = each("", "0 B up")
+  with_farm(() => {
+    write_file("sea", script)
+    expect run_command(ask_total("0")).stdout.contains("NOT met, because C couldn't be reached")
+  })
+}
+
+test "a call that finds a broken bound warns, and mends the range" with scenarios {
+  with_farm(() => {
+    _ = output_of("db advance --to 4 --script sea")
+    expect output_of(ask_total("50")).starts_with(
+      "called C for 2\nwarning: C has power=400, and never reported leaving 300..330\n"
+        + "range: 725..775\n"
+    )
+    expect output_of("db show").contains("C cost=2 power=385..415 ")
+  })
+}
+
+test "a question first hears the reports that are due" with scenarios {
+  with_farm(() => {
+    write_file("more", "A cost=1 power=0..2 bearing=60..70 wind=8..12")
+    _ = output_of("db load more")
+    expect output_of(ask_total("100"))
+      .starts_with("tick 0: A reported power=104, so its range is now 103..105\nrange: 604..674\n")
+  })
+}
+
+test "a bad tolerance or script is refused" with scenarios {
+  with_farm(() => {
+    expect run_command(ask_total("-1")) == refusal("--within can't be negative")
+    expect run_command(ask_total("5%")) == refusal("--within has to be {amounts.value_rule}")
+    write_file("sea", "0 Z down")
+    expect run_command(ask_total("1"))
+      == refusal("sea: line 1: the database has no turbine called Z")
+  })
+}
+
 test "any changed byte or lost end is refused" (position: u16, bit: u8?) with scenarios {
   with_farm(() => {
     var file = read_file_bytes("db/head") else panic("load wrote it")
@@ -121,17 +203,21 @@ table Step | command: Str {
   load     | "db load more"
   remove   | "db remove C"
   advance  | "db advance --to 2 --script sea"
+  ask      | "db ask sum power --within 40 --script sea"
   show     | "db show"
 }
 
+// `show` leaves out the refreshed values, which a sum reveals.
+const state_readers: List<Text> = ["db show", "db bounds sum power"]
+
 test "two commands at once act as if one ran after the other" with scenarios {
   (first, second) = (each(Step.all), each(Step.all))
-  with_farm(() => check_concurrent(first.command, second.command, reads: ["db show"]))
+  with_farm(() => check_concurrent(first.command, second.command, reads: state_readers))
 }
 
 test "whatever fails, a change is saved whole or not at all" with scenarios {
   step = each(Step.all)
-  with_farm(() => check_all_or_nothing(step.command, reads: ["db show"]))
+  with_farm(() => check_all_or_nothing(step.command, reads: state_readers))
 }
 
 test "whatever fails, a new database appears whole or not at all" with scenarios {

@@ -1,5 +1,6 @@
 // The scripted turbines, and the reports that they send as time passes.
 import ./amounts { Range, Value }
+import ./executor { Turbines }
 import ./fleet { Fleet, Tick }
 import ./script { Event, Link }
 
@@ -8,6 +9,14 @@ data Machine { link: Link = :up, values: Map<Text, Value> = Map() }
 
 // The turbines as they really are at one tick.
 pub type Sea { machines: Map<Text, Machine> = Map() }
+
+pub Sea is Turbines {
+  fn call(self, turbine: Str) -> Turbines.call {
+    machine = @machines.get(turbine) else return :no_answer
+    if machine.values.is_empty() or not machine.link.answers_calls { return :no_answer }
+    :answered(machine.values)
+  }
+}
 
 // A value that left its range, and the range that was then agreed.
 pub data Report { tick: Tick, turbine: Text, sensor: Text, value: Value, agreed: Range }
