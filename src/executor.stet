@@ -3,6 +3,7 @@ import ./amounts { Range, Value }
 import ./bounds
 import ./estimates { Estimate, Fraction }
 import ./fleet { Cost, Turbine }
+import ./maximum
 import ./planning { Candidate, Round, Tolerance }
 import ./query { Aggregate, Query }
 import ./terms { Term, term_of }
@@ -71,7 +72,8 @@ fn suffices(found: Estimate?, tolerance: Tolerance) -> Bool {
 fn least_width_of(aggregate: Aggregate, candidates: [Candidate]) -> Fraction {
   match aggregate {
     :sum => Fraction { total: total.least_width(candidates) }
-    :max | :avg => Fraction { total: 0 }
+    :max => Fraction { total: maximum.least_width(candidates) }
+    :avg => Fraction { total: 0 }
   }
 }
 
@@ -79,8 +81,9 @@ fn least_width_of(aggregate: Aggregate, candidates: [Candidate]) -> Fraction {
 fn narrow(aggregate: Aggregate, round: Round, call: fn(Size) -> Term?) {
   match aggregate {
     :sum => total.narrow(round, call)
-    // These have no planner yet, so they call the turbines in turn.
-    :max | :avg => if round.candidates.find_where(each => each.is_open()) is some(index) {
+    :max => maximum.narrow(round, call)
+    // This has no planner yet, so it calls the turbines in turn.
+    :avg => if round.candidates.find_where(each => each.is_open()) is some(index) {
       _ = call(index)
     }
   }

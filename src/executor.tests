@@ -103,3 +103,23 @@ test "a sum stops spending once it's out of reach" {
 test "a reply that leaves out a sensor counts as no answer" {
   expect calls_for("sum p", 0, "A cost=1 p=0..1 w=0..1", truth: "A cost=0 p=1..1") == "A, in vain"
 }
+
+const bearings = "A cost=2 p=60..70\nB cost=2 p=60..90\nC cost=2 p=60..80\nD cost=2 p=0..50"
+
+test "a maximum starts at the top, and stops when nothing else could be far above" {
+  (hottest, calls) = each((79, "B"), (69, "B C"), (60, "B C A"))
+  truth = "A cost=0 p=60..60\nB cost=0 p={hottest}..90\nC cost=0 p=60..60"
+  expect calls_for("max p", 1, bearings, truth: truth) == calls
+}
+
+test "a maximum tries a cheap rival before a dear leader" {
+  (cost, calls) = each((5, "B"), (6, "A"))
+  fleet = "A cost=10 p=0..100\nB cost={cost} p=0..99"
+  expect calls_for("max p", 10, fleet, truth: "A cost=0 p=95..95\nB cost=0 p=95..95") == calls
+}
+
+test "a maximum gets around an unreachable leader if another turbine is nearly as high" {
+  (second, calls) = each((80, "B C"), (79, "B C, in vain"))
+  truth = "A cost=0 p=70..70\nC cost=0 p={second}..80"
+  expect calls_for("max p", 10, bearings, truth: truth) == calls
+}

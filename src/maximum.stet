@@ -1,6 +1,8 @@
 // Maximums.
 import ./amounts { Value }
 import ./estimates { Estimate, Fraction }
+import ./fleet { Cost }
+import ./planning { Candidate, Round }
 import ./terms { Term, all_admit }
 import ./truth { covers }
 
@@ -20,4 +22,93 @@ pub fn estimate(terms: [Term]) -> Estimate? {
     high: Fraction { total: high },
     may_be_empty: sure_low is none,
   }
+}
+
+// The top can't come down below a stuck turbine's, nor the bottom go up above what the others
+// allow.
+pub fn least_width(candidates: [Candidate]) -> Int {
+  top = stuck_high(candidates) else return 0
+  bottom = candidates
+      .filter_map(candidate => {
+        if candidate.is_open() {
+          candidate.term.range()?.high
+        } else {
+          candidate.term.sure_range()?.low
+        }
+      })
+      .max()
+    else return 0
+
+  max(top - bottom, 0)
+}
+
+fn stuck_high(candidates: [Candidate]) -> Value? {
+  candidates.filter_map(each => if each.is_stuck { each.term.range()?.high } else { none }).max()
+}
+
+// A turbine that's worth a call, with the high end of its range.
+data Contender { index: Size, cost: Cost, high: Value }
+
+fn is_cheaper(a: Contender, b: Contender) -> Bool { (a.cost, b.high) < (b.cost, a.high) }
+
+// What a round has learned. `low` is a value that the maximum is sure to reach.
+type Search { low: Value?, stuck_high: Value?, called: Set<Size> = Set() }
+
+fn Search.ask(edit self, contender: Contender, call: fn(Size) -> Term?) {
+  @called.add(contender.index)
+  match call(contender.index) {
+    some(:sure(range)) => @low = max(range.low, @low else range.low)
+    some(:excluded | :maybe(_)) => {}
+    none => @stuck_high = max(contender.high, @stuck_high else contender.high)
+  }
+}
+
+fn Search.reaches(self, goal: Int) -> Bool { @low is some(low) and low >= goal }
+
+// Calls the turbine that may be highest, then the next, and so on. Each call lowers the top of the
+// range and may raise the bottom, so this often stops well short of a plan that's fixed in advance.
+//
+// A cheaper rival whose value turns out to be near enough the top would save a dear call. So up to
+// half of each call's cost is first spent on rivals, which bounds what that gamble can lose.
+pub fn narrow(round: Round, call: fn(Size) -> Term?) {
+  contenders = contenders_of(round.candidates)
+  var search = Search {
+    low: round.candidates.filter_map(candidate => candidate.term.sure_range()?.low).max(),
+    stuck_high: stuck_high(round.candidates),
+  }
+
+  var rivals = Heap<Contender>(), next_rival = 0
+  for leader in contenders {
+    if search.called.has(leader.index) { continue }
+    goal = max(leader.high, search.stuck_high else leader.high) - round.tolerance
+    if search.reaches(goal) or leader.high < goal { return }
+    while contenders.get(next_rival) is some(rival) and rival.high >= goal {
+      rivals.push(rival, is_cheaper)
+      next_rival += 1
+    }
+
+    var allowance = leader.cost / 2
+    while rivals.peek() is some(cheapest) and cheapest.cost <= allowance {
+      rival = rivals.pop(is_cheaper) else panic("it was just seen")
+      if rival.index == leader.index or search.called.has(rival.index) { continue }
+      allowance -= rival.cost
+      search.ask(rival, call)
+      if search.reaches(goal) { return }
+    }
+
+    search.ask(leader, call)
+  }
+}
+
+// The highest comes first, and of equals the cheapest.
+fn contenders_of(candidates: [Candidate]) -> List<Contender> {
+  var contenders = List<Contender>()
+  for index, candidate in candidates {
+    if candidate.is_open() and candidate.term.range() is some(range) {
+      contenders.push(Contender { index, cost: candidate.cost, high: range.high })
+    }
+  }
+
+  contenders.sort_by(contender => (-contender.high, contender.cost))
+  contenders
 }
