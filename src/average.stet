@@ -1,6 +1,8 @@
 // Averages.
 import ./amounts { Value, max_value }
 import ./estimates { Estimate, Fraction }
+import ./knapsack { Offer }
+import ./planning { Candidate, Round, Tolerance }
 import ./terms { Term, all_admit }
 import ./truth { count_of, covers, sum_of }
 
@@ -71,6 +73,97 @@ fn pooled_value(term: Term, guess: Fraction) -> Int? {
     :excluded => none
     :maybe(range) => if i128(range.low) * guess.count <= guess.total { range.low } else { none }
     :sure(range) => range.low
+  }
+}
+
+// A stuck turbine that's sure to pass keeps its width, shared among at most all that may pass.
+pub fn least_width(candidates: [Candidate]) -> Fraction {
+  var total: i128 = 0, count = 0
+  for candidate in candidates {
+    if candidate.term is not :excluded { count += 1 }
+    if candidate.is_stuck and candidate.term is :sure(range) { total += range.high - range.low }
+  }
+
+  if count == 0 { Fraction { total: 0 } } else { Fraction { total, count } }
+}
+
+// If it's known which turbines pass the filter, this is a sum's problem, and the plan is the
+// cheapest. What an undecided turbine's call will remove is a guess, so it counts as unforeseen.
+pub fn narrow(round: Round, call: fn(Size) -> Term?) {
+  terms = round.candidates.map(candidate => candidate.term)
+  current = estimate(terms) else return
+  var lowest_case = Extreme.at(current.low, terms)
+  var highest_case = Extreme.at(current.high.negated(), terms.map(term => term.negated()))
+  var may_be_empty = current.may_be_empty, surprises = 0
+  var least = least_width(round.candidates)
+  for offer in plan(round, current) {
+    before = terms[offer.index]
+    outcome = call(offer.index)
+    if outcome is some(after) {
+      lowest_case.replace(before, after)
+      highest_case.replace(before.negated(), after.negated())
+      if after is :sure(_) { may_be_empty = false }
+    } else if before is :sure(range) {
+      least.total += range.high - range.low
+    }
+
+    if outcome is none or before is :maybe(_) { surprises += 1 }
+    if surprises >= round.patience or not least.is_at_most(round.tolerance) { return }
+
+    // Both cases could still be true, so while they're too far apart, another call is needed.
+    if not may_be_empty {
+      gap = highest_case.average().negated().minus(lowest_case.average())
+      if gap.is_at_most(round.tolerance) { return }
+    }
+  }
+}
+
+// The turbines that made the lowest average when the round began, kept up to date with its calls.
+type Extreme { threshold: Fraction, pool: Pool }
+
+fn Extreme.at(threshold: Fraction, terms: [Term]) -> Extreme {
+  Extreme { threshold, pool: pool_under(terms, threshold) }
+}
+
+fn Extreme.replace(edit self, before: Term, after: Term) {
+  if pooled_value(before, @threshold) is some(value) {
+    @pool = Pool { total: @pool.total - value, count: @pool.count - 1 }
+  }
+
+  if pooled_value(after, @threshold) is some(value) {
+    @pool = Pool { total: @pool.total + value, count: @pool.count + 1 }
+  }
+}
+
+// Some turbine has to be sure to pass.
+fn Extreme.average(self) -> Fraction { Fraction { total: @pool.total, count: @pool.count } }
+
+// Aims at a window as wide as the tolerance, in the middle of the current range. The average is
+// about to fit in it when the turbines' overhangs add up to 0.
+fn plan(round: Round, current: Estimate) -> List<Offer> {
+  window_low = Int((current.low.floor() + current.high.ceiling() - round.tolerance) / 2)
+  var offers = List<Offer>(), need: i128 = 0
+  for index, candidate in round.candidates {
+    excess = overhang(candidate.term, window_low, round.tolerance)
+    need += excess
+    if not candidate.is_open() { continue }
+
+    // After its call, a turbine that passes has an overhang of minus the tolerance. An undecided
+    // one is given even odds of passing. Any call may help a little, so each is kept in reserve.
+    room = if candidate.term is :sure(_) { round.tolerance } else { round.tolerance / 2 }
+    offers.push(Offer { index, cost: candidate.cost, gain: max(excess + room, 1) })
+  }
+
+  knapsack.call_order(offers, max(need, 1))
+}
+
+// How far the term may stick out of the window, at both ends together. One that's sure to pass also
+// gets credit for the room that it leaves.
+fn overhang(term: Term, window_low: Int, tolerance: Tolerance) -> Int {
+  match term {
+    :excluded => 0
+    :maybe(range) => max(window_low - range.low, 0) + max(range.high - window_low - tolerance, 0)
+    :sure(range) => range.high - range.low - tolerance
   }
 }
 

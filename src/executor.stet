@@ -1,5 +1,6 @@
 // Answers a question to a tolerance, by rounds of calls to turbines.
 import ./amounts { Range, Value }
+import ./average
 import ./bounds
 import ./estimates { Estimate, Fraction }
 import ./fleet { Cost, Turbine }
@@ -28,10 +29,15 @@ pub fn Answer.cost(self) -> Int { @calls.sum(call => call.cost) }
 
 // Each round looks at the whole fleet. So after this many, a plan is kept for longer and longer,
 // or a large outage would take a round for every turbine.
-const careful_rounds = 32
+const usual_careful_rounds = 32
 
 // What the turbines tell is recorded in `turbines`.
-pub fn answer(edit turbines: List<Turbine>, query: Query, tolerance: Tolerance) -> Answer {
+pub fn answer(
+  edit turbines: List<Turbine>,
+  query: Query,
+  tolerance: Tolerance,
+  careful_rounds: Int = usual_careful_rounds,
+) -> Answer {
   var calls = List<Call>(), is_stuck = List.filled(turbines.size, false)
   var rounds = 0, patience = 1
   loop {
@@ -44,6 +50,7 @@ pub fn answer(edit turbines: List<Turbine>, query: Query, tolerance: Tolerance) 
     })
 
     least_width = least_width_of(query.aggregate, candidates)
+    if rounds >= careful_rounds { patience = min(patience * 2, turbines.size) }
     calls_before = calls.size
     if least_width.is_at_most(tolerance) {
       narrow(query.aggregate, Round { candidates, tolerance, patience }, index => {
@@ -59,7 +66,6 @@ pub fn answer(edit turbines: List<Turbine>, query: Query, tolerance: Tolerance) 
     }
 
     rounds += 1
-    if rounds >= careful_rounds { patience = min(patience * 2, turbines.size) }
   }
 }
 
@@ -73,7 +79,7 @@ fn least_width_of(aggregate: Aggregate, candidates: [Candidate]) -> Fraction {
   match aggregate {
     :sum => Fraction { total: total.least_width(candidates) }
     :max => Fraction { total: maximum.least_width(candidates) }
-    :avg => Fraction { total: 0 }
+    :avg => average.least_width(candidates)
   }
 }
 
@@ -82,10 +88,7 @@ fn narrow(aggregate: Aggregate, round: Round, call: fn(Size) -> Term?) {
   match aggregate {
     :sum => total.narrow(round, call)
     :max => maximum.narrow(round, call)
-    // This has no planner yet, so it calls the turbines in turn.
-    :avg => if round.candidates.find_where(each => each.is_open()) is some(index) {
-      _ = call(index)
-    }
+    :avg => average.narrow(round, call)
   }
 }
 

@@ -32,6 +32,7 @@ test "every rule holds for a small fleet" (
   sketches: Sketches,
   is_down: [Bool; 5],
   tolerance: Slack,
+  careful_rounds: Slack,
 ) {
   var turbines = turbines_of(sketches)
   revealed = turbines_of(sketches.map(sketch => sketch.revealed()))
@@ -39,7 +40,7 @@ test "every rule holds for a small fleet" (
     if not is_down[index] { put_online(turbine) }
   }
 
-  found = answer(edit turbines, question.query(), tolerance)
+  found = answer(edit turbines, question.query(), tolerance, careful_rounds)
 
   // The true answer is inside the range.
   match question.answers(sketches.map(sketch => sketch.revealed()))[0] {
@@ -122,4 +123,26 @@ test "a maximum gets around an unreachable leader if another turbine is nearly a
   (second, calls) = each((80, "B C"), (79, "B C, in vain"))
   truth = "A cost=0 p=70..70\nC cost=0 p={second}..80"
   expect calls_for("max p", 10, bearings, truth: truth) == calls
+}
+
+test "an average of known turbines takes the cheapest set" {
+  expect calls_for("avg p", 4, trio, truth: trio) == "A"
+  expect calls_for("avg p", 2, trio, truth: trio) == "A B"
+}
+
+test "an average that's just narrow enough isn't refreshed because of rounding" {
+  fleet = "A cost=1 p=0..1\nB cost=1 p=0..1\nC cost=1 p=1..2"
+  expect calls_for("avg p", 1, fleet, truth: fleet) == ""
+}
+
+test "a filtered average asks the undecided turbine that could move it most" {
+  fleet = "A cost=1 p=100..102 w=9..9\nB cost=1 p=100..102 w=0..9\nC cost=1 p=0..2 w=0..9"
+  expect calls_for("avg p where w > 5", 5, fleet, truth: fleet) == "C"
+}
+
+test "however loose the tolerance, it has to be known whether there's an answer" {
+  fleet = "A cost=1 p=1..2 w=0..9"
+  question = "{each("max", "avg")} p where w > 5"
+  expect calls_for(question, 100, fleet, truth: "") == "A, in vain"
+  expect calls_for(question, 100, fleet, truth: fleet) == "A"
 }
