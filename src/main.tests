@@ -1,6 +1,7 @@
 // These tests run the real main on a simulated machine.
 import server/scenarios {
-  CommandResult, check_all_or_nothing, check_concurrent, read_file_bytes, run_command, write_file,
+  CommandResult, check_all_or_nothing, check_concurrent, read_file_bytes, remove_file, run_command,
+  write_file,
 }
 
 const farm = """
@@ -222,4 +223,90 @@ test "whatever fails, a change is saved whole or not at all" with scenarios {
 
 test "whatever fails, a new database appears whole or not at all" with scenarios {
   with_farm(() => check_all_or_nothing("new load farm", reads: ["new show"]))
+}
+
+// Runs a test's commands on a database that has 20 turbines in base-1, and one change in its head.
+fn with_base(scene: fn()) {
+  scenarios.run(main, autostart: false, () => {
+    write_file("large", List.filled_by(20, n => "T{n} cost=1 power=0..{n}\n").join(""))
+    for command in ["db load large", "db load large", "db remove T0"] { _ = output_of(command) }
+    scene()
+  })
+}
+
+const small_change = "db remove T1"
+const large_change = "db remove T1 T2 T3"
+
+test "a small change leaves the base alone, and a large one replaces it" with scenarios {
+  with_base(() => {
+    base = read_file_bytes("db/base-1") else panic("the second load wrote it")
+    _ = output_of(small_change)
+    expect read_file_bytes("db/base-1") == base and read_file_bytes("db/base-2") is none
+    expect output_of("db bounds sum power").starts_with("range: 0..189\n")
+    _ = output_of(large_change)
+    expect read_file_bytes("db/base-1") is none and read_file_bytes("db/base-2") is not none
+    expect output_of("db bounds sum power").starts_with("range: 0..184\n")
+  })
+}
+
+test "a change to a base or its head is all or nothing, and can't upset a reader" with scenarios {
+  (command, is_race) = (each(small_change, large_change), each(false, true))
+  with_base(() => {
+    if is_race {
+      check_concurrent("db show", command, reads: ["db show"])
+    } else {
+      check_all_or_nothing(command, reads: ["db show"])
+    }
+  })
+}
+
+test "a lost or damaged file is refused" (position: u16?, is_head: Bool) with scenarios {
+  path = if is_head { "db/head" } else { "db/base-1" }
+  with_base(() => {
+    var file = read_file_bytes(path) else panic("the database has it")
+    if position is some(at) {
+      file[Int(at) % file.size] ^= 1
+      write_file(path, file)
+    } else {
+      remove_file(path)
+    }
+
+    for command in ["db show", "db load large"] {
+      expect run_command(command) == refusal("{path} is damaged or missing")
+    }
+  })
+}
+
+test "a base from another database is refused" with scenarios {
+  with_base(() => {
+    for command in ["other load large", "other remove T5"] { _ = output_of(command) }
+    write_file("db/base-1", read_file_bytes("other/base-1") else panic("the removal wrote it"))
+    expect run_command("db show") == refusal("db/base-1 is damaged or missing")
+  })
+}
+
+type Number = Int where 0 <= it < 24
+type Edit = put(Number, cost: u8) | remove(Number)
+
+test "the database agrees with a plain map" (edits: List<Edit>) with scenarios {
+  with_base(() => {
+    var model = Map<Text, Text>()
+    for n in 1..20 { model["T{n}"] = "T{n} cost=1 power=0..{n}\n" }
+    for step in edits {
+      match step {
+        :put(n, cost) => {
+          line = "T{n} cost={cost} power=0..{n}\n"
+          write_file("one", line)
+          _ = output_of("db load one")
+          model["T{n}"] = line
+        }
+        :remove(n) => {
+          _ = output_of("db remove T{n}")
+          _ = model.swap_remove("T{n}")
+        }
+      }
+
+      expect output_of("db show") == "# at tick 0\n" + model.values().sorted().join("")
+    }
+  })
 }

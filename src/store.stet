@@ -1,19 +1,39 @@
-// The storage engine. A database is a folder, whose file `head` holds the fleet. That file has a
-// checksum, and is only ever replaced whole. Commands take turns by a lock on the folder.
+// The storage engine. A database is a folder with two files, each checksummed and only ever written
+// whole:
+//
+// - `base-N` has all the turbines as they once were. A new database has none yet.
+// - `head` has the clock, names the base, and lists the turbines that have changed since.
+//
+// So a small change to a large fleet writes little. Replacing `head` commits a change, and there's
+// never a torn end that could be mistaken for damage. Commands take turns by a lock on the folder.
 import bytes { Bytes }
 import crc
 import io
+import ./changes { Changes }
 import ./fleet { Fleet, Tick, Turbine }
 
 pub type Problem = no_database | damaged(file: Text)
 
-data Head { now: Tick = 0, turbines: List<Turbine> = [] }
+data Head { now: Tick = 0, base: BaseId? = none, changes: Changes = Changes {} }
 Head is Bytes { is_saved = true }
+
+// The checksum ties a head to its own base, and not to one from another backup.
+data BaseId { number: Int, checksum: u64 }
+
+data Base { turbines: List<Turbine> = [] }
+Base is Bytes { is_saved = true }
+
+const base_prefix = "base-"
+
+fn BaseId.file_name(self) -> Text { "{base_prefix}{@number}" }
+
+// A new base is written once the changes are more than this fraction of the old one.
+const turbines_per_change = 8
 
 pub fn read(folder: Path) -> Fleet {
   _lock = lock(folder, shared: true)
   head = read_head(folder) else fail Problem.no_database
-  Fleet { now: head.now, turbines: head.turbines }
+  head.applied_to(read_base(folder, head))
 }
 
 // Saves what `work` does to the fleet, or nothing if it fails. Other commands wait meanwhile.
@@ -24,11 +44,30 @@ pub fn change<R, E>(
 ) -> R {
   if may_create { io.make_folders(folder) }
   _lock = lock(folder, shared: false)
-  head = read_head(folder) else if may_create { Head {} } else { fail Problem.no_database }
-  var fleet = Fleet { now: head.now, turbines: head.turbines }
+  found = read_head(folder)
+  if found is none and not may_create { fail Problem.no_database }
+  var head = found else Head {}
+  base = read_base(folder, head)
+  var fleet = head.applied_to(base)
   outcome = work(edit fleet)
-  io.save("{folder}/head", seal(bytes.encode(Head { now: fleet.now, turbines: fleet.turbines })))
+
+  head = Head { now: fleet.now, base: head.base, changes: Changes.between(base, fleet) }
+
+  // The first save writes no base, so a base with no head always means that the head was lost.
+  if found is not none and head.changes.count() * turbines_per_change > base.turbines.size {
+    head = write_base(folder, (head.base?.number else 0) + 1, fleet)
+  }
+
+  io.save("{folder}/head", seal(bytes.encode(head)))
+
+  // The change is committed, so this mustn't fail it. The next change tries again.
+  remove_old_bases(folder, head) catch e { Log.line("couldn't remove an old base file: {e}") }
   outcome
+}
+
+fn Head.applied_to(self, take base: Fleet) -> Fleet {
+  @changes.apply(edit base)
+  Fleet { now: @now, turbines: base.turbines }
 }
 
 fn lock(folder: Path, shared: Bool) -> io.Lock {
@@ -37,10 +76,45 @@ fn lock(folder: Path, shared: Bool) -> io.Lock {
   }
 }
 
+// Returns none if the folder has no database.
 fn read_head(folder: Path) -> Head? {
-  file = io.read("{folder}/head") catch io.Error { reason: :missing, .. } { return none }
+  file = io.read("{folder}/head") catch io.Error { reason: :missing, .. } {
+    if base_names(folder).is_empty() { return none }
+    fail Problem.damaged("head")
+  }
+
   head = decode<Head>(file) else fail Problem.damaged("head")
   head
+}
+
+fn read_base(folder: Path, head: Head) -> Fleet {
+  id = head.base else return Fleet {}
+  name = id.file_name()
+  file = io.read("{folder}/{name}") catch io.Error { reason: :missing, .. } {
+    fail Problem.damaged(name)
+  }
+
+  if crc.crc64(0, file) != id.checksum { fail Problem.damaged(name) }
+  base = decode<Base>(file) else fail Problem.damaged(name)
+  Fleet { turbines: base.turbines }
+}
+
+// Returns the head that would commit it.
+fn write_base(folder: Path, number: Int, fleet: Fleet) -> Head {
+  file = seal(bytes.encode(Base { turbines: fleet.turbines }))
+  id = BaseId { number, checksum: crc.crc64(0, file) }
+  io.save("{folder}/{id.file_name()}", file)
+  Head { now: fleet.now, base: id }
+}
+
+fn base_names(folder: Path) -> List<Text> {
+  io.list_names(folder).filter(name => name.strip_prefix(base_prefix)?.to_u64() is not none)
+}
+
+fn remove_old_bases(folder: Path, head: Head) {
+  for name in base_names(folder) {
+    if head.base?.file_name() != name { io.remove("{folder}/{name}") }
+  }
 }
 
 const magic = "ballpark 1\n"
