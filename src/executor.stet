@@ -9,6 +9,7 @@ import ./planning { Candidate, Round, Tolerance }
 import ./query { Aggregate, Query }
 import ./terms { Term, term_of }
 import ./total
+import ./truth { is_exact_enough }
 
 pub port Turbines {
   // One call brings the current values of all the turbine's sensors.
@@ -38,6 +39,17 @@ pub fn answer(
   tolerance: Tolerance,
   careful_rounds: Int = usual_careful_rounds,
 ) -> Answer {
+  // The answer is the bounds of what's now stored, which `bounds.estimate` shows to hold the truth.
+  claim result.estimate == bounds.estimate(query, turbines)
+
+  // The precision is said to be met exactly when it is.
+  claim (result.verdict is :met) == is_exact_enough(result.estimate, tolerance)
+
+  // Nothing is refreshed when the stored ranges already suffice.
+  claim if is_exact_enough(bounds.estimate(query, old turbines), tolerance) {
+    Turbines.call never called and result.calls.is_empty()
+  }
+
   var calls = List<Call>(), is_stuck = List.filled(turbines.size, false)
   var rounds = 0, patience = 1
   loop {
@@ -52,8 +64,12 @@ pub fn answer(
     least_width = least_width_of(query.aggregate, candidates)
     if rounds >= careful_rounds { patience = min(patience * 2, turbines.size) }
     calls_before = calls.size
+    spec turbines_before = turbines
     if least_width.is_at_most(tolerance) {
       narrow(query.aggregate, Round { candidates, tolerance, patience }, index => {
+        invariant calls.size > calls_before
+          or (calls.size == calls_before and identical(turbines, turbines_before))
+
         call = refresh(edit turbines[index])
         is_stuck[index] = not call.is_answered
         calls.push(call)
@@ -71,6 +87,8 @@ pub fn answer(
 
 // Knowing that there's no answer is exact. Not knowing whether there is one never suffices.
 fn suffices(found: Estimate?, tolerance: Tolerance) -> Bool {
+  claim result == is_exact_enough(found, tolerance)
+
   estimate = found else return true
   not estimate.may_be_empty and estimate.width().is_at_most(tolerance)
 }
@@ -93,6 +111,9 @@ fn narrow(aggregate: Aggregate, round: Round, call: fn(Size) -> Term?) {
 }
 
 fn refresh(edit turbine: Turbine) -> Call {
+  claim result.turbine == old turbine.name and result.cost == old turbine.cost
+  claim Turbines.call.calls.map(each => each.args.turbine) == [result.turbine]
+
   var call = Call { turbine: turbine.name, cost: turbine.cost, is_answered: false }
   :answered(values) = Turbines.call(turbine.name) else return call
 

@@ -68,3 +68,10 @@ pub spec fn covers(found: Estimate?, aggregate: Aggregate, values: [Value?]) -> 
     }
   }
 }
+
+// Either there's surely no answer, or there surely is one and high - low is within the tolerance.
+pub spec fn is_exact_enough(found: Estimate?, tolerance: Int) -> Bool {
+  Estimate { low, high, may_be_empty } = found else return true
+  not may_be_empty
+    and high.total * low.count - low.total * high.count <= tolerance * high.count * low.count
+}
