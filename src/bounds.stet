@@ -25,3 +25,15 @@ pub fn estimate(query: Query, turbines: [Turbine]) -> Estimate? {
     :avg => average.estimate(terms)
   }
 }
+
+// The names of the turbines that could hold a maximum, given its estimate. Other questions have
+// none.
+pub fn possible_holders(query: Query, turbines: [Turbine], found: Estimate?) -> List<Text> {
+  (:max, some(bounds)) = (query.aggregate, found) else return []
+  turbines
+    .filter(
+      turbine => term_of(query, turbine).range() is some(range)
+        and bounds.low.is_at_most(range.high)
+    )
+    .map(turbine => turbine.name)
+}

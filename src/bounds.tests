@@ -33,3 +33,9 @@ test "an average is rounded outward, and its exact ends are shown too" {
   expect display.estimate(estimate(Query.parse("avg p"), turbines))
     == "range: -0.334..0.667 (exactly -1/3..2/3)\nwidth: 1\n"
 }
+
+test "a turbine that could only tie for the maximum is named too" {
+  turbines = fleet_file.parse("A cost=1 p=0..4.999\nB cost=1 p=5..6\nC cost=1 p=0..5")
+  query = Query.parse("max p")
+  expect possible_holders(query, turbines, estimate(query, turbines)) == ["B", "C"]
+}

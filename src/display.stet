@@ -17,6 +17,10 @@ pub fn estimate(found: Estimate?) -> Text {
   text + "\nwidth: {format(estimate.width().ceiling())}\n"
 }
 
+pub fn holders(names: [Text]) -> Text {
+  if names.is_empty() { "" } else { "turbine: {names.join(" or ")}\n" }
+}
+
 fn exactly(fraction: Fraction) -> Text {
   if fraction.is_whole() { return format(fraction.floor()) }
   "{format(fraction.total)}/{fraction.count}"
@@ -32,7 +36,7 @@ pub fn reports(reports: [Report]) -> Text {
   text
 }
 
-pub fn answer(answer: Answer, tolerance: Tolerance) -> Text {
+pub fn answer(answer: Answer, holder_names: [Text], tolerance: Tolerance) -> Text {
   var text = ""
   for call in answer.calls {
     outcome = if call.is_answered { "" } else { ": no answer" }
@@ -43,7 +47,7 @@ pub fn answer(answer: Answer, tolerance: Tolerance) -> Text {
     }
   }
 
-  text.add(estimate(answer.estimate))
+  text.add(estimate(answer.estimate) + holders(holder_names))
   text.add("cost: {answer.cost()} for {answer.calls.size.with_noun("call", "calls")}\n")
   text + "precision: {verdict(answer, tolerance)}\n"
 }

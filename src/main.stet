@@ -67,7 +67,9 @@ fn remove(database: Path, names: Set<Text>) {
 fn print_bounds(database: Path, query: Query) {
   fleet = store.read(database)
   query.check_sensors(fleet)
-  io.write_stdout(display.estimate(bounds.estimate(query, fleet.turbines)))
+  estimate = bounds.estimate(query, fleet.turbines)
+  holders = bounds.possible_holders(query, fleet.turbines, estimate)
+  io.write_stdout(display.estimate(estimate) + display.holders(holders))
 }
 
 fn parse_script(file: Path, text: Str, fleet: Fleet) -> List<Event> {
@@ -96,19 +98,20 @@ const precision_not_met: u8 = 3
 
 fn ask(database: Path, query: Query, tolerance: Tolerance, script_file: Path) -> u8 {
   script_text = io.read_text(script_file)
-  (reports, answer) = store.change(database, fleet => {
+  (output, verdict) = store.change(database, fleet => {
     query.check_sensors(fleet)
 
     // Reports cost nothing, and some may be due, as for a range that was loaded during this tick.
+    events = parse_script(script_file, script_text, fleet)
     now = fleet.now
-    (turbines, due) = sea.play(parse_script(script_file, script_text, fleet), edit fleet, now)
-    with Turbines = turbines {
-      (due, executor.answer(edit fleet.turbines, query, tolerance))
-    }
+    (turbines, reports) = sea.play(events, edit fleet, now)
+    answer = with Turbines = turbines { executor.answer(edit fleet.turbines, query, tolerance) }
+    holders = bounds.possible_holders(query, fleet.turbines, answer.estimate)
+    (display.reports(reports) + display.answer(answer, holders, tolerance), answer.verdict)
   })
 
-  io.write_stdout(display.reports(reports) + display.answer(answer, tolerance))
-  if answer.verdict is :met { 0 } else { precision_not_met }
+  io.write_stdout(output)
+  if verdict is :met { 0 } else { precision_not_met }
 }
 
 fn run(database: Path, command: Command) -> u8 {

@@ -82,10 +82,11 @@ test "a sum is bounded by the stored ranges" with scenarios {
 
 test "a maximum or an average may have no turbine to go by" with scenarios {
   with_farm(() => {
-    expect output_of("db bounds max bearing") == "range: 65..80\nwidth: 15\n"
+    expect output_of("db bounds max bearing") == "range: 65..80\nwidth: 15\nturbine: A or B\n"
     expect output_of("db bounds 'avg power where wind > 10'") == "range: 150..240\nwidth: 90\n"
-    expect output_of("db bounds '{each("max", "avg")} power where wind > 12'")
-      == "range: 200..240, if any turbine passes the filter\nwidth: 40\n"
+    undecided = "range: 200..240, if any turbine passes the filter\nwidth: 40\n"
+    expect output_of("db bounds 'avg power where wind > 12'") == undecided
+    expect output_of("db bounds 'max power where wind > 12'") == undecided + "turbine: B\n"
     expect output_of("db bounds 'avg power where wind > 13'")
       == "range: none, since no turbine passes the filter\n"
   })
@@ -114,6 +115,13 @@ test "nothing is refreshed when the stored ranges suffice" with scenarios {
       == "range: 600..680\nwidth: 80\ncost: 0 for 0 calls\nprecision: met\n"
     expect output_of(ask_total("79.999"))
       == "called A for 1\nrange: 604..674\nwidth: 70\ncost: 1 for 1 call\nprecision: met\n"
+  })
+}
+
+test "the hottest bearing is named" with scenarios {
+  with_farm(() => {
+    expect output_of("db ask max bearing --within 1 --script sea")
+      == "called B for 5\nrange: 77..77\nwidth: 0\nturbine: B\ncost: 5 for 1 call\nprecision: met\n"
   })
 }
 
