@@ -22,3 +22,20 @@ SPEC.md is a short brief, so these were decided without the owner.
    for one question.
 5. A change is saved whole or not at all, and once it's confirmed it survives a crash.
 6. A damaged database is refused, and never gives me a wrong answer.
+
+## Other rules that a user would notice
+- A turbine that lacks a sensor in the question is left out. A sensor that no turbine has is refused.
+- A sum of no turbines is 0. A maximum or an average of none has no answer, which counts as exact.
+- The tolerance is compared with the exact width. An average's printed ends are then rounded outward,
+  so they may be up to 0.002 farther apart, and the exact ends are printed beside them.
+- A reported value moves its range to be centered on it, at the same width. Reports cost nothing.
+- A turbine that comes back up reports at once if it's out of range.
+- `ask` first hears the reports that are due at the current tick. `bounds` has no script, and doesn't.
+- A call that finds a value outside its bounds prints a warning, and counts as a report.
+- Being unreachable isn't remembered. The next question may pay to try that turbine again.
+- A script is refused if it names a turbine or a sensor that the database lacks, even a removed one,
+  or if a turbine's first values leave out a sensor. A turbine with no values yet is unreachable.
+- The clock never goes back, and loading a turbine again forgets its exact values.
+- Removing a turbine that isn't there does nothing, so that a removal can be run again after a crash.
+- `ask` saves before it prints. If the save fails, it gives an error and no answer.
+- Names have ASCII letters, digits, `_`, `.` and `-`, don't start with `-`, and are case-sensitive.

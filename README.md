@@ -1,3 +1,100 @@
 # ballpark
 
-Answers questions about offshore turbines from stored ranges. See SPEC.md and NOTES.md.
+Offshore turbines report a value only when it leaves an agreed range, so the shore knows only bounds.
+`ballpark` keeps those in a folder, and answers a question to the precision that you ask for. If the
+stored ranges are too wide, it pays for a cheap set of calls to scripted turbines.
+
+## Try it
+`stet build -o ballpark` builds it. With that on your PATH, from this folder:
+
+```console
+$ ballpark db load examples/fleet.txt
+loaded 5 turbines
+$ ballpark db bounds sum power
+range: 17100..19200
+width: 2100
+$ ballpark db ask max bearing --within 2 --script examples/sea.txt
+called B1 for 8
+range: 79.5..79.5
+width: 0
+turbine: B1
+cost: 8 for 1 call
+precision: met
+$ ballpark db ask sum power --within 1500 --script examples/sea.txt
+range: 17430..18930
+width: 1500
+cost: 0 for 0 calls
+precision: met
+$ ballpark db advance --to 5 --script examples/sea.txt
+tick 3: A3 reported power=2900, so its range is now 2600..3200
+it's now tick 5
+$ ballpark db ask 'avg power where wind > 12' --within 300 --script examples/sea.txt
+called A1 for 2
+called B2 for 9
+range: 4140..4406.667 (exactly 4140..13220/3)
+width: 266.667
+cost: 11 for 2 calls
+precision: met
+$ ballpark db ask sum power --within 500 --script examples/sea.txt
+called A3 for 3
+called B1 for 8: no answer
+range: 18470..19270
+width: 800
+cost: 11 for 2 calls
+precision: NOT met, because B1 couldn't be reached, which leaves a width of at least 600
+(exit code 3)
+```
+
+| `ballpark DB …` | What it does |
+|-|-|
+| `load FILE` | Adds or replaces the turbines in a fleet file, and makes the database if need be. |
+| `remove TURBINE…` | Forgets turbines. |
+| `show` | Prints the agreed ranges, as a fleet file. |
+| `bounds QUESTION` | Answers from the stored ranges alone. |
+| `ask QUESTION --within WIDTH --script FILE` | Answers with a range no wider than WIDTH, calling turbines if it has to. |
+| `advance --to TICK --script FILE` | Lets time pass, and stores what the turbines report. |
+
+It exits with 1 for a mistake in the input or a problem with the database, 2 for a command line that
+it can't parse, and 3 if the precision wasn't met.
+
+**A question** is `sum`, `max` or `avg`, then a sensor, then perhaps a filter, such as
+`where wind > 12 and bearing <= 80`. Quote it if it has `<` or `>`.
+
+**A fleet file** has a line for each turbine: `NAME cost=N SENSOR=LOW..HIGH …`. The cost is that of
+one call, which brings all the turbine's sensors. Values have up to 3 decimal places and go up to
+10^12 either way, and costs are whole numbers up to 10^9. `#` starts a comment.
+
+**A script** says what the turbines really do: `TICK NAME [up|down|silent] [SENSOR=VALUE …]`, in order
+of time. Each line holds until another changes it. A turbine that's `down` neither answers nor
+reports, and one that's `silent` answers but never reports, so either may break its bounds. Values
+don't change during a tick, so a refresh is reused until the clock advances. To change a value, add a
+line for a later tick, and advance to it.
+
+## How it chooses calls
+- **A sum,** or an average whose turbines are known, takes the cheapest set of calls that's enough. If
+  that search reaches a million steps, the set may cost one call more than the cheapest.
+- **A maximum** works down from the turbine that may be highest, and tries cheap rivals of a dear one
+  first.
+- **An average with undecided turbines** guesses what each call is worth, and plans again as it
+  learns. Neither this nor a maximum is sure to be the cheapest, which depends on the unknown values.
+
+It plans around turbines that don't answer. A question to 100,000 turbines takes up to about 3 seconds.
+
+## What's proved, and what's tested
+Proved, for every fleet and question:
+- If each turbine is within its stored range, or at the value that it told during this tick, then the
+  true sum, maximum or average is inside the range that's worked out. It's never wrong about there
+  being an answer, or none.
+- Recording a value makes it the exact one for that sensor, and leaves it inside the agreed range.
+- No turbine is called if the stored ranges already suffice.
+- The precision is judged to be met exactly when the final range is narrow enough, and there's no
+  doubt whether an answer exists.
+
+Only tested:
+- Against a brute-force model: the bounds are as tight as they can be, no call is made once the range
+  suffices, no turbine is called twice, the cost is that of the calls, and it gives up only when an
+  unreachable turbine leaves no way to succeed. The cheapest set is compared with a textbook solver.
+- Reading questions and files, playing scripts, storing the right replies and reports, forgetting exact
+  values when time passes, naming a maximum's turbine, and printing.
+- Storage: a change is all or nothing under simulated kills, power cuts and disk faults, commands that
+  run at once take turns, and a damaged file is refused. Checksums are checked on every read.

@@ -1,7 +1,15 @@
 #!/bin/sh
-# Tries the built program, $PROGRAM, in an empty folder.
+# Runs README.md's session through the built program, $PROGRAM, and compares what it prints.
 set -eu
 
-printf '# at tick 0\nA1 cost=3 power=1..2\n' > fleet.txt
-"$PROGRAM" db load fleet.txt
-"$PROGRAM" db show | diff fleet.txt -
+project=$(dirname "$0")/..
+cp -R "$project/examples" .
+ballpark() { "$PROGRAM" "$@" || echo "(exit code $?)"; }
+
+sed -n '/^```console$/,/^```$/p' "$project/README.md" | grep -v '^```' > expected
+grep -q '^\$ ballpark ' expected
+sed -n 's/^\$ //p' expected | while read -r command; do
+  echo "\$ $command"
+  eval "$command"
+done > actual
+diff expected actual

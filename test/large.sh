@@ -1,0 +1,45 @@
+#!/bin/sh
+# Asks a fleet of 100,000 turbines, a tenth of them down, and checks each range against the true
+# answer, which awk works out from the script. Then several commands change the database at once.
+set -eu
+
+awk 'BEGIN {
+  srand(1)
+  for (i = 0; i < 100000; i++) {
+    power = int(rand() * 8000); width = 50 + int(rand() * 350); wind = 3 + int(rand() * 18)
+    printf "T%d cost=%d power=%d..%d wind=%d..%d\n",
+      i, 1 + int(rand() * 20), power, power + width, wind, wind + 4 > "fleet"
+    printf "0 T%d %s power=%d wind=%d\n",
+      i, i % 10 ? "up" : "down", power + int(rand() * width), wind + int(rand() * 5) > "sea"
+  }
+}'
+"$PROGRAM" loaded load fleet > /dev/null
+
+# Takes a question, a tolerance, the exit code to expect, and the true answer in awk.
+check() {
+  rm -rf db
+  cp -R loaded db
+  code=0
+  "$PROGRAM" db ask "$1" --within "$2" --script sea > out || code=$?
+  [ "$code" = "$3" ] || { echo "$1 within $2: exit code $code"; exit 1; }
+  truth=$(awk -F '[ =]' '
+    { sum += $5; if ($5 > top) top = $5; if ($7 > 12) { windy_sum += $5; windy++ } }
+    END { printf "%.6f", '"$4"' }' sea)
+  sed 's/\.\./ /' out | awk -v truth="$truth" -v within="$2" -v code="$3" '
+    $1 == "called" { spent += $4; if (called[$2]++) repeats++ }
+    $1 == "range:" { is_inside = $2 <= truth + 0 && truth + 0 <= $3 }
+    $1 == "width:" { is_met = $2 <= within + 0 }
+    $1 == "cost:" { cost = $2 }
+    END { exit !(is_inside && is_met == (code == 0) && cost == spent && !repeats) }
+  ' || { echo "$1 within $2: the truth is $truth, but got:"; tail -4 out | cut -c 1-200; exit 1; }
+}
+
+check 'sum power' 5000000 0 sum
+check 'sum power' 1000000 3 sum
+check 'max power' 100 0 top
+check 'avg power where wind > 12' 300 0 'windy_sum / windy'
+check 'avg power where wind > 12' 0 3 'windy_sum / windy'
+
+for n in 1 2 3 4 5 6; do "$PROGRAM" db remove "T$n" > /dev/null & done
+wait
+[ "$("$PROGRAM" db show | grep -c '^T')" = 99994 ]
