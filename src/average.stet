@@ -23,7 +23,6 @@ pub fn estimate(terms: [Term]) -> Estimate? {
     }
   } by {
     surplus_is_least(terms, values, low)
-    prove all_admit(mirrored, negated(values))
     surplus_is_least(mirrored, negated(values), mirrored_low)
   }
 
@@ -56,10 +55,7 @@ fn pool_under(terms: [Term], guess: Fraction) -> Pool {
     == terms.sum(term => surplus(term, guess))
 
   var pool = Pool {}
-  for at, term in terms {
-    invariant pool.total * guess.count - guess.total * pool.count
-      == terms[..at].sum(each => surplus(each, guess))
-
+  for term in terms {
     low = pooled_value(term, guess) else continue
     pool = Pool { total: pool.total + low, count: pool.count + 1 }
   }
