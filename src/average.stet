@@ -90,7 +90,7 @@ pub fn narrow(round: Round, call: fn(Size) -> Term?) {
   current = estimate(terms) else return
   var lowest_case = Extreme.at(current.low, terms)
   var highest_case = Extreme.at(current.high.negated(), terms.map(term => term.negated()))
-  var may_be_empty = current.may_be_empty, surprises = 0
+  var sure_count = terms.count(term => term is :sure(_)), surprises = 0
   var least = least_width(round.candidates)
   for offer in plan(round, current) {
     before = terms[offer.index]
@@ -98,16 +98,19 @@ pub fn narrow(round: Round, call: fn(Size) -> Term?) {
     if outcome is some(after) {
       lowest_case.replace(before, after)
       highest_case.replace(before.negated(), after.negated())
-      if after is :sure(_) { may_be_empty = false }
+
+      // Even one that was sure to pass may not, if it has broken its bounds.
+      if before is :sure(_) { sure_count -= 1 }
+      if after is :sure(_) { sure_count += 1 }
     } else if before is :sure(range) {
       least.total += range.high - range.low
     }
 
-    if outcome is none or before is :maybe(_) { surprises += 1 }
+    if before is :maybe(_) or outcome is not some(:sure(_)) { surprises += 1 }
     if surprises >= round.patience or not least.is_at_most(round.tolerance) { return }
 
     // Both cases could still be true, so while they're too far apart, another call is needed.
-    if not may_be_empty {
+    if sure_count > 0 {
       gap = highest_case.average().negated().minus(lowest_case.average())
       if gap.is_at_most(round.tolerance) { return }
     }

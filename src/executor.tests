@@ -1,5 +1,6 @@
+import arrays
 import ./fleet_file
-import ./model { Question, Sketch, Sketches, parts, turbines_of }
+import ./model { Question, Sketch, Sketches, Small, parts, turbines_of }
 
 // A turbine that has no entry doesn't answer.
 shared type FakeTurbines { states: Map<Text, Map<Text, Value>> = Map() }
@@ -27,6 +28,128 @@ fn is_precise(answers: [Int?], tolerance: Int) -> Bool {
   not answers.has(none) and high - low <= tolerance * parts
 }
 
+// How a turbine departs from its sketch. It may have told some values earlier in this tick, and its
+// real power and wind may be anywhere, whatever its bounds say.
+data Quirks { is_down: Bool, told_power: Bool, told_wind: Bool, stray: (Small, Small)? }
+
+// What the shore knows before the question.
+fn Quirks.stored(self, sketch: Sketch) -> Sketch {
+  Sketch {
+    cost: sketch.cost,
+    power: if @told_power { sketch.revealed().power } else { sketch.power },
+    wind: if @told_wind { sketch.revealed().wind } else { sketch.wind },
+  }
+}
+
+fn Quirks.real(self, sketch: Sketch) -> Sketch {
+  (power, wind) = @stray else return sketch.revealed()
+  Sketch { cost: sketch.cost, power: [power; 3], wind: sketch.wind.map(_ => [wind; 3]) }
+}
+
+fn values_of(real: Sketch) -> Map<Text, Value> {
+  var values: Map<Text, Value> = Map.of_pairs([("power", Value(real.power[1]))])
+  if real.wind is some(wind) { values["wind"] = wind[1] }
+  values
+}
+
+// The sensors whose real values are outside what's known of them.
+fn broken_sensors(known: Sketch, real: Sketch) -> List<Text> {
+  var broken = List<Text>()
+  if not spans(known.power, real.power[1]) { broken.push("power") }
+  if (known.wind, real.wind) is (some(ends), some(wind)) and not spans(ends, wind[1]) {
+    broken.push("wind")
+  }
+
+  broken
+}
+
+fn spans(triple: [Small; 3], value: Int) -> Bool {
+  triple.any(end => end <= value) and triple.any(end => end >= value)
+}
+
+data Case {
+  question: Question,
+  sketches: Sketches,
+  quirks: [Quirks; 5],
+  tolerance: Slack,
+  careful_rounds: Slack,
+}
+
+// Asks a question of a small fleet, and checks all that happens against the model.
+fn check_rules(case: Case) {
+  Case { question, sketches, quirks, tolerance, careful_rounds } = case
+  earlier_calls = Turbines.call.calls.size
+  Turbines.states.clear()
+  real = List.filled_by(sketches.size, index => quirks[index].real(sketches[index]))
+  var known = List.filled_by(sketches.size, index => quirks[index].stored(sketches[index]))
+  var turbines = turbines_of(sketches)
+  for index, edit turbine in turbines {
+    if not quirks[index].is_down { Turbines.states[turbine.name] = values_of(real[index]) }
+    for sensor, edit reading in turbine.readings {
+      was_told = if sensor == "power" { quirks[index].told_power } else { quirks[index].told_wind }
+      if was_told {
+        reading.exact = values_of(sketches[index].revealed()).get(sensor)
+      }
+    }
+  }
+
+  before = copy turbines
+  found = answer(edit turbines, question.query(), tolerance, careful_rounds)
+
+  // Each call was made while the range was still too wide, to a new turbine, and is on the bill,
+  // with a warning for each broken bound.
+  called = Turbines.call.calls[earlier_calls..].map(call => call.args.turbine)
+  expect found.calls.map(call => call.turbine) == called
+  var cost = 0
+  for call in found.calls {
+    expect not is_precise(question.answers(known), tolerance)
+    expect called.count(name => name == call.turbine) == 1
+    index = before.find_where(each => each.name == call.turbine) else panic("it's in the fleet")
+    expect call.is_answered == not quirks[index].is_down
+    broken = if call.is_answered { broken_sensors(known[index], real[index]) } else { [] }
+    expect call.breaches.map(breach => breach.sensor) == broken
+    if call.is_answered { known[index] = real[index] }
+    cost += sketches[index].cost
+  }
+
+  expect found.cost() == cost
+  expect (found.verdict is :met) == is_precise(question.answers(known), tolerance)
+
+  // Each reply is stored with its own turbine, and the others are as they were.
+  for index, turbine in turbines {
+    if called.has(turbine.name) and not quirks[index].is_down {
+      values = values_of(real[index])
+      expect turbine.readings.all((sensor, reading) => reading.exact == values.get(sensor))
+    } else {
+      expect turbine == before[index]
+    }
+  }
+
+  // The true answer is inside the range, unless a broken bound went unnoticed.
+  if every index in 0..real.size { broken_sensors(known[index], real[index]).is_empty() } {
+    match question.answers(real)[0] {
+      some(truth) => {
+        estimate = found.estimate else panic("there's an answer")
+        expect estimate.low.total * parts <= i128(truth) * estimate.low.count
+        expect estimate.high.total * parts >= i128(truth) * estimate.high.count
+      }
+      none => expect found.estimate?.may_be_empty != false
+    }
+  }
+
+  // It gives up only if some turbine didn't answer, and calling all the others wouldn't do, as long
+  // as those are within their bounds.
+  if found.verdict is :out_of_reach(least_width) {
+    expect found.calls.any(call => not call.is_answered)
+    for index in 0..known.size {
+      if not quirks[index].is_down { known[index] = known[index].revealed() }
+    }
+
+    expect not is_precise(question.answers(known), tolerance)
+    expect not is_precise(question.answers(known), Int(least_width.ceiling()) - 1)
+  }
+}
+
 test "every rule holds for a small fleet" (
   question: Question,
   sketches: Sketches,
@@ -34,47 +157,18 @@ test "every rule holds for a small fleet" (
   tolerance: Slack,
   careful_rounds: Slack,
 ) {
-  var turbines = turbines_of(sketches)
-  revealed = turbines_of(sketches.map(sketch => sketch.revealed()))
-  for index, turbine in revealed {
-    if not is_down[index] { put_online(turbine) }
-  }
+  quirks = arrays.map(is_down, each => {
+    Quirks { is_down: each, told_power: false, told_wind: false, stray: none }
+  })
 
-  found = answer(edit turbines, question.query(), tolerance, careful_rounds)
+  check_rules(Case { question, sketches, quirks, tolerance, careful_rounds })
+}
 
-  // The true answer is inside the range.
-  match question.answers(sketches.map(sketch => sketch.revealed()))[0] {
-    some(truth) => {
-      estimate = found.estimate else panic("there's an answer")
-      expect estimate.low.total * parts <= i128(truth) * estimate.low.count
-      expect estimate.high.total * parts >= i128(truth) * estimate.high.count
-    }
-    none => expect found.estimate?.may_be_empty != false
-  }
-
-  // Each call was made while the range was still too wide, to a new turbine, and is on the bill.
-  called = Turbines.call.calls.map(call => call.args.turbine)
-  var known = copy sketches, cost = 0
-  for name in called {
-    expect not is_precise(question.answers(known), tolerance) and called.count(n => n == name) == 1
-    index = turbines.find_where(turbine => turbine.name == name) else panic("it's in the fleet")
-    if not is_down[index] { known[index] = known[index].revealed() }
-    cost += sketches[index].cost
-  }
-
-  expect found.calls.map(call => call.turbine) == called and found.cost() == cost
-  expect (found.verdict is :met) == is_precise(question.answers(known), tolerance)
-
-  // It gives up only if some turbine didn't answer, and calling all the others wouldn't do.
-  if found.verdict is :out_of_reach(least_width) {
-    expect found.calls.any(call => not call.is_answered)
-    for index, sketch in sketches {
-      if not is_down[index] { known[index] = sketch.revealed() }
-    }
-
-    expect not is_precise(question.answers(known), tolerance)
-    expect not is_precise(question.answers(known), Int(least_width.ceiling()) - 1)
-  }
+// A case is quick, and the telling ones are rare, so each run has many.
+test "every rule holds with values told earlier, and turbines that break their bounds" (
+  cases: [Case; 40],
+) {
+  for case in cases { check_rules(case) }
 }
 
 // Returns the names that were called. `truth` is a fleet file of the turbines that are online.
@@ -145,4 +239,11 @@ test "however loose the tolerance, it has to be known whether there's an answer"
   question = "{each("max", "avg")} p where w > 5"
   expect calls_for(question, 100, fleet, truth: "") == "A, in vain"
   expect calls_for(question, 100, fleet, truth: fleet) == "A"
+}
+
+test "an average goes on when its only sure turbine turns out to fail the filter" {
+  truth = "A cost=0 p=5..5 w=2..2\nB cost=0 p=7..7 w=8..8"
+  (others, calls) = each(("", "A"), ("B cost=9 p=6..7 w=0..9", "A B"))
+  fleet = "A cost=1 p=0..9 w=6..9\n{others}"
+  expect calls_for("avg p where w > 5", 0, fleet, truth: truth) == calls
 }
