@@ -1,6 +1,6 @@
 import arrays
 import ./fleet_file
-import ./model { Question, Sketch, Sketches, Small, parts, turbines_of }
+import ./model { Question, Sketch, Sketches, Small, is_precise, parts, turbines_of }
 
 // A turbine that has no entry doesn't answer.
 shared type FakeTurbines { states: Map<Text, Map<Text, Value>> = Map() }
@@ -21,12 +21,6 @@ fn put_online(turbine: Turbine) {
 }
 
 type Slack = Int where 0 <= it <= 6
-
-fn is_precise(answers: [Int?], tolerance: Int) -> Bool {
-  numbers = answers.filter_map(answer => answer)
-  (some(low), some(high)) = (numbers.min(), numbers.max()) else return true
-  not answers.has(none) and high - low <= tolerance * parts
-}
 
 // How a turbine departs from its sketch. It may have told some values earlier in this tick, and its
 // real power and wind may be anywhere, whatever its bounds say.

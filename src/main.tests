@@ -3,6 +3,8 @@ import server/scenarios {
   CommandResult, check_all_or_nothing, check_concurrent, read_file_bytes, remove_file, run_command,
   write_file,
 }
+import ./farm_model { Agreement, Farm, Line, Name }
+import ./model { Question, decimal, is_precise, without_exact_ends }
 
 const farm = """
   # at tick 0
@@ -317,4 +319,105 @@ test "the database agrees with a plain map" (edits: List<Edit>) with scenarios {
       expect output_of("db show") == "# at tick 0\n" + model.values().sorted().join("")
     }
   })
+}
+
+type Few = Int where 0 <= it <= 2
+
+type Action =
+  | load(Name, Agreement)
+  | remove(Name)
+  | advance(ticks: Few)
+  | ask(Question, within: Few)
+
+test "questions, time and loads agree with a plain model" (
+  agreements: [Agreement; 3],
+  script: [Line; 10],
+  actions: [Action; 12],
+) with scenarios {
+  scenarios.run(main, autostart: false, () => {
+    var expected = Farm(script)
+    for name in Name.all { act(edit expected, :load(name, agreements[Int(name)])) }
+    for action in actions { act(edit expected, action) }
+  })
+}
+
+// Runs a command on both the database and the model, and compares what they then hold.
+fn act(edit expected: Farm, action: Action) {
+  write_file("sea", expected.script())
+  match action {
+    :load(name, agreement) => {
+      expected.load(name, agreement)
+      write_file("one", expected.fleet_line(name))
+      _ = output_of("db load one")
+    }
+    :remove(name) => {
+      expected.remove(name)
+      _ = output_of("db remove {name.name}")
+    }
+    :advance(ticks) => {
+      to = expected.tick() + ticks
+      output = output_of("db advance --to {to} --script sea")
+      expect after_reports(output, expected.advance(to)) == "it's now tick {to}\n"
+    }
+    :ask(question, within) => check_ask(edit expected, question, within)
+  }
+
+  fleet_lines = expected.names().map(name => expected.fleet_line(name))
+  expect output_of("db show") == "# at tick {expected.tick()}\n{fleet_lines.join("")}"
+  if expected.names().is_empty() { return }
+
+  // This is the question that depends on most of what's stored, including the exact values.
+  probe = Question { aggregate: :sum, conditions: [(:wind, :at_least, 0)] }
+  expect output_of("db bounds '{probe.text()}'") == printed_bounds(expected, probe)
+}
+
+// Checks that the output starts with these reports, in any order, and returns the rest.
+fn after_reports(output: Str, reports: [Text]) -> Text {
+  heard = output.lines().first_items(reports.size).map(line => "{line}")
+  expect heard.sorted() == reports.sorted()
+  output[heard.sum(line => line.size + 1)..]
+}
+
+fn printed_bounds(expected: Farm, question: Question) -> Text {
+  question.printed_bounds(expected.known(), expected.names().map(name => "{name.name}"))
+}
+
+// The model has no planner. It makes the calls that the command says it made.
+fn check_ask(edit expected: Farm, question: Question, within: Int) {
+  outcome = run_command("db ask '{question.text()}' --within {decimal(within)} --script sea")
+  if expected.names().is_empty() {
+    expect outcome == refusal("no turbine has a sensor called power")
+    return
+  }
+
+  output = after_reports(outcome.stdout, expected.advance(expected.tick()))
+  called =
+    output.lines().filter_map(line => Name.from_name((try line.strip_prefix("called "))[..1]))
+  var text = "", cost = 0
+  for name in called {
+    expect not is_precise(question.answers(expected.known()), within)
+    expect called.count(each => each == name) == 1
+    (price, told) = expected.call(name)
+    cost += price
+    text.add(told)
+  }
+
+  text.add(printed_bounds(expected, question))
+  text.add("cost: {cost} for {called.size.with_noun("call", "calls")}\nprecision: ")
+  answers = question.answers(expected.known())
+  printed = without_exact_ends(output)
+  if is_precise(answers, within) {
+    expect (outcome.exit_code, printed) == (0, "{text}met\n")
+  } else {
+    missing = called.filter(name => expected.link(name) is :down).map(name => name.name)
+    expect outcome.exit_code == 3 and not missing.is_empty()
+    expect printed.starts_with("{text}NOT met, because {missing.join(", ")} couldn't be reached")
+  }
+
+  // Turbines that are up honor their bounds, and so does one that has just answered.
+  is_honest = expected.names().all(name => {
+    expected.link(name) is :up or (expected.link(name) is :silent and called.has(name))
+  })
+
+  if is_honest { expect answers.has(question.answers(expected.real())[0]) }
 }

@@ -30,6 +30,15 @@ pub fn Question.query(self) -> Query {
   Query { aggregate: @aggregate, sensor: "power", conditions }
 }
 
+pub fn Question.text(self) -> Text {
+  conditions = @conditions.map(((sensor, comparison, threshold)) => {
+    "{sensor.name} {comparison.symbol} {decimal(threshold)}"
+  })
+
+  filter = if conditions.is_empty() { "" } else { " where {conditions.join(" and ")}" }
+  "{@aggregate.name} power{filter}"
+}
+
 pub fn turbines_of(sketches: [Sketch]) -> List<Turbine> {
   List.filled_by(sketches.size, index => {
     sketch = sketches[index]
@@ -97,4 +106,50 @@ pub fn Question.answers(self, sketches: [Sketch]) -> List<Int?> {
     :max => values.max().map(value => value * parts)
     :avg => if values.is_empty() { none } else { some(values.sum() * parts / values.size) }
   })
+}
+
+// The indexes of the turbines that have the maximum, or tie for it, in some state.
+pub fn Question.holders(self, sketches: [Sketch]) -> List<Int> {
+  var holders = List<Int>()
+  if @aggregate is not :max { return holders }
+  for index, sketch in sketches {
+    best = @outcomes(sketch).filter_map(outcome => outcome).max() else continue
+    if sketches.all(other => @outcomes(other).any(outcome => (outcome else best) <= best)) {
+      holders.push(index)
+    }
+  }
+
+  holders
+}
+
+// Writes a small number of thousandths.
+pub fn decimal(thousandths: Int) -> Text {
+  if thousandths == 0 { return "0" }
+  digits = thousandths.abs().zero_pad(3)
+  "{if thousandths < 0 { "-" } else { "" }}0.{digits}".without_trailing_zeros()
+}
+
+pub fn is_precise(answers: [Int?], tolerance: Int) -> Bool {
+  numbers = answers.filter_map(answer => answer)
+  (some(low), some(high)) = (numbers.min(), numbers.max()) else return true
+  not answers.has(none) and high - low <= tolerance * parts
+}
+
+// The lines that give a question's bounds, without any exact ends.
+pub fn Question.printed_bounds(self, sketches: [Sketch], names: [Text]) -> Text {
+  answers = @answers(sketches)
+  numbers = answers.filter_map(answer => answer)
+  (some(low), some(high)) =
+    (numbers.min(), numbers.max()) else return "range: none, since no turbine passes the filter\n"
+
+  var text = "range: {decimal(low.floor_div(parts))}..{decimal(high.ceil_div(parts))}"
+  if answers.has(none) { text.add(", if any turbine passes the filter") }
+  text.add("\nwidth: {decimal((high - low).ceil_div(parts))}\n")
+  holders = @holders(sketches).map(index => names[index])
+  if holders.is_empty() { text } else { "{text}turbine: {holders.join(" or ")}\n" }
+}
+
+pub fn without_exact_ends(text: Str) -> Text {
+  (start, some(rest)) = text.cut_text(" (exactly ") else return text
+  "{start}{rest.cut(')').1 else panic("the bracket is closed")}"
 }
