@@ -1,5 +1,5 @@
 // The difference between two lists of turbines, so that a save need only write that.
-import ./fleet { Fleet, Turbine }
+import ./fleet { Fleet, Turbine, is_in_order }
 
 pub data Changes { put: List<Turbine> = [], removed: List<Text> = [] }
 
@@ -15,7 +15,10 @@ pub fn Changes.between(base: Fleet, current: Fleet) -> Changes {
 
 pub fn Changes.count(self) -> Int { @put.size + @removed.size }
 
-pub fn Changes.apply(self, edit fleet: Fleet) {
+pub fn Changes.applied_to(self, take fleet: Fleet) -> Fleet {
+  proved require is_in_order(@put)
+
   fleet.remove_all(Set.of(@removed))
   fleet.put_all(@put)
+  fleet
 }

@@ -3,7 +3,7 @@ import ./amounts { Range, Value }
 import ./average
 import ./bounds
 import ./estimates { Estimate, Fraction }
-import ./fleet { Cost, Turbine }
+import ./fleet { Cost, Fleet }
 import ./maximum
 import ./planning { Candidate, Round, Tolerance }
 import ./query { Aggregate, Query }
@@ -32,48 +32,48 @@ pub fn Answer.cost(self) -> Int { @calls.sum(call => call.cost) }
 // or a large outage would take a round for every turbine.
 const usual_careful_rounds = 32
 
-// What the turbines tell is recorded in `turbines`.
+// What the turbines tell is recorded in `fleet`.
 pub fn answer(
-  edit turbines: List<Turbine>,
+  edit fleet: Fleet,
   query: Query,
   tolerance: Tolerance,
   careful_rounds: Int = usual_careful_rounds,
 ) -> Answer {
   // The answer is the bounds of what's now stored, which `bounds.estimate` shows to hold the truth.
-  claim result.estimate == bounds.estimate(query, turbines)
+  claim result.estimate == bounds.estimate(query, fleet.turbines)
 
   // The precision is said to be met exactly when it is.
   claim (result.verdict is :met) == is_exact_enough(result.estimate, tolerance)
 
   // Nothing is refreshed when the stored ranges already suffice.
-  claim if is_exact_enough(bounds.estimate(query, old turbines), tolerance) {
+  claim if is_exact_enough(bounds.estimate(query, old fleet.turbines), tolerance) {
     Turbines.call never called and result.calls.is_empty()
   }
 
-  var calls = List<Call>(), is_stuck = List.filled(turbines.size, false)
+  var calls = List<Call>(), is_stuck = List.filled(fleet.turbines.size, false)
   var rounds = 0, patience = 1
   loop {
-    estimate = bounds.estimate(query, turbines)
+    estimate = bounds.estimate(query, fleet.turbines)
     if suffices(estimate, tolerance) { return Answer { estimate, verdict: :met, calls } }
 
-    candidates = List.filled_by(turbines.size, index => {
-      turbine = turbines[index]
+    candidates = List.filled_by(fleet.turbines.size, index => {
+      turbine = fleet.turbines[index]
       Candidate { term: term_of(query, turbine), cost: turbine.cost, is_stuck: is_stuck[index] }
     })
 
     least_width = least_width_of(query.aggregate, candidates)
-    if rounds >= careful_rounds { patience = min(patience * 2, turbines.size) }
+    if rounds >= careful_rounds { patience = min(patience * 2, fleet.turbines.size) }
     calls_before = calls.size
-    spec turbines_before = turbines
+    spec fleet_before = fleet
     if least_width.is_at_most(tolerance) {
       narrow(query.aggregate, Round { candidates, tolerance, patience }, index => {
         invariant calls.size > calls_before
-          or (calls.size == calls_before and identical(turbines, turbines_before))
+          or (calls.size == calls_before and identical(fleet, fleet_before))
 
-        call = refresh(edit turbines[index])
+        call = refresh(edit fleet, index)
         is_stuck[index] = not call.is_answered
         calls.push(call)
-        if is_stuck[index] { none } else { term_of(query, turbines[index]) }
+        if is_stuck[index] { none } else { term_of(query, fleet.turbines[index]) }
       })
     }
 
@@ -110,22 +110,26 @@ fn narrow(aggregate: Aggregate, round: Round, call: fn(Size) -> Term?) {
   }
 }
 
-fn refresh(edit turbine: Turbine) -> Call {
-  claim result.turbine == old turbine.name and result.cost == old turbine.cost
+fn refresh(edit fleet: Fleet, index: Size) -> Call {
+  require index < fleet.turbines.size
+
+  spec before = old fleet.turbines[index]
+  claim result.turbine == before.name and result.cost == before.cost
   claim Turbines.call.calls.map(each => each.args.turbine) == [result.turbine]
 
+  turbine = fleet.turbines[index]
   var call = Call { turbine: turbine.name, cost: turbine.cost, is_answered: false }
   :answered(values) = Turbines.call(turbine.name) else return call
 
   // A reply that leaves out a sensor is no use, since the turbine can't be asked again.
   if not turbine.readings.all((sensor, _) => values.has(sensor)) { return call }
   call.is_answered = true
-  for sensor, edit reading in turbine.readings {
+  for sensor, reading in turbine.readings {
     value = values.get(sensor) else panic("the reply has every sensor")
     known = reading.known()
     if not known.has(value) { call.breaches.push(Breach { sensor, value, bounds: known }) }
-    reading.record(value)
   }
 
+  fleet.record_reply(index, values)
   call
 }

@@ -1,4 +1,5 @@
 import arrays
+import ./fleet { Turbine }
 import ./fleet_file
 import ./model { Question, Sketch, Sketches, Small, is_precise, parts, turbines_of }
 
@@ -87,8 +88,8 @@ fn check_rules(case: Case) {
     }
   }
 
-  before = copy turbines
-  found = answer(edit turbines, question.query(), tolerance, careful_rounds)
+  var fleet = Fleet(turbines: turbines)
+  found = answer(edit fleet, question.query(), tolerance, careful_rounds)
 
   // Each call was made while the range was still too wide, to a new turbine, and is on the bill,
   // with a warning for each broken bound.
@@ -98,7 +99,7 @@ fn check_rules(case: Case) {
   for call in found.calls {
     expect not is_precise(question.answers(known), tolerance)
     expect called.count(name => name == call.turbine) == 1
-    index = before.find_where(each => each.name == call.turbine) else panic("it's in the fleet")
+    index = turbines.find_where(each => each.name == call.turbine) else panic("it's in the fleet")
     expect call.is_answered == not quirks[index].is_down
     broken = if call.is_answered { broken_sensors(known[index], real[index]) } else { [] }
     expect call.breaches.map(breach => breach.sensor) == broken
@@ -110,12 +111,12 @@ fn check_rules(case: Case) {
   expect (found.verdict is :met) == is_precise(question.answers(known), tolerance)
 
   // Each reply is stored with its own turbine, and the others are as they were.
-  for index, turbine in turbines {
+  for index, turbine in fleet.turbines {
     if called.has(turbine.name) and not quirks[index].is_down {
       values = values_of(real[index])
       expect turbine.readings.all((sensor, reading) => reading.exact == values.get(sensor))
     } else {
-      expect turbine == before[index]
+      expect turbine == turbines[index]
     }
   }
 
@@ -168,8 +169,8 @@ test "every rule holds with values told earlier, and turbines that break their b
 // Returns the names that were called. `truth` is a fleet file of the turbines that are online.
 fn calls_for(question: Str, tolerance: Int, fleet: Str, truth: Str) -> Text {
   for turbine in fleet_file.parse(truth) { put_online(turbine) }
-  var turbines = fleet_file.parse(fleet)
-  found = answer(edit turbines, Query.parse(question), tolerance * 1000)
+  var stored = Fleet(turbines: fleet_file.parse(fleet))
+  found = answer(edit stored, Query.parse(question), tolerance * 1000)
   names = found.calls.map(call => call.turbine).join(" ")
   if found.verdict is :met { names } else { "{names}, in vain" }
 }

@@ -2,12 +2,16 @@
 //
 //     A1 cost=3 power=3800..4200 bearing=61..67
 import ./amounts { Range }
-import ./fleet { Cost, Fleet, Reading, Turbine }
+import ./fleet { Cost, Fleet, Reading, Turbine, has_distinct_names }
 import ./lines { refuse }
 
 pub fn parse(text: Str) -> List<Turbine> {
+  claim if succeeds { has_distinct_names(result) }
+
   var turbines = List<Turbine>(), names = Set<Text>()
   lines.each_line(text, words => {
+    invariant has_distinct_names(turbines) and every each in turbines { names.has(each.name) }
+
     turbine = parse_turbine(words)
     if names.has(turbine.name) { refuse("{turbine.name} is listed twice") }
     names.add(turbine.name)

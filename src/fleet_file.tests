@@ -5,7 +5,7 @@ fn mistake_in(text: Str) -> Text {
 
 test "comments, blank lines, tabs and CR LF are allowed" {
   turbines = parse("\u{feff}# north\r\n\r\nA1\tcost=3  power=1..2.50 pitch=-4..-4 # new\r\n")
-  expect format(Fleet { turbines }) == "# at tick 0\nA1 cost=3 power=1..2.5 pitch=-4..-4\n"
+  expect format(Fleet(turbines: turbines)) == "# at tick 0\nA1 cost=3 power=1..2.5 pitch=-4..-4\n"
 }
 
 expect mistake_in("\nA1 cost=3") == "line 2: expected TURBINE cost=N SENSOR=LOW..HIGH ..."

@@ -1,7 +1,7 @@
 import ./fleet_file
 
 fn farm() -> Fleet {
-  Fleet { turbines: fleet_file.parse("A cost=1 p=0..1\nB cost=1 p=0..1 w=0..1") }
+  Fleet(turbines: fleet_file.parse("A cost=1 p=0..1\nB cost=1 p=0..1 w=0..1"))
 }
 
 fn mistake_in(text: Str) -> Text {

@@ -50,15 +50,16 @@ fn Sea.apply(edit self, name: Str, event: Event) {
 }
 
 fn Sea.send_reports(self, edit fleet: Fleet, index: Size, tick: Tick, edit reports: List<Report>) {
-  is_current = tick == fleet.now
-  edit turbine = fleet.turbines[index]
-  machine = @machines.get(turbine.name) else panic("its event has been applied")
+  machine = @machines.get(fleet.turbines[index].name) else panic("its event has been applied")
   if not machine.link.sends_reports { return }
   for sensor, value in machine.values {
-    edit reading = turbine.readings.get(sensor) else panic("the script was checked")
-    if reading.agreed.has(value) { continue }
-    reading.record(value)
-    if not is_current { reading.exact = none }
-    reports.push(Report { tick, turbine: turbine.name, sensor, value, agreed: reading.agreed })
+    if agreed_range(fleet, index, sensor).has(value) { continue }
+    fleet.record_report(index, sensor, value, tick)
+    agreed = agreed_range(fleet, index, sensor)
+    reports.push(Report { tick, turbine: fleet.turbines[index].name, sensor, value, agreed })
   }
+}
+
+fn agreed_range(fleet: Fleet, index: Size, sensor: Str) -> Range {
+  fleet.turbines[index].readings.get(sensor)?.agreed else panic("the script was checked")
 }

@@ -14,7 +14,7 @@ fn script_of(moves: [Move]) -> Text {
 }
 
 fn farm() -> Fleet {
-  Fleet { turbines: fleet_file.parse("A cost=1 p=0..2\nB cost=1 p=0..3") }
+  Fleet(turbines: fleet_file.parse("A cost=1 p=0..2\nB cost=1 p=0..3"))
 }
 
 test "what's stored holds the real values, whether time passes in steps or at once" (

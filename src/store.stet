@@ -10,7 +10,7 @@ import bytes { Bytes }
 import crc
 import io
 import ./changes { Changes }
-import ./fleet { Fleet, Tick, Turbine }
+import ./fleet { Fleet, Tick, Turbine, check_order, is_in_order }
 
 pub type Problem = no_database | damaged(file: Text)
 
@@ -33,7 +33,7 @@ const turbines_per_change = 8
 pub fn read(folder: Path) -> Fleet {
   _lock = lock(folder, shared: true)
   head = read_head(folder) else fail Problem.no_database
-  head.applied_to(read_base(folder, head))
+  head.changes.applied_to(read_base(folder, head))
 }
 
 // Saves what `work` does to the fleet, or nothing if it fails. Other commands wait meanwhile.
@@ -48,7 +48,7 @@ pub fn change<R, E>(
   if found is none and not may_create { fail Problem.no_database }
   var head = found else Head {}
   base = read_base(folder, head)
-  var fleet = head.applied_to(base)
+  var fleet = head.changes.applied_to(base)
   outcome = work(edit fleet)
 
   head = Head { now: fleet.now, base: head.base, changes: Changes.between(base, fleet) }
@@ -65,11 +65,6 @@ pub fn change<R, E>(
   outcome
 }
 
-fn Head.applied_to(self, take base: Fleet) -> Fleet {
-  @changes.apply(edit base)
-  Fleet { now: @now, turbines: base.turbines }
-}
-
 fn lock(folder: Path, shared: Bool) -> io.Lock {
   io.lock("{folder}/", shared: shared) catch io.Error { reason: :missing, .. } {
     fail Problem.no_database
@@ -78,17 +73,21 @@ fn lock(folder: Path, shared: Bool) -> io.Lock {
 
 // Returns none if the folder has no database.
 fn read_head(folder: Path) -> Head? {
+  claim if succeeds and result is some(head) { is_in_order(head.changes.put) }
+
   file = io.read("{folder}/head") catch io.Error { reason: :missing, .. } {
     if base_names(folder).is_empty() { return none }
     fail Problem.damaged("head")
   }
 
   head = decode<Head>(file) else fail Problem.damaged("head")
+  if not check_order(head.changes.put) { fail Problem.damaged("head") }
   head
 }
 
+// Returns the base's turbines, with the head's clock.
 fn read_base(folder: Path, head: Head) -> Fleet {
-  id = head.base else return Fleet {}
+  id = head.base else return Fleet(head.now)
   name = id.file_name()
   file = io.read("{folder}/{name}") catch io.Error { reason: :missing, .. } {
     fail Problem.damaged(name)
@@ -96,7 +95,8 @@ fn read_base(folder: Path, head: Head) -> Fleet {
 
   if crc.crc64(0, file) != id.checksum { fail Problem.damaged(name) }
   base = decode<Base>(file) else fail Problem.damaged(name)
-  Fleet { turbines: base.turbines }
+  if not check_order(base.turbines) { fail Problem.damaged(name) }
+  Fleet(head.now, base.turbines)
 }
 
 // Returns the head that would commit it.
