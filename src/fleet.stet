@@ -42,6 +42,14 @@ pub spec fn has_distinct_names(turbines: [Turbine]) -> Bool {
   turbines.all_distinct(turbine => turbine.name)
 }
 
+pub spec fn lists(turbines: [Turbine], turbine: Turbine) -> Bool {
+  any each in turbines { identical(each, turbine) }
+}
+
+pub spec fn has_name(turbines: [Turbine], name: Str) -> Bool {
+  any each in turbines { each.name == name }
+}
+
 // Tests the order of turbines that come from outside.
 pub fn check_order(turbines: [Turbine]) -> Bool {
   claim result == is_in_order(turbines)
@@ -94,6 +102,12 @@ pub fn Fleet.record_reply(edit self, index: Size, values: Map<Text, Value>) {
 // Adds these turbines. Each replaces any that has its name.
 pub fn Fleet.put_all(edit self, take turbines: List<Turbine>) {
   proved require has_distinct_names(turbines)
+  claim @now == old @now
+  claim every turbine: Turbine {
+    lists(@turbines, turbine)
+      == (lists(turbines, turbine)
+        or (lists(old @turbines, turbine) and not has_name(turbines, turbine.name)))
+  }
 
   @remove_all(Set.of(turbines.map(turbine => turbine.name)))
   @turbines.append(turbines)
@@ -102,6 +116,9 @@ pub fn Fleet.put_all(edit self, take turbines: List<Turbine>) {
 
 // Removes the turbines that have these names. Other names are ignored.
 pub fn Fleet.remove_all(edit self, names: Set<Text>) {
+  claim @now == old @now
+  claim identical(@turbines, (old @turbines).filter(turbine => not names.has(turbine.name)))
+
   @turbines.retain(turbine => not names.has(turbine.name))
 }
 
