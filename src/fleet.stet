@@ -1,5 +1,6 @@
 // What the shore knows about the turbines.
 import ./amounts { Range, Value }
+import ./truth { State, honors, keeps_agreement }
 
 // What one call to a turbine costs, in whatever unit the operator pays.
 pub type Cost = Int where 0 <= it <= 1_000_000_000
@@ -18,11 +19,17 @@ pub fn Reading.known(self) -> Range {
 
 // Takes in the current value. If that has left the agreed range, the range moves to it.
 pub fn Reading.record(edit self, value: Value) {
-  claim @exact == value and @agreed.low <= value <= @agreed.high
-  claim if (old @agreed).has(value) { @agreed == old @agreed }
+  claim @exact == value and has_followed(@agreed, old @agreed, value)
 
   if not @agreed.has(value) { @agreed = @agreed.centered_on(value) }
   @exact = value
+}
+
+// The range holds the value, is as wide as before, and has moved only if it had to.
+spec fn has_followed(range: Range, before: Range, value: Int) -> Bool {
+  range.low <= value <= range.high
+    and range.high - range.low == before.high - before.low
+    and (range == before or value < before.low or value > before.high)
 }
 
 pub data Turbine { name: Text, cost: Cost, readings: Map<Text, Reading> }
@@ -72,6 +79,19 @@ pub fn Fleet.new(now: Tick = 0, take turbines: List<Turbine> = []) -> Fleet {
 // Once time has passed, a value may be anywhere in its agreed range again.
 pub fn Fleet.move_clock(edit self, to: Tick) {
   require to >= @now
+  claim @now == to
+  claim if to == old @now { identical(self, old self) }
+  claim @turbines.size == old @turbines.size
+  claim if to > old @now {
+    every at, turbine in @turbines { has_only_agreed(turbine, (old @turbines)[at]) }
+  }
+
+  // No value from an earlier tick is taken for a current one.
+  claim every at, turbine in @turbines {
+    every state: State {
+      if to > old @now and keeps_agreement((old @turbines)[at], state) { honors(turbine, state) }
+    }
+  }
 
   if to == @now { return }
   @now = to
@@ -80,9 +100,52 @@ pub fn Fleet.move_clock(edit self, to: Tick) {
   }
 }
 
+// The turbine is as it was before, but with no exact values.
+spec fn has_only_agreed(turbine: Turbine, before: Turbine) -> Bool {
+  turbine.name == before.name and turbine.cost == before.cost and every sensor: Text {
+    turbine.readings.get(sensor)
+      == before.readings.get(sensor).map(each => Reading { agreed: each.agreed })
+  }
+}
+
+// Only the readings of the turbine at `index` differ.
+pub spec fn differs_only_at(fleet: Fleet, before: Fleet, index: Int) -> Bool {
+  fleet.now == before.now
+    and fleet.turbines.size == before.turbines.size
+    and every at, turbine in fleet.turbines {
+      was = before.turbines[at]
+      turbine.name == was.name
+        and turbine.cost == was.cost
+        and (at == index or identical(turbine, was))
+    }
+}
+
+// Each sensor has taken in its own value from `values`, and no sensor has come or gone.
+pub spec fn has_recorded(turbine: Turbine, before: Turbine, values: Map<Text, Value>) -> Bool {
+  every sensor: Text {
+    match (turbine.readings.get(sensor), before.readings.get(sensor)) {
+      (some(reading), some(was)) => values.get(sensor) is some(value)
+        and reading.exact == value
+        and has_followed(reading.agreed, was.agreed, value)
+      (none, none) => true
+      else => false
+    }
+  }
+}
+
 // Takes in what one sensor showed at `tick`. A value from an earlier tick is no longer exact.
 pub fn Fleet.record_report(edit self, index: Size, sensor: Str, value: Value, tick: Tick) {
   require index < @turbines.size, @turbines[index].readings.has(sensor)
+  spec before = old @turbines[index].readings
+  claim differs_only_at(self, old self, index)
+  claim every other: Text {
+    other == sensor or @turbines[index].readings.get(other) == before.get(other)
+  }
+
+  claim @turbines[index].readings.get(sensor) is some(reading)
+    and before.get(sensor) is some(was)
+    and has_followed(reading.agreed, was.agreed, value)
+    and reading.exact == if tick == @now { some(value) } else { none }
 
   is_current = tick == @now
   edit reading = @turbines[index].readings.get(sensor) else panic("it has the sensor")
@@ -93,8 +156,16 @@ pub fn Fleet.record_report(edit self, index: Size, sensor: Str, value: Value, ti
 // Takes in the current values of all a turbine's sensors.
 pub fn Fleet.record_reply(edit self, index: Size, values: Map<Text, Value>) {
   require index < @turbines.size
+  claim differs_only_at(self, old self, index)
+  claim has_recorded(@turbines[index], old @turbines[index], values)
 
-  for sensor, edit reading in @turbines[index].readings {
+  @turbines[index].record_all(values)
+}
+
+fn Turbine.record_all(edit self, values: Map<Text, Value>) {
+  claim @name == old @name and @cost == old @cost and has_recorded(self, old self, values)
+
+  for sensor, edit reading in @readings {
     reading.record(values.get(sensor) else panic("the reply has every sensor"))
   }
 }

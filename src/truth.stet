@@ -21,6 +21,17 @@ pub spec fn honors(turbine: Turbine, state: State) -> Bool {
   }
 }
 
+// The same, going by the agreed ranges alone. This is all that a turbine promises for later ticks.
+pub spec fn keeps_agreement(turbine: Turbine, state: State) -> Bool {
+  every sensor: Text {
+    match (turbine.readings.get(sensor), state.get(sensor)) {
+      (some(reading), some(value)) => reading.agreed.low <= value <= reading.agreed.high
+      (none, none) => true
+      else => false
+    }
+  }
+}
+
 pub spec fn meets(value: Int, condition: Condition) -> Bool {
   match condition.comparison {
     :at_most => value <= condition.threshold
