@@ -1,25 +1,15 @@
 // Answers a question to a tolerance, by rounds of calls to turbines.
-import ./amounts { Range, Value }
 import ./average
 import ./bounds
 import ./estimates { Estimate, Fraction }
-import ./fleet { Cost, Fleet }
+import ./fleet { Fleet }
+import ./ledger { Call, Ledger, Turbines, listed, made }
 import ./maximum
 import ./planning { Candidate, Round, Tolerance }
 import ./query { Aggregate, Query }
 import ./terms { Term, term_of }
 import ./total
 import ./truth { is_exact_enough }
-
-pub port Turbines {
-  // One call brings the current values of all the turbine's sensors.
-  call(turbine: Str) -> answered(Map<Text, Value>) | no_answer
-}
-
-// A value that a call found outside its bounds, which the turbine hadn't reported.
-pub data Breach { sensor: Text, value: Value, bounds: Range }
-
-pub data Call { turbine: Text, cost: Cost, is_answered: Bool, breaches: List<Breach> = [] }
 
 // `least_width` is a width that no further calls could get under.
 pub type Verdict = met | out_of_reach(least_width: Fraction)
@@ -50,37 +40,57 @@ pub fn answer(
     Turbines.call never called and result.calls.is_empty()
   }
 
-  var calls = List<Call>(), is_stuck = List.filled(fleet.turbines.size, false)
-  var rounds = 0, patience = 1
+  // The calls that are listed are those that were made, and no turbine is called twice.
+  claim identical(listed(result.calls), made(Turbines.call.calls))
+  claim Turbines.call.calls.all_distinct(call => call.args.turbine)
+
+  // Each is charged at its turbine's cost, and its reply is stored with that turbine.
+  claim fleet.now == old fleet.now and fleet.turbines.size == old fleet.turbines.size
+  claim every call in result.calls {
+    call.index < fleet.turbines.size
+      and call.explains(fleet.turbines[call.index], (old fleet.turbines)[call.index])
+  }
+
+  // Nothing else changes.
+  claim every index, turbine in fleet.turbines {
+    identical(turbine, (old fleet.turbines)[index])
+      or any call in result.calls { call.index == index }
+  }
+
+  var ledger = Ledger(fleet), rounds = 0, patience = 1
   loop {
+    invariant ledger.accounts_for(fleet, old fleet)
+    invariant identical(listed(ledger.calls), made(Turbines.call.calls))
+
     estimate = bounds.estimate(query, fleet.turbines)
-    if suffices(estimate, tolerance) { return Answer { estimate, verdict: :met, calls } }
+    if suffices(estimate, tolerance) {
+      return Answer { estimate, verdict: :met, calls: ledger.calls }
+    }
 
     candidates = List.filled_by(fleet.turbines.size, index => {
       turbine = fleet.turbines[index]
-      Candidate { term: term_of(query, turbine), cost: turbine.cost, is_stuck: is_stuck[index] }
+      Candidate {
+        term: term_of(query, turbine),
+        cost: turbine.cost,
+        is_stuck: ledger.is_stuck(index),
+      }
     })
 
     least_width = least_width_of(query.aggregate, candidates)
+    if not least_width.is_at_most(tolerance) or not candidates.any(each => each.is_open()) {
+      return Answer { estimate, verdict: :out_of_reach(least_width), calls: ledger.calls }
+    }
+
     if rounds >= careful_rounds { patience = min(patience * 2, fleet.turbines.size) }
-    calls_before = calls.size
-    spec fleet_before = fleet
-    if least_width.is_at_most(tolerance) {
-      narrow(query.aggregate, Round { candidates, tolerance, patience }, index => {
-        invariant calls.size > calls_before
-          or (calls.size == calls_before and identical(fleet, fleet_before))
+    calls_before = ledger.calls.size
+    narrow(query.aggregate, Round { candidates, tolerance, patience }, index => {
+      invariant ledger.accounts_for(fleet, old fleet)
 
-        call = refresh(edit fleet, index)
-        is_stuck[index] = not call.is_answered
-        calls.push(call)
-        if is_stuck[index] { none } else { term_of(query, fleet.turbines[index]) }
-      })
-    }
+      ledger.call_once(edit fleet, index)
+      if ledger.is_stuck(index) { none } else { term_of(query, fleet.turbines[index]) }
+    })
 
-    if calls.size == calls_before {
-      return Answer { estimate, verdict: :out_of_reach(least_width), calls }
-    }
-
+    if ledger.calls.size == calls_before { panic("a planner makes a call whenever one could help") }
     rounds += 1
   }
 }
@@ -108,28 +118,4 @@ fn narrow(aggregate: Aggregate, round: Round, call: fn(Size) -> Term?) {
     :max => maximum.narrow(round, call)
     :avg => average.narrow(round, call)
   }
-}
-
-fn refresh(edit fleet: Fleet, index: Size) -> Call {
-  require index < fleet.turbines.size
-
-  spec before = old fleet.turbines[index]
-  claim result.turbine == before.name and result.cost == before.cost
-  claim Turbines.call.calls.map(each => each.args.turbine) == [result.turbine]
-
-  turbine = fleet.turbines[index]
-  var call = Call { turbine: turbine.name, cost: turbine.cost, is_answered: false }
-  :answered(values) = Turbines.call(turbine.name) else return call
-
-  // A reply that leaves out a sensor is no use, since the turbine can't be asked again.
-  if not turbine.readings.all((sensor, _) => values.has(sensor)) { return call }
-  call.is_answered = true
-  for sensor, reading in turbine.readings {
-    value = values.get(sensor) else panic("the reply has every sensor")
-    known = reading.known()
-    if not known.has(value) { call.breaches.push(Breach { sensor, value, bounds: known }) }
-  }
-
-  fleet.record_reply(index, values)
-  call
 }

@@ -1,4 +1,5 @@
 import arrays
+import ./amounts { Value }
 import ./fleet { Turbine }
 import ./fleet_file
 import ./model { Question, Sketch, Sketches, Small, is_precise, parts, turbines_of }

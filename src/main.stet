@@ -5,15 +5,19 @@ import system
 import ./amounts
 import ./bounds
 import ./display
-import ./executor { Turbines }
+import ./executor
 import ./fleet { Fleet, Tick }
 import ./fleet_file
+import ./ledger { Turbines }
 import ./lines { Mistake, refuse }
 import ./planning { Tolerance }
 import ./query { Query }
 import ./script { Event }
 import ./sea
 import ./store
+
+// Only a question calls turbines, so there's no call that's left off a bill.
+claim never uses Turbines.call except [executor.answer]
 
 // Answers questions about turbines from stored ranges, and calls only as many as it needs to.
 data Options {
@@ -97,6 +101,8 @@ fn parse_tolerance(text: Str) -> Tolerance {
 const precision_not_met: u8 = 3
 
 fn ask(database: Path, query: Query, tolerance: Tolerance, script_file: Path) -> u8 {
+  claim executor.answer.calls.size <= 1
+
   script_text = io.read_text(script_file)
   (output, verdict) = store.change(database, fleet => {
     query.check_sensors(fleet)

@@ -1,7 +1,7 @@
 // The scripted turbines, and the reports that they send as time passes.
 import ./amounts { Range, Value }
-import ./executor { Turbines }
 import ./fleet { Fleet, Tick }
+import ./ledger { Turbines }
 import ./script { Event, Link }
 
 // `values` is empty until the script first gives some.
