@@ -6,14 +6,13 @@ import ./maximum
 import ./query { Query }
 import ./terms { term_of }
 import ./total
-import ./truth { State, contribution, covers, honors }
+import ./truth { State, all_honor, contribution, covers }
 
 // Returns none if there's no answer, because it's a maximum or an average of no turbines.
 pub fn estimate(query: Query, turbines: [Turbine]) -> Estimate? {
   // Whatever the turbines' real values are, if they're within their bounds, so is the answer.
   claim every states: List<State> {
-    if states.size == turbines.size
-        and (every i in 0..states.size { honors(turbines[i], states[i]) }) {
+    if all_honor(turbines, states) {
       covers(result, query.aggregate, states.map(state => contribution(query, state)))
     }
   }

@@ -3,13 +3,13 @@ import ./average
 import ./bounds
 import ./estimates { Estimate, Fraction }
 import ./fleet { Fleet }
-import ./ledger { Call, Ledger, Turbines, listed, made }
+import ./ledger { Call, Ledger, Turbines, are_truthful, listed, made }
 import ./maximum
 import ./planning { Candidate, Round, Tolerance }
 import ./query { Aggregate, Query }
 import ./terms { Term, term_of }
 import ./total
-import ./truth { is_exact_enough }
+import ./truth { State, all_honor, contribution, covers, is_exact_enough }
 
 // `least_width` is a width that no further calls could get under.
 pub type Verdict = met | out_of_reach(least_width: Fraction)
@@ -29,8 +29,21 @@ pub fn answer(
   tolerance: Tolerance,
   careful_rounds: Int = usual_careful_rounds,
 ) -> Answer {
-  // The answer is the bounds of what's now stored, which `bounds.estimate` shows to hold the truth.
+  // The answer is the bounds of what's now stored.
   claim result.estimate == bounds.estimate(query, fleet.turbines)
+
+  // If the turbines were within their bounds and told the truth, then they're within what's now
+  // stored, and the true answer is inside the range.
+  claim every states: List<State> {
+    if all_honor(old fleet.turbines, states) and are_truthful(result.calls, states) {
+      all_honor(fleet.turbines, states)
+        and covers(
+          result.estimate,
+          query.aggregate,
+          states.map(state => contribution(query, state)),
+        )
+    }
+  }
 
   // The precision is said to be met exactly when it is.
   claim (result.verdict is :met) == is_exact_enough(result.estimate, tolerance)
@@ -62,6 +75,7 @@ pub fn answer(
     invariant ledger.accounts_for(fleet, old fleet)
     invariant identical(listed(ledger.calls), made(Turbines.call.calls))
 
+    proof ledger.keeps_truth(fleet, old fleet)
     estimate = bounds.estimate(query, fleet.turbines)
     if suffices(estimate, tolerance) {
       return Answer { estimate, verdict: :met, calls: ledger.calls }

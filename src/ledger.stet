@@ -1,6 +1,7 @@
 // The calls to turbines, and the account of those that one question has made.
 import ./amounts { Range, Value }
 import ./fleet { Cost, Fleet, Turbine, differs_only_at, has_recorded }
+import ./truth { State, all_honor }
 
 pub port Turbines {
   // One call brings the current values of all the turbine's sensors.
@@ -111,4 +112,20 @@ pub spec fn Ledger.accounts_for(self, fleet: Fleet, start: Fleet) -> Bool {
         none => identical(turbine, start.turbines[index])
       }
     }
+}
+
+// Each turbine that replied told its real values.
+pub spec fn are_truthful(calls: [Call], states: [State]) -> Bool {
+  every call in calls {
+    if call.reply is :answered(values) { states.get(call.index) == values }
+  }
+}
+
+pub proof fn Ledger.keeps_truth(self, fleet: Fleet, start: Fleet) {
+  require @accounts_for(fleet, start)
+  claim every states: List<State> {
+    if all_honor(start.turbines, states) and are_truthful(@calls, states) {
+      all_honor(fleet.turbines, states)
+    }
+  }
 }

@@ -21,7 +21,11 @@ pub spec fn honors(turbine: Turbine, state: State) -> Bool {
   }
 }
 
-// The same, going by the agreed ranges alone. This is all that a turbine promises for later ticks.
+pub spec fn all_honor(turbines: [Turbine], states: [State]) -> Bool {
+  states.size == turbines.size and every i in 0..states.size { honors(turbines[i], states[i]) }
+}
+
+// Like `honors`, but going by the agreed ranges alone. They're all that holds at a later tick.
 pub spec fn keeps_agreement(turbine: Turbine, state: State) -> Bool {
   every sensor: Text {
     match (turbine.readings.get(sensor), state.get(sensor)) {
