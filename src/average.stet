@@ -2,15 +2,17 @@
 import ./amounts { Value, max_value }
 import ./estimates { Estimate, Fraction }
 import ./knapsack { Offer }
-import ./planning { Candidate, Round, Tolerance }
+import ./planning { Candidate, Round, Tolerance, may_follow }
 import ./terms { Term, all_admit }
-import ./truth { count_of, covers, sum_of }
+import ./truth { count_of, covers, is_inside, is_no_better, sum_of }
 
 // Returns none if no turbine can pass the filter.
 pub fn estimate(terms: [Term]) -> Estimate? {
   claim every values: List<Value?> {
     if all_admit(terms, values) { covers(result, :avg, values) }
   }
+
+  claim terms.any(term => term is :sure(_)) == (result is some(found) and not found.may_be_empty)
 
   if terms.all(term => term is :excluded) { return none }
   mirrored = terms.map(term => term.negated())
@@ -74,8 +76,18 @@ fn pooled_value(term: Term, guess: Fraction) -> Int? {
 
 // A stuck turbine that's sure to pass keeps its width, shared among at most all that may pass.
 pub fn least_width(candidates: [Candidate]) -> Fraction {
+  claim every later: List<Term> {
+    if may_follow(later, candidates) { is_no_better(estimate(later), result) }
+  } by {
+    stuck_width_stays(candidates, later)
+    if estimate(later) is some(found) { is_as_wide_as_sure_terms(later, found, result) }
+  }
+
   var total: i128 = 0, count = 0
-  for candidate in candidates {
+  for at, candidate in candidates {
+    invariant total == candidates[..at].sum(each => stuck_width(each))
+    invariant count == candidates[..at].count(each => each.term is not :excluded)
+
     if candidate.term is not :excluded { count += 1 }
     if candidate.is_stuck and candidate.term is :sure(range) { total += range.high - range.low }
   }
@@ -192,4 +204,57 @@ spec fn negated(values: [Value?]) -> [Value?] {
   claim sum_of(result) == -sum_of(values) and count_of(result) == count_of(values)
 
   values.map(value => if value is some(number) { some(Value(-number)) } else { none })
+}
+
+spec fn sure_width(term: Term) -> Int {
+  if term is :sure(range) { range.high - range.low } else { 0 }
+}
+
+spec fn stuck_width(candidate: Candidate) -> Int {
+  if candidate.is_stuck { sure_width(candidate.term) } else { 0 }
+}
+
+proof fn stuck_width_stays(candidates: [Candidate], later: [Term]) {
+  require may_follow(later, candidates)
+  claim 0 <= candidates.sum(each => stuck_width(each)) <= later.sum(term => sure_width(term))
+  claim later.count(term => term is :sure(_))
+    <= candidates.count(each => each.term is not :excluded)
+  claim later.any(term => term is :sure(_)) or later.sum(term => sure_width(term)) == 0
+}
+
+// The sure turbines could all be at their low ends or all at their high ends, with the rest left
+// out.
+spec fn sure_ends(terms: [Term], is_high: Bool) -> [Value?] {
+  claim all_admit(terms, result) and count_of(result) == terms.count(term => term is :sure(_))
+
+  terms.map(term => if term is :sure(range) {
+    some(if is_high { range.high } else { range.low })
+  } else {
+    none
+  })
+}
+
+proof fn is_as_wide_as_sure_terms(terms: [Term], found: Estimate, least: Fraction) {
+  require covers(found, :avg, sure_ends(terms, false)), covers(found, :avg, sure_ends(terms, true))
+  require 0 <= least.total <= terms.sum(term => sure_width(term))
+  require terms.count(term => term is :sure(_)) <= least.count
+  claim is_no_better(found, least)
+
+  (lows, highs) = (sure_ends(terms, false), sure_ends(terms, true))
+  prove sum_of(highs) - sum_of(lows) == terms.sum(term => sure_width(term))
+  if count_of(lows) > 0 {
+    prove is_inside(sum_of(lows), count_of(lows), found)
+      and is_inside(sum_of(highs), count_of(lows), found)
+    spread_is_inside(sum_of(lows), sum_of(highs), count_of(lows), found, least)
+  }
+}
+
+proof fn spread_is_inside(low: Int, high: Int, count: Int, found: Estimate, least: Fraction) {
+  require is_inside(low, count, found), is_inside(high, count, found)
+  require 0 < count <= least.count, 0 <= least.total <= high - low
+  claim is_no_better(found, least)
+
+  width = found.high.total * found.low.count - found.low.total * found.high.count
+  prove width * count >= (high - low) * found.high.count * found.low.count
+  prove width >= 0
 }

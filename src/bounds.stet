@@ -3,8 +3,8 @@ import ./average
 import ./estimates { Estimate }
 import ./fleet { Turbine }
 import ./maximum
-import ./query { Query }
-import ./terms { term_of }
+import ./query { Aggregate, Query }
+import ./terms { Term, term_of }
 import ./total
 import ./truth { State, all_honor, contribution, covers }
 
@@ -17,8 +17,11 @@ pub fn estimate(query: Query, turbines: [Turbine]) -> Estimate? {
     }
   }
 
-  terms = turbines.map(turbine => term_of(query, turbine))
-  match query.aggregate {
+  of_terms(query.aggregate, turbines.map(turbine => term_of(query, turbine)))
+}
+
+pub fn of_terms(aggregate: Aggregate, terms: [Term]) -> Estimate? {
+  match aggregate {
     :sum => total.estimate(terms)
     :max => maximum.estimate(terms)
     :avg => average.estimate(terms)

@@ -2,14 +2,14 @@
 import ./average
 import ./bounds
 import ./estimates { Estimate, Fraction }
-import ./fleet { Fleet }
+import ./fleet { Fleet, Turbine, has_recorded }
 import ./ledger { Call, Ledger, Turbines, are_truthful, listed, made }
 import ./maximum
-import ./planning { Candidate, Round, Tolerance }
+import ./planning { Candidate, Round, Tolerance, may_follow }
 import ./query { Aggregate, Query }
 import ./terms { Term, term_of }
 import ./total
-import ./truth { State, all_honor, contribution, covers, is_exact_enough }
+import ./truth { State, all_honor, contribution, covers, honors, is_exact_enough, is_no_better }
 
 // `least_width` is a width that no further calls could get under.
 pub type Verdict = met | out_of_reach(least_width: Fraction)
@@ -48,6 +48,20 @@ pub fn answer(
   // The precision is said to be met exactly when it is.
   claim (result.verdict is :met) == is_exact_enough(result.estimate, tolerance)
 
+  // If it isn't met, then calling any or all of the other turbines wouldn't have met it, nor any
+  // tolerance below the least width, whatever values within their bounds they had told.
+  claim if result.verdict is :out_of_reach(least_width) {
+    every later: List<Turbine> {
+      every states: List<State> {
+        if bounds.estimate(query, later) returns found {
+          if may_learn(later, fleet.turbines, states, result.calls) {
+            not is_exact_enough(found, tolerance) and is_no_better(found, least_width)
+          }
+        }
+      }
+    }
+  }
+
   // Nothing is refreshed when the stored ranges already suffice.
   claim if is_exact_enough(bounds.estimate(query, old fleet.turbines), tolerance) {
     Turbines.call never called and result.calls.is_empty()
@@ -81,17 +95,9 @@ pub fn answer(
       return Answer { estimate, verdict: :met, calls: ledger.calls }
     }
 
-    candidates = List.filled_by(fleet.turbines.size, index => {
-      turbine = fleet.turbines[index]
-      Candidate {
-        term: term_of(query, turbine),
-        cost: turbine.cost,
-        is_stuck: ledger.is_stuck(index),
-      }
-    })
-
-    least_width = least_width_of(query.aggregate, candidates)
-    if not least_width.is_at_most(tolerance) or not candidates.any(each => each.is_open()) {
+    candidates = candidates_of(query, fleet.turbines, ledger)
+    if reason_to_give_up(query.aggregate, candidates, tolerance) is some(least_width) {
+      proof later_terms_follow(query, fleet, ledger, old fleet, candidates)
       return Answer { estimate, verdict: :out_of_reach(least_width), calls: ledger.calls }
     }
 
@@ -117,10 +123,56 @@ fn suffices(found: Estimate?, tolerance: Tolerance) -> Bool {
   not estimate.may_be_empty and estimate.width().is_at_most(tolerance)
 }
 
+fn candidates_of(query: Query, turbines: [Turbine], ledger: Ledger) -> List<Candidate> {
+  proved require ledger.call_of.size == turbines.size
+  claim describes(result, query, turbines, ledger)
+
+  List.filled_by(turbines.size, index => {
+    turbine = turbines[index]
+    Candidate {
+      term: term_of(query, turbine),
+      cost: turbine.cost,
+      is_stuck: ledger.is_stuck(index),
+    }
+  })
+}
+
+// Returns the least width if no more calls could meet the tolerance, which isn't met now.
+fn reason_to_give_up(
+  aggregate: Aggregate,
+  candidates: [Candidate],
+  tolerance: Tolerance,
+) -> Fraction? {
+  proved require not is_exact_enough(
+    bounds.of_terms(aggregate, candidates.map(each => each.term)),
+    tolerance,
+  )
+  claim every later: List<Term> {
+    if bounds.of_terms(aggregate, later) returns found {
+      if result is some(least_width) and may_follow(later, candidates) {
+        not is_exact_enough(found, tolerance) and is_no_better(found, least_width)
+      }
+    }
+  } by {
+    if not candidates.any(each => each.is_open()) {
+      prove later == candidates.map(each => each.term)
+    }
+  }
+
+  least_width = least_width_of(aggregate, candidates)
+  proof least_width_rules_out(least_width, tolerance)
+  may_help = least_width.is_at_most(tolerance) and candidates.any(each => each.is_open())
+  if may_help { none } else { least_width }
+}
+
 fn least_width_of(aggregate: Aggregate, candidates: [Candidate]) -> Fraction {
+  claim every later: List<Term> {
+    if may_follow(later, candidates) { is_no_better(bounds.of_terms(aggregate, later), result) }
+  }
+
   match aggregate {
     :sum => Fraction { total: total.least_width(candidates) }
-    :max => Fraction { total: maximum.least_width(candidates) }
+    :max => maximum.least_width(candidates)
     :avg => average.least_width(candidates)
   }
 }
@@ -131,5 +183,56 @@ fn narrow(aggregate: Aggregate, round: Round, call: fn(Size) -> Term?) {
     :sum => total.narrow(round, call)
     :max => maximum.narrow(round, call)
     :avg => average.narrow(round, call)
+  }
+}
+
+// Whether more calls could turn `turbines` into `later`. Each turbine is as it was, or else it has
+// told values that are within its bounds, and isn't one that failed to answer.
+spec fn may_learn(later: [Turbine], turbines: [Turbine], states: [State], calls: [Call]) -> Bool {
+  later.size == turbines.size and states.size == turbines.size and every i in 0..later.size {
+    identical(later[i], turbines[i])
+      or (honors(turbines[i], states[i])
+        and has_recorded(later[i], turbines[i], states[i])
+        and every call in calls { call.index != i or call.is_answered })
+  }
+}
+
+spec fn describes(
+  candidates: [Candidate],
+  query: Query,
+  turbines: [Turbine],
+  ledger: Ledger,
+) -> Bool {
+  candidates.size == turbines.size
+    and ledger.call_of.size == turbines.size
+    and every i, candidate in candidates {
+      candidate.term == term_of(query, turbines[i])
+        and candidate.is_stuck
+          == (ledger.call_of[i] is some(at) and ledger.calls.get(at)?.is_answered == false)
+    }
+}
+
+proof fn later_terms_follow(
+  query: Query,
+  fleet: Fleet,
+  ledger: Ledger,
+  start: Fleet,
+  candidates: [Candidate],
+) {
+  require ledger.accounts_for(fleet, start), describes(candidates, query, fleet.turbines, ledger)
+  claim every later: List<Turbine> {
+    every states: List<State> {
+      if may_learn(later, fleet.turbines, states, ledger.calls) {
+        may_follow(later.map(turbine => term_of(query, turbine)), candidates)
+      }
+    }
+  }
+}
+
+proof fn least_width_rules_out(least: Fraction, tolerance: Tolerance) {
+  claim every found: Estimate? {
+    if least.total > tolerance * least.count and is_no_better(found, least) {
+      not is_exact_enough(found, tolerance)
+    }
   }
 }

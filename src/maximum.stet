@@ -2,14 +2,25 @@
 import ./amounts { Value }
 import ./estimates { Estimate, Fraction }
 import ./fleet { Cost }
-import ./planning { Candidate, Round }
+import ./planning { Candidate, Round, may_follow }
 import ./terms { Term, all_admit }
-import ./truth { covers }
+import ./truth { covers, is_no_better }
 
 // Returns none if no turbine can pass the filter.
 pub fn estimate(terms: [Term]) -> Estimate? {
   claim every values: List<Value?> {
     if all_admit(terms, values) { covers(result, :max, values) }
+  }
+
+  claim every term in terms {
+    if term.range() is some(range) {
+      result is some(found) and found.high.count == 1 and range.high <= found.high.total
+    }
+  }
+
+  claim if result is some(found) and not found.may_be_empty {
+    found.low.count == 1
+      and any term in terms { term is :sure(range) and range.low == found.low.total }
   }
 
   high = try terms.filter_map(term => term.range()?.high).max()
@@ -26,20 +37,20 @@ pub fn estimate(terms: [Term]) -> Estimate? {
 
 // The top can't come down below a stuck turbine's, nor the bottom go up above what the others
 // allow.
-pub fn least_width(candidates: [Candidate]) -> Int {
-  top = stuck_high(candidates) else return 0
-  bottom = candidates
-      .filter_map(candidate => {
-        if candidate.is_open() {
-          candidate.term.range()?.high
-        } else {
-          candidate.term.sure_range()?.low
-        }
-      })
-      .max()
-    else return 0
+pub fn least_width(candidates: [Candidate]) -> Fraction {
+  claim every later: List<Term> {
+    if may_follow(later, candidates) { is_no_better(estimate(later), result) }
+  }
 
-  max(top - bottom, 0)
+  top = stuck_high(candidates) else return Fraction { total: 0 }
+  bottom = candidates.filter_map(candidate => best_low(candidate)).max()
+    else return Fraction { total: 0 }
+  Fraction { total: max(top - bottom, 0) }
+}
+
+// The most that this turbine could raise the bottom of the range to.
+fn best_low(candidate: Candidate) -> Value? {
+  if candidate.is_open() { candidate.term.range()?.high } else { candidate.term.sure_range()?.low }
 }
 
 fn stuck_high(candidates: [Candidate]) -> Value? {

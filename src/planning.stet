@@ -22,5 +22,14 @@ pub fn Candidate.is_open(self) -> Bool {
   }
 }
 
+// Whether more calls could lead to these terms. Each is as it is now, unless its turbine isn't
+// stuck, and has told a value that it admitted.
+pub spec fn may_follow(later: [Term], candidates: [Candidate]) -> Bool {
+  later.size == candidates.size and every i in 0..later.size {
+    later[i] == candidates[i].term
+      or (not candidates[i].is_stuck and candidates[i].term.may_settle_as(later[i]))
+  }
+}
+
 // `patience` is how many outcomes that the plan didn't foresee end the round, for a new plan.
 pub data Round { candidates: List<Candidate>, tolerance: Tolerance, patience: Int }

@@ -2,7 +2,7 @@
 import ./amounts { Range, Value }
 import ./fleet { Turbine }
 import ./query { Condition, Query }
-import ./truth { State, contribution, honors, meets }
+import ./truth { State, contribution, honors, is_exact, meets }
 
 // Whether the turbine passes the filter, and where its value lies if it does.
 pub type Term = excluded | maybe(Range) | sure(Range)
@@ -13,6 +13,15 @@ pub spec fn Term.admits(self, value: Value?) -> Bool {
     :excluded => value is none
     :maybe(range) => if value is some(v) { range.low <= v <= range.high } else { true }
     :sure(range) => value is some(v) and range.low <= v <= range.high
+  }
+}
+
+// Whether this could become `later` once the turbine's values are known exactly.
+pub spec fn Term.may_settle_as(self, later: Term) -> Bool {
+  match later {
+    :excluded => @admits(none)
+    :maybe(_) => false
+    :sure(range) => range.low == range.high and @admits(range.low)
   }
 }
 
@@ -42,6 +51,10 @@ pub fn Term.negated(self) -> Term {
 pub fn term_of(query: Query, turbine: Turbine) -> Term {
   claim every state: State {
     if honors(turbine, state) { result.admits(contribution(query, state)) }
+  }
+
+  claim if is_exact(turbine) {
+    result is :excluded or (result is :sure(range) and range.low == range.high)
   }
 
   var is_sure = true

@@ -2,9 +2,9 @@
 import ./amounts { Value }
 import ./estimates { Estimate, Fraction }
 import ./knapsack { Offer }
-import ./planning { Candidate, Round }
+import ./planning { Candidate, Round, may_follow }
 import ./terms { Term, all_admit }
-import ./truth { covers }
+import ./truth { covers, is_no_better }
 
 pub fn estimate(terms: [Term]) -> Estimate {
   claim every values: List<Value?> {
@@ -38,6 +38,10 @@ fn most(term: Term) -> Int {
 fn width_of(term: Term) -> Int { most(term) - least(term) }
 
 pub fn least_width(candidates: [Candidate]) -> i128 {
+  claim every later: List<Term> {
+    if may_follow(later, candidates) { is_no_better(estimate(later), Fraction { total: result }) }
+  }
+
   candidates.sum(candidate => i128(if candidate.is_stuck { width_of(candidate.term) } else { 0 }))
 }
 

@@ -1,6 +1,6 @@
 // What a question's true answer is, for claims. Nothing here runs, or shares code with the engine.
 import ./amounts { Value }
-import ./estimates { Estimate }
+import ./estimates { Estimate, Fraction }
 import ./fleet { Turbine }
 import ./query { Aggregate, Condition, Query }
 
@@ -33,6 +33,12 @@ pub spec fn keeps_agreement(turbine: Turbine, state: State) -> Bool {
       (none, none) => true
       else => false
     }
+  }
+}
+
+pub spec fn is_exact(turbine: Turbine) -> Bool {
+  every sensor: Text {
+    if turbine.readings.get(sensor) is some(reading) { reading.exact is not none }
   }
 }
 
@@ -89,4 +95,12 @@ pub spec fn is_exact_enough(found: Estimate?, tolerance: Int) -> Bool {
   Estimate { low, high, may_be_empty } = found else return true
   not may_be_empty
     and high.total * low.count - low.total * high.count <= tolerance * high.count * low.count
+}
+
+// No tolerance below `least` is met by this estimate.
+pub spec fn is_no_better(found: Estimate?, least: Fraction) -> Bool {
+  Estimate { low, high, may_be_empty } = found else return least.total <= 0
+  may_be_empty
+    or (high.total * low.count - low.total * high.count) * least.count
+      >= least.total * high.count * low.count
 }
