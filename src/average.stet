@@ -4,7 +4,7 @@ import ./estimates { Estimate, Fraction }
 import ./knapsack { Offer }
 import ./planning { Candidate, Round, Tolerance, may_follow }
 import ./terms { Term, all_admit }
-import ./truth { count_of, covers, is_inside, is_no_better, sum_of }
+import ./truth { count_of, covers, is_exact_enough, is_inside, is_no_better, sum_of }
 
 // Returns none if no turbine can pass the filter.
 pub fn estimate(terms: [Term]) -> Estimate? {
@@ -12,6 +12,7 @@ pub fn estimate(terms: [Term]) -> Estimate? {
     if all_admit(terms, values) { covers(result, :avg, values) }
   }
 
+  claim if (every term in terms { term.is_settled() }) { is_exact_enough(result, 0) }
   claim terms.any(term => term is :sure(_)) == (result is some(found) and not found.may_be_empty)
 
   if terms.all(term => term is :excluded) { return none }
@@ -28,6 +29,14 @@ pub fn estimate(terms: [Term]) -> Estimate? {
     surplus_is_least(mirrored, negated(values), mirrored_low)
   }
 
+  prove if (every term in terms { term.is_settled() }) {
+    low.total * mirrored_low.count == -mirrored_low.total * low.count
+  } by {
+    prove is_decided(terms) and is_decided(mirrored)
+    prove sure_count(mirrored) == sure_count(terms) and sure_count(terms) > 0
+    prove sure_total(mirrored) == -sure_total(terms)
+  }
+
   Estimate {
     low,
     high: mirrored_low.negated(),
@@ -40,6 +49,9 @@ pub fn estimate(terms: [Term]) -> Estimate? {
 // a guess until it stands still (Dinkelbach's method, which takes a few passes).
 fn lowest(terms: [Term]) -> Fraction {
   claim terms.sum(term => surplus(term, result)) >= 0
+  claim if is_decided(terms) {
+    result.total * sure_count(terms) == sure_total(terms) * result.count
+  }
 
   var guess = Fraction { total: max_value }
   loop {
@@ -55,6 +67,9 @@ data Pool { total: i128 = 0, count: Int = 0 }
 fn pool_under(terms: [Term], guess: Fraction) -> Pool {
   claim result.total * guess.count - guess.total * result.count
     == terms.sum(term => surplus(term, guess))
+  claim if is_decided(terms) {
+    result.total == sure_total(terms) and result.count == sure_count(terms)
+  }
 
   var pool = Pool {}
   for term in terms {
@@ -102,7 +117,7 @@ pub fn narrow(round: Round, call: fn(Size) -> Term?) {
   current = estimate(terms) else return
   var lowest_case = Extreme.at(current.low, terms)
   var highest_case = Extreme.at(current.high.negated(), terms.map(term => term.negated()))
-  var sure_count = terms.count(term => term is :sure(_)), surprises = 0
+  var sure_terms = terms.count(term => term is :sure(_)), surprises = 0
   var least = least_width(round.candidates)
   for offer in plan(round, current) {
     before = terms[offer.index]
@@ -112,8 +127,8 @@ pub fn narrow(round: Round, call: fn(Size) -> Term?) {
       highest_case.replace(before.negated(), after.negated())
 
       // Even one that was sure to pass may not, if it has broken its bounds.
-      if before is :sure(_) { sure_count -= 1 }
-      if after is :sure(_) { sure_count += 1 }
+      if before is :sure(_) { sure_terms -= 1 }
+      if after is :sure(_) { sure_terms += 1 }
     } else if before is :sure(range) {
       least.total += range.high - range.low
     }
@@ -122,7 +137,7 @@ pub fn narrow(round: Round, call: fn(Size) -> Term?) {
     if surprises >= round.patience or not least.is_at_most(round.tolerance) { return }
 
     // Both cases could still be true, so while they're too far apart, another call is needed.
-    if sure_count > 0 {
+    if sure_terms > 0 {
       gap = highest_case.average().negated().minus(lowest_case.average())
       if gap.is_at_most(round.tolerance) { return }
     }
@@ -206,6 +221,13 @@ spec fn negated(values: [Value?]) -> [Value?] {
   values.map(value => if value is some(number) { some(Value(-number)) } else { none })
 }
 
+spec fn is_decided(terms: [Term]) -> Bool {
+  every term in terms { term is not :maybe(_) }
+}
+
+spec fn sure_count(terms: [Term]) -> Int { terms.count(term => term is :sure(_)) }
+spec fn sure_total(terms: [Term]) -> Int { terms.sum(term => term.sure_range()?.low else 0) }
+
 spec fn sure_width(term: Term) -> Int {
   if term is :sure(range) { range.high - range.low } else { 0 }
 }
@@ -217,15 +239,14 @@ spec fn stuck_width(candidate: Candidate) -> Int {
 proof fn stuck_width_stays(candidates: [Candidate], later: [Term]) {
   require may_follow(later, candidates)
   claim 0 <= candidates.sum(each => stuck_width(each)) <= later.sum(term => sure_width(term))
-  claim later.count(term => term is :sure(_))
-    <= candidates.count(each => each.term is not :excluded)
+  claim sure_count(later) <= candidates.count(each => each.term is not :excluded)
   claim later.any(term => term is :sure(_)) or later.sum(term => sure_width(term)) == 0
 }
 
 // The sure turbines could all be at their low ends or all at their high ends, with the rest left
 // out.
 spec fn sure_ends(terms: [Term], is_high: Bool) -> [Value?] {
-  claim all_admit(terms, result) and count_of(result) == terms.count(term => term is :sure(_))
+  claim all_admit(terms, result) and count_of(result) == sure_count(terms)
 
   terms.map(term => if term is :sure(range) {
     some(if is_high { range.high } else { range.low })
@@ -237,7 +258,7 @@ spec fn sure_ends(terms: [Term], is_high: Bool) -> [Value?] {
 proof fn is_as_wide_as_sure_terms(terms: [Term], found: Estimate, least: Fraction) {
   require covers(found, :avg, sure_ends(terms, false)), covers(found, :avg, sure_ends(terms, true))
   require 0 <= least.total <= terms.sum(term => sure_width(term))
-  require terms.count(term => term is :sure(_)) <= least.count
+  require sure_count(terms) <= least.count
   claim is_no_better(found, least)
 
   (lows, highs) = (sure_ends(terms, false), sure_ends(terms, true))

@@ -6,7 +6,7 @@ import ./maximum
 import ./query { Aggregate, Query }
 import ./terms { Term, term_of }
 import ./total
-import ./truth { State, all_honor, contribution, covers }
+import ./truth { State, all_honor, contribution, covers, is_exact_enough }
 
 // Returns none if there's no answer, because it's a maximum or an average of no turbines.
 pub fn estimate(query: Query, turbines: [Turbine]) -> Estimate? {
@@ -21,6 +21,8 @@ pub fn estimate(query: Query, turbines: [Turbine]) -> Estimate? {
 }
 
 pub fn of_terms(aggregate: Aggregate, terms: [Term]) -> Estimate? {
+  claim if (every term in terms { term.is_settled() }) { is_exact_enough(result, 0) }
+
   match aggregate {
     :sum => total.estimate(terms)
     :max => maximum.estimate(terms)

@@ -48,8 +48,11 @@ pub fn answer(
   // The precision is said to be met exactly when it is.
   claim (result.verdict is :met) == is_exact_enough(result.estimate, tolerance)
 
-  // If it isn't met, then calling any or all of the other turbines wouldn't have met it, nor any
-  // tolerance below the least width, whatever values within their bounds they had told.
+  // If it isn't met, then some turbine was called and didn't answer.
+  claim result.verdict is :met or any call in result.calls { not call.is_answered }
+
+  // Nor would calling any or all of the other turbines have met it, or any tolerance below
+  // the least width, whatever values within their bounds they had told.
   claim if result.verdict is :out_of_reach(least_width) {
     every later: List<Turbine> {
       every states: List<State> {
@@ -147,6 +150,7 @@ fn reason_to_give_up(
     bounds.of_terms(aggregate, candidates.map(each => each.term)),
     tolerance,
   )
+  claim result is none or any candidate in candidates { candidate.is_stuck }
   claim every later: List<Term> {
     if bounds.of_terms(aggregate, later) returns found {
       if result is some(least_width) and may_follow(later, candidates) {
@@ -166,6 +170,7 @@ fn reason_to_give_up(
 }
 
 fn least_width_of(aggregate: Aggregate, candidates: [Candidate]) -> Fraction {
+  claim result.total == 0 or any candidate in candidates { candidate.is_stuck }
   claim every later: List<Term> {
     if may_follow(later, candidates) { is_no_better(bounds.of_terms(aggregate, later), result) }
   }

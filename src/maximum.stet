@@ -4,13 +4,15 @@ import ./estimates { Estimate, Fraction }
 import ./fleet { Cost }
 import ./planning { Candidate, Round, may_follow }
 import ./terms { Term, all_admit }
-import ./truth { covers, is_no_better }
+import ./truth { covers, is_exact_enough, is_no_better }
 
 // Returns none if no turbine can pass the filter.
 pub fn estimate(terms: [Term]) -> Estimate? {
   claim every values: List<Value?> {
     if all_admit(terms, values) { covers(result, :max, values) }
   }
+
+  claim if (every term in terms { term.is_settled() }) { is_exact_enough(result, 0) }
 
   claim every term in terms {
     if term.range() is some(range) {

@@ -16,6 +16,11 @@ pub spec fn Term.admits(self, value: Value?) -> Bool {
   }
 }
 
+// Whether there's no doubt about what the turbine contributes.
+pub spec fn Term.is_settled(self) -> Bool {
+  self is :excluded or (self is :sure(range) and range.low == range.high)
+}
+
 // Whether this could become `later` once the turbine's values are known exactly.
 pub spec fn Term.may_settle_as(self, later: Term) -> Bool {
   match later {
@@ -53,9 +58,7 @@ pub fn term_of(query: Query, turbine: Turbine) -> Term {
     if honors(turbine, state) { result.admits(contribution(query, state)) }
   }
 
-  claim if is_exact(turbine) {
-    result is :excluded or (result is :sure(range) and range.low == range.high)
-  }
+  claim if is_exact(turbine) { result.is_settled() }
 
   var is_sure = true
   for condition in query.conditions {

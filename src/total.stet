@@ -4,12 +4,14 @@ import ./estimates { Estimate, Fraction }
 import ./knapsack { Offer }
 import ./planning { Candidate, Round, may_follow }
 import ./terms { Term, all_admit }
-import ./truth { covers, is_no_better }
+import ./truth { covers, is_exact_enough, is_no_better }
 
 pub fn estimate(terms: [Term]) -> Estimate {
   claim every values: List<Value?> {
     if all_admit(terms, values) { covers(result, :sum, values) }
   }
+
+  claim if (every term in terms { term.is_settled() }) { is_exact_enough(result, 0) }
 
   Estimate {
     low: Fraction { total: terms.sum(term => i128(least(term))) },
