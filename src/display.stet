@@ -5,16 +5,24 @@ import ./executor { Answer }
 import ./planning { Tolerance }
 import ./sea { Report }
 
-// The ends are rounded outward and the width upward, so rounding never overstates the precision.
 pub fn estimate(found: Estimate?) -> Text {
+  claim if found?.rounded() is some(shown) {
+    range = "range: {format(shown.low)}..{format(shown.high)}"
+    (result.starts_with("{range}\n")
+        or result.starts_with("{range} (")
+        or result.starts_with("{range}, "))
+      and result.ends_with("\nwidth: {format(shown.width)}\n")
+  }
+
   some(estimate) = found else return "range: none, since no turbine passes the filter\n"
-  var text = "range: {format(estimate.low.floor())}..{format(estimate.high.ceiling())}"
+  rounded = estimate.rounded()
+  var text = "range: {format(rounded.low)}..{format(rounded.high)}"
   if not (estimate.low.is_whole() and estimate.high.is_whole()) {
     text.add(" (exactly {exactly(estimate.low)}..{exactly(estimate.high)})")
   }
 
   if estimate.may_be_empty { text.add(", if any turbine passes the filter") }
-  text + "\nwidth: {format(estimate.width().ceiling())}\n"
+  text + "\nwidth: {format(rounded.width)}\n"
 }
 
 pub fn holders(names: [Text]) -> Text {
