@@ -6,7 +6,7 @@ import ./maximum
 import ./query { Aggregate, Query }
 import ./terms { Term, term_of }
 import ./total
-import ./truth { State, all_honor, contribution, covers, is_exact_enough }
+import ./truth { State, all_honor, contribution, covers, is_exact_enough, is_highest }
 
 // Returns none if there's no answer, because it's a maximum or an average of no turbines.
 pub fn estimate(query: Query, turbines: [Turbine]) -> Estimate? {
@@ -33,6 +33,16 @@ pub fn of_terms(aggregate: Aggregate, terms: [Term]) -> Estimate? {
 // The names of the turbines that could hold a maximum, given its estimate. Other questions have
 // none.
 pub fn possible_holders(query: Query, turbines: [Turbine], found: Estimate?) -> List<Text> {
+  // A turbine that really has the maximum, or ties for it, is never left out.
+  claim every states: List<State> {
+    values = states.map(state => contribution(query, state))
+    if query.aggregate is :max and all_honor(turbines, states) and covers(found, :max, values) {
+      every i in 0..values.size {
+        if is_highest(values[i], values) { result.has(turbines[i].name) }
+      }
+    }
+  }
+
   (:max, some(bounds)) = (query.aggregate, found) else return []
   turbines
     .filter(

@@ -1,7 +1,7 @@
 import ./amounts { max_value }
 import ./display
 import ./fleet_file
-import ./model { Question, Sketches, parts, turbines_of }
+import ./model { Conditions, Question, Sketches, parts, turbines_of }
 
 test "the bounds are the lowest and highest answers that could be true" (
   question: Question,
@@ -38,4 +38,14 @@ test "a turbine that could only tie for the maximum is named too" {
   turbines = fleet_file.parse("A cost=1 p=0..4.999\nB cost=1 p=5..6\nC cost=1 p=0..5")
   query = Query.parse("max p")
   expect possible_holders(query, turbines, estimate(query, turbines)) == ["B", "C"]
+}
+
+test "the turbines that are named are just those that could have the maximum" (
+  conditions: Conditions,
+  sketches: Sketches,
+) {
+  question = Question { aggregate: each(Aggregate.all), conditions }
+  (query, turbines) = (question.query(), turbines_of(sketches))
+  expect possible_holders(query, turbines, estimate(query, turbines))
+    == question.holders(sketches).map(index => "T{index}")
 }

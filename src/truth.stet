@@ -73,6 +73,10 @@ pub spec fn is_inside(total: Int, count: Int, estimate: Estimate) -> Bool {
     and total * estimate.high.count <= estimate.high.total * count
 }
 
+pub spec fn is_highest(value: Value?, values: [Value?]) -> Bool {
+  value is some(top) and every other in values { (other else top) <= top }
+}
+
 // Whether the estimate is right about these contributions: their aggregate is inside it, and
 // exists unless it says otherwise.
 pub spec fn covers(found: Estimate?, aggregate: Aggregate, values: [Value?]) -> Bool {
