@@ -1,6 +1,6 @@
 // The scripted turbines, and the reports that they send as time passes.
 import ./amounts { Range, Value }
-import ./fleet { Fleet, Tick }
+import ./fleet { Fleet, Tick, Turbine, differs_only_at }
 import ./ledger { Turbines }
 import ./script { Event, Link }
 
@@ -25,6 +25,13 @@ pub data Report { tick: Tick, turbine: Text, sensor: Text, value: Value, agreed:
 // that are due from its own tick on. It has heard the earlier ones already.
 pub fn play(events: [Event], edit fleet: Fleet, until: Tick) -> (Sea, List<Report>) {
   require until >= fleet.now
+  claim fleet.now == until and has_same_turbines(fleet, old fleet)
+
+  // Each turbine that reports is within its agreed ranges.
+  claim every turbine in fleet.turbines { result.0.is_within(turbine) }
+
+  // If time has passed, the only exact values are those that were reported at the new tick.
+  claim if until > old fleet.now { has_only_reported(fleet, result.1) }
 
   start = fleet.now
   fleet.move_clock(until)
@@ -34,8 +41,23 @@ pub fn play(events: [Event], edit fleet: Fleet, until: Tick) -> (Sea, List<Repor
   // had.
   played = events[..events.partition_point(event => event.tick <= until)]
   for group in played.chunks_by(event => max(event.tick, start)) {
-    for event in group { sea.apply(fleet.turbines[event.turbine].name, event) }
-    for event in group {
+    invariant fleet.now == until and has_same_turbines(fleet, old fleet)
+    invariant every turbine in fleet.turbines { sea.is_within(turbine) }
+    invariant if until > start { has_only_reported(fleet, reports) }
+
+    for at, event in group {
+      invariant every index, turbine in fleet.turbines {
+        sea.is_within(turbine) or any each in group[..at] { each.turbine == index }
+      }
+
+      sea.apply(fleet.turbines[event.turbine].name, event)
+    }
+
+    for at, event in group {
+      invariant every index, turbine in fleet.turbines {
+        sea.is_within(turbine) or any each in group[at..] { each.turbine == index }
+      }
+
       sea.send_reports(edit fleet, event.turbine, max(event.tick, start), edit reports)
     }
   }
@@ -44,15 +66,30 @@ pub fn play(events: [Event], edit fleet: Fleet, until: Tick) -> (Sea, List<Repor
 }
 
 fn Sea.apply(edit self, name: Str, event: Event) {
+  claim every other: Text {
+    other == name or identical(@machines.get(other), (old @machines).get(other))
+  }
+
   edit machine = @machines.get_or_insert(name, Machine {})
   if event.link is some(link) { machine.link = link }
   for sensor, value in event.values { machine.values[sensor] = value }
 }
 
 fn Sea.send_reports(self, edit fleet: Fleet, index: Size, tick: Tick, edit reports: List<Report>) {
+  require index < fleet.turbines.size
+  claim differs_only_at(fleet, old fleet, index) and @is_within(fleet.turbines[index])
+  claim if has_only_reported(old fleet, old reports) { has_only_reported(fleet, reports) }
+
   machine = @machines.get(fleet.turbines[index].name) else panic("its event has been applied")
   if not machine.link.sends_reports { return }
   for sensor, value in machine.values {
+    invariant differs_only_at(fleet, old fleet, index)
+    invariant every done, real in machine.values {
+      _rest.has(done) or allows(fleet.turbines[index], done, real)
+    }
+
+    invariant if has_only_reported(old fleet, old reports) { has_only_reported(fleet, reports) }
+
     if agreed_range(fleet, index, sensor).has(value) { continue }
     fleet.record_report(index, sensor, value, tick)
     agreed = agreed_range(fleet, index, sensor)
@@ -62,4 +99,37 @@ fn Sea.send_reports(self, edit fleet: Fleet, index: Size, tick: Tick, edit repor
 
 fn agreed_range(fleet: Fleet, index: Size, sensor: Str) -> Range {
   fleet.turbines[index].readings.get(sensor)?.agreed else panic("the script was checked")
+}
+
+spec fn has_same_turbines(fleet: Fleet, before: Fleet) -> Bool {
+  fleet.turbines.size == before.turbines.size and every index, turbine in fleet.turbines {
+    turbine.name == before.turbines[index].name and turbine.cost == before.turbines[index].cost
+  }
+}
+
+// If the turbine sends reports, then its real values are inside its agreed ranges.
+spec fn Sea.is_within(self, turbine: Turbine) -> Bool {
+  machine = @machines.get(turbine.name) else return true
+  not machine.link.sends_reports
+    or every sensor, value in machine.values { allows(turbine, sensor, value) }
+}
+
+spec fn allows(turbine: Turbine, sensor: Text, value: Int) -> Bool {
+  turbine.readings.get(sensor) is some(reading)
+    and reading.agreed.low <= value <= reading.agreed.high
+}
+
+spec fn has_only_reported(fleet: Fleet, reports: [Report]) -> Bool {
+  every turbine in fleet.turbines {
+    every name: Text {
+      if turbine.readings.get(name)?.exact is some(exact) {
+        any report in reports {
+          report.tick == fleet.now
+            and report.turbine == turbine.name
+            and report.sensor == name
+            and report.value == exact
+        }
+      }
+    }
+  }
 }
