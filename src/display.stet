@@ -45,6 +45,9 @@ pub fn reports(reports: [Report]) -> Text {
 }
 
 pub fn answer(answer: Answer, holder_names: [Text], tolerance: Tolerance) -> Text {
+  // The range, the cost and the verdict that are printed are the answer's own.
+  claim result.ends_with(summary(answer, holder_names, tolerance))
+
   var text = ""
   for call in answer.calls {
     outcome = if call.is_answered { "" } else { ": no answer" }
@@ -55,12 +58,25 @@ pub fn answer(answer: Answer, holder_names: [Text], tolerance: Tolerance) -> Tex
     }
   }
 
-  text.add(estimate(answer.estimate) + holders(holder_names))
-  text.add("cost: {answer.cost()} for {answer.calls.size.with_noun("call", "calls")}\n")
-  text + "precision: {verdict(answer, tolerance)}\n"
+  text + summary(answer, holder_names, tolerance)
+}
+
+fn summary(answer: Answer, holder_names: [Text], tolerance: Tolerance) -> Text {
+  claim result.starts_with(estimate(answer.estimate))
+  claim result.contains("cost: {answer.calls.sum(call => call.cost)} for ")
+  claim result.ends_with("\nprecision: {verdict(answer, tolerance)}\n")
+
+  cost = "cost: {answer.cost()} for {answer.calls.size.with_noun("call", "calls")}"
+  "{estimate(answer.estimate)}{holders(holder_names)}{cost}\nprecision: {verdict(answer, tolerance)}\n"
 }
 
 fn verdict(answer: Answer, tolerance: Tolerance) -> Text {
+  claim if answer.verdict is :met {
+    result == "met"
+  } else {
+    result.starts_with("NOT met, because ")
+  }
+
   :out_of_reach(least_width) = answer.verdict else return "met"
   missing = answer.calls.filter(call => not call.is_answered).map(call => call.turbine)
   text = "NOT met, because {missing.join(", ")} couldn't be reached"

@@ -16,6 +16,9 @@ import ./script { Event }
 import ./sea
 import ./store
 
+// Every write goes through the store, which saves a change whole or not at all.
+claim never uses files except [files.read, store.read, store.change]
+
 // Only a question calls turbines, so there's no call that's left off a bill.
 claim never uses Turbines.call except [executor.answer]
 

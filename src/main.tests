@@ -72,6 +72,15 @@ test "only load makes a database" with scenarios {
   })
 }
 
+test "a folder that's there but has no database isn't taken for an empty one" with scenarios {
+  with_farm(() => {
+    remove_file("db/head")
+    expect run_command("db {each("show", "remove A", "advance --to 1 --script sea")}")
+      == refusal("db has no database: `load` makes one")
+    expect read_file_bytes("db/head") is none
+  })
+}
+
 test "a sum is bounded by the stored ranges" with scenarios {
   with_farm(() => {
     expect output_of("db bounds sum power") == "range: 600..680\nwidth: 80\n"
@@ -157,6 +166,20 @@ test "the answer says when an unreachable turbine prevents the precision" with s
     }
 
     expect output_of(ask_total("40")).ends_with("precision: met\n")
+  })
+}
+
+test "the least width is rounded up, and left out if it isn't what's in the way" with scenarios {
+  (question, ending) = each(
+    ("avg power --within 1", ", which leaves a width of at least 13.334\n"),
+    ("'avg power where wind > 12' --within 1000", "\n"),
+  )
+
+  with_farm(() => {
+    _ = output_of("db advance --to 3 --script sea")
+    outcome = run_command("db ask {question} --script sea")
+    expect outcome.exit_code == 3
+    expect outcome.stdout.ends_with("precision: NOT met, because B couldn't be reached{ending}")
   })
 }
 
