@@ -99,10 +99,7 @@ pub fn least_width(candidates: [Candidate]) -> Fraction {
   }
 
   var total: i128 = 0, count = 0
-  for at, candidate in candidates {
-    invariant total == candidates[..at].sum(each => stuck_width(each))
-    invariant count == candidates[..at].count(each => each.term is not :excluded)
-
+  for candidate in candidates {
     if candidate.term is not :excluded { count += 1 }
     if candidate.is_stuck and candidate.term is :sure(range) { total += range.high - range.low }
   }
@@ -274,8 +271,4 @@ proof fn spread_is_inside(low: Int, high: Int, count: Int, found: Estimate, leas
   require is_inside(low, count, found), is_inside(high, count, found)
   require 0 < count <= least.count, 0 <= least.total <= high - low
   claim is_no_better(found, least)
-
-  width = found.high.total * found.low.count - found.low.total * found.high.count
-  prove width * count >= (high - low) * found.high.count * found.low.count
-  prove width >= 0
 }

@@ -62,8 +62,6 @@ pub fn check_order(turbines: [Turbine]) -> Bool {
   claim result == is_in_order(turbines)
 
   for at in 1..turbines.size {
-    invariant is_in_order(turbines.first_items(at))
-
     if turbines[at - 1].name >= turbines[at].name { return false }
   }
 

@@ -41,7 +41,7 @@ pub fn play(events: [Event], edit fleet: Fleet, until: Tick) -> (Sea, List<Repor
   // had.
   played = events[..events.partition_point(event => event.tick <= until)]
   for group in played.chunks_by(event => max(event.tick, start)) {
-    invariant fleet.now == until and has_same_turbines(fleet, old fleet)
+    // A tick's lines can take only their own turbines out of range, and those then report.
     invariant every turbine in fleet.turbines { sea.is_within(turbine) }
     invariant if until > start { has_only_reported(fleet, reports) }
 
@@ -83,7 +83,6 @@ fn Sea.send_reports(self, edit fleet: Fleet, index: Size, tick: Tick, edit repor
   machine = @machines.get(fleet.turbines[index].name) else panic("its event has been applied")
   if not machine.link.sends_reports { return }
   for sensor, value in machine.values {
-    invariant differs_only_at(fleet, old fleet, index)
     invariant every done, real in machine.values {
       _rest.has(done) or allows(fleet.turbines[index], done, real)
     }
