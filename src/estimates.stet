@@ -48,7 +48,8 @@ pub fn Estimate.rounded(self) -> Rounded {
 
   // The rounded width is within a tolerance just when the exact one is.
   claim every tolerance: Int {
-    @may_be_empty or (result.width <= tolerance) == is_exact_enough(self, tolerance)
+    (result.width <= tolerance)
+      == is_exact_enough(Estimate { ..self, may_be_empty: false }, tolerance)
   }
 
   Rounded { low: @low.floor(), high: @high.ceiling(), width: @width().ceiling() }

@@ -1,4 +1,3 @@
-import arrays
 import ./amounts { Value }
 import ./fleet { Turbine }
 import ./fleet_file
@@ -153,10 +152,8 @@ test "every rule holds for a small fleet" (
   tolerance: Slack,
   careful_rounds: Slack,
 ) {
-  quirks = arrays.map(is_down, each => {
-    Quirks { is_down: each, told_power: false, told_wind: false, stray: none }
-  })
-
+  var quirks = [Quirks { is_down: false, told_power: false, told_wind: false, stray: none }; 5]
+  for index, edit each in quirks { each.is_down = is_down[index] }
   check_rules(Case { question, sketches, quirks, tolerance, careful_rounds })
 }
 
