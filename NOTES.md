@@ -12,12 +12,14 @@ SPEC.md is a short brief, so these were decided without the owner.
    spending and says so, and the operator can ask again with a looser tolerance.
 5. **What if it's unknown whether any turbine passes the filter?** Then an average or a maximum may
    not exist, so the stored ranges don't suffice, however narrow they are.
+6. **Should it keep calling in case a turbine has broken its bounds?** No. It gives up by the stored
+   ranges, though a turbine that's secretly outside them might have settled the question.
 
 ## Rules that must always hold
 1. The true answer is inside the range that I'm given, as long as turbines honor their bounds.
 2. I pay for no call when the stored ranges already suffice.
 3. I'm told that my precision was met only if it was. If it wasn't, I'm told which turbines were
-   unreachable, and calling all the others wouldn't have helped.
+   unreachable, and calling all the others wouldn't have helped, as long as they honor their bounds.
 4. The cost that I'm shown is the cost of the calls that were made, and no turbine is called twice
    for one question.
 5. A change is saved whole or not at all, and once it's confirmed it survives a crash.
@@ -32,6 +34,10 @@ SPEC.md is a short brief, so these were decided without the owner.
 - A turbine that comes back up reports at once if it's out of range.
 - `ask` first hears the reports that are due at the current tick. `bounds` has no script, and doesn't.
 - A call that finds a value outside its bounds prints a warning, and counts as a report.
+- "A width of at least W" means that no tolerance below W can be met. It's rounded up, and left out if
+  my tolerance is W or more. More calls might narrow the range further, but leave doubt that there's
+  an answer.
+- A maximum names each turbine that could have it or tie for it, and no other.
 - Being unreachable isn't remembered. The next question may pay to try that turbine again.
 - A script is refused if it names a turbine or a sensor that the database lacks, even a removed one,
   or if a turbine's first values leave out a sensor. A turbine with no values yet is unreachable.

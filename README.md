@@ -81,20 +81,45 @@ line for a later tick, and advance to it.
 It plans around turbines that don't answer. A question to 100,000 turbines takes up to about 3 seconds.
 
 ## What's proved, and what's tested
+The proofs are about calls that return. That a command never crashes or hangs is only tested.
+
 Proved, for every fleet and question:
-- If each turbine is within its stored range, or at the value that it told during this tick, then the
-  true sum, maximum or average is inside the range that's worked out. It's never wrong about there
-  being an answer, or none.
-- Recording a value makes it the exact one for that sensor, and leaves it inside the agreed range.
-- No turbine is called if the stored ranges already suffice.
-- The precision is judged to be met exactly when the final range is narrow enough, and there's no
-  doubt whether an answer exists.
+- **The range.** If each turbine is within its stored range, or at the value that it told during this
+  tick, then the true sum, maximum or average is inside the range that's worked out. It's never wrong
+  about there being an answer, or none. That still holds after a question's calls, if the replies are
+  true. A turbine that has the maximum is among those that are found for it.
+- **What's stored.** Each reply is stored with its own turbine and sensors, and a question's calls change
+  nothing else. A reply or a report moves a range only if the value has left it, and keeps its width.
+- **Time.** Moving the clock forgets every exact value. After a script is played to a later tick, the only
+  exact values are those reported at that tick. After any play, each turbine that's up is within its
+  agreed ranges. That the turbines have the values that the script's text gives them is only tested.
+- **The calls.** None is made if the stored ranges already suffice, and no turbine is called twice. The
+  calls on the bill are those that were made, each at its turbine's cost, and nothing but a question
+  calls a turbine.
+- **The verdict.** The precision is said to be met exactly when the final range is narrow enough, and
+  there's no doubt whether an answer exists. If it isn't met, some turbine didn't answer. Calling
+  any of the others wouldn't have met it, or any tolerance below the least width, whatever they told
+  within their bounds.
+- **Printing.** The range's ends are rounded outward and its width upward, by less than 0.001 each. The
+  range, the total cost, and "met" or "NOT met" in an answer's text are that answer's own. Turning a
+  number into digits, and the exact ends in brackets, are only tested.
+- **The fleet** is always in order of name, with no name twice, so a lookup finds any turbine that's
+  there. The changes that a save works out turn the base back into the same turbines, and only the store
+  writes files. Writing them and reading them back is only tested.
+
+Checked at run time:
+- Each file's checksum and the order of its turbines, on every read.
+- That a planner makes a call whenever one could help. If it didn't, the command would stop with an
+  error and save nothing.
 
 Only tested:
-- Against a brute-force model: the bounds are as tight as they can be, no call is made once the range
-  suffices, no turbine is called twice, the cost is that of the calls, and it gives up only when an
-  unreachable turbine leaves no way to succeed. The cheapest set is compared with a textbook solver.
-- Reading questions and files, playing scripts, storing the right replies and reports, forgetting exact
-  values when time passes, naming a maximum's turbine, and printing.
+- Against a brute-force model, with turbines that are down, break their bounds or have told values
+  earlier: the bounds are as tight as they can be, no more calls are made once the range suffices, each
+  broken bound that a call finds gets a warning, and no turbine is named for a maximum that it can't
+  have. The cheapest set is compared with a textbook solver.
+- The commands, which put the proved parts together. Drawn runs of `load`, `remove`, `advance` and `ask`
+  over several ticks are compared with a model of the farm, for what's printed, what's stored and the
+  exit code. That covers the lines for reports, calls, warnings and unreachable turbines.
+- Reading questions and files, and the least width's place in the last line.
 - Storage: a change is all or nothing under simulated kills, power cuts and disk faults, commands that
-  run at once take turns, and a damaged file is refused. Checksums are checked on every read.
+  run at once take turns, and a damaged file is refused.

@@ -11,7 +11,7 @@ import ./terms { Term, term_of }
 import ./total
 import ./truth { State, all_honor, contribution, covers, honors, is_exact_enough, is_no_better }
 
-// `least_width` is a width that no further calls could get under.
+// No further calls could meet a tolerance below `least_width`.
 pub type Verdict = met | out_of_reach(least_width: Fraction)
 
 pub data Answer { estimate: Estimate?, verdict: Verdict, calls: List<Call> }

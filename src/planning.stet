@@ -1,8 +1,9 @@
 // What the executor and the planners pass each other.
 //
-// Each aggregate has a planner, which makes one round of calls. It ends the round as soon as the
-// range may be narrow enough, and makes no call at all only if none could help. Planners only
-// decide what's spent: the executor works out the answer by itself.
+// Each aggregate has a planner, which makes one round of calls. The executor starts a round only if
+// a call could help, so it has to make at least one. It ends the round as soon as the range may be
+// narrow enough. Planners only decide what's spent: the executor works out the answer, and when to
+// give up, by itself.
 import ./amounts { Value }
 import ./fleet { Cost }
 import ./terms { Term }
