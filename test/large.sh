@@ -1,6 +1,7 @@
 #!/bin/sh
 # Asks a fleet of 100,000 turbines, a tenth of them down, and checks each range against the true
 # answer, which awk works out from the script. Then several commands change the database at once.
+# A question takes 2 or 3 seconds of processor time, and is stopped if it takes far more.
 set -eu
 
 awk 'BEGIN {
@@ -15,12 +16,14 @@ awk 'BEGIN {
 }'
 "$PROGRAM" loaded load fleet > /dev/null
 
+seconds=60
+
 # Takes a question, a tolerance, the exit code to expect, and the true answer in awk.
 check() {
   rm -rf db
   cp -R loaded db
   code=0
-  "$PROGRAM" db ask "$1" --within "$2" --script sea > out || code=$?
+  (ulimit -t "$seconds" && "$PROGRAM" db ask "$1" --within "$2" --script sea > out) || code=$?
   [ "$code" = "$3" ] || { echo "$1 within $2: exit code $code"; exit 1; }
   truth=$(awk -F '[ =]' '
     { sum += $5; if ($5 > top) top = $5; if ($7 > 12) { windy_sum += $5; windy++ } }
@@ -43,3 +46,18 @@ check 'avg power where wind > 12' 0 3 'windy_sum / windy'
 for n in 1 2 3 4 5 6; do "$PROGRAM" db remove "T$n" > /dev/null & done
 wait
 [ "$("$PROGRAM" db show | grep -c '^T')" = 99994 ]
+
+# On a calm day, one turbine is sure to pass the filter, and all the others turn out to fail it. As
+# the highest are ruled out, the next ones take their place in the highest average.
+awk 'BEGIN {
+  print "T0 cost=1 power=0..0 wind=13..15" > "fleet"
+  print "0 T0 up power=0 wind=14" > "sea"
+  for (i = 1; i < 100000; i++) {
+    power = sprintf("%.3f", 1e12 * 0.9997 ^ i)
+    printf "T%d cost=1 power=%s..%s wind=9..13\n", i, power, power > "fleet"
+    printf "0 T%d up power=%s wind=11\n", i, power > "sea"
+  }
+}'
+"$PROGRAM" loaded load fleet > /dev/null
+seconds=15
+check 'avg power where wind > 12' 0 0 'windy_sum / windy'
