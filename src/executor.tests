@@ -1,7 +1,7 @@
 import ./amounts { Value }
 import ./fleet { Turbine }
 import ./fleet_file
-import ./model { Question, Sketch, Sketches, Small, is_precise, parts, turbines_of }
+import ./model { Question, Sketch, Sketches, Small, SmallCost, is_precise, parts, turbines_of }
 
 // A turbine that has no entry doesn't answer.
 shared type FakeTurbines { states: Map<Text, Map<Text, Value>> = Map() }
@@ -70,16 +70,13 @@ data Case {
   careful_rounds: Slack,
 }
 
-// Asks a question of a small fleet, and checks all that happens against the model.
-fn check_rules(case: Case) {
-  Case { question, sketches, quirks, tolerance, careful_rounds } = case
-  earlier_calls = Turbines.call.calls.size
+// Puts the turbines that aren't down online, and returns what the shore has stored.
+fn set_up(sketches: [Sketch], quirks: [Quirks]) -> List<Turbine> {
   Turbines.states.clear()
-  real = List.filled_by(sketches.size, index => quirks[index].real(sketches[index]))
-  var known = List.filled_by(sketches.size, index => quirks[index].stored(sketches[index]))
   var turbines = turbines_of(sketches)
   for index, edit turbine in turbines {
-    if not quirks[index].is_down { Turbines.states[turbine.name] = values_of(real[index]) }
+    real = quirks[index].real(sketches[index])
+    if not quirks[index].is_down { Turbines.states[turbine.name] = values_of(real) }
     for sensor, edit reading in turbine.readings {
       was_told = if sensor == "power" { quirks[index].told_power } else { quirks[index].told_wind }
       if was_told {
@@ -88,6 +85,16 @@ fn check_rules(case: Case) {
     }
   }
 
+  turbines
+}
+
+// Asks a question of a small fleet, and checks all that happens against the model.
+fn check_rules(case: Case) {
+  Case { question, sketches, quirks, tolerance, careful_rounds } = case
+  earlier_calls = Turbines.call.calls.size
+  real = List.filled_by(sketches.size, index => quirks[index].real(sketches[index]))
+  var known = List.filled_by(sketches.size, index => quirks[index].stored(sketches[index]))
+  turbines = set_up(sketches, quirks)
   var fleet = Fleet(turbines: turbines)
   found = answer(edit fleet, question.query(), tolerance, careful_rounds)
 
@@ -162,6 +169,43 @@ test "every rule holds with values told earlier, and turbines that break their b
   cases: [Case; 40],
 ) {
   for case in cases { check_rules(case) }
+}
+
+// Whether the executor would start another round.
+fn goes_on(query: Query, tolerance: Tolerance, fleet: Fleet, ledger: Ledger) -> Bool {
+  candidates = candidates_of(query, fleet.turbines, ledger)
+  not suffices(bounds.estimate(query, fleet.turbines), tolerance)
+    and reason_to_give_up(query.aggregate, candidates, tolerance) is none
+}
+
+// Each round looks at the whole fleet, and only the growing patience limits how many there are. So
+// a planner mustn't end its round early for any other reason.
+fn check_one_round(query: Query, tolerance: Tolerance, take turbines: List<Turbine>) {
+  var fleet = Fleet(turbines: turbines)
+  var ledger = Ledger(fleet)
+  if not goes_on(query, tolerance, fleet, ledger) { return }
+  candidates = candidates_of(query, fleet.turbines, ledger)
+  narrow(query.aggregate, Round { candidates, tolerance, patience: Int.max_value() }, index => {
+    ledger.call_once(edit fleet, index)
+    if ledger.is_stuck(index) { none } else { term_of(query, fleet.turbines[index]) }
+  })
+
+  expect not goes_on(query, tolerance, fleet, ledger)
+}
+
+// The filter leaves a turbine undecided if its wind may be on either side of 0.
+data Windy { cost: SmallCost, power: [Small; 3], wind: [Small; 3], quirks: Quirks }
+
+test "with enough patience, one round settles any question" (
+  cases: [([Windy; 12], Aggregate, Slack); 20],
+) {
+  for (farm, aggregate, tolerance) in cases {
+    sketches = farm.map(each => Sketch { cost: each.cost, power: each.power, wind: each.wind })
+    var turbines = set_up(sketches, farm.map(each => each.quirks))
+    turbines.sort_by(turbine => turbine.name[..])
+    question = Question { aggregate, conditions: [(:wind, :above, 0)] }
+    check_one_round(question.query(), tolerance, turbines)
+  }
 }
 
 // Returns the names that were called. `truth` is a fleet file of the turbines that are online.
