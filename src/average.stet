@@ -1,6 +1,7 @@
 // Averages.
 import ./amounts { Value, max_value }
 import ./estimates { Estimate, Fraction }
+import ./extremes { Lowest }
 import ./knapsack { Offer }
 import ./planning { Candidate, Round, Tolerance, may_follow }
 import ./terms { Term, all_admit }
@@ -112,16 +113,15 @@ pub fn least_width(candidates: [Candidate]) -> Fraction {
 pub fn narrow(round: Round, call: fn(Size) -> Term?) {
   terms = round.candidates.map(candidate => candidate.term)
   current = estimate(terms) else return
-  var lowest_case = Extreme.at(current.low, terms)
-  var highest_case = Extreme.at(current.high.negated(), terms.map(term => term.negated()))
+  var lowest_case = Lowest(terms), highest_case = Lowest(terms.map(term => term.negated()))
   var sure_terms = terms.count(term => term is :sure(_)), surprises = 0
   var least = least_width(round.candidates)
   for offer in plan(round, current) {
     before = terms[offer.index]
     outcome = call(offer.index)
     if outcome is some(after) {
-      lowest_case.replace(before, after)
-      highest_case.replace(before.negated(), after.negated())
+      lowest_case.settle(offer.index, after.sure_range()?.low)
+      highest_case.settle(offer.index, after.negated().sure_range()?.low)
 
       // Even one that was sure to pass may not, if it has broken its bounds.
       if before is :sure(_) { sure_terms -= 1 }
@@ -133,33 +133,10 @@ pub fn narrow(round: Round, call: fn(Size) -> Term?) {
     if before is :maybe(_) or outcome is not some(:sure(_)) { surprises += 1 }
     if surprises >= round.patience or not least.is_at_most(round.tolerance) { return }
 
-    // Both cases could still be true, so while they're too far apart, another call is needed.
-    if sure_terms > 0 {
-      gap = highest_case.average().negated().minus(lowest_case.average())
-      if gap.is_at_most(round.tolerance) { return }
-    }
+    (some(low), some(mirrored_low)) = (lowest_case.average(), highest_case.average()) else return
+    if sure_terms > 0 and mirrored_low.negated().minus(low).is_at_most(round.tolerance) { return }
   }
 }
-
-// The turbines that made the lowest average when the round began, kept up to date with its calls.
-type Extreme { threshold: Fraction, pool: Pool }
-
-fn Extreme.at(threshold: Fraction, terms: [Term]) -> Extreme {
-  Extreme { threshold, pool: pool_under(terms, threshold) }
-}
-
-fn Extreme.replace(edit self, before: Term, after: Term) {
-  if pooled_value(before, @threshold) is some(value) {
-    @pool = Pool { total: @pool.total - value, count: @pool.count - 1 }
-  }
-
-  if pooled_value(after, @threshold) is some(value) {
-    @pool = Pool { total: @pool.total + value, count: @pool.count + 1 }
-  }
-}
-
-// Some turbine has to be sure to pass.
-fn Extreme.average(self) -> Fraction { Fraction { total: @pool.total, count: @pool.count } }
 
 // Aims at a window as wide as the tolerance, in the middle of the current range. The average is
 // about to fit in it when the turbines' overhangs add up to 0.
