@@ -271,6 +271,18 @@ test "a filtered average asks the undecided turbine that could move it most" {
   expect calls_for("avg p where w > 5", 5, fleet, truth: fleet) == "C"
 }
 
+test "a filtered average stops spending once an undecided turbine puts it out of reach" {
+  others = "B cost=5 p=100..140 w=9..9\nC cost=6 p=100..140 w=9..9\nD cost=7 p=100..140 w=9..9"
+  (power, calls) = each(
+    ("100..140", "A, in vain"),    // Its own range is too wide.
+    ("0..0", "A, in vain"),        // It's so far from the others that it matters whether it passes.
+    ("140..140", "A B, in vain"),  // That comes out only as the others answer.
+  )
+
+  fleet = "A cost=0 p={power} w=0..9\n{others}"
+  expect calls_for("avg p where w > 5", 1, fleet, truth: others) == calls
+}
+
 test "however loose the tolerance, it has to be known whether there's an answer" {
   fleet = "A cost=1 p=1..2 w=0..9"
   question = "{each("max", "avg")} p where w > 5"
