@@ -98,19 +98,25 @@ fn check_rules(case: Case) {
   var fleet = Fleet(turbines: turbines)
   found = answer(edit fleet, question.query(), tolerance, careful_rounds)
 
-  // Each call was made while the range was still too wide, to a new turbine, and is on the bill,
-  // with a warning for each broken bound.
+  // Each call was made while the range was still too wide but the precision could yet be met, to a
+  // new turbine, and is on the bill, with a warning for each broken bound.
   called = Turbines.call.calls[earlier_calls..].map(call => call.args.turbine)
   expect found.calls.map(call => call.turbine) == called
-  var cost = 0
+  var cost = 0, is_stuck = [false; 5]
   for call in found.calls {
     expect not is_precise(question.answers(known), tolerance)
+    var stuck = List<Sketch>(), others = List<Sketch>()
+    for at, sketch in known {
+      if is_stuck[at] { stuck.push(sketch) } else { others.push(sketch) }
+    }
+
+    expect stuck.is_empty() or question.has_hope(stuck, others, tolerance)
     expect called.count(name => name == call.turbine) == 1
     index = turbines.find_where(each => each.name == call.turbine) else panic("it's in the fleet")
     expect call.is_answered == not quirks[index].is_down
     broken = if call.is_answered { broken_sensors(known[index], real[index]) } else { [] }
     expect call.breaches.map(breach => breach.sensor) == broken
-    if call.is_answered { known[index] = real[index] }
+    if call.is_answered { known[index] = real[index] } else { is_stuck[index] = true }
     cost += sketches[index].cost
   }
 

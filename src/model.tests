@@ -89,6 +89,11 @@ pub const parts = 60
 
 // Every answer that the question could have, in sixtieths of a thousandth.
 pub fn Question.answers(self, sketches: [Sketch]) -> List<Int?> {
+  @worlds(sketches).map(values => @answer_for(values))
+}
+
+// Every list of values that the turbines could give between them.
+fn Question.worlds(self, sketches: [Sketch]) -> List<List<Int>> {
   var worlds: List<List<Int>> = [[]]
   for sketch in sketches {
     var next = Set<List<Int>>()
@@ -101,11 +106,43 @@ pub fn Question.answers(self, sketches: [Sketch]) -> List<Int?> {
     worlds = next.keys()
   }
 
-  worlds.map(values => match @aggregate {
-    :sum => some(values.sum() * parts)
+  worlds
+}
+
+fn Question.answer_for(self, values: [Int]) -> Int? {
+  match @aggregate {
+    :sum => values.sum() * parts
     :max => values.max().map(value => value * parts)
-    :avg => if values.is_empty() { none } else { some(values.sum() * parts / values.size) }
-  })
+    :avg => if values.is_empty() { none } else { values.sum() * parts / values.size }
+  }
+}
+
+// Whether the `others` could tell values that would make the answer precise without the `stuck`.
+//
+// For an average with an undecided turbine stuck, that's as hard as subset sum. So there it's
+// enough if each such turbine could fit by itself, with all the rest at one level in the range.
+pub fn Question.has_hope(self, stuck: [Sketch], others: [Sketch], tolerance: Int) -> Bool {
+  hard = stuck.filter(each => @aggregate is :avg and @is_undecided(each))
+  easy = stuck.filter(each => not hard.has(each))
+  if not @fits(easy, @worlds(others + hard), tolerance) { return false }
+
+  answers = @answers(stuck + others).filter_map(answer => answer)
+  (some(low), some(high)) = (answers.min(), answers.max()) else return true
+  count = (stuck + others).count(each => @outcomes(each).any(outcome => outcome is not none))
+  (bottom, top) = (low.floor_div(parts), high.ceil_div(parts))
+  levels = List.filled_by(top - bottom + 1, step => List.filled(count - 1, bottom + step))
+  hard.all(each => @fits([each], levels, tolerance))
+}
+
+fn Question.is_undecided(self, sketch: Sketch) -> Bool {
+  outcomes = @outcomes(sketch)
+  outcomes.has(none) and outcomes.size > 1
+}
+
+// Whether the answer would be precise if the other turbines told any one of these lists of values.
+fn Question.fits(self, stuck: [Sketch], tellings: [List<Int>], tolerance: Int) -> Bool {
+  worlds = @worlds(stuck)
+  tellings.any(told => is_precise(worlds.map(world => @answer_for(world + told)), tolerance))
 }
 
 // The indexes of the turbines that have the maximum, or tie for it, in some state.
