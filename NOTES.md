@@ -9,7 +9,9 @@ SPEC.md is a short brief, so these were decided without the owner.
 2. **Is the tolerance a width, or plus or minus?** It's the whole width: high minus low.
 3. **Does a call that nobody answers cost anything?** Yes, its full cost, since it was made.
 4. **Should calls go on once the precision is known to be out of reach?** No. The engine stops
-   spending and says so, and the operator can ask again with a looser tolerance.
+   spending and says so, and the operator can ask again with a looser tolerance. It knows at once,
+   except for an average where an unreachable turbine may or may not pass the filter. There it goes
+   by that turbine's width and its distance from the range, so some calls may still be in vain.
 5. **What if it's unknown whether any turbine passes the filter?** Then an average or a maximum may
    not exist, so the stored ranges don't suffice, however narrow they are.
 6. **Should it keep calling in case a turbine has broken its bounds?** No. It gives up by the stored

@@ -1,9 +1,9 @@
 // Averages.
 import ./amounts { Value, max_value }
 import ./estimates { Estimate, Fraction }
-import ./extremes { Lowest }
 import ./knapsack { Offer }
 import ./planning { Candidate, Round, Tolerance, may_follow }
+import ./progress { Progress }
 import ./terms { Term, all_admit }
 import ./truth { count_of, covers, is_exact_enough, is_inside, is_no_better, sum_of }
 
@@ -15,6 +15,8 @@ pub fn estimate(terms: [Term]) -> Estimate? {
 
   claim if (every term in terms { term.is_settled() }) { is_exact_enough(result, 0) }
   claim terms.any(term => term is :sure(_)) == (result is some(found) and not found.may_be_empty)
+  claim (result is none) == terms.all(term => term is :excluded)
+  claim if result is some(found) { has_room(terms, found) }
 
   if terms.all(term => term is :excluded) { return none }
   mirrored = terms.map(term => term.negated())
@@ -38,11 +40,9 @@ pub fn estimate(terms: [Term]) -> Estimate? {
     prove sure_total(mirrored) == -sure_total(terms)
   }
 
-  Estimate {
-    low,
-    high: mirrored_low.negated(),
-    may_be_empty: not terms.any(term => term is :sure(_)),
-  }
+  high = mirrored_low.negated()
+  proof headroom_mirrors_surplus(terms, mirrored_low, high)
+  Estimate { low, high, may_be_empty: not terms.any(term => term is :sure(_)) }
 }
 
 // The lowest average puts every turbine at the low end of its range, and takes in an undecided one
@@ -90,22 +90,44 @@ fn pooled_value(term: Term, guess: Fraction) -> Int? {
   }
 }
 
-// A stuck turbine that's sure to pass keeps its width, shared among at most all that may pass.
+// Each stuck turbine keeps its spread, shared among at most all that may pass.
 pub fn least_width(candidates: [Candidate]) -> Fraction {
   claim every later: List<Term> {
-    if may_follow(later, candidates) { is_no_better(estimate(later), result) }
+    if estimate(later) returns found {
+      if may_follow(later, candidates) { is_no_better(found, result) }
+    }
+  }
+
+  terms = candidates.map(each => each.term)
+  current = estimate(terms) else return Fraction { total: 0 }
+  (bottom, top) = (Value(current.low.floor()), Value(current.high.ceiling()))
+  least = Fraction {
+    total: candidates.sum(each => i128(spread(each, bottom, top))),
+    count: candidates.count(each => each.term is not :excluded),
+  }
+
+  prove every later: List<Term> {
+    if estimate(later) returns found {
+      if may_follow(later, candidates) { is_no_better(found, least) }
+    }
   } by {
-    stuck_width_stays(candidates, later)
-    if estimate(later) is some(found) { is_as_wide_as_sure_terms(later, found, result) }
+    if may_follow(later, candidates) {
+      prove all_admit(terms, sure_lows(later))
+      spreads_stay(candidates, later, current, estimate(later), bottom, top, least)
+    }
   }
 
-  var total: i128 = 0, count = 0
-  for candidate in candidates {
-    if candidate.term is not :excluded { count += 1 }
-    if candidate.is_stuck and candidate.term is :sure(range) { total += range.high - range.low }
-  }
+  least
+}
 
-  if count == 0 { Fraction { total: 0 } } else { Fraction { total, count } }
+// If the turbine is stuck, how far apart the values are that it may bring to an average between
+// `bottom` and `top`. Leaving an undecided one out is like giving it the average itself.
+fn spread(candidate: Candidate, bottom: Value, top: Value) -> Int {
+  match (candidate.is_stuck, candidate.term) {
+    (true, :maybe(range)) => max(range.high, bottom) - min(range.low, top)
+    (true, :sure(range)) => range.high - range.low
+    else => 0
+  }
 }
 
 // If it's known which turbines pass the filter, this is a sum's problem, and the plan is the
@@ -113,28 +135,13 @@ pub fn least_width(candidates: [Candidate]) -> Fraction {
 pub fn narrow(round: Round, call: fn(Size) -> Term?) {
   terms = round.candidates.map(candidate => candidate.term)
   current = estimate(terms) else return
-  var lowest_case = Lowest(terms), highest_case = Lowest(terms.map(term => term.negated()))
-  var sure_terms = terms.count(term => term is :sure(_)), surprises = 0
-  var least = least_width(round.candidates)
+  var progress = Progress(round.candidates), surprises = 0
   for offer in plan(round, current) {
     before = terms[offer.index]
     outcome = call(offer.index)
-    if outcome is some(after) {
-      lowest_case.settle(offer.index, after.sure_range()?.low)
-      highest_case.settle(offer.index, after.negated().sure_range()?.low)
-
-      // Even one that was sure to pass may not, if it has broken its bounds.
-      if before is :sure(_) { sure_terms -= 1 }
-      if after is :sure(_) { sure_terms += 1 }
-    } else if before is :sure(range) {
-      least.total += range.high - range.low
-    }
-
+    progress.record(offer.index, before, outcome)
     if before is :maybe(_) or outcome is not some(:sure(_)) { surprises += 1 }
-    if surprises >= round.patience or not least.is_at_most(round.tolerance) { return }
-
-    (some(low), some(mirrored_low)) = (lowest_case.average(), highest_case.average()) else return
-    if sure_terms > 0 and mirrored_low.negated().minus(low).is_at_most(round.tolerance) { return }
+    if surprises >= round.patience or progress.is_over(round.tolerance) { return }
   }
 }
 
@@ -202,50 +209,145 @@ spec fn is_decided(terms: [Term]) -> Bool {
 spec fn sure_count(terms: [Term]) -> Int { terms.count(term => term is :sure(_)) }
 spec fn sure_total(terms: [Term]) -> Int { terms.sum(term => term.sure_range()?.low else 0) }
 
-spec fn sure_width(term: Term) -> Int {
-  if term is :sure(range) { range.high - range.low } else { 0 }
-}
-
-spec fn stuck_width(candidate: Candidate) -> Int {
-  if candidate.is_stuck { sure_width(candidate.term) } else { 0 }
-}
-
-proof fn stuck_width_stays(candidates: [Candidate], later: [Term]) {
-  require may_follow(later, candidates)
-  claim 0 <= candidates.sum(each => stuck_width(each)) <= later.sum(term => sure_width(term))
-  claim sure_count(later) <= candidates.count(each => each.term is not :excluded)
-  claim later.any(term => term is :sure(_)) or later.sum(term => sure_width(term)) == 0
-}
-
-// The sure turbines could all be at their low ends or all at their high ends, with the rest left
-// out.
-spec fn sure_ends(terms: [Term], is_high: Bool) -> [Value?] {
-  claim all_admit(terms, result) and count_of(result) == sure_count(terms)
-
-  terms.map(term => if term is :sure(range) {
-    some(if is_high { range.high } else { range.low })
-  } else {
-    none
-  })
-}
-
-proof fn is_as_wide_as_sure_terms(terms: [Term], found: Estimate, least: Fraction) {
-  require covers(found, :avg, sure_ends(terms, false)), covers(found, :avg, sure_ends(terms, true))
-  require 0 <= least.total <= terms.sum(term => sure_width(term))
-  require sure_count(terms) <= least.count
-  claim is_no_better(found, least)
-
-  (lows, highs) = (sure_ends(terms, false), sure_ends(terms, true))
-  prove sum_of(highs) - sum_of(lows) == terms.sum(term => sure_width(term))
-  if count_of(lows) > 0 {
-    prove is_inside(sum_of(lows), count_of(lows), found)
-      and is_inside(sum_of(highs), count_of(lows), found)
-    spread_is_inside(sum_of(lows), sum_of(highs), count_of(lows), found, least)
+// The least that a turbine can be below `guess` by, scaled as `surplus` is.
+spec fn headroom(term: Term, guess: Fraction) -> Int {
+  match term {
+    :excluded => 0
+    :maybe(range) => min(guess.total - range.high * guess.count, 0)
+    :sure(range) => guess.total - range.high * guess.count
   }
 }
 
-proof fn spread_is_inside(low: Int, high: Int, count: Int, found: Estimate, least: Fraction) {
-  require is_inside(low, count, found), is_inside(high, count, found)
-  require 0 < count <= least.count, 0 <= least.total <= high - low
+// No average of these terms can be outside the estimate.
+spec fn has_room(terms: [Term], found: Estimate) -> Bool {
+  terms.sum(term => surplus(term, found.low)) >= 0
+    and terms.sum(term => headroom(term, found.high)) >= 0
+}
+
+proof fn headroom_mirrors_surplus(terms: [Term], mirrored_low: Fraction, high: Fraction) {
+  require high.total == -mirrored_low.total, high.count == mirrored_low.count
+  claim terms.sum(term => headroom(term, high))
+    == terms.map(term => term.negated()).sum(term => surplus(term, mirrored_low))
+
+  if terms.size > 0 {
+    headroom_mirrors_surplus(terms[..terms.size - 1], mirrored_low, high)
+  }
+}
+
+// The sure turbines could all be at their low ends, with the rest left out.
+spec fn sure_lows(terms: [Term]) -> [Value?] {
+  claim all_admit(terms, result) and count_of(result) == sure_count(terms)
+
+  terms.map(term => term.sure_range()?.low)
+}
+
+// The estimate's width, scaled by both its counts.
+spec fn span(found: Estimate) -> Int {
+  found.high.total * found.low.count - found.low.total * found.high.count
+}
+
+// The estimate has some average that's from `bottom` to `top`.
+spec fn touches(found: Estimate, bottom: Int, top: Int) -> Bool {
+  span(found) >= 0
+    and found.low.total <= top * found.low.count
+    and found.high.total >= bottom * found.high.count
+}
+
+// No calls can bring the width below the stuck turbines' spreads, shared among those that may pass.
+proof fn spreads_stay(
+  candidates: [Candidate],
+  later: [Term],
+  current: Estimate,
+  outcome: Estimate?,
+  bottom: Value,
+  top: Value,
+  least: Fraction,
+) {
+  require may_follow(later, candidates)
+  require covers(current, :avg, sure_lows(later)), covers(outcome, :avg, sure_lows(later))
+  require bottom * current.low.count <= current.low.total
+  require current.high.total <= top * current.high.count
+  require least.total == candidates.sum(each => spread(each, bottom, top))
+  require least.count == candidates.count(each => each.term is not :excluded)
+  require match outcome {
+    some(found) => (found.may_be_empty or sure_count(later) > 0) and has_room(later, found)
+    none => every term in later { term is :excluded }
+  }
+
+  claim is_no_better(outcome, least)
+
+  if outcome is some(found) {
+    if not found.may_be_empty {
+      values = sure_lows(later)
+      ranges_meet(sum_of(values), count_of(values), current, found, bottom, top)
+      spreads_fit(candidates, later, found, bottom, top)
+      below = later.sum(term => surplus(term, found.low))
+      above = later.sum(term => headroom(term, found.high))
+      width_is_at_least(found, least, below, above)
+    }
+  } else {
+    prove every each in candidates { spread(each, bottom, top) == 0 }
+  }
+}
+
+proof fn ranges_meet(
+  total: Int,
+  count: Int,
+  current: Estimate,
+  found: Estimate,
+  bottom: Int,
+  top: Int,
+) {
+  require count > 0, is_inside(total, count, current), is_inside(total, count, found)
+  require bottom * current.low.count <= current.low.total
+  require current.high.total <= top * current.high.count
+  claim touches(found, bottom, top)
+
+  prove bottom * count <= total <= top * count
+}
+
+// A turbine's surplus, headroom and spread together are at most the estimate's width.
+proof fn spreads_fit(
+  candidates: [Candidate],
+  later: [Term],
+  found: Estimate,
+  bottom: Value,
+  top: Value,
+) {
+  require may_follow(later, candidates), touches(found, bottom, top)
+  claim later.sum(term => surplus(term, found.low)) * found.high.count
+      + later.sum(term => headroom(term, found.high)) * found.low.count
+      + candidates.sum(each => spread(each, bottom, top)) * found.low.count * found.high.count
+    <= span(found) * candidates.count(each => each.term is not :excluded)
+
+  if later.size > 0 {
+    last = later.size - 1
+    spread_fits(candidates[last], later[last], found, bottom, top)
+    spreads_fit(candidates[..last], later[..last], found, bottom, top)
+  }
+}
+
+proof fn spread_fits(
+  candidate: Candidate,
+  later: Term,
+  found: Estimate,
+  bottom: Value,
+  top: Value,
+) {
+  require later == candidate.term
+    or (not candidate.is_stuck and candidate.term.may_settle_as(later))
+  require touches(found, bottom, top)
+  claim surplus(later, found.low) * found.high.count
+      + headroom(later, found.high) * found.low.count
+      + spread(candidate, bottom, top) * found.low.count * found.high.count
+    <= if candidate.term is :excluded { 0 } else { span(found) }
+}
+
+proof fn width_is_at_least(found: Estimate, least: Fraction, below: Int, above: Int) {
+  require below >= 0, above >= 0
+  require below * found.high.count
+      + above * found.low.count
+      + least.total * found.low.count * found.high.count
+    <= span(found) * least.count
   claim is_no_better(found, least)
 }

@@ -1,0 +1,88 @@
+// Follows an average's width and least width through a round, without looking at the whole fleet
+// after each call. It only decides when the round ends.
+import ./amounts { Value }
+import ./estimates { Fraction }
+import ./extremes { Lowest }
+import ./planning { Candidate, Tolerance }
+import ./terms { Term }
+
+// `mirrored` and `stuck_below` hold negated values. `stuck_above` has the low ends of the stuck
+// turbines that are undecided, and `stuck_below` has their high ends.
+pub type Progress {
+  lowest: Lowest,
+  mirrored: Lowest,
+  sure_count: Int,
+  possible_count: Int,
+  stuck_width: i128 = 0,
+  stuck_above: Excess = Excess {},
+  stuck_below: Excess = Excess {},
+}
+
+pub fn Progress.new(candidates: [Candidate]) -> Progress {
+  terms = candidates.map(candidate => candidate.term)
+  var progress = Progress {
+    lowest: Lowest(terms),
+    mirrored: Lowest(terms.map(term => term.negated())),
+    sure_count: terms.count(term => term is :sure(_)),
+    possible_count: terms.count(term => term is not :excluded),
+  }
+
+  for candidate in candidates {
+    if candidate.is_stuck { progress.add_stuck(candidate.term) }
+  }
+
+  progress
+}
+
+// Takes in the outcome of a call to an open turbine: its new term, or none if it didn't answer.
+pub fn Progress.record(edit self, index: Size, before: Term, outcome: Term?) {
+  after = outcome else return @add_stuck(before)
+  @lowest.settle(index, after.sure_range()?.low)
+  @mirrored.settle(index, after.negated().sure_range()?.low)
+
+  // Even one that was sure to pass may not, if it has broken its bounds.
+  if before is :sure(_) { @sure_count -= 1 }
+  if after is :sure(_) { @sure_count += 1 } else { @possible_count -= 1 }
+}
+
+fn Progress.add_stuck(edit self, term: Term) {
+  if term.range() is some(range) { @stuck_width += range.high - range.low }
+  if term is :maybe(range) {
+    @stuck_above.add(range.low)
+    @stuck_below.add(-range.high)
+  }
+}
+
+// Whether the range is narrow enough, or the least width shows that it never will be.
+pub fn Progress.is_over(edit self, tolerance: Tolerance) -> Bool {
+  (some(low), some(mirrored_low)) = (@lowest.average(), @mirrored.average()) else return true
+  high = mirrored_low.negated()
+  if @sure_count > 0 and high.minus(low).is_at_most(tolerance) { return true }
+  total = @stuck_width + @stuck_above.over(high.ceiling()) + @stuck_below.over(-low.floor())
+  not Fraction { total, count: @possible_count }.is_at_most(tolerance)
+}
+
+// Values that are split at a limit which moves. `total` adds up those that are `above` it.
+type Excess { above: Heap<Value> = Heap(), rest: Heap<Value> = Heap(), total: i128 = 0 }
+
+fn is_lower(a: Value, b: Value) -> Bool { a < b }
+fn is_higher(a: Value, b: Value) -> Bool { a > b }
+
+fn Excess.add(edit self, value: Value) { @rest.push(value, is_higher) }
+
+// How far the values are above the limit, in all.
+fn Excess.over(edit self, limit: i128) -> i128 {
+  while @above.peek() is some(lowest) and lowest < limit {
+    value = @above.pop(is_lower) else panic("it was just seen")
+    @total -= value
+    @rest.push(value, is_higher)
+  }
+
+  while @rest.peek() is some(highest) and highest > limit {
+    value = @rest.pop(is_higher) else panic("it was just seen")
+    @total += value
+    @above.push(value, is_lower)
+  }
+
+  @total - limit * @above.size
+}

@@ -1,0 +1,41 @@
+import ./amounts { Range }
+import ./average
+
+type Level = Int where -20 <= it <= 20
+type Slack = Int where 0 <= it <= 20
+type Reply = passes(Level) | is_left_out | no_answer | was_stuck
+data Guess { ends: (Level, Level), is_sure: Bool, reply: Reply }
+
+fn Guess.candidate(self) -> Candidate {
+  range = Range { low: min(@ends.0, @ends.1), high: max(@ends.0, @ends.1) }
+  term: Term = if @is_sure { :sure(range) } else { :maybe(range) }
+  Candidate { term, cost: 1, is_stuck: @reply is :was_stuck }
+}
+
+// What the executor would find, by looking at the whole fleet.
+fn is_really_over(candidates: [Candidate], tolerance: Tolerance) -> Bool {
+  found = average.estimate(candidates.map(each => each.term)) else return true
+  (not found.may_be_empty and found.width().is_at_most(tolerance))
+    or not average.least_width(candidates).is_at_most(tolerance)
+}
+
+test "a round is over just when a fresh look says so, whatever the turbines tell" (
+  guesses: List<Guess>,
+  tolerance: Slack,
+) {
+  var candidates = guesses.map(guess => guess.candidate())
+  var progress = Progress(candidates)
+  for index, guess in guesses {
+    outcome: Term? = match guess.reply {
+      :passes(value) => :sure(Range { low: value, high: value })
+      :is_left_out => :excluded
+      :no_answer => none
+      :was_stuck => continue
+    }
+
+    progress.record(index, candidates[index].term, outcome)
+    edit candidate = candidates[index]
+    if outcome is some(term) { candidate.term = term } else { candidate.is_stuck = true }
+    expect progress.is_over(tolerance) == is_really_over(candidates, tolerance)
+  }
+}
