@@ -318,6 +318,16 @@ test "a base from another database is refused" with scenarios {
   })
 }
 
+test "a fleet file in the database's folder is kept, though it's named like a base" with scenarios {
+  path = each("db/base-1", "db/base-7")
+  with_farm(() => {
+    write_file(path, "D cost=1 power=1..2\n")
+    expect output_of("db load {path}") == "loaded 1 turbine\n"
+    expect read_file_bytes(path) == "D cost=1 power=1..2\n".bytes
+    expect output_of("db show") == farm + "D cost=1 power=1..2\n"
+  })
+}
+
 type Number = Int where 0 <= it < 24
 type Edit = put(Number, cost: u8) | remove(Number)
 
