@@ -328,6 +328,54 @@ test "a fleet file in the database's folder is kept, though it's named like a ba
   })
 }
 
+table Naming | before: Str | after: Str {
+  plain      | "base-"     | ""
+  padded     | "base-0"    | ""
+  dated      | "base-2027" | ""
+  suffixed   | "base-"     | ".old"
+  nested     | "base-"     | "/notes"
+  other      | "head"      | ""
+}
+
+type Digit = Int where 0 <= it <= 5
+
+// A file that the user puts in the database's folder. With no text, it's a backup of the base.
+data Belonging { naming: Naming, number: Digit, text: Text? }
+
+test "no command touches a file that the database didn't write, or leaves an old base" (
+  belongings: [Belonging; 4],
+  changes: [Step; 3],
+) with scenarios {
+  with_base(() => {
+    base = read_file_bytes("db/base-1") else panic("the second load wrote it")
+    var kept = Map<Text, List<u8>>(), names = Set<Text>()
+    names.add("base-1")
+    for Belonging { naming, number, text } in belongings {
+      path = "{naming.before}{number}{naming.after}"
+      if names.has(path.cut('/').0) { continue }
+      names.add(path.cut('/').0)
+
+      // A copy of a base that has a base's own name can't be told from one that a crash left.
+      contents = if text is none and naming is not :plain { base } else { concat([text else ""]) }
+      write_file("db/{path}", contents)
+      kept[path] = contents
+    }
+
+    write_file("more", "C cost=1 power=0..1\n")
+    write_file("sea", List.filled_by(19, n => "0 T{n + 1} power=0\n").join(""))
+    for change in changes {
+      for command in [change.command, large_change, "db load large"] {
+        _ = output_of(command)
+        expect kept.all((path, contents) => read_file_bytes("db/{path}") == contents)
+      }
+    }
+
+    bases = List.filled_by(20, n => "base-{n}").filter(name => not names.has(name))
+    expect read_file_bytes("db/base-1") is none
+    expect bases.count(name => read_file_bytes("db/{name}") is not none) == 1
+  })
+}
+
 type Number = Int where 0 <= it < 24
 type Edit = put(Number, cost: u8) | remove(Number)
 
