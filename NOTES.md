@@ -46,4 +46,7 @@ SPEC.md is a short brief, so these were decided without the owner.
 - The clock never goes back, and loading a turbine again forgets its exact values.
 - Removing a turbine that isn't there does nothing, so that a removal can be run again after a crash.
 - `ask` saves before it prints. If the save fails, it gives an error and no answer.
+- My own files in the database's folder are left alone. The exception is a copy of a base under a name
+  that the database has used or will use next. A new database is refused, as damaged, in a folder that
+  already has a `head` or a `base-N`.
 - Names have ASCII letters, digits, `_`, `.` and `-`, don't start with `-`, and are case-sensitive.

@@ -6,6 +6,7 @@
 //
 // So a small change to a large fleet writes little. Replacing `head` commits a change, and there's
 // never a torn end that could be mistaken for damage. Commands take turns by a lock on the folder.
+// The folder may hold the user's files too, and those are left alone, whatever their names.
 import bytes { Bytes }
 import crc
 import io
@@ -25,7 +26,13 @@ Base is Bytes { is_saved = true }
 
 const base_prefix = "base-"
 
-fn BaseId.file_name(self) -> Text { "{base_prefix}{@number}" }
+fn base_name(number: Int) -> Text { "{base_prefix}{number}" }
+
+// Returns none unless it's just the name that a base would have.
+fn base_number(name: Str) -> Int? {
+  number = try (try name.strip_prefix(base_prefix)).to_int()
+  if number >= 1 and base_name(number) == name { number } else { none }
+}
 
 // A new base is written once the changes are more than this fraction of the old one.
 const turbines_per_change = 8
@@ -55,7 +62,7 @@ pub fn change<R, E>(
 
   // The first save writes no base, so a base with no head always means that the head was lost.
   if found is not none and head.changes.count() * turbines_per_change > base.turbines.size {
-    head = write_base(folder, (head.base?.number else 0) + 1, fleet)
+    head = write_base(folder, next_base_number(folder, head), fleet)
   }
 
   io.save("{folder}/head", seal(bytes.encode(head)))
@@ -76,7 +83,7 @@ fn read_head(folder: Path) -> Head? {
   claim if succeeds and result is some(head) { is_in_order(head.changes.put) }
 
   file = io.read("{folder}/head") catch io.Error { reason: :missing, .. } {
-    if base_names(folder).is_empty() { return none }
+    if io.list_names(folder).all(name => base_number(name) is none) { return none }
     fail Problem.damaged("head")
   }
 
@@ -88,7 +95,7 @@ fn read_head(folder: Path) -> Head? {
 // Returns the base's turbines, with the head's clock.
 fn read_base(folder: Path, head: Head) -> Fleet {
   id = head.base else return Fleet(head.now)
-  name = id.file_name()
+  name = base_name(id.number)
   file = io.read("{folder}/{name}") catch io.Error { reason: :missing, .. } {
     fail Problem.damaged(name)
   }
@@ -103,18 +110,34 @@ fn read_base(folder: Path, head: Head) -> Fleet {
 fn write_base(folder: Path, number: Int, fleet: Fleet) -> Head {
   file = seal(bytes.encode(Base { turbines: fleet.turbines }))
   id = BaseId { number, checksum: crc.crc64(0, file) }
-  io.save("{folder}/{id.file_name()}", file)
+  io.save("{folder}/{base_name(number)}", file)
   Head { now: fleet.now, base: id }
 }
 
-fn base_names(folder: Path) -> List<Text> {
-  io.list_names(folder).filter(name => name.strip_prefix(base_prefix)?.to_u64() is not none)
+// A base that a crash left uncommitted is written over, and anything else is passed by.
+fn next_base_number(folder: Path, head: Head) -> Int {
+  entries = io.list(folder)
+  var number = (head.base?.number else 0) + 1
+  while entries.first_where(each => each.name == base_name(number)) is some(entry) {
+    if is_sealed(folder, entry) { break }
+    number += 1
+  }
+
+  number
 }
 
 fn remove_old_bases(folder: Path, head: Head) {
-  for name in base_names(folder) {
-    if head.base?.file_name() != name { io.remove("{folder}/{name}") }
+  current = head.base else return
+  for entry in io.list(folder) {
+    number = base_number(entry.name) else continue
+    if number < current.number and is_sealed(folder, entry) { io.remove("{folder}/{entry.name}") }
   }
+}
+
+// Whether it begins as the store's own files do.
+fn is_sealed(folder: Path, entry: io.Entry) -> Bool {
+  entry.stat.kind is :file
+    and io.open("{folder}/{entry.name}").read_exact(0, magic.size) == magic.bytes
 }
 
 const magic = "ballpark 1\n"
