@@ -281,12 +281,7 @@ proof fn spreads_stay(
       values = sure_lows(later)
       ranges_meet(sum_of(values), count_of(values), current, found, bottom, top)
       spreads_fit(candidates, later, found, bottom, top)
-      below = later.sum(term => surplus(term, found.low))
-      above = later.sum(term => headroom(term, found.high))
-      width_is_at_least(found, least, below, above)
     }
-  } else {
-    prove every each in candidates { spread(each, bottom, top) == 0 }
   }
 }
 
@@ -341,13 +336,4 @@ proof fn spread_fits(
       + headroom(later, found.high) * found.low.count
       + spread(candidate, bottom, top) * found.low.count * found.high.count
     <= if candidate.term is :excluded { 0 } else { span(found) }
-}
-
-proof fn width_is_at_least(found: Estimate, least: Fraction, below: Int, above: Int) {
-  require below >= 0, above >= 0
-  require below * found.high.count
-      + above * found.low.count
-      + least.total * found.low.count * found.high.count
-    <= span(found) * least.count
-  claim is_no_better(found, least)
 }
