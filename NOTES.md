@@ -16,6 +16,18 @@ SPEC.md is a short brief, so these were decided without the owner.
    not exist, so the stored ranges don't suffice, however narrow they are.
 6. **Should it keep calling in case a turbine has broken its bounds?** No. It gives up by the stored
    ranges, though a turbine that's secretly outside them might have settled the question.
+7. **Should `ask` notice that the script has changed for the current tick?** It doesn't. If I edit a
+   value that was refreshed in this tick, and keep it inside its agreed range, I get the old value as
+   exact, with no warning. It could refuse such a script instead.
+8. **Should an answer be "met" when it relies on a turbine that didn't answer?** It is. But a turbine
+   that's down can't report, so it's the likeliest to be outside its bounds. The only sign is its
+   "no answer" line. It could print a warning too.
+9. **How much may a maximum overspend?** There's no limit. It tries a lower rival first only if that
+   costs at most half of one leader. So it may call 1,000 leaders for 10 each, where one rival for 6
+   would have done. It could save up that half from one leader to the next, at a higher cost in the
+   cases where the rivals don't help.
+10. **Should calls be billed if the answer can't be saved or printed?** They aren't. I get an error,
+    and no record is kept of what they cost. It could print the bill with the error.
 
 ## Rules that must always hold
 1. The true answer is inside the range that I'm given, as long as turbines honor their bounds.

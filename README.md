@@ -78,7 +78,8 @@ line for a later tick, and advance to it.
 - **An average with undecided turbines** guesses what each call is worth, and plans again as it
   learns. Neither this nor a maximum is sure to be the cheapest, which depends on the unknown values.
 
-It plans around turbines that don't answer. A question to 100,000 turbines takes up to about 3 seconds.
+It plans around turbines that don't answer, and stops calling once it can tell that they put the
+precision out of reach. A question to 100,000 turbines usually takes 3 seconds or less.
 
 ## What's proved, and what's tested
 The proofs are about calls that return. That a command never crashes or hangs is only tested.
@@ -93,16 +94,17 @@ Proved, for every fleet and question:
 - **Time.** Moving the clock forgets every exact value. After a script is played to a later tick, the only
   exact values are those reported at that tick. After any play, each turbine that's up is within its
   agreed ranges. That the turbines have the values that the script's text gives them is only tested.
-- **The calls.** None is made if the stored ranges already suffice, and no turbine is called twice. The
-  calls on the bill are those that were made, each at its turbine's cost, and nothing but a question
-  calls a turbine.
+- **The calls.** None is made if the range that's worked out from what's stored already suffices, and no
+  turbine is called twice. The calls on the bill are those that were made, each at its turbine's cost,
+  and nothing but a question calls a turbine. That the range is no wider than it has to be is only tested.
 - **The verdict.** The precision is said to be met exactly when the final range is narrow enough, and
   there's no doubt whether an answer exists. If it isn't met, some turbine didn't answer. Calling
   any of the others wouldn't have met it, or any tolerance below the least width, whatever they told
-  within their bounds.
+  within their bounds. So it never gives up too soon. That it gives up in good time is only tested.
 - **Printing.** The range's ends are rounded outward and its width upward, by less than 0.001 each. The
   range, the total cost, and "met" or "NOT met" in an answer's text are that answer's own. Turning a
-  number into digits, and the exact ends in brackets, are only tested.
+  number into digits, the exact ends in brackets, and the words that say that there's no answer, or may
+  be none, are only tested.
 - **The fleet** is always in order of name, with no name twice, so a lookup finds any turbine that's
   there. The changes that a save works out turn the base back into the same turbines, and only the store
   writes files. Writing them and reading them back is only tested.
@@ -114,12 +116,15 @@ Checked at run time:
 
 Only tested:
 - Against a brute-force model, with turbines that are down, break their bounds or have told values
-  earlier: the bounds are as tight as they can be, no more calls are made once the range suffices, each
-  broken bound that a call finds gets a warning, and no turbine is named for a maximum that it can't
-  have. The cheapest set is compared with a textbook solver.
+  earlier: the bounds are as tight as they can be, no more calls are made once the range suffices or the
+  precision is out of reach (NOTES.md's question 4 has an exception), each broken bound that a call finds
+  gets a warning, and no turbine is named for a maximum that it can't have. The cheapest set is compared
+  with a textbook solver.
+- Speed: a planner ends a round early only to plan again after a surprise, and questions to 100,000
+  turbines run under a time limit.
 - The commands, which put the proved parts together. Drawn runs of `load`, `remove`, `advance` and `ask`
   over several ticks are compared with a model of the farm, for what's printed, what's stored and the
   exit code. That covers the lines for reports, calls, warnings and unreachable turbines.
 - Reading questions and files, and the least width's place in the last line.
 - Storage: a change is all or nothing under simulated kills, power cuts and disk faults, commands that
-  run at once take turns, and a damaged file is refused.
+  run at once take turns, a damaged file is refused, and your own files in the folder are left alone.
