@@ -1,33 +1,7 @@
 # Notes
 
 ## Open questions
-SPEC.md is a short brief, so these were decided without the owner.
-
-1. **How long does a refreshed value stay exact?** A turbine only promises to stay inside its agreed
-   range, so a refresh can't narrow that range for good. The database has a clock of whole ticks. A
-   refreshed value is exact for the rest of its tick, and then the agreed range applies again.
-2. **Is the tolerance a width, or plus or minus?** It's the whole width: high minus low.
-3. **Does a call that nobody answers cost anything?** Yes, its full cost, since it was made.
-4. **Should calls go on once the precision is known to be out of reach?** No. The engine stops
-   spending and says so, and the operator can ask again with a looser tolerance. It knows at once,
-   except for an average where an unreachable turbine may or may not pass the filter. There it goes
-   by that turbine's width and its distance from the range, so some calls may still be in vain.
-5. **What if it's unknown whether any turbine passes the filter?** Then an average or a maximum may
-   not exist, so the stored ranges don't suffice, however narrow they are.
-6. **Should it keep calling in case a turbine has broken its bounds?** No. It gives up by the stored
-   ranges, though a turbine that's secretly outside them might have settled the question.
-7. **Should `ask` notice that the script has changed for the current tick?** It doesn't. If I edit a
-   value that was refreshed in this tick, and keep it inside its agreed range, I get the old value as
-   exact, with no warning. It could refuse such a script instead.
-8. **Should an answer be "met" when it relies on a turbine that didn't answer?** It is. But a turbine
-   that's down can't report, so it's the likeliest to be outside its bounds. The only sign is its
-   "no answer" line. It could print a warning too.
-9. **How much may a maximum overspend?** There's no limit. It tries a lower rival first only if that
-   costs at most half of one leader. So it may call 1,000 leaders for 10 each, where one rival for 6
-   would have done. It could save up that half from one leader to the next, at a higher cost in the
-   cases where the rivals don't help.
-10. **Should calls be billed if the answer can't be saved or printed?** They aren't. I get an error,
-    and no record is kept of what they cost. It could print the bill with the error.
+None.
 
 ## Rules that must always hold
 1. The true answer is inside the range that I'm given, as long as turbines honor their bounds.
@@ -40,6 +14,22 @@ SPEC.md is a short brief, so these were decided without the owner.
 6. A damaged database is refused, and never gives me a wrong answer.
 
 ## Other rules that a user would notice
+- The clock counts whole ticks. A refreshed value is exact for the rest of its tick, and then the agreed
+  range applies again, since that's all that the turbine has promised.
+- The tolerance is the whole width, high minus low, and not plus or minus.
+- A call that nobody answers costs its full price.
+- Calls stop once the precision is known to be out of reach. The engine knows at once, except for an
+  average where an unreachable turbine may or may not pass the filter. There it goes by that turbine's
+  width and its distance from the range, so some calls may still be in vain.
+- It gives up by the stored ranges, though a turbine that's secretly outside them might have settled
+  the question.
+- If it's unknown whether any turbine passes the filter, an average or a maximum may not exist. Then the
+  stored ranges don't suffice, however narrow they are.
+- A maximum tries a lower rival first only if that costs at most half of one leader. So it may call
+  1,000 leaders for 10 each, where one rival for 6 would have done.
+- An answer that relies on turbines that didn't answer can still be met, with exit code 0. Then one
+  warning names them, in the order that they were called, just before the range. An answer that isn't
+  met names them in its last line, and has no such warning.
 - A turbine that lacks a sensor in the question is left out. A sensor that no turbine has is refused.
 - A sum of no turbines is 0. A maximum or an average of none has no answer, which counts as exact.
 - The tolerance is compared with the exact width. An average's printed ends are then rounded outward,

@@ -74,7 +74,7 @@ line for a later tick, and advance to it.
 - **A sum,** or an average whose turbines are known, takes the cheapest set of calls that's enough. If
   that search reaches a million steps, the set may cost one call more than the cheapest.
 - **A maximum** works down from the turbine that may be highest, and tries cheap rivals of a dear one
-  first.
+  first. There's no limit on how far its cost may exceed the cheapest.
 - **An average with undecided turbines** guesses what each call is worth, and plans again as it
   learns. Neither this nor a maximum is sure to be the cheapest, which depends on the unknown values.
 
@@ -117,7 +117,7 @@ Checked at run time:
 Only tested:
 - Against a brute-force model, with turbines that are down, break their bounds or have told values
   earlier: the bounds are as tight as they can be, no more calls are made once the range suffices or the
-  precision is out of reach (NOTES.md's question 4 has an exception), each broken bound that a call finds
+  precision is out of reach (NOTES.md has an exception, for averages), each broken bound that a call finds
   gets a warning, and no turbine is named for a maximum that it can't have. The cheapest set is compared
   with a textbook solver.
 - Speed: a planner ends a round early only to plan again after a surprise, and questions to 100,000
