@@ -65,6 +65,18 @@ test "a file with a mistake loads nothing" with scenarios {
   })
 }
 
+test "a bare CR ends a line of a fleet file or a script" with scenarios {
+  with_farm(() => {
+    write_file("two", "A cost=1 power=1..2 # first\rB cost=1 power=10..20\r")
+    expect output_of("new load two") == "loaded 2 turbines\n"
+    expect output_of("new bounds sum power") == "range: 11..22\nwidth: 11\n"
+
+    write_file("sea", "# A comment.\r" + weather.replace("\n", "\r"))
+    expect output_of(ask_total("70")).starts_with("called A for 1\nrange: 604..674\n")
+    expect output_of("db advance --to 2 --script sea").starts_with("tick 2: A reported power=130")
+  })
+}
+
 test "only load makes a database" with scenarios {
   with_farm(() => {
     expect run_command("other {each("show", "remove A")}")
