@@ -70,6 +70,8 @@ reports, and one that's `silent` answers but never reports, so either may break 
 don't change during a tick, so a refresh is reused until the clock advances. To change a value, add a
 line for a later tick, and advance to it.
 
+In both kinds of file, LF, CR LF and a bare CR each end one line, in any mixture.
+
 ## How it chooses calls
 - **A sum,** or an average whose turbines are known, takes the cheapest set of calls that's enough. If
   that search reaches a million steps, the set may cost one call more than the cheapest.
@@ -125,6 +127,6 @@ Only tested:
 - The commands, which put the proved parts together. Drawn runs of `load`, `remove`, `advance` and `ask`
   over several ticks are compared with a model of the farm, for what's printed, what's stored and the
   exit code. That covers the lines for reports, calls, warnings and unreachable turbines.
-- Reading questions and files, and the least width's place in the last line.
+- Reading questions and files, with drawn mixtures of line ends, and the least width's place in the last line.
 - Storage: a change is all or nothing under simulated kills, power cuts and disk faults, commands that
   run at once take turns, a damaged file is refused, and your own files in the folder are left alone.

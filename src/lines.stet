@@ -18,8 +18,10 @@ pub fn parse_name(word: Str) -> Text {
 }
 
 // Passes on the words of each line that has any, and adds the line's number to a mistake.
+// LF, CR LF and a bare CR each end one line.
 pub fn each_line(text: Str, handle: fn([Str]) fails Mistake) {
-  for index, line in text.trim_prefix("\u{feff}").lines() {
+  plain = text.trim_prefix("\u{feff}").replace("\r\n", "\n").replace("\r", "\n")
+  for index, line in plain.lines() {
     (content, _) = line.cut('#')
     words = content.words().list()
     if words.is_empty() { continue }
