@@ -223,6 +223,55 @@ test "a question first hears the reports that are due" with scenarios {
   })
 }
 
+fn contradiction(turbine: Str, scripted: Str, tick: Int, stored: Str) -> CommandResult {
+  refusal(
+    "sea: {turbine} has {scripted} at tick {tick}, but {stored} is stored as exact: "
+      + "a change belongs at a later tick"
+  )
+}
+
+test "a script that contradicts an exact value is refused, and nothing is saved" with scenarios {
+  (link, command) = (each("up", "silent", "down"), each(ask_total("0"), ask_total("1000")))
+  with_farm(() => {
+    _ = output_of(ask_total("70"))
+    head = read_file_bytes("db/head")
+
+    // C's report is due.
+    write_file("sea", "0 A {link} power=105 bearing=62 wind=9\n0 C power=0 bearing=45 wind=5\n")
+    expect run_command(command) == contradiction("A", "power=105", 0, "104")
+    expect read_file_bytes("db/head") == head
+  })
+}
+
+test "of several contradictions, the first by name of turbine and sensor is told" with scenarios {
+  with_farm(() => {
+    _ = output_of(ask_total("0"))
+    write_file("sea", "0 C power=302 bearing=46 wind=5\n0 B wind=11.5 power=231 bearing=77.25\n")
+    expect run_command(ask_total("0")) == contradiction("B", "bearing=77.25", 0, "77")
+  })
+}
+
+test "a report excuses only its own sensor's edit" with scenarios {
+  with_farm(() => {
+    _ = output_of(ask_total("70"))
+    write_file("sea", "0 A power=0 bearing=62 wind=10\n")
+    expect run_command(ask_total("70")) == contradiction("A", "wind=10", 0, "9")
+    write_file("sea", "0 A power=0 bearing=62 wind=9\n")
+    expect output_of(ask_total("70"))
+      .starts_with("tick 0: A reported power=0, so its range is now -5..5\nrange: 500..570\n")
+  })
+}
+
+test "a reported value can't be edited either, until the clock moves" with scenarios {
+  with_farm(() => {
+    _ = output_of("db advance --to 2 --script sea")
+    write_file("sea", weather.replace("2 A power=130", "2 A power=131"))
+    expect run_command(ask_total("80")) == contradiction("A", "power=131", 2, "130")
+    expect output_of("db advance --to 3 --script sea") == "it's now tick 3\n"
+    expect output_of(ask_total("70")).starts_with("called A for 1\nrange: 631..701\n")
+  })
+}
+
 test "a bad tolerance or script is refused" with scenarios {
   with_farm(() => {
     expect run_command(ask_total("-1")) == refusal("--within can't be negative")
