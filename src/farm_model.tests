@@ -22,6 +22,12 @@ pub type Farm { lines: List<Line>, now: Int = 0, records: [Record?; 3] = [none, 
 
 pub fn Farm.new(lines: [Line]) -> Farm { Farm { lines: lines.sorted_by(line => line.tick) } }
 
+// The operator adds a line to the script, after the others of its tick.
+pub fn Farm.add_line(edit self, line: Line) {
+  @lines.push(line)
+  @lines.sort_by(each => each.tick)
+}
+
 pub fn Farm.tick(self) -> Int { @now }
 pub fn Farm.names(self) -> List<Name> { Name.all.filter(name => @records[Int(name)] is not none) }
 
@@ -112,6 +118,16 @@ pub fn Farm.advance(edit self, to: Int) -> List<Text> {
       }
     }
   }
+}
+
+// Each sensor that's stored as exact, but that the script now gives another value, in order of
+// name. They come with the script's value, and then the stored one.
+pub fn Farm.contradictions(self) -> List<(Name, Sensor, Int, Int)> {
+  @names().flat_map(name => Sensor.all.filter_map(sensor => {
+    exact = try @record(name).gauges[Int(sensor)].exact
+    value = @value(name, sensor)
+    if value == exact { none } else { (name, sensor, value, exact) }
+  }))
 }
 
 // Returns the call's cost, and the lines that tell of it.

@@ -22,6 +22,11 @@ claim never uses files except [files.read, store.read, store.change]
 // Only a question calls turbines, so there's no call that's left off a bill.
 claim never uses Turbines.call except [executor.answer]
 
+// No question is answered from an exact value that its script contradicts.
+claim before executor.answer(fleet) {
+  last sea.play returned played and played.0.agrees_with(fleet)
+}
+
 // Answers questions about turbines from stored ranges, and calls only as many as it needs to.
 data Options {
   database: cli.File,  // the folder that holds the database

@@ -470,6 +470,7 @@ type Action =
   | remove(Name)
   | advance(ticks: Few)
   | ask(Question, within: Few)
+  | add_line(Line)
 
 test "questions, time and loads agree with a plain model" (
   agreements: [Agreement; 3],
@@ -480,6 +481,29 @@ test "questions, time and loads agree with a plain model" (
     var expected = Farm(script)
     for name in Name.all { act(edit expected, :load(name, agreements[Int(name)])) }
     for action in actions { act(edit expected, action) }
+  })
+}
+
+// The runs above seldom edit the script for a tick that has exact values.
+test "a script that's edited between two questions agrees with a plain model" (
+  agreements: [Agreement; 3],
+  script: [Line; 4],
+  ticks: Few,
+  edits: [Line; 4],
+  question: Question,
+  within: Few,
+) with scenarios {
+  scenarios.run(main, autostart: false, () => {
+    var expected = Farm(script)
+    for name in Name.all { act(edit expected, :load(name, agreements[Int(name)])) }
+    act(edit expected, :advance(ticks))
+    act(edit expected, :ask(Question { aggregate: :sum, conditions: [] }, 0))
+    for line in edits {
+      expected.add_line(Line { ..line, tick: line.tick % (ticks + 1) })
+      act(edit expected, :ask(question, within))
+    }
+
+    act(edit expected, :advance(0))
   })
 }
 
@@ -502,6 +526,7 @@ fn act(edit expected: Farm, action: Action) {
       expect after_reports(output, expected.advance(to)) == "it's now tick {to}\n"
     }
     :ask(question, within) => check_ask(edit expected, question, within)
+    :add_line(line) => expected.add_line(line)
   }
 
   fleet_lines = expected.names().map(name => expected.fleet_line(name))
@@ -532,7 +557,16 @@ fn check_ask(edit expected: Farm, question: Question, within: Int) {
     return
   }
 
-  output = after_reports(outcome.stdout, expected.advance(expected.tick()))
+  var heard = copy expected
+  reports = heard.advance(heard.tick())
+  if heard.contradictions().first() is some((name, sensor, value, exact)) {
+    scripted = "{sensor.name}={decimal(value)}"
+    expect outcome == contradiction(name.name, scripted, heard.tick(), decimal(exact))
+    return
+  }
+
+  expected = heard
+  output = after_reports(outcome.stdout, reports)
   called =
     output.lines().filter_map(line => Name.from_name((try line.strip_prefix("called "))[..1]))
   var text = "", cost = 0

@@ -100,6 +100,17 @@ fn agreed_range(fleet: Fleet, index: Size, sensor: Str) -> Range {
   fleet.turbines[index].readings.get(sensor)?.agreed else panic("the script was checked")
 }
 
+// Wherever a sensor has both a real value and one that's stored as exact, they're the same.
+pub spec fn Sea.agrees_with(self, fleet: Fleet) -> Bool {
+  every turbine in fleet.turbines {
+    every sensor: Text {
+      if turbine.readings.get(sensor)?.exact is some(exact) {
+        if @machines.get(turbine.name)?.values.get(sensor) is some(real) { real == exact }
+      }
+    }
+  }
+}
+
 spec fn has_same_turbines(fleet: Fleet, before: Fleet) -> Bool {
   fleet.turbines.size == before.turbines.size and every index, turbine in fleet.turbines {
     turbine.name == before.turbines[index].name and turbine.cost == before.turbines[index].cost
