@@ -12,6 +12,8 @@ None.
    for one question.
 5. A change is saved whole or not at all, and once it's confirmed it survives a crash.
 6. A damaged database is refused, and never gives me a wrong answer.
+7. `ask` never answers from an exact value that its script contradicts.
+8. A fleet file or a script means the same, whichever line ends it has.
 
 ## Other rules that a user would notice
 - The clock counts whole ticks. A refreshed value is exact for the rest of its tick, and then the agreed
@@ -37,6 +39,11 @@ None.
 - A reported value moves its range to be centered on it, at the same width. Reports cost nothing.
 - A turbine that comes back up reports at once if it's out of range.
 - `ask` first hears the reports that are due at the current tick. `bounds` has no script, and doesn't.
+- `ask` refuses a script that contradicts any exact value, whatever the question, and whether the turbine
+  is up, down or silent. Of several, the error names the first by the turbine's name, and then by the
+  sensor's. A report excuses the edit of its own sensor, but not of the turbine's others.
+- `advance` takes such a script. If the clock stays where it is, so do the exact values, and `bounds`
+  goes on using them.
 - A call that finds a value outside its bounds prints a warning, and counts as a report.
 - "A width of at least W" means that no tolerance below W can be met. It's rounded up, and left out if
   my tolerance is W or more. More calls might narrow the range further, but leave doubt that there's

@@ -68,7 +68,8 @@ one call, which brings all the turbine's sensors. Values have up to 3 decimal pl
 of time. Each line holds until another changes it. A turbine that's `down` neither answers nor
 reports, and one that's `silent` answers but never reports, so either may break its bounds. Values
 don't change during a tick, so a refresh is reused until the clock advances. To change a value, add a
-line for a later tick, and advance to it.
+line for a later tick, and advance to it. Once it has heard the reports that are due, `ask` refuses a
+script that gives any sensor another value than the one that's stored as exact, and saves nothing.
 
 In both kinds of file, LF, CR LF and a bare CR each end one line, in any mixture.
 

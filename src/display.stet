@@ -2,8 +2,9 @@
 import ./amounts { format }
 import ./estimates { Estimate, Fraction }
 import ./executor { Answer }
+import ./fleet { Tick }
 import ./planning { Tolerance }
-import ./sea { Report }
+import ./sea { Contradiction, Report }
 
 pub fn estimate(found: Estimate?) -> Text {
   claim if found?.rounded() is some(shown) {
@@ -42,6 +43,11 @@ pub fn reports(reports: [Report]) -> Text {
   }
 
   text
+}
+
+pub fn contradiction(found: Contradiction, tick: Tick) -> Text {
+  "{found.turbine} has {found.sensor}={format(found.real)} at tick {tick}, "
+    + "but {format(found.exact)} is stored as exact: a change belongs at a later tick"
 }
 
 pub fn answer(answer: Answer, holder_names: [Text], tolerance: Tolerance) -> Text {

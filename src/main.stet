@@ -119,6 +119,10 @@ fn ask(database: Path, query: Query, tolerance: Tolerance, script_file: Path) ->
     events = parse_script(script_file, script_text, fleet)
     now = fleet.now
     (turbines, reports) = sea.play(events, edit fleet, now)
+    if turbines.first_contradiction(fleet) is some(found) {
+      refuse("{script_file}: {display.contradiction(found, now)}")
+    }
+
     answer = with Turbines = turbines { executor.answer(edit fleet, query, tolerance) }
     holders = bounds.possible_holders(query, fleet.turbines, answer.estimate)
     (display.reports(reports) + display.answer(answer, holders, tolerance), answer.verdict)

@@ -100,6 +100,31 @@ fn agreed_range(fleet: Fleet, index: Size, sensor: Str) -> Range {
   fleet.turbines[index].readings.get(sensor)?.agreed else panic("the script was checked")
 }
 
+// A sensor whose real value isn't the one that's stored as exact.
+pub data Contradiction { turbine: Text, sensor: Text, real: Value, exact: Value }
+
+// Returns the first by the turbine's name, and then by the sensor's.
+pub fn Sea.first_contradiction(self, fleet: Fleet) -> Contradiction? {
+  claim (result is none) == @agrees_with(fleet)
+
+  for turbine in fleet.turbines {
+    machine = @machines.get(turbine.name) else continue
+    found = turbine.readings.filter_map((sensor, reading) => {
+      exact = try reading.exact
+      real = try machine.values.get(sensor)
+      if real == exact {
+        none
+      } else {
+        Contradiction { turbine: turbine.name, sensor, real, exact }
+      }
+    })
+
+    if found.min_by(each => each.sensor[..]) is some(first) { return first }
+  }
+
+  none
+}
+
 // Wherever a sensor has both a real value and one that's stored as exact, they're the same.
 pub spec fn Sea.agrees_with(self, fleet: Fleet) -> Bool {
   every turbine in fleet.turbines {
