@@ -151,6 +151,14 @@ fn run(database: Path, command: Command) -> u8 {
 fn report(message: Str) -> u8 { io.report(1, "ballpark: {system.unquoted_line(message)}") }
 
 fn main() -> u8 {
+  // Whatever fails after a question's calls, their cost is printed, or else goes to standard error.
+  claim after executor.answer returned answer {
+    bill = "cost: {answer.calls.sum(call => call.cost)} for "
+    answer.calls.is_empty()
+      or (any io.write_stdout(output) returned _ { output.contains(bill) })
+      or any io.print_error(line) returned _ { line.starts_with(bill) }
+  }
+
   options = cli.read<Options>("ballpark") catch e { return cli.report(e) }
   database = options.database.path()
   run(database, options.command) catch e {
