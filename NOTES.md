@@ -14,6 +14,7 @@ None.
 6. A damaged database is refused, and never gives me a wrong answer.
 7. `ask` never answers from an exact value that its script contradicts.
 8. A fleet file or a script means the same, whichever line ends it has.
+9. If `ask` made calls, I'm told their cost, even when it then can't save or print.
 
 ## Other rules that a user would notice
 - The clock counts whole ticks. A refreshed value is exact for the rest of its tick, and then the agreed
@@ -54,7 +55,8 @@ None.
   or if a turbine's first values leave out a sensor. A turbine with no values yet is unreachable.
 - The clock never goes back, and loading a turbine again forgets its exact values.
 - Removing a turbine that isn't there does nothing, so that a removal can be run again after a crash.
-- `ask` saves before it prints. If the save fails, it gives an error and no answer.
+- `ask` saves before it prints. If the save fails, it gives an error and no answer, and asking again
+  may pay again. If only the printing fails, the replies are kept.
 - My own files in the database's folder are left alone. The exception is a copy of a base under a name
   that the database has used or will use next. A new database is refused, as damaged, in a folder that
   already has a `head` or a `base-N`.

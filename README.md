@@ -55,7 +55,8 @@ precision: NOT met, because B1 couldn't be reached, which leaves a width of at l
 | `advance --to TICK --script FILE` | Lets time pass, and stores what the turbines report. |
 
 It exits with 1 for a mistake in the input or a problem with the database, 2 for a command line that
-it can't parse, and 3 if the precision wasn't met.
+it can't parse, and 3 if the precision wasn't met. If `ask` has made calls and then can't save or print,
+it exits with 1, and their cost follows the error on standard error.
 
 **A question** is `sum`, `max` or `avg`, then a sensor, then perhaps a filter, such as
 `where wind > 12 and bearing <= 80`. Quote it if it has `<` or `>`.

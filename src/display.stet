@@ -53,6 +53,7 @@ pub fn contradiction(found: Contradiction, tick: Tick) -> Text {
 pub fn answer(answer: Answer, holder_names: [Text], tolerance: Tolerance) -> Text {
   // The range, the cost and the verdict that are printed are the answer's own.
   claim result.ends_with(summary(answer, holder_names, tolerance))
+  claim result.contains("cost: {answer.calls.sum(call => call.cost)} for ")
 
   var text = ""
   for call in answer.calls {
@@ -72,8 +73,14 @@ fn summary(answer: Answer, holder_names: [Text], tolerance: Tolerance) -> Text {
   claim result.contains("cost: {answer.calls.sum(call => call.cost)} for ")
   claim result.ends_with("\nprecision: {verdict(answer, tolerance)}\n")
 
-  cost = "cost: {answer.cost()} for {answer.calls.size.with_noun("call", "calls")}"
-  "{estimate(answer.estimate)}{holders(holder_names)}{cost}\nprecision: {verdict(answer, tolerance)}\n"
+  bill = cost(answer)
+  "{estimate(answer.estimate)}{holders(holder_names)}{bill}\nprecision: {verdict(answer, tolerance)}\n"
+}
+
+pub fn cost(answer: Answer) -> Text {
+  claim result.starts_with("cost: {answer.calls.sum(call => call.cost)} for ")
+
+  "cost: {answer.cost()} for {answer.calls.size.with_noun("call", "calls")}"
 }
 
 fn verdict(answer: Answer, tolerance: Tolerance) -> Text {

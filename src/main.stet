@@ -108,8 +108,23 @@ fn parse_tolerance(text: Str) -> Tolerance {
 
 const precision_not_met: u8 = 3
 
-fn ask(database: Path, query: Query, tolerance: Tolerance, script_file: Path) -> u8 {
+// Once it has made calls, `bill` has their cost line, in case the answer can't be saved or printed.
+fn ask(
+  database: Path,
+  query: Query,
+  tolerance: Tolerance,
+  script_file: Path,
+  edit bill: Text?,
+) -> u8 {
   claim executor.answer.calls.size <= 1
+  claim after executor.answer returned answer {
+    cost = "cost: {answer.calls.sum(call => call.cost)} for "
+    if succeeds {
+      any io.write_stdout(output) returned _ { output.contains(cost) }
+    } else {
+      answer.calls.is_empty() or (bill is some(line) and line.starts_with(cost))
+    }
+  }
 
   script_text = io.read_text(script_file)
   (output, verdict) = store.change(database, fleet => {
@@ -124,6 +139,7 @@ fn ask(database: Path, query: Query, tolerance: Tolerance, script_file: Path) ->
     }
 
     answer = with Turbines = turbines { executor.answer(edit fleet, query, tolerance) }
+    if not answer.calls.is_empty() { bill = display.cost(answer) }
     holders = bounds.possible_holders(query, fleet.turbines, answer.estimate)
     (display.reports(reports) + display.answer(answer, holders, tolerance), answer.verdict)
   })
@@ -132,7 +148,7 @@ fn ask(database: Path, query: Query, tolerance: Tolerance, script_file: Path) ->
   if verdict is :met { 0 } else { precision_not_met }
 }
 
-fn run(database: Path, command: Command) -> u8 {
+fn run(database: Path, command: Command, edit bill: Text?) -> u8 {
   match command {
     :load(file) => load(database, file.path())
     :remove(names) => remove(database, Set.of(names))
@@ -140,7 +156,7 @@ fn run(database: Path, command: Command) -> u8 {
     :bounds(words) => print_bounds(database, Query.parse(words.join(" ")))
     :ask(words, options) => {
       query = Query.parse(words.join(" "))
-      return ask(database, query, parse_tolerance(options.within), options.script.path())
+      return ask(database, query, parse_tolerance(options.within), options.script.path(), edit bill)
     }
     :advance(options) => advance(database, options.to, options.script.path())
   }
@@ -153,20 +169,24 @@ fn report(message: Str) -> u8 { io.report(1, "ballpark: {system.unquoted_line(me
 fn main() -> u8 {
   // Whatever fails after a question's calls, their cost is printed, or else goes to standard error.
   claim after executor.answer returned answer {
-    bill = "cost: {answer.calls.sum(call => call.cost)} for "
+    cost = "cost: {answer.calls.sum(call => call.cost)} for "
     answer.calls.is_empty()
-      or (any io.write_stdout(output) returned _ { output.contains(bill) })
-      or any io.print_error(line) returned _ { line.starts_with(bill) }
+      or (any io.write_stdout(output) returned _ { output.contains(cost) })
+      or any io.print_error(line) returned _ { line.starts_with(cost) }
   }
 
   options = cli.read<Options>("ballpark") catch e { return cli.report(e) }
   database = options.database.path()
-  run(database, options.command) catch e {
-    match e {
+  var bill: Text? = none
+  run(database, options.command, edit bill) catch e {
+    code = match e {
       Mistake(mistake) => report(mistake.message)
       store.Problem(:no_database) => report("{database} has no database: `load` makes one")
       store.Problem(:damaged(file)) => report("{database}/{file} is damaged or missing")
       io.Error(error) => report("{error}")
     }
+
+    if bill is some(line) { io.print_error(line) }
+    code
   }
 }
