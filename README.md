@@ -83,7 +83,8 @@ In both kinds of file, LF, CR LF and a bare CR each end one line, in any mixture
   learns. Neither this nor a maximum is sure to be the cheapest, which depends on the unknown values.
 
 It plans around turbines that don't answer, and stops calling once it can tell that they put the
-precision out of reach. A question to 100,000 turbines usually takes 3 seconds or less.
+precision out of reach. If the precision is met without them, a warning just before the range says that
+it relies on their stored bounds. A question to 100,000 turbines usually takes 3 seconds or less.
 
 ## What's proved, and what's tested
 The proofs are about calls that return. That a command never crashes or hangs is only tested.

@@ -65,7 +65,19 @@ pub fn answer(answer: Answer, holder_names: [Text], tolerance: Tolerance) -> Tex
     }
   }
 
-  text + summary(answer, holder_names, tolerance)
+  text + reliance(answer) + summary(answer, holder_names, tolerance)
+}
+
+// A turbine that's down can't report, so it's the likeliest to have left its bounds. An answer that
+// isn't met names such turbines in its verdict.
+fn reliance(answer: Answer) -> Text {
+  missing = unanswered(answer)
+  if missing.is_empty() or answer.verdict is not :met { return "" }
+  "warning: the range relies on the stored bounds of {missing.join(", ")}, which couldn't be reached\n"
+}
+
+fn unanswered(answer: Answer) -> List<Text> {
+  answer.calls.filter(call => not call.is_answered).map(call => call.turbine)
 }
 
 fn summary(answer: Answer, holder_names: [Text], tolerance: Tolerance) -> Text {
@@ -91,8 +103,7 @@ fn verdict(answer: Answer, tolerance: Tolerance) -> Text {
   }
 
   :out_of_reach(least_width) = answer.verdict else return "met"
-  missing = answer.calls.filter(call => not call.is_answered).map(call => call.turbine)
-  text = "NOT met, because {missing.join(", ")} couldn't be reached"
+  text = "NOT met, because {unanswered(answer).join(", ")} couldn't be reached"
   if least_width.is_at_most(tolerance) { return text }
   "{text}, which leaves a width of at least {format(least_width.ceiling())}"
 }

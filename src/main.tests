@@ -181,6 +181,25 @@ test "the answer says when an unreachable turbine prevents the precision" with s
   })
 }
 
+test "a met answer warns of unreachable turbines once, in the order of the calls" with scenarios {
+  with_farm(() => {
+    write_file("more", "A cost=2 power=0..10\nB cost=1 power=0..10\nC cost=5 power=0..10\n")
+    write_file("sea", "0 A down\n0 B down\n0 C power=4\n")
+    _ = output_of("db load more")
+    expect output_of(ask_total("20")) == """
+      called B for 1: no answer
+      called A for 2: no answer
+      called C for 5
+      warning: the range relies on the stored bounds of B, A, which couldn't be reached
+      range: 4..24
+      width: 20
+      cost: 8 for 3 calls
+      precision: met
+
+      """
+  })
+}
+
 test "the least width is rounded up, and left out if it isn't what's in the way" with scenarios {
   (question, ending) = each(
     ("avg power --within 1", ", which leaves a width of at least 13.334\n"),
@@ -269,6 +288,47 @@ test "a reported value can't be edited either, until the clock moves" with scena
     expect run_command(ask_total("80")) == contradiction("A", "power=131", 2, "130")
     expect output_of("db advance --to 3 --script sea") == "it's now tick 3\n"
     expect output_of(ask_total("70")).starts_with("called A for 1\nrange: 631..701\n")
+  })
+}
+
+test "a session with a dead turbine, an edited script and mixed line ends" with scenarios {
+  scenarios.run(main, autostart: false, () => {
+    write_file(
+      "fleet",
+      "# Power is in kW.\rA cost=1 power=3800..4200 # near\rB cost=2 power=3800..4200\r\n"
+        + "C cost=5 power=3000..3200\n",
+    )
+    expect output_of("db load fleet") == "loaded 3 turbines\n"
+
+    range = "range: 10920..11520\nwidth: 600\n"
+    write_file("sea", "# A is down.\r0 A down power=4000\r0 B power=4120\r0 C power=3100\r")
+    expect output_of(ask_total("600"))
+      == "called A for 1: no answer\ncalled B for 2\n"
+        + "warning: the range relies on the stored bounds of A, which couldn't be reached\n"
+        + "{range}cost: 3 for 2 calls\nprecision: met\n"
+
+    write_file("sea", "0 A down power=4000\n0 B power=3850\n0 C power=3100\n")
+    expect run_command(ask_total("600")) == contradiction("B", "power=3850", 0, "4120")
+    write_file("sea", "0 A down power=4000\n0 B silent power=100\n0 C power=5000\n")
+    expect run_command("db ask max power --within 5000 --script sea")
+      == contradiction("B", "power=100", 0, "4120")
+    expect output_of("db bounds sum power") == range
+
+    // C's value isn't stored as exact.
+    write_file("sea", "0 A down power=4000\n0 B power=4120\n0 C power=3150\n")
+    expect run_command(ask_total("300")) == CommandResult {
+      exit_code: 3,
+      stdout: "called A for 1: no answer\n{range}cost: 1 for 1 call\nprecision: NOT met, "
+        + "because A couldn't be reached, which leaves a width of at least 400\n",
+    }
+
+    write_file("sea", "0 A down power=4000\n0 B power=100\n0 C power=3100\n")
+    expect output_of(ask_total("600"))
+      == "tick 0: B reported power=100, so its range is now -100..300\n"
+        + "range: 6900..7500\nwidth: 600\ncost: 0 for 0 calls\nprecision: met\n"
+
+    write_file("sea", "0 A down power=4000\n0 B power=150\n0 C power=3100\n")
+    expect output_of("db advance --to 1 --script sea") == "it's now tick 1\n"
   })
 }
 
@@ -618,14 +678,19 @@ fn check_ask(edit expected: Farm, question: Question, within: Int) {
     text.add(told)
   }
 
+  answers = question.answers(expected.known())
+  missing = called.filter(name => expected.link(name) is :down).map(name => name.name)
+  if is_precise(answers, within) and not missing.is_empty() {
+    text.add("warning: the range relies on the stored bounds of {missing.join(", ")}, ")
+    text.add("which couldn't be reached\n")
+  }
+
   text.add(printed_bounds(expected, question))
   text.add("cost: {cost} for {called.size.with_noun("call", "calls")}\nprecision: ")
-  answers = question.answers(expected.known())
   printed = without_exact_ends(output)
   if is_precise(answers, within) {
     expect (outcome.exit_code, printed) == (0, "{text}met\n")
   } else {
-    missing = called.filter(name => expected.link(name) is :down).map(name => name.name)
     expect outcome.exit_code == 3 and not missing.is_empty()
     expect printed.starts_with("{text}NOT met, because {missing.join(", ")} couldn't be reached")
   }
