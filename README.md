@@ -99,9 +99,15 @@ Proved, for every fleet and question:
 - **Time.** Moving the clock forgets every exact value. After a script is played to a later tick, the only
   exact values are those reported at that tick. After any play, each turbine that's up is within its
   agreed ranges. That the turbines have the values that the script's text gives them is only tested.
+- **An edited script.** `ask` gives no answer while a value that's stored as exact differs from the one
+  that the played script gives, and it finds such a contradiction only when there is one. Which one it
+  names, and that it then saves nothing, is only tested.
 - **The calls.** None is made if the range that's worked out from what's stored already suffices, and no
   turbine is called twice. The calls on the bill are those that were made, each at its turbine's cost,
   and nothing but a question calls a turbine. That the range is no wider than it has to be is only tested.
+- **The bill.** Once a question has finished its calls, their total cost is in an answer that was written
+  out, or else it's sent to standard error, whichever save or print fails. The number of calls in that
+  line, its place after the error, and that there's none without a call, are only tested.
 - **The verdict.** The precision is said to be met exactly when the final range is narrow enough, and
   there's no doubt whether an answer exists. If it isn't met, some turbine didn't answer. Calling
   any of the others wouldn't have met it, or any tolerance below the least width, whatever they told
@@ -117,7 +123,7 @@ Proved, for every fleet and question:
 Checked at run time:
 - Each file's checksum and the order of its turbines, on every read.
 - That a planner makes a call whenever one could help. If it didn't, the command would stop with an
-  error and save nothing.
+  error, and neither save nor bill its calls.
 
 Only tested:
 - Against a brute-force model, with turbines that are down, break their bounds or have told values
@@ -128,8 +134,9 @@ Only tested:
 - Speed: a planner ends a round early only to plan again after a surprise, and questions to 100,000
   turbines run under a time limit.
 - The commands, which put the proved parts together. Drawn runs of `load`, `remove`, `advance` and `ask`
-  over several ticks are compared with a model of the farm, for what's printed, what's stored and the
-  exit code. That covers the lines for reports, calls, warnings and unreachable turbines.
+  over several ticks, with edits to the script, are compared with a model of the farm, for what's
+  printed, what's stored and the exit code. That covers the lines for reports, calls, warnings and
+  unreachable turbines.
 - Reading questions and files, with drawn mixtures of line ends, and the least width's place in the last line.
 - Storage: a change is all or nothing under simulated kills, power cuts and disk faults, commands that
   run at once take turns, a damaged file is refused, and your own files in the folder are left alone.
