@@ -133,14 +133,14 @@ fn spread(candidate: Candidate, bottom: Value, top: Value) -> Int {
 // If it's known which turbines pass the filter, this is a sum's problem, and the plan is the
 // cheapest. What an undecided turbine's call will remove is a guess, so it counts as unforeseen.
 pub fn narrow(round: Round, call: fn(Size) -> Term?) {
-  terms = round.candidates.map(candidate => candidate.term)
-  current = estimate(terms) else return
-  var progress = Progress(round.candidates), surprises = 0
+  current = estimate(round.candidates.map(candidate => candidate.term)) else return
+  var progress = Progress(round.candidates, round.left), surprises = 0
   for offer in plan(round, current) {
-    before = terms[offer.index]
+    if not progress.can_afford(offer.cost) { continue }
+    called = round.candidates[offer.index]
     outcome = call(offer.index)
-    progress.record(offer.index, before, outcome)
-    if before is :maybe(_) or outcome is not some(:sure(_)) { surprises += 1 }
+    progress.record(offer.index, called, outcome)
+    if called.term is :maybe(_) or outcome is not some(:sure(_)) { surprises += 1 }
     if surprises >= round.patience or progress.is_over(round.tolerance) { return }
   }
 }

@@ -69,10 +69,10 @@ pub fn answer(answer: Answer, holder_names: [Text], tolerance: Tolerance) -> Tex
 }
 
 // A turbine that's down can't report, so it's the likeliest to have left its bounds. An answer that
-// isn't met names such turbines in its verdict.
+// they put out of reach names such turbines in its verdict.
 fn reliance(answer: Answer) -> Text {
   missing = unanswered(answer)
-  if missing.is_empty() or answer.verdict is not :met { return "" }
+  if missing.is_empty() or answer.verdict is :out_of_reach(_) { return "" }
   "warning: the range relies on the stored bounds of {missing.join(", ")}, which couldn't be reached\n"
 }
 
@@ -102,8 +102,13 @@ fn verdict(answer: Answer, tolerance: Tolerance) -> Text {
     result.starts_with("NOT met, because ")
   }
 
-  :out_of_reach(least_width) = answer.verdict else return "met"
-  text = "NOT met, because {unanswered(answer).join(", ")} couldn't be reached"
-  if least_width.is_at_most(tolerance) { return text }
-  "{text}, which leaves a width of at least {format(least_width.ceiling())}"
+  match answer.verdict {
+    :met => "met"
+    :out_of_reach(least_width) => {
+      text = "NOT met, because {unanswered(answer).join(", ")} couldn't be reached"
+      if least_width.is_at_most(tolerance) { return text }
+      "{text}, which leaves a width of at least {format(least_width.ceiling())}"
+    }
+    :over_budget(left) => "NOT met, because the budget has {left} left"
+  }
 }

@@ -5,14 +5,16 @@ import ./estimates { Estimate, Fraction }
 import ./fleet { Fleet, Turbine, has_recorded }
 import ./ledger { Call, Ledger, Turbines, are_truthful, listed, made }
 import ./maximum
-import ./planning { Candidate, Round, Tolerance, may_follow }
+import ./planning { Budget, Candidate, Round, Tolerance, may_follow, within_means }
 import ./query { Aggregate, Query }
 import ./terms { Term, term_of }
 import ./total
 import ./truth { State, all_honor, contribution, covers, honors, is_exact_enough, is_no_better }
 
-// No further calls could meet a tolerance below `least_width`.
-pub type Verdict = met | out_of_reach(least_width: Fraction)
+pub type Verdict =
+  | met
+  | out_of_reach(least_width: Fraction)  // No further calls could meet a tolerance below this.
+  | over_budget(left: Budget)            // More money might have met it.
 
 pub data Answer { estimate: Estimate?, verdict: Verdict, calls: List<Call> }
 
@@ -27,6 +29,7 @@ pub fn answer(
   edit fleet: Fleet,
   query: Query,
   tolerance: Tolerance,
+  budget: Budget? = none,
   careful_rounds: Int = usual_careful_rounds,
 ) -> Answer {
   // The answer is the bounds of what's now stored.
@@ -48,8 +51,11 @@ pub fn answer(
   // The precision is said to be met exactly when it is.
   claim (result.verdict is :met) == is_exact_enough(result.estimate, tolerance)
 
-  // If it isn't met, then some turbine was called and didn't answer.
-  claim result.verdict is :met or any call in result.calls { not call.is_answered }
+  // If it isn't met, then the budget stopped it, or some turbine was called and didn't answer.
+  claim if result.verdict is :over_budget(_) { budget is not none }
+  claim if result.verdict is :out_of_reach(_) {
+    any call in result.calls { not call.is_answered }
+  }
 
   // Nor would calling any or all of the other turbines have met it, or any tolerance below
   // the least width, whatever values within their bounds they had told.
@@ -87,7 +93,7 @@ pub fn answer(
       or any call in result.calls { call.index == index }
   }
 
-  var ledger = Ledger(fleet), rounds = 0, patience = 1
+  var ledger = Ledger(fleet, budget), rounds = 0, patience = 1
   loop {
     invariant ledger.accounts_for(fleet, old fleet)
     invariant identical(listed(ledger.calls), made(Turbines.call.calls))
@@ -104,13 +110,17 @@ pub fn answer(
       return Answer { estimate, verdict: :out_of_reach(least_width), calls: ledger.calls }
     }
 
+    if ledger.left is some(left) and is_beyond_means(query.aggregate, candidates, tolerance, left) {
+      return Answer { estimate, verdict: :over_budget(left), calls: ledger.calls }
+    }
+
     if rounds >= careful_rounds { patience = min(patience * 2, fleet.turbines.size) }
     calls_before = ledger.calls.size
-    narrow(query.aggregate, Round { candidates, tolerance, patience }, index => {
+    narrow(query.aggregate, Round { candidates, tolerance, left: ledger.left, patience }, index => {
       invariant ledger.accounts_for(fleet, old fleet)
 
       ledger.call_once(edit fleet, index)
-      if ledger.is_stuck(index) { none } else { term_of(query, fleet.turbines[index]) }
+      if ledger.has_reply(index) { term_of(query, fleet.turbines[index]) } else { none }
     })
 
     if ledger.calls.size == calls_before { panic("a planner makes a call whenever one could help") }
@@ -169,6 +179,16 @@ fn reason_to_give_up(
   if may_help { none } else { least_width }
 }
 
+// Whether the turbines that can't be afforded or reached rule out the tolerance.
+fn is_beyond_means(
+  aggregate: Aggregate,
+  candidates: [Candidate],
+  tolerance: Tolerance,
+  left: Budget,
+) -> Bool {
+  reason_to_give_up(aggregate, within_means(candidates, left), tolerance) is not none
+}
+
 fn least_width_of(aggregate: Aggregate, candidates: [Candidate]) -> Fraction {
   claim result.total == 0 or any candidate in candidates { candidate.is_stuck }
   claim every later: List<Term> {
@@ -182,7 +202,7 @@ fn least_width_of(aggregate: Aggregate, candidates: [Candidate]) -> Fraction {
   }
 }
 
-// `call` calls the turbine at an index, and returns its new term, or none if it doesn't answer.
+// `call` calls the turbine at an index, and returns its new term, or none if there's no reply.
 fn narrow(aggregate: Aggregate, round: Round, call: fn(Size) -> Term?) {
   match aggregate {
     :sum => total.narrow(round, call)

@@ -22,6 +22,7 @@ fn put_online(turbine: Turbine) {
 }
 
 type Slack = Int where 0 <= it <= 6
+type SmallBudget = Int where 0 <= it <= 15
 
 // How a turbine departs from its sketch. It may have told some values earlier in this tick, and its
 // real power and wind may be anywhere, whatever its bounds say.
@@ -67,6 +68,7 @@ data Case {
   sketches: Sketches,
   quirks: [Quirks; 5],
   tolerance: Slack,
+  budget: SmallBudget?,
   careful_rounds: Slack,
 }
 
@@ -90,27 +92,27 @@ fn set_up(sketches: [Sketch], quirks: [Quirks]) -> List<Turbine> {
 
 // Asks a question of a small fleet, and checks all that happens against the model.
 fn check_rules(case: Case) {
-  Case { question, sketches, quirks, tolerance, careful_rounds } = case
+  Case { question, sketches, quirks, tolerance, budget, careful_rounds } = case
   earlier_calls = Turbines.call.calls.size
   real = List.filled_by(sketches.size, index => quirks[index].real(sketches[index]))
   var known = List.filled_by(sketches.size, index => quirks[index].stored(sketches[index]))
   turbines = set_up(sketches, quirks)
   var fleet = Fleet(turbines: turbines)
-  found = answer(edit fleet, question.query(), tolerance, careful_rounds)
+  found = answer(edit fleet, question.query(), tolerance, budget, careful_rounds)
 
   // Each call was made while the range was still too wide but the precision could yet be met, to a
-  // new turbine, and is on the bill, with a warning for each broken bound.
+  // new turbine that could be afforded, and is on the bill, with a warning for each broken bound.
   called = Turbines.call.calls[earlier_calls..].map(call => call.args.turbine)
   expect found.calls.map(call => call.turbine) == called
   var cost = 0, is_stuck = [false; 5]
   for call in found.calls {
     expect not is_precise(question.answers(known), tolerance)
-    var stuck = List<Sketch>(), others = List<Sketch>()
-    for at, sketch in known {
-      if is_stuck[at] { stuck.push(sketch) } else { others.push(sketch) }
+    expect has_hope(question, known, is_stuck, tolerance)
+    if budget is some(most) and question.aggregate is not :sum {
+      is_lost = List.filled_by(known.size, at => is_stuck[at] or known[at].cost > most - cost)
+      expect has_hope(question, known, is_lost, tolerance)
     }
 
-    expect stuck.is_empty() or question.has_hope(stuck, others, tolerance)
     expect called.count(name => name == call.turbine) == 1
     index = turbines.find_where(each => each.name == call.turbine) else panic("it's in the fleet")
     expect call.is_answered == not quirks[index].is_down
@@ -118,6 +120,7 @@ fn check_rules(case: Case) {
     expect call.breaches.map(breach => breach.sensor) == broken
     if call.is_answered { known[index] = real[index] } else { is_stuck[index] = true }
     cost += sketches[index].cost
+    expect cost <= (budget else cost)
   }
 
   expect found.cost() == cost
@@ -156,6 +159,47 @@ fn check_rules(case: Case) {
     expect not is_precise(question.answers(known), tolerance)
     expect not is_precise(question.answers(known), Int(least_width.ceiling()) - 1)
   }
+
+  // It blames the budget only if no calls that it can still pay for would do, and the unreachable
+  // turbines aren't known to be at fault by themselves.
+  if found.verdict is :over_budget(left) {
+    expect budget == left + cost
+    for calls in call_sets(known, is_stuck) {
+      if calls.cost <= left {
+        expect not is_precise(question.answers(calls.known), tolerance)
+      }
+    }
+
+    expect has_hope(question, known, is_stuck, tolerance)
+  }
+}
+
+fn has_hope(question: Question, known: [Sketch], is_stuck: [Bool], tolerance: Int) -> Bool {
+  var stuck = List<Sketch>(), others = List<Sketch>()
+  for at, sketch in known {
+    if is_stuck[at] { stuck.push(sketch) } else { others.push(sketch) }
+  }
+
+  stuck.is_empty() or question.has_hope(stuck, others, tolerance)
+}
+
+// What some calls would cost, and what would then be known, if the turbines honor their bounds.
+data CallSet { cost: Int, known: List<Sketch> }
+
+fn call_sets(known: [Sketch], is_stuck: [Bool]) -> List<CallSet> {
+  var sets: List<CallSet> = [CallSet { cost: 0, known }]
+  for at, sketch in known {
+    if is_stuck[at] { continue }
+    var more = copy sets
+    for edit each in more {
+      each.cost += sketch.cost
+      each.known[at] = sketch.revealed()
+    }
+
+    sets.append(more)
+  }
+
+  sets
 }
 
 test "every rule holds for a small fleet" (
@@ -163,18 +207,24 @@ test "every rule holds for a small fleet" (
   sketches: Sketches,
   is_down: [Bool; 5],
   tolerance: Slack,
+  budget: SmallBudget,
   careful_rounds: Slack,
 ) {
   var quirks = [Quirks { is_down: false, told_power: false, told_wind: false, stray: none }; 5]
   for index, edit each in quirks { each.is_down = is_down[index] }
-  check_rules(Case { question, sketches, quirks, tolerance, careful_rounds })
+  for most in [none, some(budget)] {
+    check_rules(Case { question, sketches, quirks, tolerance, budget: most, careful_rounds })
+  }
 }
 
 // A case is quick, and the telling ones are rare, so each run has many.
 test "every rule holds with values told earlier, and turbines that break their bounds" (
   cases: [Case; 40],
 ) {
-  for case in cases { check_rules(case) }
+  for case in cases {
+    check_rules(Case { ..case, budget: none })
+    if case.budget is not none { check_rules(case) }
+  }
 }
 
 // Whether the executor would start another round.
@@ -188,13 +238,17 @@ fn goes_on(query: Query, tolerance: Tolerance, fleet: Fleet, ledger: Ledger) -> 
 // a planner mustn't end its round early for any other reason.
 fn check_one_round(query: Query, tolerance: Tolerance, take turbines: List<Turbine>) {
   var fleet = Fleet(turbines: turbines)
-  var ledger = Ledger(fleet)
+  var ledger = Ledger(fleet, none)
   if not goes_on(query, tolerance, fleet, ledger) { return }
   candidates = candidates_of(query, fleet.turbines, ledger)
-  narrow(query.aggregate, Round { candidates, tolerance, patience: Int.max_value() }, index => {
-    ledger.call_once(edit fleet, index)
-    if ledger.is_stuck(index) { none } else { term_of(query, fleet.turbines[index]) }
-  })
+  narrow(
+    query.aggregate,
+    Round { candidates, tolerance, left: none, patience: Int.max_value() },
+    index => {
+      ledger.call_once(edit fleet, index)
+      if ledger.is_stuck(index) { none } else { term_of(query, fleet.turbines[index]) }
+    },
+  )
 
   expect not goes_on(query, tolerance, fleet, ledger)
 }
@@ -214,13 +268,45 @@ test "with enough patience, one round settles any question" (
   }
 }
 
+test "a budget that's enough changes nothing" (
+  cases: [([Windy; 12], Aggregate, Bool, Slack, Slack, Slack); 20],
+) {
+  for (farm, aggregate, has_filter, tolerance, spare, careful_rounds) in cases {
+    sketches = farm.map(each => Sketch { cost: each.cost, power: each.power, wind: each.wind })
+    var turbines = set_up(sketches, farm.map(each => Quirks { ..each.quirks, stray: none }))
+    turbines.sort_by(turbine => turbine.name[..])
+    var question = Question { aggregate, conditions: [] }
+    if has_filter { question.conditions = [(:wind, :above, 0)] }
+
+    var fleet = Fleet(turbines: turbines)
+    usual = answer(edit fleet, question.query(), tolerance, none, careful_rounds)
+    if usual.verdict is not :met { continue }
+    for budget in [usual.cost(), usual.cost() + spare] {
+      fleet = Fleet(turbines: turbines)
+      found = answer(edit fleet, question.query(), tolerance, Budget(budget), careful_rounds)
+      expect found.calls.map(call => call.turbine) == usual.calls.map(call => call.turbine)
+      expect (found.estimate, found.verdict) == (usual.estimate, usual.verdict)
+    }
+  }
+}
+
 // Returns the names that were called. `truth` is a fleet file of the turbines that are online.
-fn calls_for(question: Str, tolerance: Int, fleet: Str, truth: Str) -> Text {
+fn calls_for(
+  question: Str,
+  tolerance: Int,
+  fleet: Str,
+  truth: Str,
+  budget: Budget? = none,
+) -> Text {
   for turbine in fleet_file.parse(truth) { put_online(turbine) }
   var stored = Fleet(turbines: fleet_file.parse(fleet))
-  found = answer(edit stored, Query.parse(question), tolerance * 1000)
+  found = answer(edit stored, Query.parse(question), tolerance * 1000, budget)
   names = found.calls.map(call => call.turbine).join(" ")
-  if found.verdict is :met { names } else { "{names}, in vain" }
+  match found.verdict {
+    :met => names
+    :out_of_reach(_) => "{names}, in vain"
+    :over_budget(left) => "{names}, with {left} left"
+  }
 }
 
 const trio = "A cost=4 p=0..10\nB cost=3 p=0..6\nC cost=3 p=0..6"
@@ -301,4 +387,26 @@ test "an average goes on when its only sure turbine turns out to fail the filter
   (others, calls) = each(("", "A"), ("B cost=9 p=6..7 w=0..9", "A B"))
   fleet = "A cost=1 p=0..9 w=6..9\n{others}"
   expect calls_for("avg p where w > 5", 0, fleet, truth: truth) == calls
+}
+
+test "a maximum passes over a leader that's too dear, while another might be nearly as high" {
+  (tolerance, calls) = each((10, "B"), (9, ", with 6 left"))
+  fleet = "A cost=7 p=0..100\nB cost=6 p=0..90\nC cost=0 p=0..80"
+  expect calls_for("max p", tolerance, fleet, truth: "B cost=0 p=90..90", budget: 6) == calls
+}
+
+test "a maximum keeps its plan for a leader that it can't afford" {
+  fleet = "A cost=10 p=0..100\nB cost=5 p=0..99\nC cost=1 p=0..95"
+  expect calls_for("max p", 10, fleet, truth: "C cost=0 p=95..95", budget: 5) == "C"
+}
+
+test "a filtered average passes over a turbine that's too dear" {
+  fleet = "A cost=9 p=0..30 w=0..9\nB cost=4 p=10..20 w=9..9\nC cost=4 p=10..20 w=9..9"
+  truth = "B cost=0 p=15..15 w=9..9\nC cost=0 p=15..15 w=9..9"
+  expect calls_for("avg p where w > 5", 10, fleet, truth: truth, budget: 8) == "B C"
+}
+
+test "a filtered average stops as soon as a turbine that it needs becomes too dear" {
+  fleet = "A cost=1 p=0..90 w=9..9\nB cost=1 p=0..80 w=9..9\nC cost=5 p=0..70 w=0..9"
+  expect calls_for("avg p where w > 5", 1, fleet, truth: fleet, budget: 5) == "A, with 4 left"
 }

@@ -1,6 +1,7 @@
 // The calls to turbines, and the account of those that one question has made.
 import ./amounts { Range, Value }
 import ./fleet { Cost, Fleet, Turbine, differs_only_at, has_recorded }
+import ./planning { Budget, can_afford }
 import ./truth { State, all_honor }
 
 pub port Turbines {
@@ -22,19 +23,25 @@ pub data Call {
 }
 
 // `call_of` has, for each turbine that has been called, its call's position in `calls`.
-pub data Ledger { calls: List<Call>, call_of: List<Size?> }
+// `left` is what they've left of the budget, if there is one.
+pub data Ledger { calls: List<Call>, call_of: List<Size?>, left: Budget? }
 
-pub fn Ledger.new(fleet: Fleet) -> Ledger {
-  claim result.calls.is_empty() and result.accounts_for(fleet, fleet)
+pub fn Ledger.new(fleet: Fleet, budget: Budget?) -> Ledger {
+  claim result.calls.is_empty() and result.accounts_for(fleet, fleet) and result.left == budget
 
-  Ledger { calls: [], call_of: List.filled(fleet.turbines.size, none) }
+  Ledger { calls: [], call_of: List.filled(fleet.turbines.size, none), left: budget }
 }
 
 pub fn Ledger.is_stuck(self, index: Size) -> Bool {
   @call_of[index] is some(at) and not @calls[at].is_answered
 }
 
-// Calls the turbine, and records what it tells. If it has been called already, this does nothing.
+pub fn Ledger.has_reply(self, index: Size) -> Bool {
+  @call_of[index] is some(at) and @calls[at].is_answered
+}
+
+// Calls the turbine, and records what it tells. If it has been called already, or costs more than
+// what's left, this does nothing.
 pub fn Ledger.call_once(edit self, edit fleet: Fleet, index: Size) {
   claim every start: Fleet {
     if (old self).accounts_for(old fleet, start) { @accounts_for(fleet, start) }
@@ -42,7 +49,9 @@ pub fn Ledger.call_once(edit self, edit fleet: Fleet, index: Size) {
 
   claim identical(listed(@calls), listed(old @calls) + made(Turbines.call.calls))
 
-  if @call_of[index] is not none { return }
+  cost = fleet.turbines[index].cost
+  if @call_of[index] is not none or not can_afford(@left, cost) { return }
+  if @left is some(left) { @left = left - cost }
   @call_of[index] = @calls.size
   @calls.push(refresh(edit fleet, index))
 }

@@ -10,7 +10,7 @@ import ./fleet { Fleet, Tick }
 import ./fleet_file
 import ./ledger { Turbines }
 import ./lines { Mistake, refuse }
-import ./planning { Tolerance }
+import ./planning { Budget, Tolerance }
 import ./query { Query }
 import ./script { Event }
 import ./sea
@@ -43,6 +43,7 @@ type Command =
 
 data Ask {
   within: Text,      // the widest range that will do
+  budget: Text?,     // the most that the calls may cost in all
   script: cli.File,  // what the turbines really do
 }
 
@@ -54,7 +55,7 @@ data Advance {
 type Words = List<Text> where it.size > 0
 
 Options is cli.Cli { database as "DB", command as "COMMAND" }
-Ask is cli.Cli { within as "--within WIDTH" }
+Ask is cli.Cli { within as "--within WIDTH", budget as "--budget N" }
 Advance is cli.Cli { to as "--to TICK" }
 
 fn load(database: Path, file: Path) {
@@ -106,13 +107,23 @@ fn parse_tolerance(text: Str) -> Tolerance {
   Tolerance.of(value) else refuse("--within can't be negative")
 }
 
-const precision_not_met: u8 = 3
+fn parse_budget(text: Str) -> Budget {
+  if text.to_int() is some(number) and Budget.of(number) is some(budget) { return budget }
+  refuse("--budget has to be a whole number from 0 to 10^15")
+}
+
+table exit_code(verdict: executor.Verdict) -> u8 {
+  :met             => 0
+  :out_of_reach(_) => 3
+  :over_budget(_)  => 4
+}
 
 // Once it has made calls, `bill` has their cost line, in case the answer can't be saved or printed.
 fn ask(
   database: Path,
   query: Query,
   tolerance: Tolerance,
+  budget: Budget?,
   script_file: Path,
   edit bill: Text?,
 ) -> u8 {
@@ -138,14 +149,14 @@ fn ask(
       refuse("{script_file}: {display.contradiction(found, now)}")
     }
 
-    answer = with Turbines = turbines { executor.answer(edit fleet, query, tolerance) }
+    answer = with Turbines = turbines { executor.answer(edit fleet, query, tolerance, budget) }
     if not answer.calls.is_empty() { bill = display.cost(answer) }
     holders = bounds.possible_holders(query, fleet.turbines, answer.estimate)
     (display.reports(reports) + display.answer(answer, holders, tolerance), answer.verdict)
   })
 
   io.write_stdout(output)
-  if verdict is :met { 0 } else { precision_not_met }
+  exit_code(verdict)
 }
 
 fn run(database: Path, command: Command, edit bill: Text?) -> u8 {
@@ -156,7 +167,9 @@ fn run(database: Path, command: Command, edit bill: Text?) -> u8 {
     :bounds(words) => print_bounds(database, Query.parse(words.join(" ")))
     :ask(words, options) => {
       query = Query.parse(words.join(" "))
-      return ask(database, query, parse_tolerance(options.within), options.script.path(), edit bill)
+      tolerance = parse_tolerance(options.within)
+      budget = options.budget.map(text => parse_budget(text))
+      return ask(database, query, tolerance, budget, options.script.path(), edit bill)
     }
     :advance(options) => advance(database, options.to, options.script.path())
   }

@@ -382,6 +382,41 @@ test "a bad tolerance or script is refused" with scenarios {
   })
 }
 
+test "a budget is a whole number from 0 to 10^15" with scenarios {
+  with_farm(() => {
+    for budget in ["2.5", "-1", "1000000000000001", "99999999999999999999", "1e3", "''", "lots"] {
+      expect run_command("{ask_total("80")} --budget {budget}")
+        == refusal("--budget has to be a whole number from 0 to 10^15")
+    }
+
+    for budget in ["0", "1000000000000000"] {
+      expect output_of("{ask_total("80")} --budget {budget}") == output_of(ask_total("80"))
+    }
+  })
+}
+
+test "a budget that runs out exits with 4, unless more money wouldn't help" with scenarios {
+  with_farm(() => {
+    _ = output_of("db advance --to 3 --script sea")
+    expect run_command("db ask max bearing --within 10 --budget 5 --script sea") == CommandResult {
+      exit_code: 4,
+      stdout: """
+        called A for 1
+        range: 65..80
+        width: 15
+        turbine: B
+        cost: 1 for 1 call
+        precision: NOT met, because the budget has 4 left
+
+        """,
+    }
+
+    outcome = run_command("db ask max bearing --within 10 --budget 5 --script sea")
+    expect outcome.exit_code == 3
+    expect outcome.stdout.ends_with("B couldn't be reached, which leaves a width of at least 15\n")
+  })
+}
+
 test "any changed byte or lost end is refused" (position: u16, bit: u8?) with scenarios {
   with_farm(() => {
     var file = read_file_bytes("db/head") else panic("load wrote it")

@@ -11,6 +11,11 @@ import ./terms { Term }
 // The greatest width, high minus low, that the operator accepts.
 pub type Tolerance = Value where it >= 0
 
+// The most that a question's calls may cost, or what's left of that.
+pub type Budget = Int where 0 <= it <= 1_000_000_000_000_000
+
+pub fn can_afford(left: Budget?, cost: Cost) -> Bool { cost <= (left else return true) }
+
 // A turbine is stuck if it didn't answer, so that its term can't be narrowed.
 pub data Candidate { term: Term, cost: Cost, is_stuck: Bool }
 
@@ -23,6 +28,13 @@ pub fn Candidate.is_open(self) -> Bool {
   }
 }
 
+// What's left only shrinks, so a turbine that costs more than that is as good as stuck.
+pub fn within_means(candidates: [Candidate], left: Budget?) -> List<Candidate> {
+  candidates.map(each => {
+    Candidate { ..each, is_stuck: each.is_stuck or not can_afford(left, each.cost) }
+  })
+}
+
 // Whether more calls could lead to these terms. Each is as it is now, unless its turbine isn't
 // stuck, and has told a value that it admitted.
 pub spec fn may_follow(later: [Term], candidates: [Candidate]) -> Bool {
@@ -33,4 +45,7 @@ pub spec fn may_follow(later: [Term], candidates: [Candidate]) -> Bool {
 }
 
 // `patience` is how many outcomes that the plan didn't foresee end the round, for a new plan.
-pub data Round { candidates: List<Candidate>, tolerance: Tolerance, patience: Int }
+//
+// A plan takes no account of what's `left`, so that a budget that's enough changes no call. A call
+// that costs more than that isn't made, and comes back as if it weren't answered.
+pub data Round { candidates: List<Candidate>, tolerance: Tolerance, left: Budget?, patience: Int }

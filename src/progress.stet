@@ -3,11 +3,15 @@
 import ./amounts { Value }
 import ./estimates { Fraction }
 import ./extremes { Lowest }
-import ./planning { Candidate, Tolerance }
+import ./fleet { Cost }
+import ./planning { Budget, Candidate, Tolerance, can_afford }
 import ./terms { Term }
 
 // `mirrored` and `stuck_below` hold negated values. `stuck_above` has the low ends of the stuck
 // turbines that are undecided, and `stuck_below` has their high ends.
+//
+// Under a budget, the open turbines are in `affordable`, with the dearest last. One that's never
+// called counts as stuck once it costs more than what's `left`.
 pub type Progress {
   lowest: Lowest,
   mirrored: Lowest,
@@ -16,26 +20,45 @@ pub type Progress {
   stuck_width: i128 = 0,
   stuck_above: Excess = Excess {},
   stuck_below: Excess = Excess {},
+  left: Budget?,
+  affordable: List<Open> = [],
+  is_called: List<Bool>,
 }
 
-pub fn Progress.new(candidates: [Candidate]) -> Progress {
+data Open { index: Size, cost: Cost, term: Term }
+
+pub fn Progress.new(candidates: [Candidate], left: Budget?) -> Progress {
   terms = candidates.map(candidate => candidate.term)
   var progress = Progress {
     lowest: Lowest(terms),
     mirrored: Lowest(terms.map(term => term.negated())),
     sure_count: terms.count(term => term is :sure(_)),
     possible_count: terms.count(term => term is not :excluded),
+    left,
+    is_called: List.filled(candidates.size, false),
   }
 
-  for candidate in candidates {
+  for index, candidate in candidates {
     if candidate.is_stuck { progress.add_stuck(candidate.term) }
+    if left is not none and candidate.is_open() {
+      progress.affordable.push(Open { index, cost: candidate.cost, term: candidate.term })
+    }
   }
 
+  progress.affordable.sort_by_int(each => each.cost)
+  progress.drop_unaffordable()
   progress
 }
 
+pub fn Progress.can_afford(self, cost: Cost) -> Bool { can_afford(@left, cost) }
+
 // Takes in the outcome of a call to an open turbine: its new term, or none if it didn't answer.
-pub fn Progress.record(edit self, index: Size, before: Term, outcome: Term?) {
+pub fn Progress.record(edit self, index: Size, called: Candidate, outcome: Term?) {
+  @is_called[index] = true
+  if @left is some(left) { @left = left - called.cost }
+  @drop_unaffordable()
+
+  before = called.term
   after = outcome else return @add_stuck(before)
   @lowest.settle(index, after.sure_range()?.low)
   @mirrored.settle(index, after.negated().sure_range()?.low)
@@ -43,6 +66,13 @@ pub fn Progress.record(edit self, index: Size, before: Term, outcome: Term?) {
   // Even one that was sure to pass may not, if it has broken its bounds.
   if before is :sure(_) { @sure_count -= 1 }
   if after is :sure(_) { @sure_count += 1 } else { @possible_count -= 1 }
+}
+
+fn Progress.drop_unaffordable(edit self) {
+  while @affordable.last() is some(dearest) and not @can_afford(dearest.cost) {
+    _ = @affordable.pop()
+    if not @is_called[dearest.index] { @add_stuck(dearest.term) }
+  }
 }
 
 fn Progress.add_stuck(edit self, term: Term) {

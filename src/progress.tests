@@ -1,15 +1,16 @@
 import ./amounts { Range }
 import ./average
+import ./planning { within_means }
 
 type Level = Int where -20 <= it <= 20
 type Slack = Int where 0 <= it <= 20
 type Reply = passes(Level) | is_left_out | no_answer | was_stuck
-data Guess { ends: (Level, Level), is_sure: Bool, reply: Reply }
+data Guess { ends: (Level, Level), is_sure: Bool, cost: Slack, reply: Reply }
 
 fn Guess.candidate(self) -> Candidate {
   range = Range { low: min(@ends.0, @ends.1), high: max(@ends.0, @ends.1) }
   term: Term = if @is_sure { :sure(range) } else { :maybe(range) }
-  Candidate { term, cost: 1, is_stuck: @reply is :was_stuck }
+  Candidate { term, cost: @cost, is_stuck: @reply is :was_stuck }
 }
 
 // What the executor would find, by looking at the whole fleet.
@@ -22,10 +23,13 @@ fn is_really_over(candidates: [Candidate], tolerance: Tolerance) -> Bool {
 test "a round is over just when a fresh look says so, whatever the turbines tell" (
   guesses: List<Guess>,
   tolerance: Slack,
+  budget: u8?,
 ) {
-  var candidates = guesses.map(guess => guess.candidate())
-  var progress = Progress(candidates)
+  var candidates = guesses.map(guess => guess.candidate()), left = budget.map(each => Budget(each))
+  var progress = Progress(candidates, left)
   for index, guess in guesses {
+    expect progress.can_afford(guess.cost) == (guess.cost <= (left else guess.cost))
+    if not progress.can_afford(guess.cost) { continue }
     outcome: Term? = match guess.reply {
       :passes(value) => :sure(Range { low: value, high: value })
       :is_left_out => :excluded
@@ -33,9 +37,10 @@ test "a round is over just when a fresh look says so, whatever the turbines tell
       :was_stuck => continue
     }
 
-    progress.record(index, candidates[index].term, outcome)
+    progress.record(index, candidates[index], outcome)
+    left = left.map(each => Budget(each - guess.cost))
     edit candidate = candidates[index]
     if outcome is some(term) { candidate.term = term } else { candidate.is_stuck = true }
-    expect progress.is_over(tolerance) == is_really_over(candidates, tolerance)
+    expect progress.is_over(tolerance) == is_really_over(within_means(candidates, left), tolerance)
   }
 }
