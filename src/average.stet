@@ -5,6 +5,7 @@ import ./knapsack { Offer }
 import ./planning { Candidate, Round, Tolerance, may_follow }
 import ./progress { Progress }
 import ./terms { Term, all_admit }
+import ./total
 import ./truth { count_of, covers, is_exact_enough, is_inside, is_no_better, sum_of }
 
 // Returns none if no turbine can pass the filter.
@@ -128,6 +129,12 @@ fn spread(candidate: Candidate, bottom: Value, top: Value) -> Int {
     (true, :sure(range)) => range.high - range.low
     else => 0
   }
+}
+
+// The price of meeting the tolerance, if it's known which turbines pass the filter.
+pub fn price(candidates: [Candidate], tolerance: Tolerance) -> Int? {
+  if candidates.any(each => each.term is :maybe(_)) { return none }
+  total.price(candidates, i128(tolerance) * candidates.count(each => each.term is :sure(_)))
 }
 
 // If it's known which turbines pass the filter, this is a sum's problem, and the plan is the

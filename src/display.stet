@@ -1,7 +1,7 @@
 // Answers as the operator reads them.
 import ./amounts { format }
 import ./estimates { Estimate, Fraction }
-import ./executor { Answer }
+import ./executor { Answer, Shortage }
 import ./fleet { Tick }
 import ./planning { Tolerance }
 import ./sea { Contradiction, Report }
@@ -109,6 +109,9 @@ fn verdict(answer: Answer, tolerance: Tolerance) -> Text {
       if least_width.is_at_most(tolerance) { return text }
       "{text}, which leaves a width of at least {format(least_width.ceiling())}"
     }
-    :over_budget(left) => "NOT met, because the budget has {left} left"
+    :over_budget(Shortage { left, price }) => {
+      text = "NOT met, because the budget has {left} left"
+      "{text}, and the calls that are needed cost {price else return text}"
+    }
   }
 }

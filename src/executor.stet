@@ -14,7 +14,10 @@ import ./truth { State, all_honor, contribution, covers, honors, is_exact_enough
 pub type Verdict =
   | met
   | out_of_reach(least_width: Fraction)  // No further calls could meet a tolerance below this.
-  | over_budget(left: Budget)            // More money might have met it.
+  | over_budget(Shortage)                // More money might have met it.
+
+// `price` is that of the cheapest calls that are enough, if it can be known in advance.
+pub data Shortage { left: Budget, price: Int? }
 
 pub data Answer { estimate: Estimate?, verdict: Verdict, calls: List<Call> }
 
@@ -110,8 +113,9 @@ pub fn answer(
       return Answer { estimate, verdict: :out_of_reach(least_width), calls: ledger.calls }
     }
 
-    if ledger.left is some(left) and is_beyond_means(query.aggregate, candidates, tolerance, left) {
-      return Answer { estimate, verdict: :over_budget(left), calls: ledger.calls }
+    if ledger.left is some(left)
+        and shortage(query.aggregate, candidates, tolerance, left) is some(found) {
+      return Answer { estimate, verdict: :over_budget(found), calls: ledger.calls }
     }
 
     if rounds >= careful_rounds { patience = min(patience * 2, fleet.turbines.size) }
@@ -179,14 +183,29 @@ fn reason_to_give_up(
   if may_help { none } else { least_width }
 }
 
-// Whether the turbines that can't be afforded or reached rule out the tolerance.
-fn is_beyond_means(
+// Returns none if what's left may be enough. The unreachable turbines mustn't rule out the
+// tolerance.
+fn shortage(
   aggregate: Aggregate,
   candidates: [Candidate],
   tolerance: Tolerance,
   left: Budget,
-) -> Bool {
-  reason_to_give_up(aggregate, within_means(candidates, left), tolerance) is not none
+) -> Shortage? {
+  price = price_of(aggregate, candidates, tolerance)
+  is_short = match price {
+    some(needed) => needed > left
+    none => reason_to_give_up(aggregate, within_means(candidates, left), tolerance) is not none
+  }
+
+  if is_short { Shortage { left, price } } else { none }
+}
+
+fn price_of(aggregate: Aggregate, candidates: [Candidate], tolerance: Tolerance) -> Int? {
+  match aggregate {
+    :sum => total.price(candidates, tolerance)
+    :max => none
+    :avg => average.price(candidates, tolerance)
+  }
 }
 
 fn least_width_of(aggregate: Aggregate, candidates: [Candidate]) -> Fraction {

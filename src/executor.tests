@@ -105,12 +105,19 @@ fn check_rules(case: Case) {
   called = Turbines.call.calls[earlier_calls..].map(call => call.args.turbine)
   expect found.calls.map(call => call.turbine) == called
   var cost = 0, is_stuck = [false; 5]
-  for call in found.calls {
+  for at_call, call in found.calls {
     expect not is_precise(question.answers(known), tolerance)
     expect has_hope(question, known, is_stuck, tolerance)
     if budget is some(most) and question.aggregate is not :sum {
       is_lost = List.filled_by(known.size, at => is_stuck[at] or known[at].cost > most - cost)
       expect has_hope(question, known, is_lost, tolerance)
+    }
+
+    // A price is checked before the first call, and after each miss while the rounds are careful.
+    is_new_plan =
+      at_call == 0 or (not found.calls[at_call - 1].is_answered and at_call <= careful_rounds)
+    if budget is some(most) and is_new_plan and question.has_price(known) {
+      expect least_price(question, known, is_stuck, tolerance) <= most - cost
     }
 
     expect called.count(name => name == call.turbine) == 1
@@ -162,8 +169,13 @@ fn check_rules(case: Case) {
 
   // It blames the budget only if no calls that it can still pay for would do, and the unreachable
   // turbines aren't known to be at fault by themselves.
-  if found.verdict is :over_budget(left) {
+  if found.verdict is :over_budget(Shortage { left, price }) {
     expect budget == left + cost
+    expect (price is not none) == question.has_price(known)
+    if price is not none {
+      expect price == least_price(question, known, is_stuck, tolerance)
+    }
+
     for calls in call_sets(known, is_stuck) {
       if calls.cost <= left {
         expect not is_precise(question.answers(calls.known), tolerance)
@@ -181,6 +193,14 @@ fn has_hope(question: Question, known: [Sketch], is_stuck: [Bool], tolerance: In
   }
 
   stuck.is_empty() or question.has_hope(stuck, others, tolerance)
+}
+
+fn least_price(question: Question, known: [Sketch], is_stuck: [Bool], tolerance: Int) -> Int {
+  call_sets(known, is_stuck)
+      .filter(calls => is_precise(question.answers(calls.known), tolerance))
+      .map(calls => calls.cost)
+      .min()
+    else panic("some calls are enough")
 }
 
 // What some calls would cost, and what would then be known, if the turbines honor their bounds.
@@ -305,7 +325,8 @@ fn calls_for(
   match found.verdict {
     :met => names
     :out_of_reach(_) => "{names}, in vain"
-    :over_budget(left) => "{names}, with {left} left"
+    :over_budget(Shortage { left, price: none }) => "{names}, with {left} left"
+    :over_budget(Shortage { left, price: some(price) }) => "{names}, with {left} left of {price}"
   }
 }
 
@@ -409,4 +430,16 @@ test "a filtered average passes over a turbine that's too dear" {
 test "a filtered average stops as soon as a turbine that it needs becomes too dear" {
   fleet = "A cost=1 p=0..90 w=9..9\nB cost=1 p=0..80 w=9..9\nC cost=5 p=0..70 w=0..9"
   expect calls_for("avg p where w > 5", 1, fleet, truth: fleet, budget: 5) == "A, with 4 left"
+}
+
+test "if the price is too high, not even a free call is made" {
+  fleet = "A cost=0 p=0..10\nB cost=3 p=0..10\nC cost=4 p=0..10"
+  (question, tolerance) = each(("sum p", 12), ("avg p", 4))
+  expect calls_for(question, tolerance, fleet, truth: fleet, budget: 2) == ", with 2 left of 3"
+  expect calls_for(question, tolerance, fleet, truth: fleet, budget: 3) == "A B"
+}
+
+test "an average has a price once its last undecided turbine has answered" {
+  fleet = "A cost=1 p=0..90 w=0..9\nB cost=3 p=0..10 w=9..9\nC cost=4 p=0..10 w=9..9"
+  expect calls_for("avg p where w > 5", 0, fleet, truth: fleet, budget: 6) == "A, with 5 left of 7"
 }

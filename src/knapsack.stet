@@ -26,6 +26,17 @@ pub fn call_order(take offers: List<Offer>, need: i128, effort: Int = usual_effo
   order
 }
 
+// What it costs to make the calls in `call_order` until the need is met.
+pub fn price(take offers: List<Offer>, need: i128) -> Int {
+  var cost = 0, shortfall = need
+  for offer in call_order(offers, need) {
+    if shortfall <= 0 { break }
+    (cost, shortfall) = (cost + offer.cost, shortfall - offer.gain)
+  }
+
+  cost
+}
+
 // A set of offers, told by how it differs from the greedy one. `shortfall` is the need that's left,
 // which is negative if it has gain to spare.
 data Plan { cost: i128, shortfall: i128, last_flip: Size? = none }

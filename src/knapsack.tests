@@ -33,6 +33,7 @@ fn check_plan(offers: [Offer], need: Int, effort: Int) {
   expect order.sorted_by(offer => offer.index) == offers
   least = least_cost(offers, need) else return
   expect cost_of(order, need) == least
+  expect price(offers, need) == least
 
   dearest = offers.map(offer => offer.cost).max() else 0
   expect cost_of(call_order(offers, need, effort), need) <= least + dearest

@@ -417,6 +417,56 @@ test "a budget that runs out exits with 4, unless more money wouldn't help" with
   })
 }
 
+const priced_farm = """
+  A cost=1 power=3800..4200 bearing=60..68
+  B cost=3 power=2000..2500 bearing=66..78
+  C cost=4 power=4400..5000 bearing=70..82
+  D cost=5 power=3000..3700 bearing=55..61
+  E cost=6 power=1000..1800 bearing=50..58
+
+  """
+
+const priced_weather = """
+  0 A down power=4000 bearing=63
+  0 B power=2210 bearing=71
+  0 C power=4730 bearing=79.5
+  0 D power=3150 bearing=57
+  0 E power=1500 bearing=52
+
+  """
+
+fn expect_answer(question: Str, exit_code: u8, stdout: Str) {
+  expect run_command("db ask {question} --script sea") == CommandResult { exit_code, stdout }
+}
+
+test "a session on a budget" with scenarios {
+  scenarios.run(main, autostart: false, () => {
+    write_file("fleet", priced_farm)
+    write_file("sea", priced_weather)
+    expect output_of("db load fleet") == "loaded 5 turbines\n"
+    warning = "warning: the range relies on the stored bounds of A, which couldn't be reached\n"
+    short = "precision: NOT met, because the budget has"
+    expect_answer(
+      "sum power --within 1900 --budget 5",
+      4,
+      "range: 14200..17200\nwidth: 3000\ncost: 0 for 0 calls\n"
+        + "{short} 5 left, and the calls that are needed cost 6\n",
+    )
+    expect_answer(
+      "sum power --within 1900 --budget 6",
+      4,
+      "called A for 1: no answer\n{warning}range: 14200..17200\nwidth: 3000\ncost: 1 for 1 call\n"
+        + "{short} 5 left, and the calls that are needed cost 7\n",
+    )
+    expect_answer(
+      "max bearing --within 5 --budget 3",
+      4,
+      "called B for 3\nrange: 71..82\nwidth: 11\nturbine: B or C\ncost: 3 for 1 call\n"
+        + "{short} 0 left\n",
+    )
+  })
+}
+
 test "any changed byte or lost end is refused" (position: u16, bit: u8?) with scenarios {
   with_farm(() => {
     var file = read_file_bytes("db/head") else panic("load wrote it")

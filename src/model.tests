@@ -134,6 +134,11 @@ pub fn Question.has_hope(self, stuck: [Sketch], others: [Sketch], tolerance: Int
   hard.all(each => @fits([each], levels, tolerance))
 }
 
+// Whether it's known in advance how much each call will narrow the range.
+pub fn Question.has_price(self, sketches: [Sketch]) -> Bool {
+  @aggregate is :sum or (@aggregate is :avg and not sketches.any(each => @is_undecided(each)))
+}
+
 fn Question.is_undecided(self, sketch: Sketch) -> Bool {
   outcomes = @outcomes(sketch)
   outcomes.has(none) and outcomes.size > 1

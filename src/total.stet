@@ -47,19 +47,32 @@ pub fn least_width(candidates: [Candidate]) -> i128 {
   candidates.sum(candidate => i128(if candidate.is_stuck { width_of(candidate.term) } else { 0 }))
 }
 
-// What a call removes is known in advance, so only a turbine that doesn't answer upsets the plan.
-pub fn narrow(round: Round, call: fn(Size) -> Term?) {
+fn whole_width(candidates: [Candidate]) -> i128 {
+  candidates.sum(candidate => i128(width_of(candidate.term)))
+}
+
+fn offers_of(candidates: [Candidate]) -> List<Offer> {
   var offers = List<Offer>()
-  for index, candidate in round.candidates {
+  for index, candidate in candidates {
     gain = width_of(candidate.term)
     if gain > 0 and not candidate.is_stuck {
       offers.push(Offer { index, cost: candidate.cost, gain })
     }
   }
 
-  var width = round.candidates.sum(candidate => i128(width_of(candidate.term)))
+  offers
+}
+
+// What the cheapest calls cost that leave at most this width, which has to be within reach.
+pub fn price(candidates: [Candidate], width: i128) -> Int {
+  knapsack.price(offers_of(candidates), whole_width(candidates) - width)
+}
+
+// What a call removes is known in advance, so only a turbine that doesn't answer upsets the plan.
+pub fn narrow(round: Round, call: fn(Size) -> Term?) {
+  var width = whole_width(round.candidates)
   var stuck_width = least_width(round.candidates), misses = 0
-  for offer in knapsack.call_order(offers, width - round.tolerance) {
+  for offer in knapsack.call_order(offers_of(round.candidates), width - round.tolerance) {
     if call(offer.index) is none {
       stuck_width += offer.gain
       misses += 1
