@@ -143,11 +143,11 @@ pub fn narrow(round: Round, call: fn(Size) -> Term?) {
   current = estimate(round.candidates.map(candidate => candidate.term)) else return
   var progress = Progress(round.candidates, round.left), surprises = 0
   for offer in plan(round, current) {
-    if not progress.can_afford(offer.cost) { continue }
-    called = round.candidates[offer.index]
+    candidate = round.candidates[offer.index]
+    if not progress.can_afford(candidate.cost) { continue }
     outcome = call(offer.index)
-    progress.record(offer.index, called, outcome)
-    if called.term is :maybe(_) or outcome is not some(:sure(_)) { surprises += 1 }
+    progress.record(offer.index, candidate, outcome)
+    if candidate.term is :maybe(_) or outcome is not some(:sure(_)) { surprises += 1 }
     if surprises >= round.patience or progress.is_over(round.tolerance) { return }
   }
 }

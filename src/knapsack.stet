@@ -1,10 +1,11 @@
-// Chooses the cheapest calls that remove enough uncertainty, which is a covering knapsack problem.
-import ./fleet { Cost }
+// Chooses the cheapest calls that remove enough uncertainty, which is a covering knapsack problem,
+// or the calls that remove the most for a budget.
 
 pub type Gain = Int where it > 0
+type Loss = Int where it >= 0
 
 // Calling the turbine at `index` costs `cost`, and removes `gain` of the uncertainty.
-pub data Offer { index: Size, cost: Cost, gain: Gain }
+pub data Offer { index: Size, cost: Loss, gain: Gain }
 
 // The problem is NP-hard, so the search settles for the best plan that it has found after this many
 // steps, which take some tens of milliseconds. Each step looks at one plan.
@@ -14,8 +15,38 @@ const usual_effort = 1 << 20
 // as reserves, best value first. If the search runs out of effort, its set costs at most one call
 // more than the cheapest.
 pub fn call_order(take offers: List<Offer>, need: i128, effort: Int = usual_effort) -> List<Offer> {
-  offers.sort_with((a, b) => i128(a.cost) * b.gain < i128(b.cost) * a.gain)
-  is_chosen = choose(offers, need, effort)
+  offers.sort_with(is_better_value)
+  chosen_first(offers, choose(offers, need, effort))
+}
+
+// Returns the offers that the budget could buy, starting with the set that gains the most for it,
+// and of those the cheapest. The rest follow as reserves, best value first. If the search runs out
+// of effort, its set gains at most one call less than the best, and a reserve may still fit.
+pub fn buying_order(
+  take offers: List<Offer>,
+  budget: Int,
+  effort: Int = usual_effort,
+) -> List<Offer> {
+  offers.retain(offer => offer.cost <= budget)
+  offers.sort_with(is_better_value)
+  richest = choose_within(offers, budget, effort)
+  (cost, gain) = totals(offers, richest)
+  cheapest = choose(offers, gain, effort)
+  chosen_first(offers, if totals(offers, cheapest).0 <= cost { cheapest } else { richest })
+}
+
+fn is_better_value(a: Offer, b: Offer) -> Bool { i128(a.cost) * b.gain < i128(b.cost) * a.gain }
+
+fn totals(offers: [Offer], is_chosen: [Bool]) -> (i128, i128) {
+  var cost: i128 = 0, gain: i128 = 0
+  for at, offer in offers {
+    if is_chosen[at] { (cost, gain) = (cost + offer.cost, gain + offer.gain) }
+  }
+
+  (cost, gain)
+}
+
+fn chosen_first(offers: [Offer], is_chosen: [Bool]) -> List<Offer> {
   var order = List<Offer>()
   for wanted in [true, false] {
     for at, offer in offers {
@@ -35,6 +66,16 @@ pub fn price(take offers: List<Offer>, need: i128) -> Int {
   }
 
   cost
+}
+
+// `offers` has the best value first. Choosing what to leave out is a covering problem too, with
+// cost and gain swapped: it has to save all that's over the budget, and give up the least.
+fn choose_within(offers: [Offer], budget: Int, effort: Int) -> List<Bool> {
+  savings = offers.reversed()
+    .filter(offer => offer.cost > 0)
+    .map(offer => Offer { ..offer, cost: offer.gain, gain: offer.cost })
+  is_left_out = choose(savings, offers.sum(offer => i128(offer.cost)) - budget, effort)
+  List.filled_by(offers.size, at => offers[at].cost == 0 or not is_left_out[offers.size - 1 - at])
 }
 
 // A set of offers, told by how it differs from the greedy one. `shortfall` is the need that's left,
