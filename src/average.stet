@@ -2,7 +2,7 @@
 import ./amounts { Value, max_value }
 import ./estimates { Estimate, Fraction }
 import ./knapsack { Offer }
-import ./planning { Candidate, Round, Tolerance, may_follow }
+import ./planning { Budget, Candidate, Round, Tolerance, may_follow }
 import ./progress { Progress }
 import ./terms { Term, all_admit }
 import ./total
@@ -142,7 +142,8 @@ pub fn price(candidates: [Candidate], tolerance: Tolerance) -> Int? {
 pub fn narrow(round: Round, call: fn(Size) -> Term?) {
   current = estimate(round.candidates.map(candidate => candidate.term)) else return
   var progress = Progress(round.candidates, round.left), surprises = 0
-  for offer in plan(round, current) {
+  (offers, need) = offers_of(round.candidates, current, round.tolerance)
+  for offer in knapsack.call_order(offers, need) {
     candidate = round.candidates[offer.index]
     if not progress.can_afford(candidate.cost) { continue }
     outcome = call(offer.index)
@@ -152,23 +153,49 @@ pub fn narrow(round: Round, call: fn(Size) -> Term?) {
   }
 }
 
+// While the average isn't exact, any call that tells something new may narrow it.
+pub fn may_narrow(candidates: [Candidate]) -> Bool { candidates.any(each => each.is_open()) }
+
+// While some turbines are undecided, this guesses as `narrow` does, for a tolerance of 0. It plans
+// again as they're decided, and at once after the last.
+pub fn spend(candidates: [Candidate], left: Budget, patience: Int, call: fn(Size) -> Term?) {
+  undecided = candidates.count(each => each.term is :maybe(_))
+  if undecided == 0 { return total.spend(candidates, left, call) }
+
+  current = estimate(candidates.map(candidate => candidate.term)) else return
+  var progress = Progress(candidates, left), decided = 0
+  for offer in knapsack.buying_order(offers_of(candidates, current, 0).0, left) {
+    candidate = candidates[offer.index]
+    if not progress.can_afford(candidate.cost) { continue }
+    outcome = call(offer.index)
+    progress.record(offer.index, candidate, outcome)
+    if candidate.term is :maybe(_) and outcome is not none { decided += 1 }
+    if decided >= min(patience, undecided) or progress.suffices(0) { return }
+  }
+}
+
 // Aims at a window as wide as the tolerance, in the middle of the current range. The average is
-// about to fit in it when the turbines' overhangs add up to 0.
-fn plan(round: Round, current: Estimate) -> List<Offer> {
-  window_low = Int((current.low.floor() + current.high.ceiling() - round.tolerance) / 2)
+// about to fit in it when the turbines' overhangs add up to 0. Returns the offers, and the gain
+// that they need for that.
+fn offers_of(
+  candidates: [Candidate],
+  current: Estimate,
+  tolerance: Tolerance,
+) -> (List<Offer>, i128) {
+  window_low = Int((current.low.floor() + current.high.ceiling() - tolerance) / 2)
   var offers = List<Offer>(), need: i128 = 0
-  for index, candidate in round.candidates {
-    excess = overhang(candidate.term, window_low, round.tolerance)
+  for index, candidate in candidates {
+    excess = overhang(candidate.term, window_low, tolerance)
     need += excess
     if not candidate.is_open() { continue }
 
     // After its call, a turbine that passes has an overhang of minus the tolerance. An undecided
     // one is given even odds of passing. Any call may help a little, so each is kept in reserve.
-    room = if candidate.term is :sure(_) { round.tolerance } else { round.tolerance / 2 }
+    room = if candidate.term is :sure(_) { tolerance } else { tolerance / 2 }
     offers.push(Offer { index, cost: candidate.cost, gain: max(excess + room, 1) })
   }
 
-  knapsack.call_order(offers, max(need, 1))
+  (offers, max(need, 1))
 }
 
 // How far the term may stick out of the window, at both ends together. One that's sure to pass also

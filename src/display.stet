@@ -83,10 +83,10 @@ fn unanswered(answer: Answer) -> List<Text> {
 fn summary(answer: Answer, holder_names: [Text], tolerance: Tolerance) -> Text {
   claim result.starts_with(estimate(answer.estimate))
   claim result.contains("cost: {answer.calls.sum(call => call.cost)} for ")
-  claim result.ends_with("\nprecision: {verdict(answer, tolerance)}\n")
+  claim result.ends_with("\n{verdict(answer, tolerance)}\n")
 
   bill = cost(answer)
-  "{estimate(answer.estimate)}{holders(holder_names)}{bill}\nprecision: {verdict(answer, tolerance)}\n"
+  "{estimate(answer.estimate)}{holders(holder_names)}{bill}\n{verdict(answer, tolerance)}\n"
 }
 
 pub fn cost(answer: Answer) -> Text {
@@ -96,22 +96,23 @@ pub fn cost(answer: Answer) -> Text {
 }
 
 fn verdict(answer: Answer, tolerance: Tolerance) -> Text {
-  claim if answer.verdict is :met {
-    result == "met"
-  } else {
-    result.starts_with("NOT met, because ")
+  claim match answer.verdict {
+    :met => result == "precision: met"
+    :out_of_reach(_) | :over_budget(_) => result.starts_with("precision: NOT met, because ")
+    :spent(left) => result == "budget: {left} left"
   }
 
   match answer.verdict {
-    :met => "met"
+    :met => "precision: met"
     :out_of_reach(least_width) => {
-      text = "NOT met, because {unanswered(answer).join(", ")} couldn't be reached"
+      text = "precision: NOT met, because {unanswered(answer).join(", ")} couldn't be reached"
       if least_width.is_at_most(tolerance) { return text }
       "{text}, which leaves a width of at least {format(least_width.ceiling())}"
     }
     :over_budget(Shortage { left, price }) => {
-      text = "NOT met, because the budget has {left} left"
+      text = "precision: NOT met, because the budget has {left} left"
       "{text}, and the calls that are needed cost {price else return text}"
     }
+    :spent(left) => "budget: {left} left"
   }
 }

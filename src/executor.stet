@@ -1,11 +1,11 @@
-// Answers a question to a tolerance, by rounds of calls to turbines.
+// Answers a question to a tolerance or a budget, by rounds of calls to turbines.
 import ./average
 import ./bounds
 import ./estimates { Estimate, Fraction }
 import ./fleet { Fleet, Turbine, has_recorded }
 import ./ledger { Call, Ledger, Turbines, are_truthful, listed, made }
 import ./maximum
-import ./planning { Budget, Candidate, Round, Tolerance, may_follow, within_means }
+import ./planning { Budget, Candidate, Goal, Round, Tolerance, may_follow, within_means }
 import ./query { Aggregate, Query }
 import ./terms { Term, term_of }
 import ./total
@@ -15,6 +15,7 @@ pub type Verdict =
   | met
   | out_of_reach(least_width: Fraction)  // No further calls could meet a tolerance below this.
   | over_budget(Shortage)                // More money might have met it.
+  | spent(left: Budget)                  // There was only a budget, and it can buy nothing more.
 
 // `price` is that of the cheapest calls that are enough, if it can be known in advance.
 pub data Shortage { left: Budget, price: Int? }
@@ -31,8 +32,7 @@ const usual_careful_rounds = 32
 pub fn answer(
   edit fleet: Fleet,
   query: Query,
-  tolerance: Tolerance,
-  budget: Budget? = none,
+  goal: Goal,
   careful_rounds: Int = usual_careful_rounds,
 ) -> Answer {
   // The answer is the bounds of what's now stored.
@@ -52,10 +52,12 @@ pub fn answer(
   }
 
   // The precision is said to be met exactly when it is.
-  claim (result.verdict is :met) == is_exact_enough(result.estimate, tolerance)
+  claim (result.verdict is :met)
+    == (goal is :within(tolerance, _) and is_exact_enough(result.estimate, tolerance))
 
   // If it isn't met, then the budget stopped it, or some turbine was called and didn't answer.
-  claim if result.verdict is :over_budget(_) { budget is not none }
+  claim if result.verdict is :over_budget(_) { goal is :within(_, some(_)) }
+  claim (result.verdict is :spent(_)) == (goal is :narrowest(_))
   claim if result.verdict is :out_of_reach(_) {
     any call in result.calls { not call.is_answered }
   }
@@ -67,7 +69,7 @@ pub fn answer(
       every states: List<State> {
         if bounds.estimate(query, later) returns found {
           if may_learn(later, fleet.turbines, states, result.calls) {
-            not is_exact_enough(found, tolerance) and is_no_better(found, least_width)
+            not is_exact_enough(found, goal.tolerance()) and is_no_better(found, least_width)
           }
         }
       }
@@ -75,7 +77,7 @@ pub fn answer(
   }
 
   // Nothing is refreshed when the stored ranges already suffice.
-  claim if is_exact_enough(bounds.estimate(query, old fleet.turbines), tolerance) {
+  claim if is_exact_enough(bounds.estimate(query, old fleet.turbines), goal.tolerance()) {
     Turbines.call never called and result.calls.is_empty()
   }
 
@@ -96,31 +98,23 @@ pub fn answer(
       or any call in result.calls { call.index == index }
   }
 
-  var ledger = Ledger(fleet, budget), rounds = 0, patience = 1
+  var ledger = Ledger(fleet, goal.budget()), rounds = 0, patience = 1
   loop {
     invariant ledger.accounts_for(fleet, old fleet)
     invariant identical(listed(ledger.calls), made(Turbines.call.calls))
 
     proof ledger.keeps_truth(fleet, old fleet)
     estimate = bounds.estimate(query, fleet.turbines)
-    if suffices(estimate, tolerance) {
-      return Answer { estimate, verdict: :met, calls: ledger.calls }
-    }
-
     candidates = candidates_of(query, fleet.turbines, ledger)
-    if reason_to_give_up(query.aggregate, candidates, tolerance) is some(least_width) {
+    rest = goal.after_spending(ledger.spent)
+    if reason_to_stop(query.aggregate, estimate, candidates, rest) is some(verdict) {
       proof later_terms_follow(query, fleet, ledger, old fleet, candidates)
-      return Answer { estimate, verdict: :out_of_reach(least_width), calls: ledger.calls }
-    }
-
-    if ledger.left is some(left)
-        and shortage(query.aggregate, candidates, tolerance, left) is some(found) {
-      return Answer { estimate, verdict: :over_budget(found), calls: ledger.calls }
+      return Answer { estimate, verdict, calls: ledger.calls }
     }
 
     if rounds >= careful_rounds { patience = min(patience * 2, fleet.turbines.size) }
     calls_before = ledger.calls.size
-    narrow(query.aggregate, Round { candidates, tolerance, left: ledger.left, patience }, index => {
+    narrow(query.aggregate, candidates, rest, patience, index => {
       invariant ledger.accounts_for(fleet, old fleet)
 
       ledger.call_once(edit fleet, index)
@@ -129,6 +123,31 @@ pub fn answer(
 
     if ledger.calls.size == calls_before { panic("a planner makes a call whenever one could help") }
     rounds += 1
+  }
+}
+
+// Returns none if another round could help. The goal has what's left of the budget.
+fn reason_to_stop(
+  aggregate: Aggregate,
+  estimate: Estimate?,
+  candidates: [Candidate],
+  goal: Goal,
+) -> Verdict? {
+  match goal {
+    :within(tolerance, left) => {
+      if suffices(estimate, tolerance) { return :met }
+
+      // This comes first, since more money wouldn't help.
+      if reason_to_give_up(aggregate, candidates, tolerance) is some(least_width) {
+        return :out_of_reach(least_width)
+      }
+
+      :over_budget(try shortage(aggregate, candidates, tolerance, try left))
+    }
+    :narrowest(left) => {
+      may_help = not suffices(estimate, 0) and may_narrow(aggregate, within_means(candidates, left))
+      if may_help { none } else { :spent(left) }
+    }
   }
 }
 
@@ -221,12 +240,37 @@ fn least_width_of(aggregate: Aggregate, candidates: [Candidate]) -> Fraction {
   }
 }
 
-// `call` calls the turbine at an index, and returns its new term, or none if there's no reply.
-fn narrow(aggregate: Aggregate, round: Round, call: fn(Size) -> Term?) {
+// Whether a call could narrow a range that isn't exact, or settle whether there's an answer.
+fn may_narrow(aggregate: Aggregate, candidates: [Candidate]) -> Bool {
   match aggregate {
-    :sum => total.narrow(round, call)
-    :max => maximum.narrow(round, call)
-    :avg => average.narrow(round, call)
+    :sum => total.may_narrow(candidates)
+    :max => maximum.may_narrow(candidates)
+    :avg => average.may_narrow(candidates)
+  }
+}
+
+// `call` calls the turbine at an index, and returns its new term, or none if there's no reply.
+fn narrow(
+  aggregate: Aggregate,
+  take candidates: List<Candidate>,
+  goal: Goal,
+  patience: Int,
+  call: fn(Size) -> Term?,
+) {
+  match goal {
+    :within(tolerance, left) => {
+      round = Round { candidates, tolerance, left, patience }
+      match aggregate {
+        :sum => total.narrow(round, call)
+        :max => maximum.narrow(round, call)
+        :avg => average.narrow(round, call)
+      }
+    }
+    :narrowest(left) => match aggregate {
+      :sum => total.spend(candidates, left, call)
+      :max => maximum.spend(candidates, call)
+      :avg => average.spend(candidates, left, patience, call)
+    }
   }
 }
 

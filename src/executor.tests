@@ -1,7 +1,9 @@
 import ./amounts { Value }
 import ./fleet { Turbine }
 import ./fleet_file
-import ./model { Question, Sketch, Sketches, Small, SmallCost, is_precise, parts, turbines_of }
+import ./model {
+  Question, Sketch, Sketches, Small, SmallCost, extent, is_precise, parts, turbines_of,
+}
 
 // A turbine that has no entry doesn't answer.
 shared type FakeTurbines { states: Map<Text, Map<Text, Value>> = Map() }
@@ -68,8 +70,15 @@ data Case {
   sketches: Sketches,
   quirks: [Quirks; 5],
   tolerance: Slack,
-  budget: SmallBudget?,
+  budget: SmallBudget,
   careful_rounds: Slack,
+}
+
+// Asks the question with a tolerance alone, with both, and with a budget alone.
+fn check_each_form(case: Case) {
+  check_rules(case, :within(case.tolerance, none))
+  check_rules(case, :within(case.tolerance, case.budget))
+  check_rules(case, :narrowest(case.budget))
 }
 
 // Puts the turbines that aren't down online, and returns what the shore has stored.
@@ -91,14 +100,19 @@ fn set_up(sketches: [Sketch], quirks: [Quirks]) -> List<Turbine> {
 }
 
 // Asks a question of a small fleet, and checks all that happens against the model.
-fn check_rules(case: Case) {
-  Case { question, sketches, quirks, tolerance, budget, careful_rounds } = case
+fn check_rules(case: Case, goal: Goal) {
+  Case { question, sketches, quirks, careful_rounds, .. } = case
+  (tolerance, budget) = match goal {
+    :within(width, most) => (Int(width), most)
+    :narrowest(most) => (0, some(most))
+  }
+
   earlier_calls = Turbines.call.calls.size
   real = List.filled_by(sketches.size, index => quirks[index].real(sketches[index]))
   var known = List.filled_by(sketches.size, index => quirks[index].stored(sketches[index]))
   turbines = set_up(sketches, quirks)
   var fleet = Fleet(turbines: turbines)
-  found = answer(edit fleet, question.query(), tolerance, budget, careful_rounds)
+  found = answer(edit fleet, question.query(), goal, careful_rounds)
 
   // Each call was made while the range was still too wide but the precision could yet be met, to a
   // new turbine that could be afforded, and is on the bill, with a warning for each broken bound.
@@ -107,17 +121,13 @@ fn check_rules(case: Case) {
   var cost = 0, is_stuck = [false; 5]
   for at_call, call in found.calls {
     expect not is_precise(question.answers(known), tolerance)
-    expect has_hope(question, known, is_stuck, tolerance)
-    if budget is some(most) and question.aggregate is not :sum {
-      is_lost = List.filled_by(known.size, at => is_stuck[at] or known[at].cost > most - cost)
-      expect has_hope(question, known, is_lost, tolerance)
-    }
-
-    // A price is checked before the first call, and after each miss while the rounds are careful.
-    is_new_plan =
-      at_call == 0 or (not found.calls[at_call - 1].is_answered and at_call <= careful_rounds)
-    if budget is some(most) and is_new_plan and question.has_price(known) {
-      expect least_price(question, known, is_stuck, tolerance) <= most - cost
+    if goal is :narrowest(most) {
+      check_purchase(question, known, is_stuck, most - cost, found.calls[at_call..])
+    } else {
+      // While the rounds are careful, each miss leads to a new plan.
+      is_new_plan =
+        at_call == 0 or (not found.calls[at_call - 1].is_answered and at_call <= careful_rounds)
+      check_hope(question, known, is_stuck, tolerance, budget.map(most => most - cost), is_new_plan)
     }
 
     expect called.count(name => name == call.turbine) == 1
@@ -131,7 +141,8 @@ fn check_rules(case: Case) {
   }
 
   expect found.cost() == cost
-  expect (found.verdict is :met) == is_precise(question.answers(known), tolerance)
+  expect (found.verdict is :met)
+    == (goal is :within(_, _) and is_precise(question.answers(known), tolerance))
 
   // Each reply is stored with its own turbine, and the others are as they were.
   for index, turbine in fleet.turbines {
@@ -184,6 +195,53 @@ fn check_rules(case: Case) {
 
     expect has_hope(question, known, is_stuck, tolerance)
   }
+
+  // With a budget alone, it stops only when no calls that it can afford would change anything.
+  expect (found.verdict is :spent(_)) == (goal is :narrowest(_))
+  if found.verdict is :spent(left) {
+    expect budget == left + cost
+    for at, sketch in known {
+      expect is_stuck[at] or sketch.cost > left or not question.may_be_affected(known, at)
+    }
+
+    for calls in call_sets(known, is_stuck).filter(each => each.cost <= left) {
+      expect extent(question.answers(calls.known)) == extent(question.answers(known))
+    }
+  }
+}
+
+// Checks that a call toward a tolerance isn't known to be in vain.
+fn check_hope(
+  question: Question,
+  known: [Sketch],
+  is_stuck: [Bool],
+  tolerance: Int,
+  left: Int?,
+  is_new_plan: Bool,
+) {
+  expect has_hope(question, known, is_stuck, tolerance)
+  most = left else return
+  if question.aggregate is not :sum {
+    is_lost = List.filled_by(known.size, at => is_stuck[at] or known[at].cost > most)
+    expect has_hope(question, known, is_lost, tolerance)
+  }
+
+  if is_new_plan and question.has_price(known) {
+    expect least_price(question, known, is_stuck, tolerance) <= most
+  }
+}
+
+// Checks the calls that are still to come, with a budget alone. The first can affect the answer. If
+// their effect is known, no set for the money would narrow the range more, or as much for less.
+fn check_purchase(question: Question, known: [Sketch], is_stuck: [Bool], left: Int, calls: [Call]) {
+  expect question.may_be_affected(known, calls[0].index)
+  if not question.has_price(known) { return }
+
+  var bought = CallSet { cost: calls.sum(call => call.cost), known }
+  for call in calls { bought.known[call.index] = known[call.index].revealed() }
+  for other in call_sets(known, is_stuck).filter(each => each.cost <= left) {
+    expect (bought.width(question), bought.cost) <= (other.width(question), other.cost)
+  }
 }
 
 fn has_hope(question: Question, known: [Sketch], is_stuck: [Bool], tolerance: Int) -> Bool {
@@ -205,6 +263,11 @@ fn least_price(question: Question, known: [Sketch], is_stuck: [Bool], tolerance:
 
 // What some calls would cost, and what would then be known, if the turbines honor their bounds.
 data CallSet { cost: Int, known: List<Sketch> }
+
+fn CallSet.width(self, question: Question) -> Int {
+  (some(low), some(high), _) = extent(question.answers(@known)) else panic("there's an answer")
+  high - low
+}
 
 fn call_sets(known: [Sketch], is_stuck: [Bool]) -> List<CallSet> {
   var sets: List<CallSet> = [CallSet { cost: 0, known }]
@@ -232,59 +295,55 @@ test "every rule holds for a small fleet" (
 ) {
   var quirks = [Quirks { is_down: false, told_power: false, told_wind: false, stray: none }; 5]
   for index, edit each in quirks { each.is_down = is_down[index] }
-  for most in [none, some(budget)] {
-    check_rules(Case { question, sketches, quirks, tolerance, budget: most, careful_rounds })
-  }
+  check_each_form(Case { question, sketches, quirks, tolerance, budget, careful_rounds })
 }
 
 // A case is quick, and the telling ones are rare, so each run has many.
 test "every rule holds with values told earlier, and turbines that break their bounds" (
   cases: [Case; 40],
 ) {
-  for case in cases {
-    check_rules(Case { ..case, budget: none })
-    if case.budget is not none { check_rules(case) }
-  }
+  for case in cases { check_each_form(case) }
 }
 
 // Whether the executor would start another round.
-fn goes_on(query: Query, tolerance: Tolerance, fleet: Fleet, ledger: Ledger) -> Bool {
+fn goes_on(query: Query, goal: Goal, fleet: Fleet, ledger: Ledger) -> Bool {
   candidates = candidates_of(query, fleet.turbines, ledger)
-  not suffices(bounds.estimate(query, fleet.turbines), tolerance)
-    and reason_to_give_up(query.aggregate, candidates, tolerance) is none
+  estimate = bounds.estimate(query, fleet.turbines)
+  reason_to_stop(query.aggregate, estimate, candidates, goal.after_spending(ledger.spent)) is none
 }
 
 // Each round looks at the whole fleet, and only the growing patience limits how many there are. So
 // a planner mustn't end its round early for any other reason.
-fn check_one_round(query: Query, tolerance: Tolerance, take turbines: List<Turbine>) {
+fn check_one_round(query: Query, goal: Goal, take turbines: List<Turbine>) {
   var fleet = Fleet(turbines: turbines)
-  var ledger = Ledger(fleet, none)
-  if not goes_on(query, tolerance, fleet, ledger) { return }
+  var ledger = Ledger(fleet, goal.budget())
+  if not goes_on(query, goal, fleet, ledger) { return }
   candidates = candidates_of(query, fleet.turbines, ledger)
-  narrow(
-    query.aggregate,
-    Round { candidates, tolerance, left: none, patience: Int.max_value() },
-    index => {
-      ledger.call_once(edit fleet, index)
-      if ledger.is_stuck(index) { none } else { term_of(query, fleet.turbines[index]) }
-    },
-  )
+  narrow(query.aggregate, candidates, goal, Int.max_value(), index => {
+    ledger.call_once(edit fleet, index)
+    if ledger.has_reply(index) { term_of(query, fleet.turbines[index]) } else { none }
+  })
 
-  expect not goes_on(query, tolerance, fleet, ledger)
+  // With a budget alone, an average plans once more when its turbines have become known.
+  has_become_known = candidates.any(each => each.term is :maybe(_))
+    and not fleet.turbines.any(turbine => term_of(query, turbine) is :maybe(_))
+  if goal is :narrowest(_) and query.aggregate is :avg and has_become_known { return }
+  expect not goes_on(query, goal, fleet, ledger)
 }
 
 // The filter leaves a turbine undecided if its wind may be on either side of 0.
 data Windy { cost: SmallCost, power: [Small; 3], wind: [Small; 3], quirks: Quirks }
 
 test "with enough patience, one round settles any question" (
-  cases: [([Windy; 12], Aggregate, Slack); 20],
+  cases: [([Windy; 12], Aggregate, Slack, SmallBudget); 20],
 ) {
-  for (farm, aggregate, tolerance) in cases {
+  for (farm, aggregate, tolerance, budget) in cases {
     sketches = farm.map(each => Sketch { cost: each.cost, power: each.power, wind: each.wind })
     var turbines = set_up(sketches, farm.map(each => each.quirks))
     turbines.sort_by(turbine => turbine.name[..])
     question = Question { aggregate, conditions: [(:wind, :above, 0)] }
-    check_one_round(question.query(), tolerance, turbines)
+    check_one_round(question.query(), :within(tolerance, none), turbines)
+    check_one_round(question.query(), :narrowest(budget), turbines)
   }
 }
 
@@ -299,11 +358,12 @@ test "a budget that's enough changes nothing" (
     if has_filter { question.conditions = [(:wind, :above, 0)] }
 
     var fleet = Fleet(turbines: turbines)
-    usual = answer(edit fleet, question.query(), tolerance, none, careful_rounds)
+    usual = answer(edit fleet, question.query(), :within(tolerance, none), careful_rounds)
     if usual.verdict is not :met { continue }
     for budget in [usual.cost(), usual.cost() + spare] {
       fleet = Fleet(turbines: turbines)
-      found = answer(edit fleet, question.query(), tolerance, Budget(budget), careful_rounds)
+      found =
+        answer(edit fleet, question.query(), :within(tolerance, Budget(budget)), careful_rounds)
       expect found.calls.map(call => call.turbine) == usual.calls.map(call => call.turbine)
       expect (found.estimate, found.verdict) == (usual.estimate, usual.verdict)
     }
@@ -313,20 +373,26 @@ test "a budget that's enough changes nothing" (
 // Returns the names that were called. `truth` is a fleet file of the turbines that are online.
 fn calls_for(
   question: Str,
-  tolerance: Int,
+  tolerance: Int?,
   fleet: Str,
   truth: Str,
   budget: Budget? = none,
 ) -> Text {
   for turbine in fleet_file.parse(truth) { put_online(turbine) }
   var stored = Fleet(turbines: fleet_file.parse(fleet))
-  found = answer(edit stored, Query.parse(question), tolerance * 1000, budget)
+  goal: Goal = match tolerance {
+    some(width) => :within(width * 1000, budget)
+    none => :narrowest(budget else panic("it has one or the other"))
+  }
+
+  found = answer(edit stored, Query.parse(question), goal)
   names = found.calls.map(call => call.turbine).join(" ")
   match found.verdict {
     :met => names
     :out_of_reach(_) => "{names}, in vain"
     :over_budget(Shortage { left, price: none }) => "{names}, with {left} left"
     :over_budget(Shortage { left, price: some(price) }) => "{names}, with {left} left of {price}"
+    :spent(left) => "{names}, and {left} to spare"
   }
 }
 
@@ -442,4 +508,24 @@ test "if the price is too high, not even a free call is made" {
 test "an average has a price once its last undecided turbine has answered" {
   fleet = "A cost=1 p=0..90 w=0..9\nB cost=3 p=0..10 w=9..9\nC cost=4 p=0..10 w=9..9"
   expect calls_for("avg p where w > 5", 0, fleet, truth: fleet, budget: 6) == "A, with 5 left of 7"
+}
+
+test "a budget alone buys the set that narrows most, and not the best value first" {
+  question = each("sum p", "avg p")
+  expect calls_for(question, none, trio, truth: trio, budget: 6) == "B C, and 0 to spare"
+  expect calls_for(question, none, trio, truth: "", budget: 8) == "A B, and 1 to spare"
+}
+
+test "with a budget alone, a maximum raises its bottom though its top is out of reach" {
+  (cost, calls) = each((2, "B C, and 5 to spare"), (10, "C, and 7 to spare"))
+  fleet = bearings.replace("B cost=2", "B cost={cost}")
+  truth = "A cost=0 p=60..60\nC cost=0 p=70..70"
+  expect calls_for("max p", none, fleet, truth: truth, budget: 9) == calls
+}
+
+test "with a budget alone, an average calls nobody who can't move it" {
+  fleet = "A cost=1 p=0..9 w=9..9\nB cost=1 p=5..5 w=0..9"
+  (power, calls) = each((5, "A, and 8 to spare"), (6, "A B, and 7 to spare"))
+  truth = "A cost=0 p={power}..9 w=9..9\nB cost=0 p=5..5 w=9..9"
+  expect calls_for("avg p where w > 5", none, fleet, truth: truth, budget: 9) == calls
 }

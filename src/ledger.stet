@@ -23,13 +23,14 @@ pub data Call {
 }
 
 // `call_of` has, for each turbine that has been called, its call's position in `calls`.
-// `left` is what they've left of the budget, if there is one.
-pub data Ledger { calls: List<Call>, call_of: List<Size?>, left: Budget? }
+// `spent` is their total cost.
+pub data Ledger { calls: List<Call>, call_of: List<Size?>, budget: Budget?, spent: Int = 0 }
 
 pub fn Ledger.new(fleet: Fleet, budget: Budget?) -> Ledger {
-  claim result.calls.is_empty() and result.accounts_for(fleet, fleet) and result.left == budget
+  claim result.calls.is_empty() and result.accounts_for(fleet, fleet)
+  claim result.budget == budget and result.spent == 0
 
-  Ledger { calls: [], call_of: List.filled(fleet.turbines.size, none), left: budget }
+  Ledger { calls: [], call_of: List.filled(fleet.turbines.size, none), budget }
 }
 
 pub fn Ledger.is_stuck(self, index: Size) -> Bool {
@@ -50,8 +51,8 @@ pub fn Ledger.call_once(edit self, edit fleet: Fleet, index: Size) {
   claim identical(listed(@calls), listed(old @calls) + made(Turbines.call.calls))
 
   cost = fleet.turbines[index].cost
-  if @call_of[index] is not none or not can_afford(@left, cost) { return }
-  if @left is some(left) { @left = left - cost }
+  if @call_of[index] is not none or not can_afford(@budget, @spent + cost) { return }
+  @spent += cost
   @call_of[index] = @calls.size
   @calls.push(refresh(edit fleet, index))
 }

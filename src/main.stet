@@ -10,7 +10,7 @@ import ./fleet { Fleet, Tick }
 import ./fleet_file
 import ./ledger { Turbines }
 import ./lines { Mistake, refuse }
-import ./planning { Budget, Tolerance }
+import ./planning { Budget, Goal, Tolerance }
 import ./query { Query }
 import ./script { Event }
 import ./sea
@@ -38,14 +38,14 @@ type Command =
   | remove(turbines: Words)    // forget some turbines
   | show                       // print the agreed ranges, as a fleet file
   | bounds(question: Words)    // answer from the stored ranges alone
-  | ask(question: Words, Ask)  // answer to a tolerance, calling turbines if need be
+  | ask(question: Words, Ask)  // answer to a tolerance or a budget, calling turbines if need be
   | advance(Advance)           // let time pass, and store what the turbines report
 
 data Ask {
-  within: Text,      // the widest range that will do
+  within: Text?,     // the widest range that will do
   budget: Text?,     // the most that the calls may cost in all
   script: cli.File,  // what the turbines really do
-}
+} where within is not none or budget is not none, "--within or --budget is needed"
 
 data Advance {
   to: Tick,          // the tick to move the clock to
@@ -112,21 +112,22 @@ fn parse_budget(text: Str) -> Budget {
   refuse("--budget has to be a whole number from 0 to 10^15")
 }
 
+fn parse_goal(options: Ask) -> Goal {
+  tolerance = options.within.map(text => parse_tolerance(text))
+  budget = options.budget.map(text => parse_budget(text))
+  if tolerance is some(width) { return :within(width, budget) }
+  :narrowest(budget else panic("the command line has one or the other"))
+}
+
 table exit_code(verdict: executor.Verdict) -> u8 {
   :met             => 0
   :out_of_reach(_) => 3
   :over_budget(_)  => 4
+  :spent(_)        => 0
 }
 
 // Once it has made calls, `bill` has their cost line, in case the answer can't be saved or printed.
-fn ask(
-  database: Path,
-  query: Query,
-  tolerance: Tolerance,
-  budget: Budget?,
-  script_file: Path,
-  edit bill: Text?,
-) -> u8 {
+fn ask(database: Path, query: Query, goal: Goal, script_file: Path, edit bill: Text?) -> u8 {
   claim executor.answer.calls.size <= 1
   claim after executor.answer returned answer {
     cost = "cost: {answer.calls.sum(call => call.cost)} for "
@@ -149,10 +150,10 @@ fn ask(
       refuse("{script_file}: {display.contradiction(found, now)}")
     }
 
-    answer = with Turbines = turbines { executor.answer(edit fleet, query, tolerance, budget) }
+    answer = with Turbines = turbines { executor.answer(edit fleet, query, goal) }
     if not answer.calls.is_empty() { bill = display.cost(answer) }
     holders = bounds.possible_holders(query, fleet.turbines, answer.estimate)
-    (display.reports(reports) + display.answer(answer, holders, tolerance), answer.verdict)
+    (display.reports(reports) + display.answer(answer, holders, goal.tolerance()), answer.verdict)
   })
 
   io.write_stdout(output)
@@ -167,9 +168,7 @@ fn run(database: Path, command: Command, edit bill: Text?) -> u8 {
     :bounds(words) => print_bounds(database, Query.parse(words.join(" ")))
     :ask(words, options) => {
       query = Query.parse(words.join(" "))
-      tolerance = parse_tolerance(options.within)
-      budget = options.budget.map(text => parse_budget(text))
-      return ask(database, query, tolerance, budget, options.script.path(), edit bill)
+      return ask(database, query, parse_goal(options), options.script.path(), edit bill)
     }
     :advance(options) => advance(database, options.to, options.script.path())
   }

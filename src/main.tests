@@ -395,6 +395,15 @@ test "a budget is a whole number from 0 to 10^15" with scenarios {
   })
 }
 
+test "a question needs a tolerance or a budget" with scenarios {
+  with_farm(() => {
+    expect run_command("db ask sum power --script sea") == CommandResult {
+      exit_code: 2,
+      stderr: "ballpark: --within or --budget is needed (see --help)\n",
+    }
+  })
+}
+
 test "a budget that runs out exits with 4, unless more money wouldn't help" with scenarios {
   with_farm(() => {
     _ = output_of("db advance --to 3 --script sea")
@@ -464,6 +473,25 @@ test "a session on a budget" with scenarios {
       "called B for 3\nrange: 71..82\nwidth: 11\nturbine: B or C\ncost: 3 for 1 call\n"
         + "{short} 0 left\n",
     )
+    expect_answer(
+      "sum power --budget 8",
+      0,
+      "called A for 1: no answer\ncalled E for 6\n{warning}range: 14910..16610\nwidth: 1700\n"
+        + "cost: 7 for 2 calls\nbudget: 1 left\n",
+    )
+    expect_answer(
+      "sum power --within 300 --budget 10",
+      3,
+      "called A for 1: no answer\nrange: 14910..16610\nwidth: 1700\ncost: 1 for 1 call\n"
+        + "precision: NOT met, because A couldn't be reached, which leaves a width of at least 400\n",
+    )
+    expect_answer(
+      "avg power --within 220 --budget 4",
+      0,
+      "called C for 4\nrange: 3048..3268\nwidth: 220\ncost: 4 for 1 call\nprecision: met\n",
+    )
+    expect run_command("db ask sum power --budget 2.5 --script sea")
+      == refusal("--budget has to be a whole number from 0 to 10^15")
   })
 }
 

@@ -113,6 +113,30 @@ pub fn narrow(round: Round, call: fn(Size) -> Term?) {
   }
 }
 
+// Whether a turbine may be above what the maximum is sure to reach. No other can affect it.
+pub fn may_narrow(candidates: [Candidate]) -> Bool {
+  low = candidates.filter_map(each => each.term.sure_range()?.low).max()
+  candidates.any(
+    each => each.is_open() and each.term.range() is some(range) and is_above(range.high, low)
+  )
+}
+
+fn is_above(high: Value, low: Value?) -> Bool { high > (low else return true) }
+
+// Works down from the turbine that may be highest. Once the top is held up by one that can't be
+// afforded or reached, the next highest is still the best hope of raising the bottom.
+//
+// A contender counts toward `low` only after its turn, since its call may break its bounds. Before
+// then it's too low to rule out those that are ahead of it.
+pub fn spend(candidates: [Candidate], call: fn(Size) -> Term?) {
+  var low = candidates.filter_map(each => if each.is_open() { none } else { best_low(each) }).max()
+  for contender in contenders_of(candidates) {
+    if not is_above(contender.high, low) { return }
+    term = call(contender.index) else candidates[contender.index].term
+    if term is :sure(range) { low = max(range.low, low else range.low) }
+  }
+}
+
 // The highest comes first, and of equals the cheapest.
 fn contenders_of(candidates: [Candidate]) -> List<Contender> {
   var contenders = List<Contender>()

@@ -134,6 +134,23 @@ pub fn Question.has_hope(self, stuck: [Sketch], others: [Sketch], tolerance: Int
   hard.all(each => @fits([each], levels, tolerance))
 }
 
+// Whether anything that the turbine at `index` could tell would move an end of the range, or settle
+// whether there's an answer.
+pub fn Question.may_be_affected(self, sketches: [Sketch], index: Size) -> Bool {
+  before = extent(@answers(sketches))
+  worlds = @worlds(sketches[..index] + sketches[index + 1..])
+  @outcomes(sketches[index]).any(outcome => {
+    told: List<Int> = if outcome is some(value) { [value] } else { [] }
+    extent(worlds.map(world => @answer_for(world + told))) != before
+  })
+}
+
+// The lowest answer, the highest, and whether there may be none.
+pub fn extent(answers: [Int?]) -> (Int?, Int?, Bool) {
+  numbers = answers.filter_map(answer => answer)
+  (numbers.min(), numbers.max(), answers.has(none))
+}
+
 // Whether it's known in advance how much each call will narrow the range.
 pub fn Question.has_price(self, sketches: [Sketch]) -> Bool {
   @aggregate is :sum or (@aggregate is :avg and not sketches.any(each => @is_undecided(each)))

@@ -4,6 +4,8 @@
 // a call could help, so it has to make at least one. It ends the round as soon as the range may be
 // narrow enough. Planners only decide what's spent: the executor works out the answer, and when to
 // give up, by itself.
+//
+// A planner's `narrow` aims at a tolerance, and its `spend` has only a budget.
 import ./amounts { Value }
 import ./fleet { Cost }
 import ./terms { Term }
@@ -14,7 +16,35 @@ pub type Tolerance = Value where it >= 0
 // The most that a question's calls may cost, or what's left of that.
 pub type Budget = Int where 0 <= it <= 1_000_000_000_000_000
 
-pub fn can_afford(left: Budget?, cost: Cost) -> Bool { cost <= (left else return true) }
+pub type Goal =
+  | within(tolerance: Tolerance, budget: Budget?)
+  | narrowest(budget: Budget)  // As narrow a range as the budget will buy.
+
+// The width that leaves nothing more to buy.
+pub fn Goal.tolerance(self) -> Tolerance {
+  match self {
+    :within(tolerance, _) => tolerance
+    :narrowest(_) => 0
+  }
+}
+
+pub fn Goal.budget(self) -> Budget? {
+  match self {
+    :within(_, budget) => budget
+    :narrowest(budget) => budget
+  }
+}
+
+// The same goal, with what's left of its budget.
+pub fn Goal.after_spending(self, spent: Int) -> Goal {
+  match self {
+    :within(_, none) => self
+    :within(tolerance, some(budget)) => :within(tolerance, budget - spent)
+    :narrowest(budget) => :narrowest(budget - spent)
+  }
+}
+
+pub fn can_afford(left: Budget?, cost: Int) -> Bool { cost <= (left else return true) }
 
 // A turbine is stuck if it didn't answer, so that its term can't be narrowed.
 pub data Candidate { term: Term, cost: Cost, is_stuck: Bool }

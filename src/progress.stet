@@ -83,11 +83,19 @@ fn Progress.add_stuck(edit self, term: Term) {
   }
 }
 
+fn Progress.ends(self) -> (Fraction, Fraction)? {
+  (try @lowest.average(), (try @mirrored.average()).negated())
+}
+
+pub fn Progress.suffices(self, tolerance: Tolerance) -> Bool {
+  (low, high) = @ends() else return true
+  @sure_count > 0 and high.minus(low).is_at_most(tolerance)
+}
+
 // Whether the range is narrow enough, or the least width shows that it never will be.
 pub fn Progress.is_over(edit self, tolerance: Tolerance) -> Bool {
-  (some(low), some(mirrored_low)) = (@lowest.average(), @mirrored.average()) else return true
-  high = mirrored_low.negated()
-  if @sure_count > 0 and high.minus(low).is_at_most(tolerance) { return true }
+  if @suffices(tolerance) { return true }
+  (low, high) = @ends() else panic("having no answer suffices")
   total = @stuck_width + @stuck_above.over(high.ceiling()) + @stuck_below.over(-low.floor())
   not Fraction { total, count: @possible_count }.is_at_most(tolerance)
 }

@@ -2,7 +2,7 @@
 import ./amounts { Value }
 import ./estimates { Estimate, Fraction }
 import ./knapsack { Offer }
-import ./planning { Candidate, Round, may_follow }
+import ./planning { Budget, Candidate, Round, may_follow }
 import ./terms { Term, all_admit }
 import ./truth { covers, is_exact_enough, is_no_better }
 
@@ -84,4 +84,14 @@ pub fn narrow(round: Round, call: fn(Size) -> Term?) {
       return
     }
   }
+}
+
+pub fn may_narrow(candidates: [Candidate]) -> Bool {
+  candidates.any(each => not each.is_stuck and width_of(each.term) > 0)
+}
+
+// A call that isn't answered costs as much as one that is, so the rest of the set is still the best
+// that the rest of the budget can buy, and there's no need to plan again.
+pub fn spend(candidates: [Candidate], left: Budget, call: fn(Size) -> Term?) {
+  for offer in knapsack.buying_order(offers_of(candidates), left) { _ = call(offer.index) }
 }
