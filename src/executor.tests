@@ -2,7 +2,8 @@ import ./amounts { Value }
 import ./fleet { Turbine }
 import ./fleet_file
 import ./model {
-  Question, Sketch, Sketches, Small, SmallCost, extent, is_precise, parts, turbines_of,
+  CallSet, Question, Sketch, Sketches, Small, SmallCost, call_sets, extent, is_precise, parts,
+  turbines_of,
 }
 
 // A turbine that has no entry doesn't answer.
@@ -184,7 +185,7 @@ fn check_rules(case: Case, goal: Goal) {
     expect budget == left + cost
     expect (price is not none) == question.has_price(known)
     if price is not none {
-      expect price == least_price(question, known, is_stuck, tolerance)
+      expect price == question.least_price(known, is_stuck, tolerance)
     }
 
     for calls in call_sets(known, is_stuck) {
@@ -227,7 +228,7 @@ fn check_hope(
   }
 
   if is_new_plan and question.has_price(known) {
-    expect least_price(question, known, is_stuck, tolerance) <= most
+    expect question.least_price(known, is_stuck, tolerance) <= most
   }
 }
 
@@ -251,38 +252,6 @@ fn has_hope(question: Question, known: [Sketch], is_stuck: [Bool], tolerance: In
   }
 
   stuck.is_empty() or question.has_hope(stuck, others, tolerance)
-}
-
-fn least_price(question: Question, known: [Sketch], is_stuck: [Bool], tolerance: Int) -> Int {
-  call_sets(known, is_stuck)
-      .filter(calls => is_precise(question.answers(calls.known), tolerance))
-      .map(calls => calls.cost)
-      .min()
-    else panic("some calls are enough")
-}
-
-// What some calls would cost, and what would then be known, if the turbines honor their bounds.
-data CallSet { cost: Int, known: List<Sketch> }
-
-fn CallSet.width(self, question: Question) -> Int {
-  (some(low), some(high), _) = extent(question.answers(@known)) else panic("there's an answer")
-  high - low
-}
-
-fn call_sets(known: [Sketch], is_stuck: [Bool]) -> List<CallSet> {
-  var sets: List<CallSet> = [CallSet { cost: 0, known }]
-  for at, sketch in known {
-    if is_stuck[at] { continue }
-    var more = copy sets
-    for edit each in more {
-      each.cost += sketch.cost
-      each.known[at] = sketch.revealed()
-    }
-
-    sets.append(more)
-  }
-
-  sets
 }
 
 test "every rule holds for a small fleet" (

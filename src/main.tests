@@ -678,11 +678,24 @@ test "the database agrees with a plain map" (edits: List<Edit>) with scenarios {
 
 type Few = Int where 0 <= it <= 2
 
+type Money = Int where 0 <= it <= 9
+
+// The options of `ask`.
+type Limits = within(Few) | both(Few, Money) | budget(Money)
+
+fn Limits.parts(self) -> (Few?, Money?) {
+  match self {
+    :within(width) => (width, none)
+    :both(width, most) => (width, most)
+    :budget(most) => (none, most)
+  }
+}
+
 type Action =
   | load(Name, Agreement)
   | remove(Name)
   | advance(ticks: Few)
-  | ask(Question, within: Few)
+  | ask(Question, Limits)
   | add_line(Line)
 
 test "questions, time and loads agree with a plain model" (
@@ -704,16 +717,16 @@ test "a script that's edited between two questions agrees with a plain model" (
   ticks: Few,
   edits: [Line; 4],
   question: Question,
-  within: Few,
+  limits: Limits,
 ) with scenarios {
   scenarios.run(main, autostart: false, () => {
     var expected = Farm(script)
     for name in Name.all { act(edit expected, :load(name, agreements[Int(name)])) }
     act(edit expected, :advance(ticks))
-    act(edit expected, :ask(Question { aggregate: :sum, conditions: [] }, 0))
+    act(edit expected, :ask(Question { aggregate: :sum, conditions: [] }, :within(0)))
     for line in edits {
       expected.add_line(Line { ..line, tick: line.tick % (ticks + 1) })
-      act(edit expected, :ask(question, within))
+      act(edit expected, :ask(question, limits))
     }
 
     act(edit expected, :advance(0))
@@ -738,7 +751,7 @@ fn act(edit expected: Farm, action: Action) {
       output = output_of("db advance --to {to} --script sea")
       expect after_reports(output, expected.advance(to)) == "it's now tick {to}\n"
     }
-    :ask(question, within) => check_ask(edit expected, question, within)
+    :ask(question, limits) => check_ask(edit expected, question, limits)
     :add_line(line) => expected.add_line(line)
   }
 
@@ -763,8 +776,13 @@ fn printed_bounds(expected: Farm, question: Question) -> Text {
 }
 
 // The model has no planner. It makes the calls that the command says it made.
-fn check_ask(edit expected: Farm, question: Question, within: Int) {
-  outcome = run_command("db ask '{question.text()}' --within {decimal(within)} --script sea")
+fn check_ask(edit expected: Farm, question: Question, limits: Limits) {
+  (width, budget) = limits.parts()
+  var command = "db ask '{question.text()}' --script sea"
+  if width is some(given) { command.add(" --within {decimal(given)}") }
+  if budget is some(given) { command.add(" --budget {given}") }
+  within = width else 0
+  outcome = run_command(command)
   if expected.names().is_empty() {
     expect outcome == refusal("no turbine has a sensor called power")
     return
@@ -793,19 +811,33 @@ fn check_ask(edit expected: Farm, question: Question, within: Int) {
 
   answers = question.answers(expected.known())
   missing = called.filter(name => expected.link(name) is :down).map(name => name.name)
-  if is_precise(answers, within) and not missing.is_empty() {
+  if outcome.exit_code != 3 and not missing.is_empty() {
     text.add("warning: the range relies on the stored bounds of {missing.join(", ")}, ")
     text.add("which couldn't be reached\n")
   }
 
   text.add(printed_bounds(expected, question))
-  text.add("cost: {cost} for {called.size.with_noun("call", "calls")}\nprecision: ")
+  text.add("cost: {cost} for {called.size.with_noun("call", "calls")}\n")
   printed = without_exact_ends(output)
-  if is_precise(answers, within) {
-    expect (outcome.exit_code, printed) == (0, "{text}met\n")
+  expect cost <= (budget else cost)
+  not_met = "{text}precision: NOT met, because"
+  if limits is :budget(most) {
+    expect (outcome.exit_code, printed) == (0, "{text}budget: {most - cost} left\n")
+  } else if is_precise(answers, within) {
+    expect (outcome.exit_code, printed) == (0, "{text}precision: met\n")
+  } else if limits is :both(_, most) and outcome.exit_code == 4 {
+    is_stuck = expected.names().map(name => missing.has(name.name))
+    var line = "the budget has {most - cost} left"
+    if question.has_price(expected.known()) {
+      line.add(
+        ", and the calls that are needed cost {question.least_price(expected.known(), is_stuck, within)}"
+      )
+    }
+
+    expect printed == "{not_met} {line}\n"
   } else {
     expect outcome.exit_code == 3 and not missing.is_empty()
-    expect printed.starts_with("{text}NOT met, because {missing.join(", ")} couldn't be reached")
+    expect printed.starts_with("{not_met} {missing.join(", ")} couldn't be reached")
   }
 
   // Turbines that are up honor their bounds, and so does one that has just answered.

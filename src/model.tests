@@ -156,6 +156,39 @@ pub fn Question.has_price(self, sketches: [Sketch]) -> Bool {
   @aggregate is :sum or (@aggregate is :avg and not sketches.any(each => @is_undecided(each)))
 }
 
+// What the cheapest calls cost that would make the answer precise.
+pub fn Question.least_price(self, known: [Sketch], is_stuck: [Bool], tolerance: Int) -> Int {
+  call_sets(known, is_stuck)
+      .filter(calls => is_precise(@answers(calls.known), tolerance))
+      .map(calls => calls.cost)
+      .min()
+    else panic("some calls are enough")
+}
+
+// What some calls would cost, and what would then be known, if the turbines honor their bounds.
+pub data CallSet { cost: Int, known: List<Sketch> }
+
+pub fn CallSet.width(self, question: Question) -> Int {
+  (some(low), some(high), _) = extent(question.answers(@known)) else panic("there's an answer")
+  high - low
+}
+
+pub fn call_sets(known: [Sketch], is_stuck: [Bool]) -> List<CallSet> {
+  var sets: List<CallSet> = [CallSet { cost: 0, known }]
+  for at, sketch in known {
+    if is_stuck[at] { continue }
+    var more = copy sets
+    for edit each in more {
+      each.cost += sketch.cost
+      each.known[at] = sketch.revealed()
+    }
+
+    sets.append(more)
+  }
+
+  sets
+}
+
 fn Question.is_undecided(self, sketch: Sketch) -> Bool {
   outcomes = @outcomes(sketch)
   outcomes.has(none) and outcomes.size > 1
