@@ -1,3 +1,5 @@
+import arrays
+import random
 import ./amounts { Value }
 import ./fleet { Turbine }
 import ./fleet_file
@@ -304,35 +306,83 @@ fn check_one_round(query: Query, goal: Goal, take turbines: List<Turbine>) {
 data Windy { cost: SmallCost, power: [Small; 3], wind: [Small; 3], quirks: Quirks }
 
 test "with enough patience, one round settles any question" (
-  cases: [([Windy; 12], Aggregate, Slack, SmallBudget); 20],
+  cases: [([Windy; 12], Aggregate, Slack); 20],
 ) {
-  for (farm, aggregate, tolerance, budget) in cases {
+  for (farm, aggregate, tolerance) in cases {
     sketches = farm.map(each => Sketch { cost: each.cost, power: each.power, wind: each.wind })
     var turbines = set_up(sketches, farm.map(each => each.quirks))
     turbines.sort_by(turbine => turbine.name[..])
     question = Question { aggregate, conditions: [(:wind, :above, 0)] }
     check_one_round(question.query(), :within(tolerance, none), turbines)
-    check_one_round(question.query(), :narrowest(budget), turbines)
   }
 }
 
-test "a budget that's enough changes nothing" (
-  cases: [([Windy; 12], Aggregate, Bool, Slack, Slack, Slack); 20],
-) {
-  for (farm, aggregate, has_filter, tolerance, spare, careful_rounds) in cases {
-    sketches = farm.map(each => Sketch { cost: each.cost, power: each.power, wind: each.wind })
-    var turbines = set_up(sketches, farm.map(each => Quirks { ..each.quirks, stray: none }))
-    turbines.sort_by(turbine => turbine.name[..])
-    var question = Question { aggregate, conditions: [] }
-    if has_filter { question.conditions = [(:wind, :above, 0)] }
+// Generated values lean toward 0, which seldom leaves a budget a hard choice. These are even.
+fn draw_small(edit rng: random.Rng) -> Small { rng.below(5) - 2 }
 
+fn draw_triple(edit rng: random.Rng) -> [Small; 3] {
+  [draw_small(edit rng), draw_small(edit rng), draw_small(edit rng)]
+}
+
+fn draw_sketch(edit rng: random.Rng) -> Sketch {
+  Sketch { cost: rng.below(6), power: draw_triple(edit rng), wind: draw_triple(edit rng) }
+}
+
+fn draw_quirks(edit rng: random.Rng, may_stray: Bool) -> Quirks {
+  strays = may_stray and rng.below(5) == 0
+  Quirks {
+    is_down: rng.below(5) == 0,
+    told_power: rng.below(9) == 0,
+    told_wind: rng.below(9) == 0,
+    stray: if strays { (draw_small(edit rng), draw_small(edit rng)) } else { none },
+  }
+}
+
+fn draw_question(edit rng: random.Rng) -> Question {
+  var question = Question { aggregate: Aggregate.all[rng.below(3)], conditions: [] }
+  if rng.below(3) > 0 { question.conditions = [(:wind, :above, rng.below(3) - 2)] }
+  question
+}
+
+test "every rule holds for a fleet that's drawn evenly" (seed: u64) {
+  var rng = random.new(seed)
+  for _ in 0..10 {
+    check_each_form(Case {
+      question: draw_question(edit rng),
+      sketches: List.filled_by(5, _ => draw_sketch(edit rng)),
+      quirks: arrays.map([0; 5], _ => draw_quirks(edit rng, may_stray: true)),
+      tolerance: rng.below(4),
+      budget: rng.below(12),
+      careful_rounds: rng.below(4),
+    })
+  }
+}
+
+fn draw_farm(edit rng: random.Rng, may_stray: Bool) -> List<Turbine> {
+  sketches = List.filled_by(10, _ => draw_sketch(edit rng))
+  set_up(sketches, sketches.map(_ => draw_quirks(edit rng, may_stray)))
+}
+
+test "with enough patience, one round spends a budget" (seed: u64) {
+  var rng = random.new(seed)
+  for _ in 0..20 {
+    turbines = draw_farm(edit rng, may_stray: true)
+    check_one_round(draw_question(edit rng).query(), :narrowest(rng.below(30)), turbines)
+  }
+}
+
+test "a budget that's enough changes nothing" (seed: u64) {
+  var rng = random.new(seed)
+  for _ in 0..40 {
+    turbines = draw_farm(edit rng, may_stray: false)
+    (query, tolerance) = (draw_question(edit rng).query(), Tolerance(rng.below(8)))
+    careful_rounds = rng.below(4)
     var fleet = Fleet(turbines: turbines)
-    usual = answer(edit fleet, question.query(), :within(tolerance, none), careful_rounds)
+    usual = answer(edit fleet, query, :within(tolerance, none), careful_rounds)
     if usual.verdict is not :met { continue }
-    for budget in [usual.cost(), usual.cost() + spare] {
+    for budget in [usual.cost(), usual.cost() + rng.below(5)] {
       fleet = Fleet(turbines: turbines)
-      found =
-        answer(edit fleet, question.query(), :within(tolerance, Budget(budget)), careful_rounds)
+      found = answer(edit fleet, query, :within(tolerance, Budget(budget)), careful_rounds)
       expect found.calls.map(call => call.turbine) == usual.calls.map(call => call.turbine)
       expect (found.estimate, found.verdict) == (usual.estimate, usual.verdict)
     }
