@@ -156,12 +156,10 @@ pub fn narrow(round: Round, call: fn(Size) -> Term?) {
 // While the average isn't exact, any call that tells something new may narrow it.
 pub fn may_narrow(candidates: [Candidate]) -> Bool { candidates.any(each => each.is_open()) }
 
-// While some turbines are undecided, this guesses as `narrow` does, for a tolerance of 0. It plans
-// again as they're decided, and at once after the last.
+// This values each call as `narrow` does, for a tolerance of 0, and plans again as undecided
+// turbines answer. The others are valued exactly, so once only they remain, the rest of the set is
+// the best.
 pub fn spend(candidates: [Candidate], left: Budget, patience: Int, call: fn(Size) -> Term?) {
-  undecided = candidates.count(each => each.term is :maybe(_))
-  if undecided == 0 { return total.spend(candidates, left, call) }
-
   current = estimate(candidates.map(candidate => candidate.term)) else return
   var progress = Progress(candidates, left), decided = 0
   for offer in knapsack.buying_order(offers_of(candidates, current, 0).0, left) {
@@ -170,7 +168,7 @@ pub fn spend(candidates: [Candidate], left: Budget, patience: Int, call: fn(Size
     outcome = call(offer.index)
     progress.record(offer.index, candidate, outcome)
     if candidate.term is :maybe(_) and outcome is not none { decided += 1 }
-    if decided >= min(patience, undecided) or progress.suffices(0) { return }
+    if decided >= patience or progress.suffices(0) { return }
   }
 }
 

@@ -295,10 +295,6 @@ fn check_one_round(query: Query, goal: Goal, take turbines: List<Turbine>) {
     if ledger.has_reply(index) { term_of(query, fleet.turbines[index]) } else { none }
   })
 
-  // With a budget alone, an average plans once more when its turbines have become known.
-  has_become_known = candidates.any(each => each.term is :maybe(_))
-    and not fleet.turbines.any(turbine => term_of(query, turbine) is :maybe(_))
-  if goal is :narrowest(_) and query.aggregate is :avg and has_become_known { return }
   expect not goes_on(query, goal, fleet, ledger)
 }
 
