@@ -154,7 +154,13 @@ pub fn narrow(round: Round, call: fn(Size) -> Term?) {
 }
 
 // While the average isn't exact, any call that tells something new may narrow it.
-pub fn may_narrow(candidates: [Candidate]) -> Bool { candidates.any(each => each.is_open()) }
+pub fn may_narrow(candidates: [Candidate]) -> Bool {
+  claim every later: List<Term> {
+    if not result and may_follow(later, candidates) { later == candidates.map(each => each.term) }
+  }
+
+  candidates.any(each => each.is_open())
+}
 
 // This values each call as `narrow` does, for a tolerance of 0, and plans again as undecided
 // turbines answer. The others are valued exactly, so once only they remain, the rest of the set is

@@ -5,7 +5,7 @@ import ./estimates { Estimate, Fraction }
 import ./fleet { Fleet, Turbine, has_recorded }
 import ./ledger { Call, Ledger, Turbines, are_truthful, listed, made }
 import ./maximum
-import ./planning { Budget, Candidate, Goal, Round, Tolerance, may_follow, within_means }
+import ./planning { Budget, Candidate, Goal, Round, Tolerance, may_buy, may_follow, within_means }
 import ./query { Aggregate, Query }
 import ./terms { Term, term_of }
 import ./total
@@ -76,6 +76,45 @@ pub fn answer(
     }
   }
 
+  // The calls never cost more than the budget, and what's said to be left is the rest of it.
+  claim if goal is :within(_, some(budget)) | :narrowest(budget) {
+    cost = result.calls.sum(call => call.cost)
+    cost <= budget and match result.verdict {
+      :over_budget(Shortage { left, .. }) | :spent(left) => left == budget - cost
+      :met | :out_of_reach(_) => true
+    }
+  }
+
+  // If the budget is blamed, then the price that's given is more than what's left. With no price,
+  // not even calling every turbine that what's left could pay for would have met the precision.
+  claim if result.verdict is :over_budget(Shortage { left, price: some(price) }) { price > left }
+  claim if result.verdict is :over_budget(Shortage { left, price: none }) {
+    every later: List<Turbine> {
+      every states: List<State> {
+        if bounds.estimate(query, later) returns found {
+          if may_learn(later, fleet.turbines, states, result.calls)
+              and keeps_dearer(later, fleet.turbines, left) {
+            not is_exact_enough(found, goal.tolerance())
+          }
+        }
+      }
+    }
+  }
+
+  // With a budget alone, the answer is exact, or no calls that it can still afford would change it.
+  claim if result.verdict is :spent(left) and not is_exact_enough(result.estimate, 0) {
+    every later: List<Turbine> {
+      every states: List<State> {
+        if bounds.estimate(query, later) returns found {
+          if may_learn(later, fleet.turbines, states, result.calls)
+              and keeps_dearer(later, fleet.turbines, left) {
+            found == result.estimate
+          }
+        }
+      }
+    }
+  }
+
   // Nothing is refreshed when the stored ranges already suffice.
   claim if is_exact_enough(bounds.estimate(query, old fleet.turbines), goal.tolerance()) {
     Turbines.call never called and result.calls.is_empty()
@@ -102,6 +141,10 @@ pub fn answer(
   loop {
     invariant ledger.accounts_for(fleet, old fleet)
     invariant identical(listed(ledger.calls), made(Turbines.call.calls))
+    invariant ledger.budget == goal.budget() and ledger.keeps_budget()
+    invariant if is_exact_enough(bounds.estimate(query, old fleet.turbines), goal.tolerance()) {
+      ledger.calls.is_empty() and identical(fleet, old fleet)
+    }
 
     proof ledger.keeps_truth(fleet, old fleet)
     estimate = bounds.estimate(query, fleet.turbines)
@@ -109,6 +152,7 @@ pub fn answer(
     rest = goal.after_spending(ledger.spent)
     if reason_to_stop(query.aggregate, estimate, candidates, rest) is some(verdict) {
       proof later_terms_follow(query, fleet, ledger, old fleet, candidates)
+      proof ledger.names_differ(fleet, old fleet)
       return Answer { estimate, verdict, calls: ledger.calls }
     }
 
@@ -116,6 +160,7 @@ pub fn answer(
     calls_before = ledger.calls.size
     narrow(query.aggregate, candidates, rest, patience, index => {
       invariant ledger.accounts_for(fleet, old fleet)
+      invariant ledger.budget == goal.budget() and ledger.keeps_budget()
 
       ledger.call_once(edit fleet, index)
       if ledger.has_reply(index) { term_of(query, fleet.turbines[index]) } else { none }
@@ -133,6 +178,24 @@ fn reason_to_stop(
   candidates: [Candidate],
   goal: Goal,
 ) -> Verdict? {
+  proved require estimate == bounds.of_terms(aggregate, candidates.map(each => each.term))
+  claim if is_exact_enough(estimate, goal.tolerance()) { result is not none }
+  claim (result is some(:met))
+    == (goal is :within(tolerance, _) and is_exact_enough(estimate, tolerance))
+  claim every later: List<Term> {
+    if bounds.of_terms(aggregate, later) returns found {
+      match result {
+        some(:out_of_reach(least_width)) if may_follow(later, candidates) =>
+          not is_exact_enough(found, goal.tolerance()) and is_no_better(found, least_width)
+        some(:over_budget(Shortage { left, price: none })) if may_buy(later, candidates, left) =>
+          not is_exact_enough(found, goal.tolerance())
+        some(:spent(left)) if may_buy(later, candidates, left) =>
+          is_exact_enough(estimate, 0) or found == estimate
+        else => true
+      }
+    }
+  }
+
   match goal {
     :within(tolerance, left) => {
       if suffices(estimate, tolerance) { return :met }
@@ -210,6 +273,19 @@ fn shortage(
   tolerance: Tolerance,
   left: Budget,
 ) -> Shortage? {
+  proved require not is_exact_enough(
+    bounds.of_terms(aggregate, candidates.map(each => each.term)),
+    tolerance,
+  )
+  claim if result is some(short) { short.left == left and left < (short.price else left + 1) }
+  claim every later: List<Term> {
+    if bounds.of_terms(aggregate, later) returns found {
+      if result is some(Shortage { price: none, .. }) and may_buy(later, candidates, left) {
+        not is_exact_enough(found, tolerance)
+      }
+    }
+  }
+
   price = price_of(aggregate, candidates, tolerance)
   is_short = match price {
     some(needed) => needed > left
@@ -242,6 +318,13 @@ fn least_width_of(aggregate: Aggregate, candidates: [Candidate]) -> Fraction {
 
 // Whether a call could narrow a range that isn't exact, or settle whether there's an answer.
 fn may_narrow(aggregate: Aggregate, candidates: [Candidate]) -> Bool {
+  claim every later: List<Term> {
+    if not result and may_follow(later, candidates) {
+      bounds.of_terms(aggregate, later)
+        == bounds.of_terms(aggregate, candidates.map(each => each.term))
+    }
+  }
+
   match aggregate {
     :sum => total.may_narrow(candidates)
     :max => maximum.may_narrow(candidates)
@@ -285,6 +368,12 @@ spec fn may_learn(later: [Turbine], turbines: [Turbine], states: [State], calls:
   }
 }
 
+// Each turbine that costs more than what's left is as it was.
+spec fn keeps_dearer(later: [Turbine], turbines: [Turbine], left: Int) -> Bool {
+  later.size == turbines.size
+    and every i in 0..later.size { turbines[i].cost <= left or identical(later[i], turbines[i]) }
+}
+
 spec fn describes(
   candidates: [Candidate],
   query: Query,
@@ -295,6 +384,7 @@ spec fn describes(
     and ledger.call_of.size == turbines.size
     and every i, candidate in candidates {
       candidate.term == term_of(query, turbines[i])
+        and candidate.cost == turbines[i].cost
         and candidate.is_stuck
           == (ledger.call_of[i] is some(at) and ledger.calls.get(at)?.is_answered == false)
     }
@@ -311,7 +401,10 @@ proof fn later_terms_follow(
   claim every later: List<Turbine> {
     every states: List<State> {
       if may_learn(later, fleet.turbines, states, ledger.calls) {
-        may_follow(later.map(turbine => term_of(query, turbine)), candidates)
+        terms = later.map(turbine => term_of(query, turbine))
+        may_follow(terms, candidates) and every left: Budget {
+          if keeps_dearer(later, fleet.turbines, left) { may_buy(terms, candidates, left) }
+        }
       }
     }
   }

@@ -49,6 +49,8 @@ pub fn Ledger.call_once(edit self, edit fleet: Fleet, index: Size) {
   }
 
   claim identical(listed(@calls), listed(old @calls) + made(Turbines.call.calls))
+  claim @budget == old @budget
+  claim if (old self).keeps_budget() { @keeps_budget() }
 
   cost = fleet.turbines[index].cost
   if @call_of[index] is not none or not can_afford(@budget, @spent + cost) { return }
@@ -124,6 +126,10 @@ pub spec fn Ledger.accounts_for(self, fleet: Fleet, start: Fleet) -> Bool {
     }
 }
 
+pub spec fn Ledger.keeps_budget(self) -> Bool {
+  @spent == @calls.sum(call => call.cost) and @spent <= (@budget else @spent)
+}
+
 // Each turbine that replied told its real values.
 pub spec fn are_truthful(calls: [Call], states: [State]) -> Bool {
   every call in calls {
@@ -137,5 +143,16 @@ pub proof fn Ledger.keeps_truth(self, fleet: Fleet, start: Fleet) {
     if all_honor(start.turbines, states) and are_truthful(@calls, states) {
       all_honor(fleet.turbines, states)
     }
+  }
+}
+
+pub proof fn Ledger.names_differ(self, fleet: Fleet, start: Fleet) {
+  require @accounts_for(fleet, start)
+  claim listed(@calls).all_distinct(call => call.0)
+
+  prove every at, call in @calls {
+    call.index < start.turbines.size
+      and call.turbine == start.turbines[call.index].name
+      and @call_of[call.index] == at
   }
 }

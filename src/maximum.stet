@@ -1,5 +1,5 @@
 // Maximums.
-import ./amounts { Value }
+import ./amounts { Range, Value }
 import ./estimates { Estimate, Fraction }
 import ./fleet { Cost }
 import ./planning { Candidate, Round, may_follow }
@@ -115,6 +115,20 @@ pub fn narrow(round: Round, call: fn(Size) -> Term?) {
 
 // Whether a turbine may be above what the maximum is sure to reach. No other can affect it.
 pub fn may_narrow(candidates: [Candidate]) -> Bool {
+  claim every later: List<Term> {
+    if not result and may_follow(later, candidates) {
+      estimate(later) == estimate(candidates.map(each => each.term))
+    }
+  } by {
+    if not result and may_follow(later, candidates) {
+      terms = candidates.map(each => each.term)
+      match terms.filter_map(term => term.sure_range()?.low).max() {
+        some(floor) => changes_under_floor_are_unseen(terms, later, floor)
+        none => prove later == terms
+      }
+    }
+  }
+
   low = candidates.filter_map(each => each.term.sure_range()?.low).max()
   candidates.any(
     each => each.is_open() and each.term.range() is some(range) and is_above(range.high, low)
@@ -148,4 +162,25 @@ fn contenders_of(candidates: [Candidate]) -> List<Contender> {
 
   contenders.sort_by(contender => (-contender.high, contender.cost))
   contenders
+}
+
+spec fn is_under(term: Term, floor: Value) -> Bool { (term.range()?.high else floor) <= floor }
+
+// Terms that can't be above the highest sure value may change, so long as that value itself stays.
+proof fn changes_under_floor_are_unseen(terms: [Term], later: [Term], floor: Value) {
+  require terms.size == later.size
+  require terms.filter_map(term => term.sure_range()?.low).max() == floor
+  require every i in 0..later.size {
+    later[i] == terms[i]
+      or (is_under(terms[i], floor)
+        and is_under(later[i], floor)
+        and terms[i] != :sure(Range { low: floor, high: floor }))
+  }
+
+  claim estimate(later) == estimate(terms)
+
+  prove any i in 0..terms.size { terms[i].sure_range()?.low == floor and later[i] == terms[i] }
+  prove later.filter_map(term => term.sure_range()?.low).max() == floor
+  prove later.filter_map(term => term.range()?.high).max()
+    == terms.filter_map(term => term.range()?.high).max()
 }

@@ -59,7 +59,12 @@ pub fn Candidate.is_open(self) -> Bool {
 }
 
 // What's left only shrinks, so a turbine that costs more than that is as good as stuck.
-pub fn within_means(candidates: [Candidate], left: Budget?) -> List<Candidate> {
+pub fn within_means(candidates: [Candidate], left: Budget) -> List<Candidate> {
+  claim result.map(each => each.term) == candidates.map(each => each.term)
+  claim every later: List<Term> {
+    if may_buy(later, candidates, left) { may_follow(later, result) }
+  }
+
   candidates.map(each => {
     Candidate { ..each, is_stuck: each.is_stuck or not can_afford(left, each.cost) }
   })
@@ -72,6 +77,12 @@ pub spec fn may_follow(later: [Term], candidates: [Candidate]) -> Bool {
     later[i] == candidates[i].term
       or (not candidates[i].is_stuck and candidates[i].term.may_settle_as(later[i]))
   }
+}
+
+// The same, with no call to a turbine that costs more than what's left.
+pub spec fn may_buy(later: [Term], candidates: [Candidate], left: Int) -> Bool {
+  may_follow(later, candidates)
+    and every i in 0..later.size { candidates[i].cost <= left or later[i] == candidates[i].term }
 }
 
 // `patience` is how many outcomes that the plan didn't foresee end the round, for a new plan.

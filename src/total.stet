@@ -87,6 +87,12 @@ pub fn narrow(round: Round, call: fn(Size) -> Term?) {
 }
 
 pub fn may_narrow(candidates: [Candidate]) -> Bool {
+  claim every later: List<Term> {
+    if not result and may_follow(later, candidates) {
+      estimate(later) == estimate(candidates.map(each => each.term))
+    }
+  }
+
   candidates.any(each => not each.is_stuck and width_of(each.term) > 0)
 }
 
