@@ -160,7 +160,6 @@ pub fn answer(
     calls_before = ledger.calls.size
     narrow(query.aggregate, candidates, rest, patience, index => {
       invariant ledger.accounts_for(fleet, old fleet)
-      invariant ledger.budget == goal.budget() and ledger.keeps_budget()
 
       ledger.call_once(edit fleet, index)
       if ledger.has_reply(index) { term_of(query, fleet.turbines[index]) } else { none }

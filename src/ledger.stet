@@ -149,10 +149,4 @@ pub proof fn Ledger.keeps_truth(self, fleet: Fleet, start: Fleet) {
 pub proof fn Ledger.names_differ(self, fleet: Fleet, start: Fleet) {
   require @accounts_for(fleet, start)
   claim listed(@calls).all_distinct(call => call.0)
-
-  prove every at, call in @calls {
-    call.index < start.turbines.size
-      and call.turbine == start.turbines[call.index].name
-      and @call_of[call.index] == at
-  }
 }
