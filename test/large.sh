@@ -18,30 +18,52 @@ awk 'BEGIN {
 
 seconds=60
 
-# Takes a question, a tolerance, the exit code to expect, and the true answer in awk.
+# Takes a question, a tolerance or '', the exit code to expect, the true answer in awk, and perhaps
+# a budget.
 check() {
   rm -rf db
   cp -R loaded db
   code=0
-  (ulimit -t "$seconds" && "$PROGRAM" db ask "$1" --within "$2" --script sea > out) || code=$?
-  [ "$code" = "$3" ] || { echo "$1 within $2: exit code $code"; exit 1; }
+  options="${2:+--within $2} ${5:+--budget $5}"
+  (ulimit -t "$seconds" && "$PROGRAM" db ask "$1" $options --script sea > out) || code=$?
+  [ "$code" = "$3" ] || { echo "$1 $options: exit code $code"; exit 1; }
   truth=$(awk -F '[ =]' '
     { sum += $5; if ($5 > top) top = $5; if ($7 > 12) { windy_sum += $5; windy++ } }
     END { printf "%.6f", '"$4"' }' sea)
-  sed 's/\.\./ /' out | awk -v truth="$truth" -v within="$2" -v code="$3" '
+  sed 's/\.\./ /' out | awk -v truth="$truth" -v within="$2" -v code="$3" -v budget="${5:-}" '
     $1 == "called" { spent += $4; if (called[$2]++) repeats++ }
     $1 == "range:" { is_inside = $2 <= truth + 0 && truth + 0 <= $3 }
     $1 == "width:" { is_met = $2 <= within + 0 }
     $1 == "cost:" { cost = $2 }
-    END { exit !(is_inside && is_met == (code == 0) && cost == spent && !repeats) }
-  ' || { echo "$1 within $2: the truth is $truth, but got:"; tail -4 out | cut -c 1-200; exit 1; }
+    $1 == "budget:" { left = $2 }
+    END {
+      is_told = within == "" ? left == budget - spent : is_met == (code == 0)
+      is_afforded = budget == "" || spent <= budget + 0
+      exit !(is_inside && is_told && is_afforded && cost == spent && !repeats)
+    }
+  ' || { echo "$1 $options: the truth is $truth, but got:"; tail -4 out | cut -c 1-200; exit 1; }
+}
+
+# The last question's own cost is budget enough for the same calls and output.
+check_again_for_its_cost() {
+  mv out unlimited
+  check "$@" "$(awk '$1 == "cost:" { print $2 }' unlimited)"
+  cmp out unlimited
 }
 
 check 'sum power' 5000000 0 sum
+check_again_for_its_cost 'sum power' 5000000 0 sum
 check 'sum power' 1000000 3 sum
 check 'max power' 100 0 top
 check 'avg power where wind > 12' 300 0 'windy_sum / windy'
+check_again_for_its_cost 'avg power where wind > 12' 300 0 'windy_sum / windy'
 check 'avg power where wind > 12' 0 3 'windy_sum / windy'
+
+check 'sum power' 5000000 4 sum 600000
+check 'avg power where wind > 12' 300 4 'windy_sum / windy' 100000
+check 'sum power' '' 0 sum 300000
+check 'max power' '' 0 top 100
+check 'avg power where wind > 12' '' 0 'windy_sum / windy' 300000
 
 for n in 1 2 3 4 5 6; do "$PROGRAM" db remove "T$n" > /dev/null & done
 wait
@@ -61,3 +83,17 @@ awk 'BEGIN {
 "$PROGRAM" loaded load fleet > /dev/null
 seconds=15
 check 'avg power where wind > 12' 0 0 'windy_sum / windy'
+check 'avg power where wind > 12' '' 0 'windy_sum / windy' 1000000000000000
+
+# The turbine that's the best value is too dear, and all the others but the last are down. That
+# mustn't take a round for each.
+awk 'BEGIN {
+  print "T0 cost=1000000000 power=0..100000000000" > "fleet"
+  print "0 T0 up power=5" > "sea"
+  for (i = 1; i < 100000; i++) {
+    printf "T%d cost=%d power=0..1\n", i, i < 99999 ? 1 : 2 > "fleet"
+    printf "0 T%d %s power=1\n", i, i < 99999 ? "down" : "up" > "sea"
+  }
+}'
+"$PROGRAM" loaded load fleet > /dev/null
+check 'sum power' 100000099998 0 sum 200000
