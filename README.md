@@ -43,6 +43,22 @@ width: 800
 cost: 11 for 2 calls
 precision: NOT met, because B1 couldn't be reached, which leaves a width of at least 600
 (exit code 3)
+$ ballpark db advance --to 9 --script examples/sea.txt
+it's now tick 9
+$ ballpark db ask sum power --within 500 --budget 0 --script examples/sea.txt
+range: 17700..19800
+width: 2100
+cost: 0 for 0 calls
+precision: NOT met, because the budget has 0 left, and the calls that are needed cost 13
+(exit code 4)
+$ ballpark db ask sum power --budget 8 --script examples/sea.txt
+called A1 for 2
+called A3 for 3
+called A2 for 2
+range: 18405..19305
+width: 900
+cost: 7 for 3 calls
+budget: 1 left
 ```
 
 | `ballpark DB …` | What it does |
@@ -52,11 +68,16 @@ precision: NOT met, because B1 couldn't be reached, which leaves a width of at l
 | `show` | Prints the agreed ranges, as a fleet file. |
 | `bounds QUESTION` | Answers from the stored ranges alone. |
 | `ask QUESTION --within WIDTH --script FILE` | Answers with a range no wider than WIDTH, calling turbines if it has to. |
+| `ask QUESTION --within WIDTH --budget N --script FILE` | The same, with calls that cost at most N in all, answered or not. |
+| `ask QUESTION --budget N --script FILE` | Answers with as narrow a range as N will buy, and ends with what wasn't spent. |
 | `advance --to TICK --script FILE` | Lets time pass, and stores what the turbines report. |
 
 It exits with 1 for a mistake in the input or a problem with the database, 2 for a command line that
-it can't parse, and 3 if the precision wasn't met. If `ask` has made calls and then can't save or print,
-it exits with 1, and their cost follows the error on standard error.
+it can't parse, 3 if unreachable turbines rule out the precision, and otherwise 4 if the budget does.
+If `ask` has made calls and then can't save or print, it exits with 1, and their cost follows the error
+on standard error.
+
+**A budget** is a whole number from 0 to 10^15, and is for one question. Reports stay free.
 
 **A question** is `sum`, `max` or `avg`, then a sensor, then perhaps a filter, such as
 `where wind > 12 and bearing <= 80`. Quote it if it has `<` or `>`.
@@ -84,7 +105,27 @@ In both kinds of file, LF, CR LF and a bare CR each end one line, in any mixture
 
 It plans around turbines that don't answer, and stops calling once it can tell that they put the
 precision out of reach. If the precision is met without them, a warning just before the range says that
-it relies on their stored bounds. A question to 100,000 turbines usually takes 3 seconds or less.
+it relies on their stored bounds. So it does if the answer exits with 4, or had a budget alone. A
+question to 100,000 turbines usually takes 3 seconds or less, and up to twice that with a budget.
+
+**With a width and a budget,** it makes the same calls as without one, so long as the budget covers them.
+- A sum, or an average whose turbines are known, checks the price of its set whenever it plans. If that's
+  more than what's left, it makes no more calls, and gives the price. So `--budget 0` gets a quote, which
+  assumes that every turbine answers.
+- A maximum, or an average with undecided turbines, passes over those that it can't afford. It stops
+  once it can tell that those it can't afford or reach put the precision out of reach.
+
+**With a budget alone,** it carries on past turbines that don't answer, until no call that it can afford
+could narrow the range, or settle whether there's an answer.
+- A sum, or an average whose turbines are known, takes the set that narrows the range most, and of those
+  the cheapest. It calls the most narrowing for the money first.
+- A maximum, or an average with undecided turbines, has to guess, so other calls might have bought a
+  narrower range. A maximum works down from the turbine that may be highest.
+
+**If a search reaches its million steps,** a price may be too high by the cost of one call. Then a budget
+may be turned down though a cheaper set would have fitted it, or though the question would have been met
+for that much without a budget, after a miss led to a better plan. With a budget alone, the range may be
+wider than the best by what one call removes, or cost more than it had to. The budget is never exceeded.
 
 ## What's proved, and what's tested
 The proofs are about calls that return. That a command never crashes or hangs is only tested.
@@ -108,14 +149,20 @@ Proved, for every fleet and question:
 - **The bill.** Once a question has finished its calls, their total cost is in an answer that was written
   out, or else it's sent to standard error, whichever save or print fails. The number of calls in that
   line, its place after the error, and that there's none without a call, are only tested.
-- **The verdict.** The precision is said to be met exactly when the final range is narrow enough, and
-  there's no doubt whether an answer exists. If it isn't met, some turbine didn't answer. Calling
-  any of the others wouldn't have met it, or any tolerance below the least width, whatever they told
-  within their bounds. So it never gives up too soon. That it gives up in good time is only tested.
+- **The verdict.** The precision is said to be met exactly when a width was asked for, the final range is
+  narrow enough, and there's no doubt whether an answer exists. If it isn't met, and no budget is blamed,
+  some turbine didn't answer. Calling any of the others wouldn't have met it, or any tolerance below the
+  least width, whatever they told within their bounds. So it never gives up too soon. That it gives up in
+  good time is only tested.
+- **The budget.** A question's calls never cost more than its budget, whatever the turbines do, and what's
+  left is the budget less their cost. If the budget is blamed with no price, no calls that it could still
+  pay for would have met the precision. If there's a price, it's more than what's left, but that it's the
+  cheapest is only tested. With a budget alone, it stops only when the answer is exact, or no calls that it
+  can afford could change it. Reading `--budget`, and the numbers after "NOT met", are only tested.
 - **Printing.** The range's ends are rounded outward and its width upward, by less than 0.001 each. The
-  range, the total cost, and "met" or "NOT met" in an answer's text are that answer's own. Turning a
-  number into digits, the exact ends in brackets, and the words that say that there's no answer, or may
-  be none, are only tested.
+  range, the total cost, and "met", "NOT met" or the `budget:` line in an answer's text are that answer's
+  own. Turning a number into digits, the exact ends in brackets, and the words that say that there's no
+  answer, or may be none, are only tested.
 - **The fleet** is always in order of name, with no name twice, so a lookup finds any turbine that's
   there. The changes that a save works out turn the base back into the same turbines, and only the store
   writes files. Writing them and reading them back is only tested.
@@ -131,8 +178,12 @@ Only tested:
   precision is out of reach (NOTES.md has an exception, for averages), each broken bound that a call finds
   gets a warning, and no turbine is named for a maximum that it can't have. The cheapest set is compared
   with a textbook solver.
+- Budgets, against the same model and solver: a price is the cheapest and is checked at each plan, a budget
+  alone buys the best set where that's known, and it calls no turbine that can't affect the answer. A
+  budget that's enough is compared with none, for the same calls and answer.
 - Speed: a planner ends a round early only to plan again after a surprise, and questions to 100,000
-  turbines run under a time limit.
+  turbines run under a time limit. One exception is known: a maximum with `--within` plans again after each
+  leader that turns out to be below its bounds, so tens of thousands of those take minutes.
 - The commands, which put the proved parts together. Drawn runs of `load`, `remove`, `advance` and `ask`
   over several ticks, with edits to the script, are compared with a model of the farm, for what's
   printed, what's stored and the exit code. That covers the lines for reports, calls, warnings and
