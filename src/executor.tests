@@ -1,4 +1,3 @@
-import arrays
 import random
 import ./amounts { Value }
 import ./fleet { Turbine }
@@ -343,10 +342,12 @@ fn draw_question(edit rng: random.Rng) -> Question {
 test "every rule holds for a fleet that's drawn evenly" (seed: u64) {
   var rng = random.new(seed)
   for _ in 0..10 {
+    var quirks = [Quirks { is_down: false, told_power: false, told_wind: false, stray: none }; 5]
+    for edit each in quirks { each = draw_quirks(edit rng, may_stray: true) }
     check_each_form(Case {
       question: draw_question(edit rng),
       sketches: List.filled_by(5, _ => draw_sketch(edit rng)),
-      quirks: arrays.map([0; 5], _ => draw_quirks(edit rng, may_stray: true)),
+      quirks,
       tolerance: rng.below(4),
       budget: rng.below(12),
       careful_rounds: rng.below(4),
