@@ -2,6 +2,8 @@
 // or the calls that remove the most for a budget.
 
 pub type Gain = Int where it > 0
+
+// A call's cost, or its gain if `choose_within` has swapped the two.
 type Loss = Int where it >= 0
 
 // Calling the turbine at `index` costs `cost`, and removes `gain` of the uncertainty.
