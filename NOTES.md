@@ -1,16 +1,19 @@
 # Notes
 
 ## Open questions
-None.
+- The ticket for `--skip` doesn't say what happens when skipped turbines put the width out of reach. Going
+  by rule 3, the question exits with 3, and its last line names them: "NOT met, because A was skipped".
+  Is that the code and the wording that you want?
 
 ## Rules that must always hold
 1. However little I spend, the true answer is inside the range that I'm given, as long as turbines
    honor their bounds.
 2. I pay for no call when the stored ranges already suffice.
 3. I'm told that my precision was met only if it was. If it wasn't, I'm told which turbines were
-   unreachable, and calling all the others wouldn't have helped, as long as they honor their bounds.
-   Or else I'm told that the budget stopped it, and then no calls that it could still pay for would
-   have met it, unless the search for the cheapest set reached its step limit.
+   unreachable or skipped, and calling all the others wouldn't have helped, as long as they honor their
+   bounds. Or else I'm told that the budget stopped it, and then no calls that it could still pay for, to
+   turbines that I didn't skip, would have met it, unless the search for the cheapest set reached its
+   step limit.
 4. The cost that I'm shown is the cost of the calls that were made, and no turbine is called twice
    for one question.
 5. A change is saved whole or not at all, and once it's confirmed it survives a crash.
@@ -21,8 +24,10 @@ None.
 10. A question's calls never cost more than its budget, whatever the turbines do.
 11. A budget that covers what a question would cost to meet without one changes neither its calls nor
     its output, as long as turbines honor their bounds, and the search stays within its step limit.
-12. With a budget alone, it stops only when no calls that it can afford could narrow the range or
-    settle whether there's an answer, and it calls no turbine that can't affect the answer.
+12. With a budget alone, it stops only when no calls that it can afford, to turbines that I didn't skip,
+    could narrow the range or settle whether there's an answer, and it calls no turbine that can't affect
+    the answer.
+13. A turbine that I skip is never called, and I never pay for it.
 
 ## Other rules that a user would notice
 - The clock counts whole ticks. A refreshed value is exact for the rest of its tick, and then the agreed
@@ -32,10 +37,18 @@ None.
 - Calls stop once the precision is known to be out of reach. The engine knows at once, except for an
   average where an unreachable turbine may or may not pass the filter. There it goes by that turbine's
   width and its distance from the range, so some calls may still be in vain.
+- A skipped turbine counts as unreachable from the start, whether or not it's down. So a question that
+  can't do without it exits with 3, even with `--budget 0`, and gives no price.
+- That answer's last line names the turbines that didn't answer, and then the skipped ones, in order of
+  name. It leaves out a skipped one whose part in the question is known exactly, or that's sure to fail
+  the filter. A maximum may name one that's too low to matter.
+- If `--skip` is given more than once, its lists add up. Of several unknown or empty names, the error is
+  about the first.
 - A maximum, or an average with undecided turbines, counts a turbine that costs more than what's left
   like an unreachable one. It doesn't add up the costs of those that it can afford one by one, so such
   an average may spend its budget in vain.
-- An average's turbines are known once none is undecided, not even one that's unreachable or too dear.
+- An average's turbines are known once none is undecided, not even one that's unreachable, skipped or
+  too dear.
 - A price is checked again after each call that isn't answered. After 32 plans, each is kept for longer
   and longer, so in a large outage some calls may follow that the rest of the budget can't complete.
 - A budget doesn't change a maximum's plan, so a cheap rival may use up the money for a dear leader.
@@ -49,7 +62,8 @@ None.
 - An answer that relies on turbines that didn't answer can still be met, with exit code 0. Then one
   warning names them, in the order that they were called, just before the range. So it does for an
   answer that exits with 4, or has a budget alone. One that exits with 3 names them in its last line,
-  and has no such warning. A turbine that was only too dear isn't named.
+  and has no such warning. A turbine that was only too dear isn't named, and no warning names
+  one that was skipped.
 - A turbine that lacks a sensor in the question is left out. A sensor that no turbine has is refused.
 - A sum of no turbines is 0. A maximum or an average of none has no answer, which counts as exact.
 - The tolerance is compared with the exact width. An average's printed ends are then rounded outward,
