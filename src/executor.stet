@@ -28,11 +28,12 @@ pub fn Answer.cost(self) -> Int { @calls.sum(call => call.cost) }
 // or a large outage would take a round for every turbine.
 const usual_careful_rounds = 32
 
-// What the turbines tell is recorded in `fleet`.
+// What the turbines tell is recorded in `fleet`. Those that are named in `skipped` aren't called.
 pub fn answer(
   edit fleet: Fleet,
   query: Query,
   goal: Goal,
+  skipped: Set<Text>,
   careful_rounds: Int = usual_careful_rounds,
 ) -> Answer {
   // The answer is the bounds of what's now stored.
@@ -137,7 +138,7 @@ pub fn answer(
       or any call in result.calls { call.index == index }
   }
 
-  var ledger = Ledger(fleet, goal.budget()), rounds = 0, patience = 1
+  var ledger = Ledger(fleet, goal.budget(), skipped), rounds = 0, patience = 1
   loop {
     invariant ledger.accounts_for(fleet, old fleet)
     invariant identical(listed(ledger.calls), made(Turbines.call.calls))
@@ -230,9 +231,14 @@ fn candidates_of(query: Query, turbines: [Turbine], ledger: Ledger) -> List<Cand
     Candidate {
       term: term_of(query, turbine),
       cost: turbine.cost,
-      is_stuck: ledger.is_stuck(index),
+      is_stuck: ledger.is_stuck(index) or is_passed_over(query, turbine, ledger.skipped),
     }
   })
+}
+
+// Whether the turbine is skipped, though a call to it could tell something new.
+fn is_passed_over(query: Query, turbine: Turbine, skipped: Set<Text>) -> Bool {
+  skipped.has(turbine.name) and term_of(query, turbine).is_in_doubt()
 }
 
 // Returns the least width if no more calls could meet the tolerance, which isn't met now.

@@ -71,16 +71,29 @@ data Case {
   question: Question,
   sketches: Sketches,
   quirks: [Quirks; 5],
+  is_skipped: [Bool; 5],
   tolerance: Slack,
   budget: SmallBudget,
   careful_rounds: Slack,
 }
 
-// Asks the question with a tolerance alone, with both, and with a budget alone.
-fn check_each_form(case: Case) {
-  check_rules(case, :within(case.tolerance, none))
-  check_rules(case, :within(case.tolerance, case.budget))
-  check_rules(case, :narrowest(case.budget))
+// Asks the question with a tolerance alone, with both, and with a budget alone. Each is asked with
+// nothing skipped too.
+fn check_each_form(skipping: Case) {
+  for case in [Case { ..skipping, is_skipped: [false; 5] }, skipping] {
+    check_rules(case, :within(case.tolerance, none))
+    check_rules(case, :within(case.tolerance, case.budget))
+    check_rules(case, :narrowest(case.budget))
+  }
+}
+
+fn names_of(turbines: [Turbine], is_chosen: [Bool]) -> Set<Text> {
+  var names = Set<Text>()
+  for index, turbine in turbines {
+    if is_chosen[index] { names.add(turbine.name) }
+  }
+
+  names
 }
 
 // Puts the turbines that aren't down online, and returns what the shore has stored.
@@ -103,7 +116,7 @@ fn set_up(sketches: [Sketch], quirks: [Quirks]) -> List<Turbine> {
 
 // Asks a question of a small fleet, and checks all that happens against the model.
 fn check_rules(case: Case, goal: Goal) {
-  Case { question, sketches, quirks, careful_rounds, .. } = case
+  Case { question, sketches, quirks, is_skipped, careful_rounds, .. } = case
   (tolerance, budget) = match goal {
     :within(width, most) => (Int(width), most)
     :narrowest(most) => (0, some(most))
@@ -114,13 +127,14 @@ fn check_rules(case: Case, goal: Goal) {
   var known = List.filled_by(sketches.size, index => quirks[index].stored(sketches[index]))
   turbines = set_up(sketches, quirks)
   var fleet = Fleet(turbines: turbines)
-  found = answer(edit fleet, question.query(), goal, careful_rounds)
+  found = answer(edit fleet, question.query(), goal, names_of(turbines, is_skipped), careful_rounds)
 
   // Each call was made while the range was still too wide but the precision could yet be met, to a
   // new turbine that could be afforded, and is on the bill, with a warning for each broken bound.
+  // A skipped turbine is stuck from the start.
   called = Turbines.call.calls[earlier_calls..].map(call => call.args.turbine)
   expect found.calls.map(call => call.turbine) == called
-  var cost = 0, is_stuck = [false; 5]
+  var cost = 0, is_stuck = is_skipped
   for at_call, call in found.calls {
     expect not is_precise(question.answers(known), tolerance)
     if goal is :narrowest(most) {
@@ -134,6 +148,7 @@ fn check_rules(case: Case, goal: Goal) {
 
     expect called.count(name => name == call.turbine) == 1
     index = turbines.find_where(each => each.name == call.turbine) else panic("it's in the fleet")
+    expect not is_skipped[index]
     expect call.is_answered == not quirks[index].is_down
     broken = if call.is_answered { broken_sensors(known[index], real[index]) } else { [] }
     expect call.breaches.map(breach => breach.sensor) == broken
@@ -168,12 +183,12 @@ fn check_rules(case: Case, goal: Goal) {
     }
   }
 
-  // It gives up only if some turbine didn't answer, and calling all the others wouldn't do, as long
-  // as those are within their bounds.
+  // It gives up only if some turbine didn't answer or was skipped, and calling all the others
+  // wouldn't do, as long as those are within their bounds.
   if found.verdict is :out_of_reach(least_width) {
-    expect found.calls.any(call => not call.is_answered)
+    expect found.calls.any(call => not call.is_answered) or is_skipped[..known.size].has(true)
     for index in 0..known.size {
-      if not quirks[index].is_down { known[index] = known[index].revealed() }
+      if not (quirks[index].is_down or is_skipped[index]) { known[index] = known[index].revealed() }
     }
 
     expect not is_precise(question.answers(known), tolerance)
@@ -259,13 +274,22 @@ test "every rule holds for a small fleet" (
   question: Question,
   sketches: Sketches,
   is_down: [Bool; 5],
+  is_skipped: [Bool; 5],
   tolerance: Slack,
   budget: SmallBudget,
   careful_rounds: Slack,
 ) {
   var quirks = [Quirks { is_down: false, told_power: false, told_wind: false, stray: none }; 5]
   for index, edit each in quirks { each.is_down = is_down[index] }
-  check_each_form(Case { question, sketches, quirks, tolerance, budget, careful_rounds })
+  check_each_form(Case {
+    question,
+    sketches,
+    quirks,
+    is_skipped,
+    tolerance,
+    budget,
+    careful_rounds,
+  })
 }
 
 // A case is quick, and the telling ones are rare, so each run has many.
@@ -284,9 +308,14 @@ fn goes_on(query: Query, goal: Goal, fleet: Fleet, ledger: Ledger) -> Bool {
 
 // Each round looks at the whole fleet, and only the growing patience limits how many there are. So
 // a planner mustn't end its round early for any other reason.
-fn check_one_round(query: Query, goal: Goal, take turbines: List<Turbine>) {
+fn check_one_round(
+  query: Query,
+  goal: Goal,
+  take turbines: List<Turbine>,
+  skipped: Set<Text> = Set(),
+) {
   var fleet = Fleet(turbines: turbines)
-  var ledger = Ledger(fleet, goal.budget())
+  var ledger = Ledger(fleet, goal.budget(), skipped)
   if not goes_on(query, goal, fleet, ledger) { return }
   candidates = candidates_of(query, fleet.turbines, ledger)
   narrow(query.aggregate, candidates, goal, Int.max_value(), index => {
@@ -344,10 +373,13 @@ test "every rule holds for a fleet that's drawn evenly" (seed: u64) {
   for _ in 0..10 {
     var quirks = [Quirks { is_down: false, told_power: false, told_wind: false, stray: none }; 5]
     for edit each in quirks { each = draw_quirks(edit rng, may_stray: true) }
+    var is_skipped = [false; 5]
+    for edit each in is_skipped { each = rng.below(4) == 0 }
     check_each_form(Case {
       question: draw_question(edit rng),
       sketches: List.filled_by(5, _ => draw_sketch(edit rng)),
       quirks,
+      is_skipped,
       tolerance: rng.below(4),
       budget: rng.below(12),
       careful_rounds: rng.below(4),
@@ -360,6 +392,10 @@ fn draw_farm(edit rng: random.Rng, may_stray: Bool) -> List<Turbine> {
   set_up(sketches, sketches.map(_ => draw_quirks(edit rng, may_stray)))
 }
 
+fn draw_skipped(edit rng: random.Rng, turbines: [Turbine]) -> Set<Text> {
+  names_of(turbines, turbines.map(_ => rng.below(5) == 0))
+}
+
 test "with enough patience, one round spends a budget" (seed: u64) {
   var rng = random.new(seed)
   for _ in 0..20 {
@@ -368,18 +404,30 @@ test "with enough patience, one round spends a budget" (seed: u64) {
   }
 }
 
+test "with enough patience, one round is enough though turbines are skipped" (seed: u64) {
+  var rng = random.new(seed)
+  for _ in 0..20 {
+    turbines = draw_farm(edit rng, may_stray: false)
+    (query, skipped) = (draw_question(edit rng).query(), draw_skipped(edit rng, turbines))
+    check_one_round(query, :within(rng.below(8), none), turbines, skipped)
+    check_one_round(query, :narrowest(rng.below(30)), turbines, skipped)
+  }
+}
+
 test "a budget that's enough changes nothing" (seed: u64) {
+  is_skipping = each(false, true)
   var rng = random.new(seed)
   for _ in 0..40 {
     turbines = draw_farm(edit rng, may_stray: false)
     (query, tolerance) = (draw_question(edit rng).query(), Tolerance(rng.below(8)))
     careful_rounds = rng.below(4)
+    skipped = if is_skipping { draw_skipped(edit rng, turbines) } else { Set<Text>() }
     var fleet = Fleet(turbines: turbines)
-    usual = answer(edit fleet, query, :within(tolerance, none), careful_rounds)
+    usual = answer(edit fleet, query, :within(tolerance, none), skipped, careful_rounds)
     if usual.verdict is not :met { continue }
     for budget in [usual.cost(), usual.cost() + rng.below(5)] {
       fleet = Fleet(turbines: turbines)
-      found = answer(edit fleet, query, :within(tolerance, Budget(budget)), careful_rounds)
+      found = answer(edit fleet, query, :within(tolerance, Budget(budget)), skipped, careful_rounds)
       expect found.calls.map(call => call.turbine) == usual.calls.map(call => call.turbine)
       expect (found.estimate, found.verdict) == (usual.estimate, usual.verdict)
     }
@@ -393,6 +441,7 @@ fn calls_for(
   fleet: Str,
   truth: Str,
   budget: Budget? = none,
+  skip: List<Text> = [],
 ) -> Text {
   for turbine in fleet_file.parse(truth) { put_online(turbine) }
   var stored = Fleet(turbines: fleet_file.parse(fleet))
@@ -401,7 +450,7 @@ fn calls_for(
     none => :narrowest(budget else panic("it has one or the other"))
   }
 
-  found = answer(edit stored, Query.parse(question), goal)
+  found = answer(edit stored, Query.parse(question), goal, Set.of(skip))
   names = found.calls.map(call => call.turbine).join(" ")
   match found.verdict {
     :met => names
@@ -544,4 +593,26 @@ test "with a budget alone, an average calls nobody who can't move it" {
   (power, calls) = each((5, "A, and 8 to spare"), (6, "A B, and 7 to spare"))
   truth = "A cost=0 p={power}..9 w=9..9\nB cost=0 p=5..5 w=9..9"
   expect calls_for("avg p where w > 5", none, fleet, truth: truth, budget: 9) == calls
+}
+
+test "a sum or an average is planned and priced among the turbines that aren't skipped" {
+  (question, tolerance) = each(("sum p", 12), ("avg p", 4))
+  expect calls_for(question, tolerance, trio, truth: trio) == "A"
+  expect calls_for(question, tolerance, trio, truth: trio, skip: ["A"]) == "B C"
+  expect calls_for(question, tolerance, trio, truth: trio, budget: 5, skip: ["A"])
+    == ", with 5 left of 6"
+  expect calls_for(question, none, trio, truth: trio, budget: 99, skip: ["A"])
+    == "B C, and 93 to spare"
+}
+
+test "nothing is spent on a question that can't do without a skipped turbine" {
+  question = each("sum p", "avg p", "max p")
+  expect calls_for(question, 3, trio, truth: trio, budget: each(none, 0, 99), skip: ["A"])
+    == ", in vain"
+}
+
+test "a maximum gets around a skipped leader if another turbine is nearly as high" {
+  (second, calls) = each((80, "C"), (79, "C, in vain"))
+  truth = "A cost=0 p=70..70\nB cost=0 p=90..90\nC cost=0 p={second}..80"
+  expect calls_for("max p", 10, bearings, truth: truth, skip: ["B"]) == calls
 }

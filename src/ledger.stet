@@ -23,14 +23,20 @@ pub data Call {
 }
 
 // `call_of` has, for each turbine that has been called, its call's position in `calls`.
-// `spent` is their total cost.
-pub data Ledger { calls: List<Call>, call_of: List<Size?>, budget: Budget?, spent: Int = 0 }
+// `spent` is their total cost, and `skipped` names the turbines that mustn't be called.
+pub data Ledger {
+  calls: List<Call>,
+  call_of: List<Size?>,
+  budget: Budget?,
+  skipped: Set<Text>,
+  spent: Int = 0,
+}
 
-pub fn Ledger.new(fleet: Fleet, budget: Budget?) -> Ledger {
+pub fn Ledger.new(fleet: Fleet, budget: Budget?, take skipped: Set<Text> = Set()) -> Ledger {
   claim result.calls.is_empty() and result.accounts_for(fleet, fleet)
   claim result.budget == budget and result.spent == 0
 
-  Ledger { calls: [], call_of: List.filled(fleet.turbines.size, none), budget }
+  Ledger { calls: [], call_of: List.filled(fleet.turbines.size, none), budget, skipped }
 }
 
 pub fn Ledger.is_stuck(self, index: Size) -> Bool {
@@ -41,8 +47,8 @@ pub fn Ledger.has_reply(self, index: Size) -> Bool {
   @call_of[index] is some(at) and @calls[at].is_answered
 }
 
-// Calls the turbine, and records what it tells. If it has been called already, or costs more than
-// what's left, this does nothing.
+// Calls the turbine, and records what it tells. If it's skipped, has been called already, or costs
+// more than what's left, this does nothing.
 pub fn Ledger.call_once(edit self, edit fleet: Fleet, index: Size) {
   claim every start: Fleet {
     if (old self).accounts_for(old fleet, start) { @accounts_for(fleet, start) }
@@ -52,6 +58,7 @@ pub fn Ledger.call_once(edit self, edit fleet: Fleet, index: Size) {
   claim @budget == old @budget
   claim if (old self).keeps_budget() { @keeps_budget() }
 
+  if @skipped.has(fleet.turbines[index].name) { return }
   cost = fleet.turbines[index].cost
   if @call_of[index] is not none or not can_afford(@budget, @spent + cost) { return }
   @spent += cost

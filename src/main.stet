@@ -150,7 +150,7 @@ fn ask(database: Path, query: Query, goal: Goal, script_file: Path, edit bill: T
       refuse("{script_file}: {display.contradiction(found, now)}")
     }
 
-    answer = with Turbines = turbines { executor.answer(edit fleet, query, goal) }
+    answer = with Turbines = turbines { executor.answer(edit fleet, query, goal, Set()) }
     if not answer.calls.is_empty() { bill = display.cost(answer) }
     holders = bounds.possible_holders(query, fleet.turbines, answer.estimate)
     (display.reports(reports) + display.answer(answer, holders, goal.tolerance()), answer.verdict)

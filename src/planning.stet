@@ -46,17 +46,11 @@ pub fn Goal.after_spending(self, spent: Int) -> Goal {
 
 pub fn can_afford(left: Budget?, cost: Int) -> Bool { cost <= (left else return true) }
 
-// A turbine is stuck if it didn't answer, so that its term can't be narrowed.
+// A turbine is stuck if it didn't answer or is skipped, so that its term can't be narrowed.
 pub data Candidate { term: Term, cost: Cost, is_stuck: Bool }
 
 // Whether a call could tell anything new.
-pub fn Candidate.is_open(self) -> Bool {
-  not @is_stuck and match @term {
-    :excluded => false
-    :maybe(_) => true
-    :sure(range) => range.low < range.high
-  }
-}
+pub fn Candidate.is_open(self) -> Bool { not @is_stuck and @term.is_in_doubt() }
 
 // What's left only shrinks, so a turbine that costs more than that is as good as stuck.
 pub fn within_means(candidates: [Candidate], left: Budget) -> List<Candidate> {

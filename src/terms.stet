@@ -34,6 +34,15 @@ pub spec fn all_admit(terms: [Term], values: [Value?]) -> Bool {
   terms.size == values.size and every i in 0..terms.size { terms[i].admits(values[i]) }
 }
 
+// Whether the turbine's values could tell anything new.
+pub fn Term.is_in_doubt(self) -> Bool {
+  match self {
+    :excluded => false
+    :maybe(_) => true
+    :sure(range) => range.low < range.high
+  }
+}
+
 pub fn Term.range(self) -> Range? {
   match self {
     :excluded => none
