@@ -105,7 +105,7 @@ fn verdict(answer: Answer, tolerance: Tolerance) -> Text {
   match answer.verdict {
     :met => "precision: met"
     :out_of_reach(least_width) => {
-      text = "precision: NOT met, because {unanswered(answer).join(", ")} couldn't be reached"
+      text = "precision: NOT met, because {obstacles(answer)}"
       if least_width.is_at_most(tolerance) { return text }
       "{text}, which leaves a width of at least {format(least_width.ceiling())}"
     }
@@ -115,4 +115,17 @@ fn verdict(answer: Answer, tolerance: Tolerance) -> Text {
     }
     :spent(left) => "budget: {left} left"
   }
+}
+
+// The turbines that put the precision out of reach.
+fn obstacles(answer: Answer) -> Text {
+  missing = unanswered(answer)
+  var reasons = List<Text>()
+  if not missing.is_empty() { reasons.push("{missing.join(", ")} couldn't be reached") }
+  if not answer.passed_over.is_empty() {
+    verb = if answer.passed_over.size == 1 { "was" } else { "were" }
+    reasons.push("{answer.passed_over.join(", ")} {verb} skipped")
+  }
+
+  reasons.join(" and ")
 }

@@ -1,3 +1,5 @@
+import ./ledger { Call }
+
 // Reads a printed number as thousandths, without the program's own parser.
 fn thousandths(text: Str) -> i128 {
   (whole, places) = text.trim_prefix("-").cut('.')
@@ -59,4 +61,26 @@ test "the printed range is the tightest one that holds the exact range" (
     expect exact_low.total * low.count == low.total * exact_low.count
     expect exact_high.total * high.count == high.total * exact_high.count
   }
+}
+
+fn missed_call(turbine: Str) -> Call {
+  Call { index: 0, turbine, cost: 1, reply: proof_only(:no_answer) }
+}
+
+test "an answer that's out of reach names who didn't answer, and then who was skipped" {
+  (missing, passed_over, reason) = each(
+    ("B", "", "B couldn't be reached"),
+    ("", "A", "A was skipped"),
+    ("D B", "A C", "D, B couldn't be reached and A, C were skipped"),
+  )
+
+  found = Answer {
+    estimate: none,
+    verdict: :out_of_reach(Fraction { total: 2000 }),
+    calls: missing.words().map(turbine => missed_call(turbine)),
+    passed_over: passed_over.words().map(name => "{name}"),
+  }
+
+  expect verdict(found, 1000)
+    == "precision: NOT met, because {reason}, which leaves a width of at least 2"
 }

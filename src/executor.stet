@@ -20,7 +20,13 @@ pub type Verdict =
 // `price` is that of the cheapest calls that are enough, if it can be known in advance.
 pub data Shortage { left: Budget, price: Int? }
 
-pub data Answer { estimate: Estimate?, verdict: Verdict, calls: List<Call> }
+// `passed_over` names the skipped turbines that could have told something new, in order of name.
+pub data Answer {
+  estimate: Estimate?,
+  verdict: Verdict,
+  calls: List<Call>,
+  passed_over: List<Text>,
+}
 
 pub fn Answer.cost(self) -> Int { @calls.sum(call => call.cost) }
 
@@ -154,7 +160,8 @@ pub fn answer(
     if reason_to_stop(query.aggregate, estimate, candidates, rest) is some(verdict) {
       proof later_terms_follow(query, fleet, ledger, old fleet, candidates)
       proof ledger.names_differ(fleet, old fleet)
-      return Answer { estimate, verdict, calls: ledger.calls }
+      passed_over = names_passed_over(query, fleet.turbines, skipped)
+      return Answer { estimate, verdict, calls: ledger.calls, passed_over }
     }
 
     if rounds >= careful_rounds { patience = min(patience * 2, fleet.turbines.size) }
@@ -239,6 +246,10 @@ fn candidates_of(query: Query, turbines: [Turbine], ledger: Ledger) -> List<Cand
 // Whether the turbine is skipped, though a call to it could tell something new.
 fn is_passed_over(query: Query, turbine: Turbine, skipped: Set<Text>) -> Bool {
   skipped.has(turbine.name) and term_of(query, turbine).is_in_doubt()
+}
+
+fn names_passed_over(query: Query, turbines: [Turbine], skipped: Set<Text>) -> List<Text> {
+  turbines.filter(turbine => is_passed_over(query, turbine, skipped)).map(turbine => turbine.name)
 }
 
 // Returns the least width if no more calls could meet the tolerance, which isn't met now.

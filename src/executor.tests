@@ -183,12 +183,16 @@ fn check_rules(case: Case, goal: Goal) {
     }
   }
 
-  // It gives up only if some turbine didn't answer or was skipped, and calling all the others
+  // A skipped turbine is blamed just if its part in the question isn't known.
+  is_blamed = List.filled_by(known.size, at => is_skipped[at] and question.is_in_doubt(known[at]))
+  expect found.passed_over == names_of(turbines, is_blamed).keys()
+
+  // It gives up only if some turbine didn't answer or is blamed, and calling all the others
   // wouldn't do, as long as those are within their bounds.
   if found.verdict is :out_of_reach(least_width) {
-    expect found.calls.any(call => not call.is_answered) or is_skipped[..known.size].has(true)
+    expect found.calls.any(call => not call.is_answered) or is_blamed.has(true)
     for index in 0..known.size {
-      if not (quirks[index].is_down or is_skipped[index]) { known[index] = known[index].revealed() }
+      if not (quirks[index].is_down or is_blamed[index]) { known[index] = known[index].revealed() }
     }
 
     expect not is_precise(question.answers(known), tolerance)

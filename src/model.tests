@@ -189,6 +189,9 @@ pub fn call_sets(known: [Sketch], is_stuck: [Bool]) -> List<CallSet> {
   sets
 }
 
+// Whether the turbine could give more than one thing to the question.
+pub fn Question.is_in_doubt(self, sketch: Sketch) -> Bool { @outcomes(sketch).size > 1 }
+
 fn Question.is_undecided(self, sketch: Sketch) -> Bool {
   outcomes = @outcomes(sketch)
   outcomes.has(none) and outcomes.size > 1
