@@ -44,6 +44,7 @@ type Command =
 data Ask {
   within: Text?,     // the widest range that will do
   budget: Text?,     // the most that the calls may cost in all
+  skip: List<Text>,  // turbines not to call, with commas between them
   script: cli.File,  // what the turbines really do
 } where within is not none or budget is not none, "--within or --budget is needed"
 
@@ -55,7 +56,11 @@ data Advance {
 type Words = List<Text> where it.size > 0
 
 Options is cli.Cli { database as "DB", command as "COMMAND" }
-Ask is cli.Cli { within as "--within WIDTH", budget as "--budget N" }
+
+Ask is cli.Cli {
+  within as "--within WIDTH", budget as "--budget N", skip as "--skip A,B"
+}
+
 Advance is cli.Cli { to as "--to TICK" }
 
 fn load(database: Path, file: Path) {
@@ -119,6 +124,23 @@ fn parse_goal(options: Ask) -> Goal {
   :narrowest(budget else panic("the command line has one or the other"))
 }
 
+// `lists` has each use of `--skip`. They add up, since a list that was dropped would be paid for.
+fn parse_skipped(lists: [Text], fleet: Fleet) -> Set<Text> {
+  var skipped = Set<Text>()
+  for list in lists {
+    for name in list.split(',') {
+      if name.is_empty() { refuse("--skip has an empty name") }
+      if fleet.find(name) is none {
+        refuse("--skip: the database has no turbine called '{name}'")
+      }
+
+      skipped.add(name)
+    }
+  }
+
+  skipped
+}
+
 table exit_code(verdict: executor.Verdict) -> u8 {
   :met             => 0
   :out_of_reach(_) => 3
@@ -127,7 +149,14 @@ table exit_code(verdict: executor.Verdict) -> u8 {
 }
 
 // Once it has made calls, `bill` has their cost line, in case the answer can't be saved or printed.
-fn ask(database: Path, query: Query, goal: Goal, script_file: Path, edit bill: Text?) -> u8 {
+fn ask(
+  database: Path,
+  query: Query,
+  goal: Goal,
+  skip_lists: [Text],
+  script_file: Path,
+  edit bill: Text?,
+) -> u8 {
   claim executor.answer.calls.size <= 1
   claim after executor.answer returned answer {
     cost = "cost: {answer.calls.sum(call => call.cost)} for "
@@ -141,6 +170,7 @@ fn ask(database: Path, query: Query, goal: Goal, script_file: Path, edit bill: T
   script_text = io.read_text(script_file)
   (output, verdict) = store.change(database, fleet => {
     query.check_sensors(fleet)
+    skipped = parse_skipped(skip_lists, fleet)
 
     // Reports cost nothing, and some may be due, as for a range that was loaded during this tick.
     events = parse_script(script_file, script_text, fleet)
@@ -150,7 +180,7 @@ fn ask(database: Path, query: Query, goal: Goal, script_file: Path, edit bill: T
       refuse("{script_file}: {display.contradiction(found, now)}")
     }
 
-    answer = with Turbines = turbines { executor.answer(edit fleet, query, goal, Set()) }
+    answer = with Turbines = turbines { executor.answer(edit fleet, query, goal, skipped) }
     if not answer.calls.is_empty() { bill = display.cost(answer) }
     holders = bounds.possible_holders(query, fleet.turbines, answer.estimate)
     (display.reports(reports) + display.answer(answer, holders, goal.tolerance()), answer.verdict)
@@ -168,7 +198,14 @@ fn run(database: Path, command: Command, edit bill: Text?) -> u8 {
     :bounds(words) => print_bounds(database, Query.parse(words.join(" ")))
     :ask(words, options) => {
       query = Query.parse(words.join(" "))
-      return ask(database, query, parse_goal(options), options.script.path(), edit bill)
+      return ask(
+        database,
+        query,
+        parse_goal(options),
+        options.skip,
+        options.script.path(),
+        edit bill,
+      )
     }
     :advance(options) => advance(database, options.to, options.script.path())
   }
