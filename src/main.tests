@@ -797,6 +797,7 @@ type Action =
   | remove(Name)
   | advance(ticks: Few)
   | ask(Question, Limits)
+  | ask_skipping(Question, Limits, [Name; 2])
   | add_line(Line)
 
 test "questions, time and loads agree with a plain model" (
@@ -828,6 +829,7 @@ test "a script that's edited between two questions agrees with a plain model" (
     for line in edits {
       expected.add_line(Line { ..line, tick: line.tick % (ticks + 1) })
       act(edit expected, :ask(question, limits))
+      act(edit expected, :ask_skipping(question, limits, [line.name; 2]))
     }
 
     act(edit expected, :advance(0))
@@ -852,7 +854,8 @@ fn act(edit expected: Farm, action: Action) {
       output = output_of("db advance --to {to} --script sea")
       expect after_reports(output, expected.advance(to)) == "it's now tick {to}\n"
     }
-    :ask(question, limits) => check_ask(edit expected, question, limits)
+    :ask(question, limits) => check_ask(edit expected, question, limits, [])
+    :ask_skipping(question, limits, skip) => check_ask(edit expected, question, limits, skip)
     :add_line(line) => expected.add_line(line)
   }
 
@@ -877,15 +880,24 @@ fn printed_bounds(expected: Farm, question: Question) -> Text {
 }
 
 // The model has no planner. It makes the calls that the command says it made.
-fn check_ask(edit expected: Farm, question: Question, limits: Limits) {
+fn check_ask(edit expected: Farm, question: Question, limits: Limits, skip: [Name]) {
   (width, budget) = limits.parts()
   var command = "db ask '{question.text()}' --script sea"
   if width is some(given) { command.add(" --within {decimal(given)}") }
   if budget is some(given) { command.add(" --budget {given}") }
+  if not skip.is_empty() {
+    command.add(" --skip {skip.map(name => name.name).join(",")}")
+  }
+
   within = width else 0
   outcome = run_command(command)
   if expected.names().is_empty() {
     expect outcome == refusal("no turbine has a sensor called power")
+    return
+  }
+
+  if skip.first_where(name => not expected.names().has(name)) is some(unknown) {
+    expect outcome == unknown_skip(unknown.name)
     return
   }
 
@@ -904,7 +916,7 @@ fn check_ask(edit expected: Farm, question: Question, limits: Limits) {
   var text = "", cost = 0
   for name in called {
     expect not is_precise(question.answers(expected.known()), within)
-    expect called.count(each => each == name) == 1
+    expect called.count(each => each == name) == 1 and not skip.has(name)
     (price, told) = expected.call(name)
     cost += price
     text.add(told)
@@ -927,7 +939,7 @@ fn check_ask(edit expected: Farm, question: Question, limits: Limits) {
   } else if is_precise(answers, within) {
     expect (outcome.exit_code, printed) == (0, "{text}precision: met\n")
   } else if limits is :both(_, most) and outcome.exit_code == 4 {
-    is_stuck = expected.names().map(name => missing.has(name.name))
+    is_stuck = expected.names().map(name => missing.has(name.name) or skip.has(name))
     var line = "the budget has {most - cost} left"
     if question.has_price(expected.known()) {
       line.add(
@@ -937,8 +949,16 @@ fn check_ask(edit expected: Farm, question: Question, limits: Limits) {
 
     expect printed == "{not_met} {line}\n"
   } else {
-    expect outcome.exit_code == 3 and not missing.is_empty()
-    expect printed.starts_with("{not_met} {missing.join(", ")} couldn't be reached")
+    var blamed = List<Text>(), reasons = List<Text>()
+    for at, name in expected.names() {
+      if skip.has(name) and question.is_in_doubt(expected.known()[at]) { blamed.push(name.name) }
+    }
+
+    if not missing.is_empty() { reasons.push("{missing.join(", ")} couldn't be reached") }
+    if blamed is [only] { reasons.push("{only} was skipped") }
+    if blamed is [first, second] { reasons.push("{first}, {second} were skipped") }
+    expect outcome.exit_code == 3 and not reasons.is_empty()
+    expect printed.cut_text(", which leaves").0.trim_end() == "{not_met} {reasons.join(" and ")}"
   }
 
   // Turbines that are up honor their bounds, and so does one that has just answered.
