@@ -17,20 +17,25 @@ awk 'BEGIN {
 "$PROGRAM" loaded load fleet > /dev/null
 
 seconds=60
+skip=
 
 # Takes a question, a tolerance or '', the exit code to expect, the true answer in awk, and perhaps
-# a budget.
+# a budget. It skips the turbines in $skip.
 check() {
   rm -rf db
   cp -R loaded db
   code=0
   options="${2:+--within $2} ${5:+--budget $5}"
-  (ulimit -t "$seconds" && "$PROGRAM" db ask "$1" $options --script sea > out) || code=$?
+  (ulimit -t "$seconds" && "$PROGRAM" db ask "$1" $options ${skip:+--skip $skip} \
+    --script sea > out) || code=$?
   [ "$code" = "$3" ] || { echo "$1 $options: exit code $code"; exit 1; }
   truth=$(awk -F '[ =]' '
     { sum += $5; if ($5 > top) top = $5; if ($7 > 12) { windy_sum += $5; windy++ } }
     END { printf "%.6f", '"$4"' }' sea)
-  sed 's/\.\./ /' out | awk -v truth="$truth" -v within="$2" -v code="$3" -v budget="${5:-}" '
+  sed 's/\.\./ /' out | awk -v truth="$truth" -v within="$2" -v code="$3" -v budget="${5:-}" \
+    -v skip="$skip" '
+    # A call to a skipped turbine counts as a repeat.
+    BEGIN { for (n = split(skip, names, ","); n > 0; n--) called[names[n]] = 1 }
     $1 == "called" { spent += $4; if (called[$2]++) repeats++ }
     $1 == "range:" { is_inside = $2 <= truth + 0 && truth + 0 <= $3 }
     $1 == "width:" { is_met = $2 <= within + 0 }
@@ -64,6 +69,17 @@ check 'avg power where wind > 12' 300 4 'windy_sum / windy' 100000
 check 'sum power' '' 0 sum 300000
 check 'max power' '' 0 top 100
 check 'avg power where wind > 12' '' 0 'windy_sum / windy' 300000
+
+# The 10,000 that are down are skipped, so every call is answered.
+skip=$(awk '$3 == "down" { print $2 }' sea | paste -s -d , -)
+check 'sum power' 5000000 0 sum
+[ "$(grep -c -e 'no answer' -e '^warning' out)" = 0 ]
+check_again_for_its_cost 'sum power' 5000000 0 sum
+check 'sum power' 1000000 3 sum
+grep -q '^cost: 0 for 0 calls$' out
+check 'max power' '' 0 top 100
+check 'avg power where wind > 12' 300 0 'windy_sum / windy'
+skip=
 
 for n in 1 2 3 4 5 6; do "$PROGRAM" db remove "T$n" > /dev/null & done
 wait
