@@ -2,7 +2,7 @@
 import ./average
 import ./bounds
 import ./estimates { Estimate, Fraction }
-import ./fleet { Fleet, Turbine, has_recorded }
+import ./fleet { Fleet, Turbine, has_recorded, is_in_order }
 import ./ledger { Call, Ledger, Turbines, are_truthful, listed, made }
 import ./maximum
 import ./planning { Budget, Candidate, Goal, Round, Tolerance, may_buy, may_follow, within_means }
@@ -62,11 +62,17 @@ pub fn answer(
   claim (result.verdict is :met)
     == (goal is :within(tolerance, _) and is_exact_enough(result.estimate, tolerance))
 
-  // If it isn't met, then the budget stopped it, or some turbine was called and didn't answer.
+  // If it isn't met, then the budget stopped it, or some turbine didn't answer or was passed over.
   claim if result.verdict is :over_budget(_) { goal is :within(_, some(_)) }
   claim (result.verdict is :spent(_)) == (goal is :narrowest(_))
   claim if result.verdict is :out_of_reach(_) {
-    any call in result.calls { not call.is_answered }
+    (any call in result.calls { not call.is_answered }) or not result.passed_over.is_empty()
+  }
+
+  // A turbine is passed over only if it was skipped, and its part in the question isn't known.
+  claim every name in result.passed_over { skipped.has(name) }
+  claim every turbine in fleet.turbines {
+    if result.passed_over.has(turbine.name) { not term_of(query, turbine).is_settled() }
   }
 
   // Nor would calling any or all of the other turbines have met it, or any tolerance below
@@ -75,7 +81,7 @@ pub fn answer(
     every later: List<Turbine> {
       every states: List<State> {
         if bounds.estimate(query, later) returns found {
-          if may_learn(later, fleet.turbines, states, result.calls) {
+          if may_learn(later, fleet.turbines, states, result.calls, result.passed_over) {
             not is_exact_enough(found, goal.tolerance()) and is_no_better(found, least_width)
           }
         }
@@ -93,13 +99,14 @@ pub fn answer(
   }
 
   // If the budget is blamed, then the price that's given is more than what's left. With no price,
-  // not even calling every turbine that what's left could pay for would have met the precision.
+  // not even calling every turbine that what's left could pay for would have met the precision,
+  // leaving aside those that were passed over.
   claim if result.verdict is :over_budget(Shortage { left, price: some(price) }) { price > left }
   claim if result.verdict is :over_budget(Shortage { left, price: none }) {
     every later: List<Turbine> {
       every states: List<State> {
         if bounds.estimate(query, later) returns found {
-          if may_learn(later, fleet.turbines, states, result.calls)
+          if may_learn(later, fleet.turbines, states, result.calls, result.passed_over)
               and keeps_dearer(later, fleet.turbines, left) {
             not is_exact_enough(found, goal.tolerance())
           }
@@ -108,12 +115,13 @@ pub fn answer(
     }
   }
 
-  // With a budget alone, the answer is exact, or no calls that it can still afford would change it.
+  // With a budget alone, the answer is exact, or no calls that it can still afford would change it,
+  // leaving aside the turbines that were passed over.
   claim if result.verdict is :spent(left) and not is_exact_enough(result.estimate, 0) {
     every later: List<Turbine> {
       every states: List<State> {
         if bounds.estimate(query, later) returns found {
-          if may_learn(later, fleet.turbines, states, result.calls)
+          if may_learn(later, fleet.turbines, states, result.calls, result.passed_over)
               and keeps_dearer(later, fleet.turbines, left) {
             found == result.estimate
           }
@@ -126,6 +134,10 @@ pub fn answer(
   claim if is_exact_enough(bounds.estimate(query, old fleet.turbines), goal.tolerance()) {
     Turbines.call never called and result.calls.is_empty()
   }
+
+  // A turbine that's skipped is never called, and isn't on the bill.
+  claim every call in Turbines.call.calls { not skipped.has(call.args.turbine) }
+  claim every call in result.calls { not skipped.has(call.turbine) }
 
   // The calls that are listed are those that were made, and no turbine is called twice.
   claim identical(listed(result.calls), made(Turbines.call.calls))
@@ -149,6 +161,7 @@ pub fn answer(
     invariant ledger.accounts_for(fleet, old fleet)
     invariant identical(listed(ledger.calls), made(Turbines.call.calls))
     invariant ledger.budget == goal.budget() and ledger.keeps_budget()
+    invariant identical(ledger.skipped, skipped) and ledger.keeps_skips()
     invariant if is_exact_enough(bounds.estimate(query, old fleet.turbines), goal.tolerance()) {
       ledger.calls.is_empty() and identical(fleet, old fleet)
     }
@@ -158,9 +171,9 @@ pub fn answer(
     candidates = candidates_of(query, fleet.turbines, ledger)
     rest = goal.after_spending(ledger.spent)
     if reason_to_stop(query.aggregate, estimate, candidates, rest) is some(verdict) {
-      proof later_terms_follow(query, fleet, ledger, old fleet, candidates)
-      proof ledger.names_differ(fleet, old fleet)
       passed_over = names_passed_over(query, fleet.turbines, skipped)
+      proof later_terms_follow(query, fleet, ledger, old fleet, candidates, passed_over)
+      proof ledger.names_differ(fleet, old fleet)
       return Answer { estimate, verdict, calls: ledger.calls, passed_over }
     }
 
@@ -249,6 +262,12 @@ fn is_passed_over(query: Query, turbine: Turbine, skipped: Set<Text>) -> Bool {
 }
 
 fn names_passed_over(query: Query, turbines: [Turbine], skipped: Set<Text>) -> List<Text> {
+  proved require is_in_order(turbines)
+  claim every name in result { skipped.has(name) }
+  claim every turbine in turbines {
+    result.has(turbine.name) == is_passed_over(query, turbine, skipped)
+  }
+
   turbines.filter(turbine => is_passed_over(query, turbine, skipped)).map(turbine => turbine.name)
 }
 
@@ -374,12 +393,19 @@ fn narrow(
 }
 
 // Whether more calls could turn `turbines` into `later`. Each turbine is as it was, or else it has
-// told values that are within its bounds, and isn't one that failed to answer.
-spec fn may_learn(later: [Turbine], turbines: [Turbine], states: [State], calls: [Call]) -> Bool {
+// told values that are within its bounds, and isn't one that failed to answer or was passed over.
+spec fn may_learn(
+  later: [Turbine],
+  turbines: [Turbine],
+  states: [State],
+  calls: [Call],
+  passed_over: [Text],
+) -> Bool {
   later.size == turbines.size and states.size == turbines.size and every i in 0..later.size {
     identical(later[i], turbines[i])
       or (honors(turbines[i], states[i])
         and has_recorded(later[i], turbines[i], states[i])
+        and not passed_over.has(turbines[i].name)
         and every call in calls { call.index != i or call.is_answered })
   }
 }
@@ -402,7 +428,8 @@ spec fn describes(
       candidate.term == term_of(query, turbines[i])
         and candidate.cost == turbines[i].cost
         and candidate.is_stuck
-          == (ledger.call_of[i] is some(at) and ledger.calls.get(at)?.is_answered == false)
+          == ((ledger.call_of[i] is some(at) and ledger.calls.get(at)?.is_answered == false)
+            or is_passed_over(query, turbines[i], ledger.skipped))
     }
 }
 
@@ -412,11 +439,16 @@ proof fn later_terms_follow(
   ledger: Ledger,
   start: Fleet,
   candidates: [Candidate],
+  passed_over: [Text],
 ) {
   require ledger.accounts_for(fleet, start), describes(candidates, query, fleet.turbines, ledger)
+  require every turbine in fleet.turbines {
+    passed_over.has(turbine.name) == is_passed_over(query, turbine, ledger.skipped)
+  }
+
   claim every later: List<Turbine> {
     every states: List<State> {
-      if may_learn(later, fleet.turbines, states, ledger.calls) {
+      if may_learn(later, fleet.turbines, states, ledger.calls, passed_over) {
         terms = later.map(turbine => term_of(query, turbine))
         may_follow(terms, candidates) and every left: Budget {
           if keeps_dearer(later, fleet.turbines, left) { may_buy(terms, candidates, left) }

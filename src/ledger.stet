@@ -34,7 +34,7 @@ pub data Ledger {
 
 pub fn Ledger.new(fleet: Fleet, budget: Budget?, take skipped: Set<Text> = Set()) -> Ledger {
   claim result.calls.is_empty() and result.accounts_for(fleet, fleet)
-  claim result.budget == budget and result.spent == 0
+  claim result.budget == budget and result.spent == 0 and identical(result.skipped, skipped)
 
   Ledger { calls: [], call_of: List.filled(fleet.turbines.size, none), budget, skipped }
 }
@@ -55,8 +55,9 @@ pub fn Ledger.call_once(edit self, edit fleet: Fleet, index: Size) {
   }
 
   claim identical(listed(@calls), listed(old @calls) + made(Turbines.call.calls))
-  claim @budget == old @budget
+  claim @budget == old @budget and identical(@skipped, old @skipped)
   claim if (old self).keeps_budget() { @keeps_budget() }
+  claim if (old self).keeps_skips() { @keeps_skips() }
 
   if @skipped.has(fleet.turbines[index].name) { return }
   cost = fleet.turbines[index].cost
@@ -135,6 +136,10 @@ pub spec fn Ledger.accounts_for(self, fleet: Fleet, start: Fleet) -> Bool {
 
 pub spec fn Ledger.keeps_budget(self) -> Bool {
   @spent == @calls.sum(call => call.cost) and @spent <= (@budget else @spent)
+}
+
+pub spec fn Ledger.keeps_skips(self) -> Bool {
+  every call in @calls { not @skipped.has(call.turbine) }
 }
 
 // Each turbine that replied told its real values.

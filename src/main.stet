@@ -126,6 +126,11 @@ fn parse_goal(options: Ask) -> Goal {
 
 // `lists` has each use of `--skip`. They add up, since a list that was dropped would be paid for.
 fn parse_skipped(lists: [Text], fleet: Fleet) -> Set<Text> {
+  // No name is dropped, and none is made up.
+  claim if succeeds {
+    every name: Text { result.has(name) == is_listed(name, lists) }
+  }
+
   var skipped = Set<Text>()
   for list in lists {
     for name in list.split(',') {
@@ -139,6 +144,10 @@ fn parse_skipped(lists: [Text], fleet: Fleet) -> Set<Text> {
   }
 
   skipped
+}
+
+spec fn is_listed(name: Str, lists: [Text]) -> Bool {
+  any list in lists { list.split(',').remaining().has(name) }
 }
 
 table exit_code(verdict: executor.Verdict) -> u8 {
@@ -158,6 +167,10 @@ fn ask(
   edit bill: Text?,
 ) -> u8 {
   claim executor.answer.calls.size <= 1
+  claim before executor.answer(_, _, _, names) {
+    every name: Text { names.has(name) == is_listed(name, skip_lists) }
+  }
+
   claim after executor.answer returned answer {
     cost = "cost: {answer.calls.sum(call => call.cost)} for "
     if succeeds {
