@@ -59,6 +59,18 @@ range: 18405..19305
 width: 900
 cost: 7 for 3 calls
 budget: 1 left
+$ ballpark db ask sum power --within 600 --skip B1 --script examples/sea.txt
+called B2 for 9
+range: 18555..19155
+width: 600
+cost: 9 for 1 call
+precision: met
+$ ballpark db ask sum power --within 500 --skip B1 --script examples/sea.txt
+range: 18555..19155
+width: 600
+cost: 0 for 0 calls
+precision: NOT met, because B1 was skipped, which leaves a width of at least 600
+(exit code 3)
 ```
 
 | `ballpark DB …` | What it does |
@@ -70,14 +82,18 @@ budget: 1 left
 | `ask QUESTION --within WIDTH --script FILE` | Answers with a range no wider than WIDTH, calling turbines if it has to. |
 | `ask QUESTION --within WIDTH --budget N --script FILE` | The same, with calls that cost at most N in all, answered or not. |
 | `ask QUESTION --budget N --script FILE` | Answers with as narrow a range as N will buy, and ends with what wasn't spent. |
+| `ask … --skip A,B` | Any of those three, with no call to A or B. |
 | `advance --to TICK --script FILE` | Lets time pass, and stores what the turbines report. |
 
 It exits with 1 for a mistake in the input or a problem with the database, 2 for a command line that
-it can't parse, 3 if unreachable turbines rule out the precision, and otherwise 4 if the budget does.
-If `ask` has made calls and then can't save or print, it exits with 1, and their cost follows the error
-on standard error.
+it can't parse, 3 if unreachable or skipped turbines rule out the precision, and otherwise 4 if the
+budget does. If `ask` has made calls and then can't save or print, it exits with 1, and their cost
+follows the error on standard error.
 
 **A budget** is a whole number from 0 to 10^15, and is for one question. Reports stay free.
+
+**A list to skip** has turbines' names, with commas between them and no spaces, and is for one question.
+An unknown or empty name is refused. If a list is too long for one argument, give `--skip` again.
 
 **A question** is `sum`, `max` or `avg`, then a sensor, then perhaps a filter, such as
 `where wind > 12 and bearing <= 80`. Quote it if it has `<` or `>`.
@@ -122,6 +138,10 @@ could narrow the range, or settle whether there's an answer.
 - A maximum, or an average with undecided turbines, has to guess, so other calls might have bought a
   narrower range. A maximum works down from the turbine that may be highest.
 
+**With `--skip`,** it plans and prices its calls among the other turbines, by the same rules. A skipped
+turbine still counts by what's stored for it, and its reports are heard, but it's left out of the warning.
+If the precision can't be met without it, the answer exits with 3, and its last line names it.
+
 **If a search reaches its million steps,** a price may be too high by the cost of one call. Then a budget
 may be turned down though a cheaper set would have fitted it, or though the question would have been met
 for that much without a budget, after a miss led to a better plan. With a budget alone, the range may be
@@ -151,14 +171,18 @@ Proved, for every fleet and question:
   line, its place after the error, and that there's none without a call, are only tested.
 - **The verdict.** The precision is said to be met exactly when a width was asked for, the final range is
   narrow enough, and there's no doubt whether an answer exists. If it isn't met, and no budget is blamed,
-  some turbine didn't answer. Calling any of the others wouldn't have met it, or any tolerance below the
-  least width, whatever they told within their bounds. So it never gives up too soon. That it gives up in
-  good time is only tested.
+  some turbine didn't answer or was skipped. Calling any of the others wouldn't have met it, or any
+  tolerance below the least width, whatever they told within their bounds. So it never gives up too soon.
+  That it gives up in good time is only tested.
+- **Skipping.** A turbine that's named in a list to skip is never called, and isn't on the bill. Only such
+  a turbine is blamed as skipped, and only if its stored ranges leave its part in the question in doubt.
+  Taking the lists from the command line, refusing a bad name, and printing the names are only tested.
 - **The budget.** A question's calls never cost more than its budget, whatever the turbines do, and what's
   left is the budget less their cost. If the budget is blamed with no price, no calls that it could still
   pay for would have met the precision. If there's a price, it's more than what's left, but that it's the
   cheapest is only tested. With a budget alone, it stops only when the answer is exact, or no calls that it
-  can afford could change it. Reading `--budget`, and the numbers after "NOT met", are only tested.
+  can afford could change it. These promises leave skipped turbines aside. Reading `--budget`, and the
+  numbers after "NOT met", are only tested.
 - **Printing.** The range's ends are rounded outward and its width upward, by less than 0.001 each. The
   range, the total cost, and "met", "NOT met" or the `budget:` line in an answer's text are that answer's
   own. Turning a number into digits, the exact ends in brackets, and the words that say that there's no
@@ -173,11 +197,11 @@ Checked at run time:
   error, and neither save nor bill its calls.
 
 Only tested:
-- Against a brute-force model, with turbines that are down, break their bounds or have told values
-  earlier: the bounds are as tight as they can be, no more calls are made once the range suffices or the
-  precision is out of reach (NOTES.md has an exception, for averages), each broken bound that a call finds
-  gets a warning, and no turbine is named for a maximum that it can't have. The cheapest set is compared
-  with a textbook solver.
+- Against a brute-force model, with turbines that are down, are skipped, break their bounds or have told
+  values earlier: the bounds are as tight as they can be, no more calls are made once the range suffices
+  or the precision is out of reach (NOTES.md has an exception, for averages), each broken bound that a call
+  finds gets a warning, and no turbine is named for a maximum that it can't have. The cheapest set is
+  compared with a textbook solver.
 - Budgets, against the same model and solver: a price is the cheapest and is checked at each plan, a budget
   alone buys the best set where that's known, and it calls no turbine that can't affect the answer. A
   budget that's enough is compared with none, for the same calls and answer.
@@ -187,7 +211,7 @@ Only tested:
 - The commands, which put the proved parts together. Drawn runs of `load`, `remove`, `advance` and `ask`
   over several ticks, with edits to the script, are compared with a model of the farm, for what's
   printed, what's stored and the exit code. That covers the lines for reports, calls, warnings and
-  unreachable turbines.
+  unreachable or skipped turbines.
 - Reading questions and files, with drawn mixtures of line ends, and the least width's place in the last line.
 - Storage: a change is all or nothing under simulated kills, power cuts and disk faults, commands that
   run at once take turns, a damaged file is refused, and your own files in the folder are left alone.
