@@ -148,7 +148,11 @@ for that much without a budget, after a miss led to a better plan. With a budget
 wider than the best by what one call removes, or cost more than it had to. The budget is never exceeded.
 
 ## What's proved, and what's tested
-The proofs are about calls that return. That a command never crashes or hangs is only tested.
+Four things that the rules below rely on are only tested:
+- That each command puts the proved parts together rightly, and doesn't crash or hang.
+- Reading your question, options and files, and writing the database and reading it back.
+- That the range that's worked out is no wider than it has to be.
+- The exit code, the turbines' names in an answer, and the numbers after "NOT met".
 
 Proved, for every fleet and question:
 - **The range.** If each turbine is within its stored range, or at the value that it told during this
@@ -157,39 +161,45 @@ Proved, for every fleet and question:
   true. A turbine that has the maximum is among those that are found for it.
 - **What's stored.** Each reply is stored with its own turbine and sensors, and a question's calls change
   nothing else. A reply or a report moves a range only if the value has left it, and keeps its width.
-- **Time.** Moving the clock forgets every exact value. After a script is played to a later tick, the only
-  exact values are those reported at that tick. After any play, each turbine that's up is within its
-  agreed ranges. That the turbines have the values that the script's text gives them is only tested.
+- **Time.** Once a script has been played to a later tick, the only exact values are those reported at that
+  tick. Whenever it has been played, each turbine that's up is within its agreed ranges. That the turbines
+  have the values that the script's text gives them is only tested.
 - **An edited script.** `ask` gives no answer while a value that's stored as exact differs from the one
-  that the played script gives, and it finds such a contradiction only when there is one. Which one it
+  that the script gives, and it finds such a contradiction only when there is one. Which one it
   names, and that it then saves nothing, is only tested.
 - **The calls.** None is made if the range that's worked out from what's stored already suffices, and no
   turbine is called twice. The calls on the bill are those that were made, each at its turbine's cost,
-  and nothing but a question calls a turbine. That the range is no wider than it has to be is only tested.
+  and nothing but a question calls a turbine.
 - **The bill.** Once a question has finished its calls, their total cost is in an answer that was written
   out, or else it's sent to standard error, whichever save or print fails. The number of calls in that
   line, its place after the error, and that there's none without a call, are only tested.
 - **The verdict.** The precision is said to be met exactly when a width was asked for, the final range is
-  narrow enough, and there's no doubt whether an answer exists. If it isn't met, and no budget is blamed,
-  some turbine didn't answer or was skipped. Calling any of the others wouldn't have met it, or any
-  tolerance below the least width, whatever they told within their bounds. So it never gives up too soon.
-  That it gives up in good time is only tested.
+  narrow enough, and there's no doubt whether an answer exists.
 - **Skipping.** A turbine that's named in a list to skip is never called, and isn't on the bill. Only such
   a turbine is blamed as skipped, and only if its stored ranges leave its part in the question in doubt.
-  Taking the lists from the command line, refusing a bad name, and printing the names are only tested.
+  Refusing a bad name is only tested.
 - **The budget.** A question's calls never cost more than its budget, whatever the turbines do, and what's
-  left is the budget less their cost. If the budget is blamed with no price, no calls that it could still
-  pay for would have met the precision. If there's a price, it's more than what's left, but that it's the
-  cheapest is only tested. With a budget alone, it stops only when the answer is exact, or no calls that it
-  can afford could change it. These promises leave skipped turbines aside. Reading `--budget`, and the
-  numbers after "NOT met", are only tested.
+  left is the budget less their cost.
+- **Stopping short.** These rules are about the turbines that could still be called, which are those that
+  weren't skipped and haven't failed to answer. They assume that those turbines are within their bounds.
+  - If turbines are blamed, one of them didn't answer or was skipped. Calling the others wouldn't have met
+    the precision, or any tolerance below the least width that was worked out.
+  - If the budget is blamed with no price, no calls that it could still pay for would have met the precision.
+  - If there's a price, it's more than what's left. That it's the cheapest is only tested, so it isn't
+    proved that such a budget was too small.
+  - With a budget alone, it stops only when the answer is exact, or no calls that it can afford could
+    change it.
+
+  That it stops before it wastes calls is only tested. Nor is it proved that more money would help when
+  the budget is blamed, and for an average with an undecided turbine that's skipped or unreachable, it
+  may not (see REVIEWS.md).
 - **Printing.** The range's ends are rounded outward and its width upward, by less than 0.001 each. The
   range, the total cost, and "met", "NOT met" or the `budget:` line in an answer's text are that answer's
   own. Turning a number into digits, the exact ends in brackets, and the words that say that there's no
   answer, or may be none, are only tested.
 - **The fleet** is always in order of name, with no name twice, so a lookup finds any turbine that's
-  there. The changes that a save works out turn the base back into the same turbines, and only the store
-  writes files. Writing them and reading them back is only tested.
+  there. A save lists the turbines that have changed since the last full copy, and that list leaves
+  out no change. Only the storage code writes files.
 
 Checked at run time:
 - Each file's checksum and the order of its turbines, on every read.
