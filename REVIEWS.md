@@ -1,5 +1,69 @@
 # Reviews
 
+## 2027-01-09, a second look at the same code (f55718b)
+This looked where the review below didn't: questions that take more than 32 plans, and runs over several
+ticks. That review's bug is still there.
+
+### Bug: after 33 calls go unanswered, a sum stops choosing the cheapest calls
+```sh
+for i in $(seq 33); do
+  echo "D$i cost=1 power=0..100" >> fleet.txt
+  echo "0 D$i down power=50" >> sea.txt
+done
+printf 'NEAR cost=2 power=0..100\nFAR cost=1000 power=0..200000\n' >> fleet.txt
+printf '0 NEAR power=50\n0 FAR power=50\n' >> sea.txt
+```
+```console
+$ ballpark db load fleet.txt
+$ ballpark db ask sum power --within 203300 --script sea.txt
+(33 calls for 1 each, with no answer)
+called FAR for 1000
+(the warning about the 33)
+range: 50..3450
+width: 3400
+cost: 1033 for 34 calls
+precision: met
+```
+**The right answer** calls NEAR for 2, and costs 35. The stored width is 203400, so removing 100 is enough.
+README.md says that a sum "takes the cheapest set of calls that's enough" and "plans around turbines that
+don't answer". Its only exception is the million steps, which this fleet doesn't come near. NOTES.md says that
+plans are kept longer after 32, but only as a way for a budget to run out, and this question has no budget.
+The program does call NEAR if it's given `--budget 35` or `--skip D1`. With `--budget 2000` it pays 1033.
+
+**The harm:** it overpays, and nothing says so. On 400 drawn fleets of 80 to 600 turbines, with costs from 1
+to 20, I compared the calls after the last unanswered one with an exact solver's. They cost too much in 59 of
+the 100 questions that had more than 32 unanswered calls, by up to 17, and in none of the other 300. So the
+loss is small unless some calls are much dearer than others. The range and the bill are right throughout.
+
+### For the owner to decide
+NOTES.md names all but the last of these, at least in part. I saw each of them.
+- **An average may spend a budget that it could tell is too small, with no outage.** Take 33 turbines of
+  `cost=0 power=4000..4001 wind=10..14` at `power=4000 wind=13`, and 8 of `cost=50 power=3800..4200 wind=13..15`
+  at `power=4000 wind=14`. `avg power where wind > 12 --within 20 --budget 100` calls the 33, so that none is
+  undecided, and then spends all 100 and exits with 4. With 32 or 34 of them, it spends nothing and quotes 300.
+  NOTES.md warns of this only "in a large outage". On drawn farms of 80 that were all up, I saw up to 90 go this way.
+- **Loading the fleet file again undoes the reports, and `bounds` then misses the truth.** `A cost=1
+  power=3800..4200` reports 100 at tick 3, and `bounds sum power` gives -100..300. Add a turbine to the file
+  and load it, and A counts as 3800..4200 again, with no warning, until the next `ask` or `advance`.
+- **A turbine that has just failed to answer is relied on with no warning.** If that A is down at 0,
+  `sum power --within 100` calls it and exits with 3. At the same tick, `--within 400` then gives 3800..4200
+  and "precision: met", and doesn't mention A.
+- **Ctrl-C can lose the bill.** An `ask` that's interrupted after its save, as when its output is waiting for
+  a slow reader, keeps the replies but never tells their cost. Rule 9 doesn't say whether it covers this.
+
+### What else I tried, and found nothing wrong with
+- 18,000 questions in 2,000 runs over several ticks, to fleets of 40 to 150, against a model of my own: reports,
+  ranges, warnings, bills, stopping once it's met, and what's stored at the end. They had budgets, skips,
+  outages, broken bounds, missing sensors, and sensors called `cost` and `and`. Nothing differed.
+- Filtered averages on 200 fleets, changing only the tolerance or the budget. A looser tolerance sometimes cost
+  more than a tighter one, by up to 2.5 times, which README.md allows, since such an average guesses.
+- About 500 questions to awkward fleets of 30,000 or 100,000: all alike, all free, all down, all out of bounds,
+  or with costs in step with widths. Apart from the slow maximum below, the slowest took 22 s, with costs that
+  ran from 1 to 9 × 10^8.
+- A year's script of 4.2 million lines (3 s for an `ask`), and 20,000 sensors on each of 80 turbines.
+- A lock, a reader of the output and a piped script that each stalled for 70 s, a file size limit during a
+  save, SIGINT, SIGTERM and SIGHUP during an `ask`, odd names for the database, and repeated options.
+
 ## 2027-01-09, after `--skip` (e6511a2)
 
 ### Bug: an average blames the budget when a skipped turbine rules out the precision
