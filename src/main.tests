@@ -57,6 +57,35 @@ test "turbines are added, replaced and removed" with scenarios {
   })
 }
 
+test "a load that undoes a report says so, in order of turbine and then sensor" with scenarios {
+  scenarios.run(main, autostart: false, () => {
+    write_file(
+      "fleet",
+      "NEAR cost=2 power=0..100\nA cost=1 output=4000..4200 wind=10..14\n"
+        + "B cost=9 output=2000..2200 wind=13..15\nZ cost=1 level=3800..4200\n",
+    )
+    write_file("sea", "0 Z level=4000\n3 Z level=100\n4 Z down\n")
+    expect output_of("db load fleet") == "loaded 4 turbines\n"
+    expect output_of("db advance --to 5 --script sea")
+      == "tick 3: Z reported level=100, so its range is now -100..300\nit's now tick 5\n"
+
+    // NEAR's range grows, and A loses one sensor and gains another.
+    write_file(
+      "again",
+      "Z cost=1 level=3800..4200\nNEW cost=4 level=0..400\nNEAR cost=7 power=0..200\n"
+        + "B cost=9 wind=14..16 output=2000..2100\nA cost=1 output=4000..4200 t=0..10\n",
+    )
+    expect output_of("db load again") == """
+      warning: B had output=2000..2200, which is now 2000..2100
+      warning: B had wind=13..15, which is now 14..16
+      warning: Z had level=-100..300, which is now 3800..4200
+      loaded 5 turbines
+
+      """
+    expect output_of("db bounds sum level") == "range: 3800..4600\nwidth: 800\n"
+  })
+}
+
 test "a file with a mistake loads nothing" with scenarios {
   with_farm(() => {
     write_file("bad", "D cost=1 power=1..2\nD cost=1 power=1..2\n")
