@@ -68,9 +68,20 @@ pub fn Farm.fleet_line(self, name: Name) -> Text {
   "{name.name} cost={cost} power={gauges[0].range()} wind={gauges[1].range()}\n"
 }
 
-pub fn Farm.load(edit self, name: Name, agreement: Agreement) {
+// Returns a warning for each sensor whose range allowed some value that it no longer does.
+pub fn Farm.load(edit self, name: Name, agreement: Agreement) -> Text {
   gauges = [gauge_of(agreement.power), gauge_of(agreement.wind)]
-  @records[Int(name)] = Record { cost: agreement.cost, gauges }
+  before = replace(edit @records[Int(name)], Record { cost: agreement.cost, gauges }) else return ""
+  var warnings = ""
+  for sensor in Sensor.all {
+    (had, has) = (before.gauges[Int(sensor)], gauges[Int(sensor)])
+    if any value in had.low..=had.high { value < has.low or value > has.high } {
+      warnings.add("warning: {name.name} had {sensor.name}={had.range()}, ")
+      warnings.add("which is now {has.range()}\n")
+    }
+  }
+
+  warnings
 }
 
 fn gauge_of(ends: (Level, Level)) -> Gauge {

@@ -86,6 +86,18 @@ test "a load that undoes a report says so, in order of turbine and then sensor" 
   })
 }
 
+test "a load that can't print keeps each range that it would have warned of" (ends: (u8, u8))
+    with scenarios {
+  (low, high) = (min(ends.0, ends.1), max(ends.0, ends.1))
+  with_farm(() => {
+    write_file("one", "A cost=1 power={low}..{high}\n")
+    command = start_command("db load one")
+    command.close_output()
+    expect command.wait_for_exit(10s) == 1
+    expect (output_of("db show") == farm) == (low > 100 or high < 110)
+  })
+}
+
 test "a file with a mistake loads nothing" with scenarios {
   with_farm(() => {
     write_file("bad", "D cost=1 power=1..2\nD cost=1 power=1..2\n")
@@ -870,9 +882,9 @@ fn act(edit expected: Farm, action: Action) {
   write_file("sea", expected.script())
   match action {
     :load(name, agreement) => {
-      expected.load(name, agreement)
+      warnings = expected.load(name, agreement)
       write_file("one", expected.fleet_line(name))
-      _ = output_of("db load one")
+      expect output_of("db load one") == "{warnings}loaded 1 turbine\n"
     }
     :remove(name) => {
       expected.remove(name)
