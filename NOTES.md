@@ -28,6 +28,7 @@
     could narrow the range or settle whether there's an answer, and it calls no turbine that can't affect
     the answer.
 13. A turbine that I skip is never called, and I never pay for it.
+14. `load` never drops part of a sensor's stored range without telling me, unless it drops the sensor.
 
 ## Other rules that a user would notice
 - The clock counts whole ticks. A refreshed value is exact for the rest of its tick, and then the agreed
@@ -85,6 +86,8 @@
 - A script is refused if it names a turbine or a sensor that the database lacks, even a removed one,
   or if a turbine's first values leave out a sensor. A turbine with no values yet is unreachable.
 - The clock never goes back, and loading a turbine again forgets its exact values.
+- `load` prints its warnings before it saves, and other commands wait until they're written out. If they
+  can't be, it loads nothing. If the save then fails, an error follows them in place of `loaded`.
 - Removing a turbine that isn't there does nothing, so that a removal can be run again after a crash.
 - `ask` saves before it prints. If the save fails, it gives an error and no answer, and asking again
   may pay again. If only the printing fails, the replies are kept.

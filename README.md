@@ -102,6 +102,13 @@ An unknown or empty name is refused. If a list is too long for one argument, giv
 one call, which brings all the turbine's sensors. Values have up to 3 decimal places and go up to
 10^12 either way, and costs are whole numbers up to 10^9. `#` starts a comment.
 
+**To add a turbine** without undoing reports, load a file that has only the new turbine. Loading an old
+fleet file again replaces the ranges that reports have moved since. To start from the current ranges, edit
+what `show` prints. Whenever a new range leaves out any part of the stored one, `load` still replaces it
+and exits with 0, but first prints a line such as
+`warning: Z had level=-100..300, which is now 3800..4200`. These are in order of turbine and then sensor.
+A sensor that's added or dropped gets none.
+
 **A script** says what the turbines really do: `TICK NAME [up|down|silent] [SENSOR=VALUE …]`, in order
 of time. Each line holds until another changes it. A turbine that's `down` neither answers nor
 reports, and one that's `silent` answers but never reports, so either may break its bounds. Values
@@ -161,6 +168,9 @@ Proved, for every fleet and question:
   true. A turbine that has the maximum is among those that are found for it.
 - **What's stored.** Each reply is stored with its own turbine and sensors, and a question's calls change
   nothing else. A reply or a report moves a range only if the value has left it, and keeps its width.
+- **Loading.** Each sensor whose new range leaves out part of its stored one is among those that are found
+  for a warning, with both ranges. That no other is, their order, and that they're printed before anything
+  is saved, are only tested.
 - **Time.** Once a script has been played to a later tick, the only exact values are those reported at that
   tick. Whenever it has been played, each turbine that's up is within its agreed ranges. That the turbines
   have the values that the script's text gives them is only tested.
@@ -220,7 +230,7 @@ Only tested:
   leader that turns out to be below its bounds, so tens of thousands of those take minutes.
 - The commands, which put the proved parts together. Drawn runs of `load`, `remove`, `advance` and `ask`
   over several ticks, with edits to the script, are compared with a model of the farm, for what's
-  printed, what's stored and the exit code. That covers the lines for reports, calls, warnings and
+  printed, what's stored and the exit code. That covers the lines for reports, calls, all warnings, and
   unreachable or skipped turbines.
 - Reading questions and files, with drawn mixtures of line ends, and the least width's place in the last line.
 - Storage: a change is all or nothing under simulated kills, power cuts and disk faults, commands that

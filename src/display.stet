@@ -2,7 +2,7 @@
 import ./amounts { format }
 import ./estimates { Estimate, Fraction }
 import ./executor { Answer, Shortage }
-import ./fleet { Tick }
+import ./fleet { Loss, Tick }
 import ./planning { Tolerance }
 import ./sea { Contradiction, Report }
 
@@ -40,6 +40,15 @@ pub fn reports(reports: [Report]) -> Text {
   for report in reports {
     text.add("tick {report.tick}: {report.turbine} reported {report.sensor}={format(report.value)}")
     text.add(", so its range is now {report.agreed}\n")
+  }
+
+  text
+}
+
+pub fn losses(losses: [Loss]) -> Text {
+  var text = ""
+  for loss in losses {
+    text.add("warning: {loss.turbine} had {loss.sensor}={loss.before}, which is now {loss.after}\n")
   }
 
   text

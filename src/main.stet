@@ -68,7 +68,13 @@ fn load(database: Path, file: Path) {
     refuse("{file}: {mistake.message}")
   }
 
-  store.change(database, may_create: true, fleet => fleet.put_all(turbines))
+  store.change(database, may_create: true, fleet => {
+    // The warnings come before the save, since a second load couldn't repeat any that were lost.
+    losses = fleet.losses(turbines)
+    if not losses.is_empty() { io.write_stdout(display.losses(losses)) }
+    fleet.put_all(turbines)
+  })
+
   io.write_stdout("loaded {turbines.size.with_noun("turbine", "turbines")}\n")
 }
 

@@ -51,7 +51,8 @@ fn refusal(message: Str) -> CommandResult {
 test "turbines are added, replaced and removed" with scenarios {
   with_farm(() => {
     expect output_of("db show") == farm
-    expect output_of("db load more") == "loaded 2 turbines\n"
+    expect output_of("db load more")
+      == "warning: B had power=200..240, which is now 1..2\nloaded 2 turbines\n"
     expect output_of("db remove A C Z") == "removed 2 turbines\n"
     expect output_of("db show") == "# at tick 0\nAA cost=0 wind=0..0\nB cost=7 power=1..2\n"
   })
