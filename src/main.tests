@@ -608,6 +608,39 @@ test "a question that can't do without skipped turbines exits with 3, and names 
   })
 }
 
+// A line for each of the turbines from `prefix` 01 to `prefix` `count`.
+fn numbered(prefix: Str, count: Int, rest: Str) -> Text {
+  List.filled_by(count, at => "{prefix}{(at + 1).zero_pad(2)}{rest}\n").join("")
+}
+
+// Runs a test's commands on a machine where the database `db` holds this fleet.
+fn with_fleet(fleet: Str, sea: Str, scene: fn()) {
+  scenarios.run(main, autostart: false, () => {
+    write_file("fleet", fleet)
+    write_file("sea", sea)
+    _ = output_of("db load fleet")
+    scene()
+  })
+}
+
+test "a sum still takes the cheapest call after 33 go unanswered" with scenarios {
+  budget = each("", "--budget 35", "--budget 2000")
+  fleet = numbered("D", 33, " cost=1 power=0..100")
+    + "NEAR cost=2 power=0..100\nFAR cost=1000 power=0..200000\n"
+  sea = numbered("0 D", 33, " down power=50") + "0 NEAR power=50\n0 FAR power=50\n"
+  down = numbered("D", 33, "").lines().join(", ")
+  with_fleet(fleet, sea, () => {
+    expect_answer(
+      "sum power --within 203300 {budget}",
+      0,
+      numbered("called D", 33, " for 1: no answer")
+        + "called NEAR for 2\n"
+        + "warning: the range relies on the stored bounds of {down}, which couldn't be reached\n"
+        + "range: 50..203350\nwidth: 203300\ncost: 35 for 34 calls\nprecision: met\n",
+    )
+  })
+}
+
 test "a bad name to skip is refused, and nothing is saved" with scenarios {
   with_farm(() => {
     head = read_file_bytes("db/head")
