@@ -140,10 +140,11 @@ fn check_rules(case: Case, goal: Goal) {
     if goal is :narrowest(most) {
       check_purchase(question, known, is_stuck, most - cost, found.calls[at_call..])
     } else {
-      // While the rounds are careful, each miss leads to a new plan.
-      is_new_plan =
-        at_call == 0 or (not found.calls[at_call - 1].is_answered and at_call <= careful_rounds)
-      check_hope(question, known, is_stuck, tolerance, budget.map(most => most - cost), is_new_plan)
+      left = budget.map(most => most - cost)
+      check_hope(question, known, is_stuck, tolerance, left)
+      if at_call == 0 or not found.calls[at_call - 1].is_answered {
+        check_price(question, known, is_stuck, tolerance, left, call.index)
+      }
     }
 
     expect called.count(name => name == call.turbine) == 1
@@ -232,24 +233,31 @@ fn check_rules(case: Case, goal: Goal) {
 }
 
 // Checks that a call toward a tolerance isn't known to be in vain.
-fn check_hope(
-  question: Question,
-  known: [Sketch],
-  is_stuck: [Bool],
-  tolerance: Int,
-  left: Int?,
-  is_new_plan: Bool,
-) {
+fn check_hope(question: Question, known: [Sketch], is_stuck: [Bool], tolerance: Int, left: Int?) {
   expect has_hope(question, known, is_stuck, tolerance)
   most = left else return
   if question.aggregate is not :sum {
     is_lost = List.filled_by(known.size, at => is_stuck[at] or known[at].cost > most)
     expect has_hope(question, known, is_lost, tolerance)
   }
+}
 
-  if is_new_plan and question.has_price(known) {
-    expect question.least_price(known, is_stuck, tolerance) <= most
-  }
+// If there's a price, what's left covers it, and the call to `index` is one of a cheapest set.
+fn check_price(
+  question: Question,
+  known: [Sketch],
+  is_stuck: [Bool],
+  tolerance: Int,
+  left: Int?,
+  index: Size,
+) {
+  if not question.has_price(known) { return }
+  price = question.least_price(known, is_stuck, tolerance)
+  expect price <= (left else price)
+
+  var told = copy known
+  told[index] = known[index].revealed()
+  expect known[index].cost + question.least_price(told, is_stuck, tolerance) == price
 }
 
 // Checks the calls that are still to come, with a budget alone. The first can affect the answer. If
@@ -388,6 +396,28 @@ test "every rule holds for a fleet that's drawn evenly" (seed: u64) {
       budget: rng.below(12),
       careful_rounds: rng.below(4),
     })
+  }
+}
+
+// It takes several misses to upset a plan, and the fleets above seldom have that many.
+test "every rule holds in an outage" (seed: u64) {
+  var rng = random.new(seed)
+  for _ in 0..20 {
+    var quirks = [Quirks { is_down: false, told_power: false, told_wind: false, stray: none }; 5]
+    for edit each in quirks { each.is_down = rng.below(2) == 0 }
+    case = Case {
+      question: draw_question(edit rng),
+      sketches: List.filled_by(5, _ => draw_sketch(edit rng)),
+      quirks,
+      is_skipped: [false; 5],
+      tolerance: rng.below(7),
+      budget: rng.below(16),
+      careful_rounds: rng.below(2),
+    }
+
+    for budget in [none, some(Budget(case.budget))] {
+      check_rules(case, :within(case.tolerance, budget))
+    }
   }
 }
 
