@@ -50,8 +50,8 @@
   an average may spend its budget in vain.
 - An average's turbines are known once none is undecided, not even one that's unreachable, skipped or
   too dear.
-- A price is checked again after each call that isn't answered. After 32 plans, each is kept for longer
-  and longer, so in a large outage some calls may follow that the rest of the budget can't complete.
+- A price is checked again after each call that isn't answered, except as README.md says for a fleet of
+  over 1,000. That counts all the turbines in the database, even those that the question leaves out.
 - A budget doesn't change a maximum's plan, so a cheap rival may use up the money for a dear leader.
 - With a budget alone, a maximum doesn't call a turbine that could at best tie with what's sure.
 - It gives up by the stored ranges, though a turbine that's secretly outside them might have settled

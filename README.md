@@ -149,6 +149,12 @@ could narrow the range, or settle whether there's an answer.
 turbine still counts by what's stored for it, and its reports are heard, but it's left out of the warning.
 If the precision can't be met without it, the answer exits with 3, and its last line names it.
 
+**In a fleet of up to 1,000 turbines,** a sum, or an average whose turbines are known, plans again after every
+call that goes unanswered. That usually takes under a second in all, but if hundreds go unanswered and each
+search reaches its million steps, it can take minutes. **In a larger fleet,** each plan after the first 32 is
+kept for longer and longer. So in a large outage it may pay more than the cheapest set, or make calls that
+the rest of the budget can't complete.
+
 **If a search reaches its million steps,** a price may be too high by the cost of one call. Then a budget
 may be turned down though a cheaper set would have fitted it, or though the question would have been met
 for that much without a budget, after a miss led to a better plan. With a budget alone, the range may be

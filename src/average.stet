@@ -131,9 +131,14 @@ fn spread(candidate: Candidate, bottom: Value, top: Value) -> Int {
   }
 }
 
-// The price of meeting the tolerance, if it's known which turbines pass the filter.
+// Whether it's known which turbines pass the filter.
+pub fn is_known(candidates: [Candidate]) -> Bool {
+  candidates.all(each => each.term is not :maybe(_))
+}
+
+// The price of meeting the tolerance, if the turbines are known.
 pub fn price(candidates: [Candidate], tolerance: Tolerance) -> Int? {
-  if candidates.any(each => each.term is :maybe(_)) { return none }
+  if not is_known(candidates) { return none }
   total.price(candidates, i128(tolerance) * candidates.count(each => each.term is :sure(_)))
 }
 

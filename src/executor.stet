@@ -34,6 +34,10 @@ pub fn Answer.cost(self) -> Int { @calls.sum(call => call.cost) }
 // or a large outage would take a round for every turbine.
 const usual_careful_rounds = 32
 
+// A fleet of up to this many can be looked at after every call, wherever that's needed to keep to
+// the cheapest set.
+const usual_small_fleet = 1000
+
 // What the turbines tell is recorded in `fleet`. Those that are named in `skipped` aren't called.
 pub fn answer(
   edit fleet: Fleet,
@@ -41,6 +45,7 @@ pub fn answer(
   goal: Goal,
   skipped: Set<Text>,
   careful_rounds: Int = usual_careful_rounds,
+  small_fleet: Int = usual_small_fleet,
 ) -> Answer {
   // The answer is the bounds of what's now stored.
   claim result.estimate == bounds.estimate(query, fleet.turbines)
@@ -156,6 +161,7 @@ pub fn answer(
       or any call in result.calls { call.index == index }
   }
 
+  is_small = fleet.turbines.size <= small_fleet
   var ledger = Ledger(fleet, goal.budget(), skipped), rounds = 0, patience = 1
   loop {
     invariant ledger.accounts_for(fleet, old fleet)
@@ -178,8 +184,9 @@ pub fn answer(
     }
 
     if rounds >= careful_rounds { patience = min(patience * 2, fleet.turbines.size) }
+    is_exact = is_small and has_price(query.aggregate, candidates)
     calls_before = ledger.calls.size
-    narrow(query.aggregate, candidates, rest, patience, index => {
+    narrow(query.aggregate, candidates, rest, if is_exact { 1 } else { patience }, index => {
       invariant ledger.accounts_for(fleet, old fleet)
 
       ledger.call_once(edit fleet, index)
@@ -328,6 +335,15 @@ fn shortage(
   }
 
   if is_short { Shortage { left, price } } else { none }
+}
+
+// Whether it's known in advance what each call will remove.
+fn has_price(aggregate: Aggregate, candidates: [Candidate]) -> Bool {
+  match aggregate {
+    :sum => true
+    :max => false
+    :avg => average.is_known(candidates)
+  }
 }
 
 fn price_of(aggregate: Aggregate, candidates: [Candidate], tolerance: Tolerance) -> Int? {

@@ -75,6 +75,7 @@ data Case {
   tolerance: Slack,
   budget: SmallBudget,
   careful_rounds: Slack,
+  is_large: Bool,  // The executor is to treat the fleet as it would one of over 1,000.
 }
 
 // Asks the question with a tolerance alone, with both, and with a budget alone. Each is asked with
@@ -116,7 +117,7 @@ fn set_up(sketches: [Sketch], quirks: [Quirks]) -> List<Turbine> {
 
 // Asks a question of a small fleet, and checks all that happens against the model.
 fn check_rules(case: Case, goal: Goal) {
-  Case { question, sketches, quirks, is_skipped, careful_rounds, .. } = case
+  Case { question, sketches, quirks, is_skipped, careful_rounds, is_large, .. } = case
   (tolerance, budget) = match goal {
     :within(width, most) => (Int(width), most)
     :narrowest(most) => (0, some(most))
@@ -127,7 +128,9 @@ fn check_rules(case: Case, goal: Goal) {
   var known = List.filled_by(sketches.size, index => quirks[index].stored(sketches[index]))
   turbines = set_up(sketches, quirks)
   var fleet = Fleet(turbines: turbines)
-  found = answer(edit fleet, question.query(), goal, names_of(turbines, is_skipped), careful_rounds)
+  skipped = names_of(turbines, is_skipped)
+  small_fleet = sketches.size - if is_large { 1 } else { 0 }
+  found = answer(edit fleet, question.query(), goal, skipped, careful_rounds, small_fleet)
 
   // Each call was made while the range was still too wide but the precision could yet be met, to a
   // new turbine that could be afforded, and is on the bill, with a warning for each broken bound.
@@ -142,7 +145,10 @@ fn check_rules(case: Case, goal: Goal) {
     } else {
       left = budget.map(most => most - cost)
       check_hope(question, known, is_stuck, tolerance, left)
-      if at_call == 0 or not found.calls[at_call - 1].is_answered {
+
+      // In a large fleet, a miss leads to a new plan only while the rounds are careful.
+      is_careful = not is_large or at_call <= careful_rounds
+      if at_call == 0 or (is_careful and not found.calls[at_call - 1].is_answered) {
         check_price(question, known, is_stuck, tolerance, left, call.index)
       }
     }
@@ -290,6 +296,7 @@ test "every rule holds for a small fleet" (
   tolerance: Slack,
   budget: SmallBudget,
   careful_rounds: Slack,
+  is_large: Bool,
 ) {
   var quirks = [Quirks { is_down: false, told_power: false, told_wind: false, stray: none }; 5]
   for index, edit each in quirks { each.is_down = is_down[index] }
@@ -301,6 +308,7 @@ test "every rule holds for a small fleet" (
     tolerance,
     budget,
     careful_rounds,
+    is_large,
   })
 }
 
@@ -395,6 +403,7 @@ test "every rule holds for a fleet that's drawn evenly" (seed: u64) {
       tolerance: rng.below(4),
       budget: rng.below(12),
       careful_rounds: rng.below(4),
+      is_large: rng.below(2) == 0,
     })
   }
 }
@@ -413,6 +422,7 @@ test "every rule holds in an outage" (seed: u64) {
       tolerance: rng.below(7),
       budget: rng.below(16),
       careful_rounds: rng.below(2),
+      is_large: false,
     }
 
     for budget in [none, some(Budget(case.budget))] {
@@ -449,7 +459,7 @@ test "with enough patience, one round is enough though turbines are skipped" (se
 }
 
 test "a budget that's enough changes nothing" (seed: u64) {
-  is_skipping = each(false, true)
+  (is_skipping, small_fleet) = (each(false, true), each(0, usual_small_fleet))
   var rng = random.new(seed)
   for _ in 0..40 {
     turbines = draw_farm(edit rng, may_stray: false)
@@ -457,11 +467,13 @@ test "a budget that's enough changes nothing" (seed: u64) {
     careful_rounds = rng.below(4)
     skipped = if is_skipping { draw_skipped(edit rng, turbines) } else { Set<Text>() }
     var fleet = Fleet(turbines: turbines)
-    usual = answer(edit fleet, query, :within(tolerance, none), skipped, careful_rounds)
+    usual =
+      answer(edit fleet, query, :within(tolerance, none), skipped, careful_rounds, small_fleet)
     if usual.verdict is not :met { continue }
     for budget in [usual.cost(), usual.cost() + rng.below(5)] {
       fleet = Fleet(turbines: turbines)
-      found = answer(edit fleet, query, :within(tolerance, Budget(budget)), skipped, careful_rounds)
+      goal: Goal = :within(tolerance, Budget(budget))
+      found = answer(edit fleet, query, goal, skipped, careful_rounds, small_fleet)
       expect found.calls.map(call => call.turbine) == usual.calls.map(call => call.turbine)
       expect (found.estimate, found.verdict) == (usual.estimate, usual.verdict)
     }

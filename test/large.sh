@@ -113,3 +113,19 @@ awk 'BEGIN {
 }'
 "$PROGRAM" loaded load fleet > /dev/null
 check 'sum power' 100000099998 0 sum 200000
+
+# In the largest fleet that's planned again after every miss, all but two turbines are down.
+awk 'BEGIN {
+  print "NEAR cost=2 power=0..100\nFAR cost=1000 power=0..200000" > "fleet"
+  print "0 NEAR up power=50\n0 FAR up power=50" > "sea"
+  for (i = 0; i < 998; i++) {
+    printf "T%d cost=1 power=0..100\n", i > "fleet"
+    printf "0 T%d down power=50\n", i > "sea"
+  }
+}'
+rm -rf loaded
+"$PROGRAM" loaded load fleet > /dev/null
+check 'sum power' 299800 0 sum
+grep -q '^cost: 1000 for 999 calls$' out
+check 'avg power' 299.8 0 'sum / 1000'
+grep -q '^cost: 1000 for 999 calls$' out
