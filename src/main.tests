@@ -641,6 +641,42 @@ test "a sum still takes the cheapest call after 33 go unanswered" with scenarios
   })
 }
 
+const doubtful_pair =
+  "A cost=1 output=4000..4200 wind=10..14\nB cost=9 output=2000..2200 wind=13..15\n"
+
+const doubtful_weather = "0 A down output=4100 wind=13\n0 B output=2200 wind=14\n"
+
+test "an average blames an undecided turbine, and not the budget, if no reply would do"
+    with scenarios {
+  (options, calls, cost, reason) = each(
+    ("--budget 0 --skip A", "", "0 for 0 calls", "was skipped"),
+    ("--skip A", "", "0 for 0 calls", "was skipped"),
+    ("--budget 1", "called A for 1: no answer\n", "1 for 1 call", "couldn't be reached"),
+    ("", "called A for 1: no answer\n", "1 for 1 call", "couldn't be reached"),
+  )
+
+  with_fleet(doubtful_pair, doubtful_weather, () => {
+    expect_answer(
+      "'avg output where wind > 12' --within 700 {options}",
+      3,
+      "{calls}range: 2000..3200\nwidth: 1200\ncost: {cost}\n"
+        + "precision: NOT met, because A {reason}, which leaves a width of at least 1000\n",
+    )
+  })
+}
+
+test "an average that's short of money says that an undecided turbine may be in the way too"
+    with scenarios {
+  with_fleet(doubtful_pair, doubtful_weather, () => {
+    expect_answer(
+      "'avg output where wind > 12' --within 1000 --budget 0 --skip A",
+      4,
+      "range: 2000..3200\nwidth: 1200\ncost: 0 for 0 calls\n"
+        + "precision: NOT met, because the budget has 0 left, and more may not help, since A was skipped\n",
+    )
+  })
+}
+
 test "a bad name to skip is refused, and nothing is saved" with scenarios {
   with_farm(() => {
     head = read_file_bytes("db/head")
