@@ -4,7 +4,7 @@ import ./fleet { Turbine }
 import ./fleet_file
 import ./model {
   CallSet, Question, Sketch, Sketches, Small, SmallCost, call_sets, extent, is_precise, parts,
-  turbines_of,
+  split_stuck, turbines_of,
 }
 
 // A turbine that has no entry doesn't answer.
@@ -146,7 +146,11 @@ fn check_rules(case: Case, goal: Goal) {
       left = budget.map(most => most - cost)
       check_hope(question, known, is_stuck, tolerance, left)
 
-      // In a large fleet, a miss leads to a new plan only while the rounds are careful.
+      // A large fleet gets a fresh look after a surprise, and only while the rounds are careful.
+      if at_call == 0 or not is_large {
+        expect (question.narrowest(known, is_stuck) else 0) <= tolerance * parts
+      }
+
       is_careful = not is_large or at_call <= careful_rounds
       if at_call == 0 or (is_careful and not found.calls[at_call - 1].is_answered) {
         check_price(question, known, is_stuck, tolerance, left, call.index)
@@ -198,6 +202,10 @@ fn check_rules(case: Case, goal: Goal) {
   // wouldn't do, as long as those are within their bounds.
   if found.verdict is :out_of_reach(least_width) {
     expect found.calls.any(call => not call.is_answered) or is_blamed.has(true)
+    if question.narrowest(known, is_stuck) is some(narrowest) and narrowest > tolerance * parts {
+      expect least_width.total * parts == i128(narrowest) * least_width.count
+    }
+
     for index in 0..known.size {
       if not (quirks[index].is_down or is_blamed[index]) { known[index] = known[index].revealed() }
     }
@@ -222,6 +230,7 @@ fn check_rules(case: Case, goal: Goal) {
     }
 
     expect has_hope(question, known, is_stuck, tolerance)
+    expect (question.narrowest(known, is_stuck) else 0) <= tolerance * parts
   }
 
   // With a budget alone, it stops only when no calls that it can afford would change anything.
@@ -280,11 +289,7 @@ fn check_purchase(question: Question, known: [Sketch], is_stuck: [Bool], left: I
 }
 
 fn has_hope(question: Question, known: [Sketch], is_stuck: [Bool], tolerance: Int) -> Bool {
-  var stuck = List<Sketch>(), others = List<Sketch>()
-  for at, sketch in known {
-    if is_stuck[at] { stuck.push(sketch) } else { others.push(sketch) }
-  }
-
+  (stuck, others) = split_stuck(known, is_stuck)
   stuck.is_empty() or question.has_hope(stuck, others, tolerance)
 }
 
@@ -423,6 +428,36 @@ test "every rule holds in an outage" (seed: u64) {
       budget: rng.below(16),
       careful_rounds: rng.below(2),
       is_large: false,
+    }
+
+    for budget in [none, some(Budget(case.budget))] {
+      check_rules(case, :within(case.tolerance, budget))
+    }
+  }
+}
+
+// The first turbines are undecided, and most of those are stuck. The rest are sure to pass.
+test "every rule holds for an average that has to do without undecided turbines" (seed: u64) {
+  var rng = random.new(seed)
+  for _ in 0..20 {
+    undecided = 1 + rng.below(3)
+    var sketches = List.filled_by(5, _ => draw_sketch(edit rng)), is_skipped = [false; 5]
+    var quirks = [Quirks { is_down: false, told_power: false, told_wind: false, stray: none }; 5]
+    for at, edit sketch in sketches {
+      sketch.wind = if at < undecided { [0, rng.below(2), 1] } else { [1, 1, 1] }
+      quirks[at] = draw_quirks(edit rng, may_stray: true)
+      is_skipped[at] = at < undecided and rng.below(3) > 0
+    }
+
+    case = Case {
+      question: Question { aggregate: :avg, conditions: [(:wind, :above, 0)] },
+      sketches,
+      quirks,
+      is_skipped,
+      tolerance: rng.below(3),
+      budget: rng.below(12),
+      careful_rounds: rng.below(3),
+      is_large: rng.below(4) == 0,
     }
 
     for budget in [none, some(Budget(case.budget))] {

@@ -1,10 +1,11 @@
 // These tests run the real main on a simulated machine.
+import random
 import server/scenarios {
   CommandResult, check_all_or_nothing, check_concurrent, read_file_bytes, remove_file, run_command,
   set_disk_fault, start_command, write_file,
 }
-import ./farm_model { Agreement, Farm, Line, Name }
-import ./model { Question, decimal, is_precise, without_exact_ends }
+import ./farm_model { Agreement, Farm, Level, Line, Link, Name }
+import ./model { Question, Sketch, decimal, is_precise, without_exact_ends }
 
 const farm = """
   # at tick 0
@@ -947,6 +948,28 @@ test "a script that's edited between two questions agrees with a plain model" (
   })
 }
 
+// Nor do they often leave an average short of money while a turbine that it can't call is
+// undecided.
+test "an average on a tight budget agrees with a plain model" (seed: u64) with scenarios {
+  var rng = random.new(seed)
+  script = Name.all.map(name => {
+    Line { tick: 0, name, link: Link.all[rng.below(3)], power: 0, wind: rng.below(2) }
+  })
+
+  scenarios.run(main, autostart: false, () => {
+    var expected = Farm(script)
+    for name in Name.all {
+      wind = (Level(rng.below(2)), Level(1))
+      act(edit expected, :load(name, Agreement { cost: rng.below(4), power: (-1, 1), wind }))
+    }
+
+    question = Question { aggregate: :avg, conditions: [(:wind, :above, 0)] }
+    for name in Name.all {
+      act(edit expected, :ask_skipping(question, :both(1, rng.below(4)), [name; 2]))
+    }
+  })
+}
+
 // Runs a command on both the database and the model, and compares what they then hold.
 fn act(edit expected: Farm, action: Action) {
   write_file("sea", expected.script())
@@ -1058,18 +1081,21 @@ fn check_ask(edit expected: Farm, question: Question, limits: Limits, skip: [Nam
       )
     }
 
-    expect printed == "{not_met} {line}\n"
-  } else {
-    var blamed = List<Text>(), reasons = List<Text>()
-    for at, name in expected.names() {
-      if skip.has(name) and question.is_in_doubt(expected.known()[at]) { blamed.push(name.name) }
+    undecided = names_where(expected, each => question.is_undecided(each))
+    reason = blame(
+      missing.filter(name => undecided.any(each => each.name == name)),
+      undecided.filter(name => skip.has(name)),
+    )
+    if question.aggregate is :avg and not reason.is_empty() {
+      line.add(", and more may not help, since {reason}")
     }
 
-    if not missing.is_empty() { reasons.push("{missing.join(", ")} couldn't be reached") }
-    if blamed is [only] { reasons.push("{only} was skipped") }
-    if blamed is [first, second] { reasons.push("{first}, {second} were skipped") }
-    expect outcome.exit_code == 3 and not reasons.is_empty()
-    expect printed.cut_text(", which leaves").0.trim_end() == "{not_met} {reasons.join(" and ")}"
+    expect printed == "{not_met} {line}\n"
+  } else {
+    in_doubt = names_where(expected, each => question.is_in_doubt(each))
+    reason = blame(missing, in_doubt.filter(name => skip.has(name)))
+    expect outcome.exit_code == 3 and not reason.is_empty()
+    expect printed.cut_text(", which leaves").0.trim_end() == "{not_met} {reason}"
   }
 
   // Turbines that are up honor their bounds, and so does one that has just answered.
@@ -1078,4 +1104,21 @@ fn check_ask(edit expected: Farm, question: Question, limits: Limits, skip: [Nam
   })
 
   if is_honest { expect answers.has(question.answers(expected.real())[0]) }
+}
+
+fn names_where(expected: Farm, fits: fn(Sketch) -> Bool) -> List<Name> {
+  var names = List<Name>()
+  for at, sketch in expected.known() {
+    if fits(sketch) { names.push(expected.names()[at]) }
+  }
+
+  names
+}
+
+fn blame(missing: [Str], skipped: [Name]) -> Text {
+  var reasons = List<Text>()
+  if not missing.is_empty() { reasons.push("{missing.join(", ")} couldn't be reached") }
+  if skipped is [only] { reasons.push("{only.name} was skipped") }
+  if skipped is [first, second] { reasons.push("{first.name}, {second.name} were skipped") }
+  reasons.join(" and ")
 }

@@ -134,6 +134,29 @@ pub fn Question.has_hope(self, stuck: [Sketch], others: [Sketch], tolerance: Int
   hard.all(each => @fits([each], levels, tolerance))
 }
 
+// For an average whose undecided turbines are all stuck, the narrowest width that any replies from
+// the others could give, in sixtieths. It's none for another question, or if there's no answer.
+pub fn Question.narrowest(self, sketches: [Sketch], is_stuck: [Bool]) -> Int? {
+  (stuck, others) = split_stuck(sketches, is_stuck)
+  if @aggregate is not :avg or others.any(each => @is_undecided(each)) { return none }
+  worlds = @worlds(stuck)
+  widths = @worlds(others).filter_map(told => {
+    (low, high, _) = extent(worlds.map(world => @answer_for(world + told)))
+    (try high) - (try low)
+  })
+
+  widths.min()
+}
+
+pub fn split_stuck(sketches: [Sketch], is_stuck: [Bool]) -> (List<Sketch>, List<Sketch>) {
+  var stuck = List<Sketch>(), others = List<Sketch>()
+  for at, sketch in sketches {
+    if is_stuck[at] { stuck.push(sketch) } else { others.push(sketch) }
+  }
+
+  (stuck, others)
+}
+
 // Whether anything that the turbine at `index` could tell would move an end of the range, or settle
 // whether there's an answer.
 pub fn Question.may_be_affected(self, sketches: [Sketch], index: Size) -> Bool {
@@ -192,7 +215,7 @@ pub fn call_sets(known: [Sketch], is_stuck: [Bool]) -> List<CallSet> {
 // Whether the turbine could give more than one thing to the question.
 pub fn Question.is_in_doubt(self, sketch: Sketch) -> Bool { @outcomes(sketch).size > 1 }
 
-fn Question.is_undecided(self, sketch: Sketch) -> Bool {
+pub fn Question.is_undecided(self, sketch: Sketch) -> Bool {
   outcomes = @outcomes(sketch)
   outcomes.has(none) and outcomes.size > 1
 }
