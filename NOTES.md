@@ -36,8 +36,9 @@
 - The tolerance is the whole width, high minus low, and not plus or minus.
 - A call that nobody answers costs its full price.
 - Calls stop once the precision is known to be out of reach. The engine knows at once, except for an
-  average where an unreachable turbine may or may not pass the filter. There it goes by that turbine's
-  width and its distance from the range, so some calls may still be in vain.
+  average that has an unreachable undecided turbine, and another undecided one that could still be called.
+  There it goes by the first one's width and its distance from the range, so some calls may still be in
+  vain, and "a width of at least" may be less than any replies could give.
 - A skipped turbine counts as unreachable from the start, whether or not it's down. So a question that
   can't do without it exits with 3, even with `--budget 0`, and gives no price.
 - That answer's last line names the turbines that didn't answer, and then the skipped ones, in order of

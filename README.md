@@ -131,6 +131,10 @@ precision out of reach. If the precision is met without them, a warning just bef
 it relies on their stored bounds. So it does if the answer exits with 4, or had a budget alone. A
 question to 100,000 turbines usually takes 3 seconds or less, and up to twice that with a budget.
 
+Once only skipped or unreachable turbines are undecided, an average works out the narrowest width that any
+replies could give. If that's too wide, it makes no more calls, exits with 3 whatever the budget, and gives
+that as its "width of at least".
+
 **With a width and a budget,** it makes the same calls as without one, so long as the budget covers them.
 - A sum, or an average whose turbines are known, checks the price of its set whenever it plans. If that's
   more than what's left, it makes no more calls, and gives the price. So `--budget 0` gets a quote, which
@@ -153,7 +157,8 @@ If the precision can't be met without it, the answer exits with 3, and its last 
 call that goes unanswered. That usually takes under a second in all, but if hundreds go unanswered and each
 search reaches its million steps, it can take minutes. **In a larger fleet,** each plan after the first 32 is
 kept for longer and longer. So in a large outage it may pay more than the cheapest set, or make calls that
-the rest of the budget can't complete.
+the rest of the budget can't complete. An average there works out its narrowest width only when it plans, so
+it may make calls in vain before it exits with 3.
 
 **If a search reaches its million steps,** a price may be too high by the cost of one call. Then a budget
 may be turned down though a cheaper set would have fitted it, or though the question would have been met

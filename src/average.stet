@@ -1,4 +1,6 @@
 // Averages.
+part reach
+
 import ./amounts { Value, max_value }
 import ./estimates { Estimate, Fraction }
 import ./knapsack { Offer }
@@ -48,16 +50,18 @@ pub fn estimate(terms: [Term]) -> Estimate? {
 
 // The lowest average puts every turbine at the low end of its range, and takes in an undecided one
 // only if that pulls the average down. Which ones do depends on the average itself, so this lowers
-// a guess until it stands still (Dinkelbach's method, which takes a few passes).
-fn lowest(terms: [Term]) -> Fraction {
-  claim terms.sum(term => surplus(term, result)) >= 0
+// a guess until it stands still (Dinkelbach's method, which takes a few passes). The `others` are
+// in every average.
+fn lowest(terms: [Term], others: Pool = Pool {}) -> Fraction {
+  claim terms.sum(term => surplus(term, result)) + others.surplus(result) >= 0
   claim if is_decided(terms) {
-    result.total * sure_count(terms) == sure_total(terms) * result.count
+    result.total * (sure_count(terms) + others.count)
+      == (sure_total(terms) + others.total) * result.count
   }
 
   var guess = Fraction { total: max_value }
   loop {
-    pool = pool_under(terms, guess)
+    pool = pool_under(terms, guess, others)
     if pool.total * guess.count >= guess.total * pool.count { return guess }
     guess = Fraction { total: pool.total, count: pool.count }
   }
@@ -66,14 +70,14 @@ fn lowest(terms: [Term]) -> Fraction {
 // Some turbines' values, added up for an average.
 data Pool { total: i128 = 0, count: Int = 0 }
 
-fn pool_under(terms: [Term], guess: Fraction) -> Pool {
-  claim result.total * guess.count - guess.total * result.count
-    == terms.sum(term => surplus(term, guess))
+fn pool_under(terms: [Term], guess: Fraction, others: Pool) -> Pool {
+  claim result.surplus(guess) == terms.sum(term => surplus(term, guess)) + others.surplus(guess)
   claim if is_decided(terms) {
-    result.total == sure_total(terms) and result.count == sure_count(terms)
+    result.total == sure_total(terms) + others.total
+      and result.count == sure_count(terms) + others.count
   }
 
-  var pool = Pool {}
+  var pool = others
   for term in terms {
     low = pooled_value(term, guess) else continue
     pool = Pool { total: pool.total + low, count: pool.count + 1 }
@@ -146,7 +150,7 @@ pub fn price(candidates: [Candidate], tolerance: Tolerance) -> Int? {
 // cheapest. What an undecided turbine's call will remove is a guess, so it counts as unforeseen.
 pub fn narrow(round: Round, call: fn(Size) -> Term?) {
   current = estimate(round.candidates.map(candidate => candidate.term)) else return
-  var progress = Progress(round.candidates, round.left), surprises = 0
+  var progress = Progress(round.candidates, round.left), now = copy round.candidates, surprises = 0
   (offers, need) = offers_of(round.candidates, current, round.tolerance)
   for offer in knapsack.call_order(offers, need) {
     candidate = round.candidates[offer.index]
@@ -155,6 +159,14 @@ pub fn narrow(round: Round, call: fn(Size) -> Term?) {
     progress.record(offer.index, candidate, outcome)
     if candidate.term is :maybe(_) or outcome is not some(:sure(_)) { surprises += 1 }
     if surprises >= round.patience or progress.is_over(round.tolerance) { return }
+
+    if outcome is some(term) {
+      now[offer.index].term = term
+    } else {
+      now[offer.index].is_stuck = true
+    }
+
+    if round.is_small and narrowest_above(now, round.tolerance) is not none { return }
   }
 }
 
@@ -226,6 +238,8 @@ spec fn surplus(term: Term, guess: Fraction) -> Int {
     :sure(range) => range.low * guess.count - guess.total
   }
 }
+
+spec fn Pool.surplus(self, guess: Fraction) -> Int { @total * guess.count - guess.total * @count }
 
 proof fn surplus_is_least(terms: [Term], values: [Value?], guess: Fraction) {
   claim if all_admit(terms, values) {

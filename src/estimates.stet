@@ -22,6 +22,15 @@ pub fn Fraction.is_whole(self) -> Bool { @total % @count == 0 }
 pub fn Fraction.is_at_most(self, limit: Int) -> Bool { @total <= i128(limit) * @count }
 pub fn Fraction.negated(self) -> Fraction { Fraction { total: -@total, count: @count } }
 
+// The whole parts are compared first, since a width's total times another's count may overflow.
+pub fn Fraction.is_below(self, other: Fraction) -> Bool {
+  claim result == (@total * other.count < other.total * @count)
+
+  (whole, other_whole) = (@floor(), other.floor())
+  if whole != other_whole { return whole < other_whole }
+  (@total - whole * @count) * other.count < (other.total - whole * other.count) * @count
+}
+
 pub fn Fraction.minus(self, other: Fraction) -> Fraction {
   Fraction { total: @total * other.count - other.total * @count, count: @count * other.count }
 }

@@ -35,7 +35,7 @@ pub fn Answer.cost(self) -> Int { @calls.sum(call => call.cost) }
 const usual_careful_rounds = 32
 
 // A fleet of up to this many can be looked at after every call, wherever that's needed to keep to
-// the cheapest set.
+// the cheapest set, or to stop in time.
 const usual_small_fleet = 1000
 
 // What the turbines tell is recorded in `fleet`. Those that are named in `skipped` aren't called.
@@ -186,12 +186,19 @@ pub fn answer(
     if rounds >= careful_rounds { patience = min(patience * 2, fleet.turbines.size) }
     is_exact = is_small and has_price(query.aggregate, candidates)
     calls_before = ledger.calls.size
-    narrow(query.aggregate, candidates, rest, if is_exact { 1 } else { patience }, index => {
-      invariant ledger.accounts_for(fleet, old fleet)
+    narrow(
+      query.aggregate,
+      candidates,
+      rest,
+      if is_exact { 1 } else { patience },
+      is_small,
+      index => {
+        invariant ledger.accounts_for(fleet, old fleet)
 
-      ledger.call_once(edit fleet, index)
-      if ledger.has_reply(index) { term_of(query, fleet.turbines[index]) } else { none }
-    })
+        ledger.call_once(edit fleet, index)
+        if ledger.has_reply(index) { term_of(query, fleet.turbines[index]) } else { none }
+      },
+    )
 
     if ledger.calls.size == calls_before { panic("a planner makes a call whenever one could help") }
     rounds += 1
@@ -227,7 +234,11 @@ fn reason_to_stop(
     :within(tolerance, left) => {
       if suffices(estimate, tolerance) { return :met }
 
-      // This comes first, since more money wouldn't help.
+      // These come first, since more money wouldn't help.
+      if aggregate is :avg and average.narrowest_above(candidates, tolerance) is some(least_width) {
+        return :out_of_reach(least_width)
+      }
+
       if reason_to_give_up(aggregate, candidates, tolerance) is some(least_width) {
         return :out_of_reach(least_width)
       }
@@ -389,11 +400,12 @@ fn narrow(
   take candidates: List<Candidate>,
   goal: Goal,
   patience: Int,
+  is_small: Bool,
   call: fn(Size) -> Term?,
 ) {
   match goal {
     :within(tolerance, left) => {
-      round = Round { candidates, tolerance, left, patience }
+      round = Round { candidates, tolerance, left, patience, is_small }
       match aggregate {
         :sum => total.narrow(round, call)
         :max => maximum.narrow(round, call)

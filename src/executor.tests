@@ -343,7 +343,7 @@ fn check_one_round(
   var ledger = Ledger(fleet, goal.budget(), skipped)
   if not goes_on(query, goal, fleet, ledger) { return }
   candidates = candidates_of(query, fleet.turbines, ledger)
-  narrow(query.aggregate, candidates, goal, Int.max_value(), index => {
+  narrow(query.aggregate, candidates, goal, Int.max_value(), true, index => {
     ledger.call_once(edit fleet, index)
     if ledger.has_reply(index) { term_of(query, fleet.turbines[index]) } else { none }
   })

@@ -79,8 +79,15 @@ pub spec fn may_buy(later: [Term], candidates: [Candidate], left: Int) -> Bool {
     and every i in 0..later.size { candidates[i].cost <= left or later[i] == candidates[i].term }
 }
 
-// `patience` is how many outcomes that the plan didn't foresee end the round, for a new plan.
+// `patience` is how many outcomes that the plan didn't foresee end the round, for a new plan. If
+// the fleet `is_small`, a planner can afford to look at all of it after each call.
 //
 // A plan takes no account of what's `left`, so that a budget that's enough changes no call. A call
 // that costs more than that isn't made, and comes back as if it weren't answered.
-pub data Round { candidates: List<Candidate>, tolerance: Tolerance, left: Budget?, patience: Int }
+pub data Round {
+  candidates: List<Candidate>,
+  tolerance: Tolerance,
+  left: Budget?,
+  patience: Int,
+  is_small: Bool,
+}
