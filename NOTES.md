@@ -44,6 +44,8 @@
 - That answer's last line names the turbines that didn't answer, and then the skipped ones, in order of
   name. It leaves out a skipped one whose part in the question is known exactly, or that's sure to fail
   the filter. A maximum may name one that's too low to matter.
+- An average that exits with 4 names its skipped or unreachable undecided turbines even if others are
+  undecided too. A sum or a maximum names none.
 - If `--skip` is given more than once, its lists add up. Of several unknown or empty names, the error is
   about the first.
 - A maximum, or an average with undecided turbines, counts a turbine that costs more than what's left

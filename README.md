@@ -141,6 +141,8 @@ that as its "width of at least".
   assumes that every turbine answers.
 - A maximum, or an average with undecided turbines, passes over those that it can't afford. It stops
   once it can tell that those it can't afford or reach put the precision out of reach.
+- If an average exits with 4 while skipped or unreachable turbines are undecided, its last line names just
+  those, as in "and more may not help, since A was skipped".
 
 **With a budget alone,** it carries on past turbines that don't answer, until no call that it can afford
 could narrow the range, or settle whether there's an answer.

@@ -114,26 +114,29 @@ fn verdict(answer: Answer, tolerance: Tolerance) -> Text {
   match answer.verdict {
     :met => "precision: met"
     :out_of_reach(least_width) => {
-      text = "precision: NOT met, because {obstacles(answer)}"
+      text = "precision: NOT met, because {obstacles(unanswered(answer), answer.passed_over)}"
       if least_width.is_at_most(tolerance) { return text }
       "{text}, which leaves a width of at least {format(least_width.ceiling())}"
     }
     :over_budget(Shortage { left, price }) => {
       text = "precision: NOT met, because the budget has {left} left"
-      "{text}, and the calls that are needed cost {price else return text}"
+      if price is some(needed) { return "{text}, and the calls that are needed cost {needed}" }
+      if answer.undecided.is_empty() { return text }
+      missing = unanswered(answer).filter(name => answer.undecided.has(name))
+      skipped = answer.passed_over.filter(name => answer.undecided.has(name))
+      "{text}, and more may not help, since {obstacles(missing, skipped)}"
     }
     :spent(left) => "budget: {left} left"
   }
 }
 
-// The turbines that put the precision out of reach.
-fn obstacles(answer: Answer) -> Text {
-  missing = unanswered(answer)
+// The turbines that are in the way of the precision.
+fn obstacles(missing: [Text], skipped: [Text]) -> Text {
   var reasons = List<Text>()
   if not missing.is_empty() { reasons.push("{missing.join(", ")} couldn't be reached") }
-  if not answer.passed_over.is_empty() {
-    verb = if answer.passed_over.size == 1 { "was" } else { "were" }
-    reasons.push("{answer.passed_over.join(", ")} {verb} skipped")
+  if not skipped.is_empty() {
+    verb = if skipped.size == 1 { "was" } else { "were" }
+    reasons.push("{skipped.join(", ")} {verb} skipped")
   }
 
   reasons.join(" and ")

@@ -84,3 +84,17 @@ test "an answer that's out of reach names who didn't answer, and then who was sk
   expect verdict(found, 1000)
     == "precision: NOT met, because {reason}, which leaves a width of at least 2"
 }
+
+test "an average that's short of money names only the undecided, in the same form and order" {
+  found = Answer {
+    estimate: none,
+    verdict: :over_budget(Shortage { left: 5, price: none }),
+    calls: ["F", "D", "B"].map(turbine => missed_call(turbine)),
+    passed_over: ["A", "C", "E"],
+    undecided: Set.of(["A", "B", "E", "F"]),
+  }
+
+  expect verdict(found, 1000)
+    == "precision: NOT met, because the budget has 5 left, and more may not help, "
+      + "since F, B couldn't be reached and A, E were skipped"
+}

@@ -21,11 +21,13 @@ pub type Verdict =
 pub data Shortage { left: Budget, price: Int? }
 
 // `passed_over` names the skipped turbines that could have told something new, in order of name.
+// For an average, `undecided` names the skipped or unreachable ones that may or may not pass.
 pub data Answer {
   estimate: Estimate?,
   verdict: Verdict,
   calls: List<Call>,
   passed_over: List<Text>,
+  undecided: Set<Text> = Set(),
 }
 
 pub fn Answer.cost(self) -> Int { @calls.sum(call => call.cost) }
@@ -178,9 +180,10 @@ pub fn answer(
     rest = goal.after_spending(ledger.spent)
     if reason_to_stop(query.aggregate, estimate, candidates, rest) is some(verdict) {
       passed_over = names_passed_over(query, fleet.turbines, skipped)
+      undecided = names_undecided(query.aggregate, fleet.turbines, candidates)
       proof later_terms_follow(query, fleet, ledger, old fleet, candidates, passed_over)
       proof ledger.names_differ(fleet, old fleet)
-      return Answer { estimate, verdict, calls: ledger.calls, passed_over }
+      return Answer { estimate, verdict, calls: ledger.calls, passed_over, undecided }
     }
 
     if rounds >= careful_rounds { patience = min(patience * 2, fleet.turbines.size) }
@@ -287,6 +290,20 @@ fn names_passed_over(query: Query, turbines: [Turbine], skipped: Set<Text>) -> L
   }
 
   turbines.filter(turbine => is_passed_over(query, turbine, skipped)).map(turbine => turbine.name)
+}
+
+fn names_undecided(
+  aggregate: Aggregate,
+  turbines: [Turbine],
+  candidates: [Candidate],
+) -> Set<Text> {
+  var names = Set<Text>()
+  if aggregate is not :avg { return names }
+  for index, candidate in candidates {
+    if candidate.is_stuck and candidate.term is :maybe(_) { names.add(turbines[index].name) }
+  }
+
+  names
 }
 
 // Returns the least width if no more calls could meet the tolerance, which isn't met now.
