@@ -678,6 +678,28 @@ test "an average that's short of money says that an undecided turbine may be in 
   })
 }
 
+test "an average quotes its price once its last undecided turbine has answered" with scenarios {
+  count = each(32, 33, 34)
+  fleet = numbered("U", count, " cost=0 volts=4000..4001 gust=10..14")
+    + numbered("S", 8, " cost=50 volts=3800..4200 gust=13..15")
+  sea = numbered("0 U", count, " volts=4000 gust=13") + numbered("0 S", 8, " volts=4000 gust=14")
+  range = match count {
+    32 => "range: 3960..4040\nwidth: 80\n"
+    33 => "range: 3960.975..4039.025 (exactly 162400/41..165600/41)\nwidth: 78.049\n"
+    else => "range: 3961.904..4038.096 (exactly 166400/42..169600/42)\nwidth: 76.191\n"
+  }
+
+  with_fleet(fleet, sea, () => {
+    expect_answer(
+      "'avg volts where gust > 12' --within 20 --budget 100",
+      4,
+      numbered("called U", count, " for 0")
+        + "{range}cost: 0 for {count} calls\n"
+        + "precision: NOT met, because the budget has 100 left, and the calls that are needed cost 300\n",
+    )
+  })
+}
+
 test "a bad name to skip is refused, and nothing is saved" with scenarios {
   with_farm(() => {
     head = read_file_bytes("db/head")
