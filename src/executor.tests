@@ -137,7 +137,7 @@ fn check_rules(case: Case, goal: Goal) {
   // A skipped turbine is stuck from the start.
   called = Turbines.call.calls[earlier_calls..].map(call => call.args.turbine)
   expect found.calls.map(call => call.turbine) == called
-  var cost = 0, is_stuck = is_skipped
+  var cost = 0, is_stuck = is_skipped, had_price = false
   for at_call, call in found.calls {
     expect not is_precise(question.answers(known), tolerance)
     if goal is :narrowest(most) {
@@ -146,13 +146,15 @@ fn check_rules(case: Case, goal: Goal) {
       left = budget.map(most => most - cost)
       check_hope(question, known, is_stuck, tolerance, left)
 
-      // A large fleet gets a fresh look after a surprise, and only while the rounds are careful.
-      if at_call == 0 or not is_large {
+      // A large fleet is sure of a fresh look only at the start, when it first has a price, and
+      // after a miss while the rounds are careful.
+      is_fresh = not is_large
+        or at_call == 0
+        or (question.has_price(known) and not had_price)
+        or (not found.calls[at_call - 1].is_answered and at_call <= careful_rounds)
+      had_price = question.has_price(known)
+      if is_fresh {
         expect (question.narrowest(known, is_stuck) else 0) <= tolerance * parts
-      }
-
-      is_careful = not is_large or at_call <= careful_rounds
-      if at_call == 0 or (is_careful and not found.calls[at_call - 1].is_answered) {
         check_price(question, known, is_stuck, tolerance, left, call.index)
       }
     }
@@ -436,8 +438,12 @@ test "every rule holds in an outage" (seed: u64) {
   }
 }
 
-// The first turbines are undecided, and most of those are stuck. The rest are sure to pass.
-test "every rule holds for an average that has to do without undecided turbines" (seed: u64) {
+// The first turbines are undecided, and perhaps most of those are skipped. The rest are sure to
+// pass.
+test "every rule holds for an average that calls its undecided turbines or does without" (
+  seed: u64,
+) {
+  is_skipping = each(true, false)
   var rng = random.new(seed)
   for _ in 0..20 {
     undecided = 1 + rng.below(3)
@@ -446,7 +452,7 @@ test "every rule holds for an average that has to do without undecided turbines"
     for at, edit sketch in sketches {
       sketch.wind = if at < undecided { [0, rng.below(2), 1] } else { [1, 1, 1] }
       quirks[at] = draw_quirks(edit rng, may_stray: true)
-      is_skipped[at] = at < undecided and rng.below(3) > 0
+      is_skipped[at] = is_skipping and at < undecided and rng.below(3) > 0
     }
 
     case = Case {
