@@ -136,9 +136,9 @@ replies could give. If that's too wide, it makes no more calls, exits with 3 wha
 that as its "width of at least".
 
 **With a width and a budget,** it makes the same calls as without one, so long as the budget covers them.
-- A sum, or an average whose turbines are known, checks the price of its set whenever it plans. If that's
-  more than what's left, it makes no more calls, and gives the price. So `--budget 0` gets a quote, which
-  assumes that every turbine answers.
+- A sum, or an average whose turbines are known, checks the price of its set whenever it plans, and an
+  average plans as soon as none is undecided. If the price is more than what's left, it makes no more calls,
+  and gives it. So `--budget 0` gets a quote, which assumes that every turbine answers.
 - A maximum, or an average with undecided turbines, passes over those that it can't afford. It stops
   once it can tell that those it can't afford or reach put the precision out of reach.
 - If an average exits with 4 while skipped or unreachable turbines are undecided, its last line names just

@@ -160,6 +160,9 @@ pub fn narrow(round: Round, call: fn(Size) -> Term?) {
     if candidate.term is :maybe(_) or outcome is not some(:sure(_)) { surprises += 1 }
     if surprises >= round.patience or progress.is_over(round.tolerance) { return }
 
+    // However patient the round, a guess isn't kept once there's a price and a cheapest set.
+    if candidate.term is :maybe(_) and progress.is_known() { return }
+
     if outcome is some(term) {
       now[offer.index].term = term
     } else {

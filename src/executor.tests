@@ -334,7 +334,8 @@ fn goes_on(query: Query, goal: Goal, fleet: Fleet, ledger: Ledger) -> Bool {
 }
 
 // Each round looks at the whole fleet, and only the growing patience limits how many there are. So
-// a planner mustn't end its round early for any other reason.
+// a planner mustn't end its round early for any other reason, except once, when an average first
+// has a price.
 fn check_one_round(
   query: Query,
   goal: Goal,
@@ -343,14 +344,18 @@ fn check_one_round(
 ) {
   var fleet = Fleet(turbines: turbines)
   var ledger = Ledger(fleet, goal.budget(), skipped)
-  if not goes_on(query, goal, fleet, ledger) { return }
-  candidates = candidates_of(query, fleet.turbines, ledger)
-  narrow(query.aggregate, candidates, goal, Int.max_value(), true, index => {
-    ledger.call_once(edit fleet, index)
-    if ledger.has_reply(index) { term_of(query, fleet.turbines[index]) } else { none }
-  })
+  while goes_on(query, goal, fleet, ledger) {
+    candidates = candidates_of(query, fleet.turbines, ledger)
+    narrow(query.aggregate, candidates, goal, Int.max_value(), true, index => {
+      ledger.call_once(edit fleet, index)
+      if ledger.has_reply(index) { term_of(query, fleet.turbines[index]) } else { none }
+    })
 
-  expect not goes_on(query, goal, fleet, ledger)
+    has_got_price = goal is :within(_, _)
+      and not has_price(query.aggregate, candidates)
+      and has_price(query.aggregate, candidates_of(query, fleet.turbines, ledger))
+    expect has_got_price or not goes_on(query, goal, fleet, ledger)
+  }
 }
 
 // The filter leaves a turbine undecided if its wind may be on either side of 0.

@@ -52,6 +52,9 @@ pub fn Progress.new(candidates: [Candidate], left: Budget?) -> Progress {
 
 pub fn Progress.can_afford(self, cost: Cost) -> Bool { can_afford(@left, cost) }
 
+// Whether it's known which turbines pass the filter.
+pub fn Progress.is_known(self) -> Bool { @sure_count == @possible_count }
+
 // Takes in the outcome of a call to an open turbine: its new term, or none if it didn't answer.
 pub fn Progress.record(edit self, index: Size, called: Candidate, outcome: Term?) {
   @is_called[index] = true

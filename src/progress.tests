@@ -41,6 +41,7 @@ test "a round is over just when a fresh look says so, whatever the turbines tell
     left = left.map(each => Budget(each - guess.cost))
     edit candidate = candidates[index]
     if outcome is some(term) { candidate.term = term } else { candidate.is_stuck = true }
+    expect progress.is_known() == average.is_known(candidates)
     reachable = if left is some(most) { within_means(candidates, most) } else { candidates }
     expect progress.is_over(tolerance) == is_really_over(reachable, tolerance)
   }
