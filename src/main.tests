@@ -700,6 +700,20 @@ test "an average quotes its price once its last undecided turbine has answered" 
   })
 }
 
+test "a maximum doesn't blame a skipped turbine that's too low to matter" with scenarios {
+  top = each(70, 86)
+  fleet = "P cost=1 t=60..{top}\nQ cost=3 t=80..90\nR cost=1 t=85..88\nW cost=1 t=1..2\n"
+  holders = if top == 86 { "P or Q or R" } else { "Q or R" }
+  with_fleet(fleet, "0 P down t=65\n0 Q t=86\n0 R down t=87\n0 W down t=1\n", () => {
+    expect_answer(
+      "max t --within 0 --skip R,P,W",
+      3,
+      "called Q for 3\nrange: 86..88\nwidth: 2\nturbine: {holders}\ncost: 3 for 1 call\n"
+        + "precision: NOT met, because R was skipped, which leaves a width of at least 2\n",
+    )
+  })
+}
+
 test "a bad name to skip is refused, and nothing is saved" with scenarios {
   with_farm(() => {
     head = read_file_bytes("db/head")
