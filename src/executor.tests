@@ -196,8 +196,9 @@ fn check_rules(case: Case, goal: Goal) {
     }
   }
 
-  // A skipped turbine is blamed just if its part in the question isn't known.
-  is_blamed = List.filled_by(known.size, at => is_skipped[at] and question.is_in_doubt(known[at]))
+  // A skipped turbine is blamed just if its part in the question isn't known, and could matter.
+  is_blamed =
+    List.filled_by(known.size, at => is_skipped[at] and question.may_blame(known[at], known))
   expect found.passed_over == names_of(turbines, is_blamed).keys()
 
   // It gives up only if some turbine didn't answer or is blamed, and calling all the others

@@ -1128,8 +1128,8 @@ fn check_ask(edit expected: Farm, question: Question, limits: Limits, skip: [Nam
 
     expect printed == "{not_met} {line}\n"
   } else {
-    in_doubt = names_where(expected, each => question.is_in_doubt(each))
-    reason = blame(missing, in_doubt.filter(name => skip.has(name)))
+    suspects = names_where(expected, each => question.may_blame(each, expected.known()))
+    reason = blame(missing, suspects.filter(name => skip.has(name)))
     expect outcome.exit_code == 3 and not reason.is_empty()
     expect printed.cut_text(", which leaves").0.trim_end() == "{not_met} {reason}"
   }

@@ -212,8 +212,14 @@ pub fn call_sets(known: [Sketch], is_stuck: [Bool]) -> List<CallSet> {
   sets
 }
 
-// Whether the turbine could give more than one thing to the question.
-pub fn Question.is_in_doubt(self, sketch: Sketch) -> Bool { @outcomes(sketch).size > 1 }
+// Whether it's fair to blame this one of the `sketches` if it's skipped. It could give more than one
+// thing to the question, and for a maximum, more than the answer is sure to reach.
+pub fn Question.may_blame(self, sketch: Sketch, sketches: [Sketch]) -> Bool {
+  outcomes = @outcomes(sketch)
+  if outcomes.size == 1 { return false }
+  (:max, (some(low), _, false)) = (@aggregate, extent(@answers(sketches))) else return true
+  outcomes.any(outcome => outcome is some(value) and value * parts > low)
+}
 
 pub fn Question.is_undecided(self, sketch: Sketch) -> Bool {
   outcomes = @outcomes(sketch)
