@@ -43,7 +43,8 @@
   can't do without it exits with 3, even with `--budget 0`, and gives no price.
 - That answer's last line names the turbines that didn't answer, and then the skipped ones, in order of
   name. It leaves out a skipped one whose part in the question is known exactly, or that's sure to fail
-  the filter. A maximum may name one that's too low to matter.
+  the filter. A maximum that's sure to have an answer also leaves out a skipped one that can't be above the
+  range's low end. It still names each one that didn't answer.
 - An average that exits with 4 names its skipped or unreachable undecided turbines even if others are
   undecided too. A sum or a maximum names none.
 - If `--skip` is given more than once, its lists add up. Of several unknown or empty names, the error is

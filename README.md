@@ -153,7 +153,8 @@ could narrow the range, or settle whether there's an answer.
 
 **With `--skip`,** it plans and prices its calls among the other turbines, by the same rules. A skipped
 turbine still counts by what's stored for it, and its reports are heard, but it's left out of the warning.
-If the precision can't be met without it, the answer exits with 3, and its last line names it.
+If the precision can't be met without it, the answer exits with 3, and its last line names it. A maximum
+doesn't name one that's too low to matter.
 
 **In a fleet of up to 1,000 turbines,** a sum, or an average whose turbines are known, plans again after every
 call that goes unanswered. That usually takes under a second in all, but if hundreds go unanswered and each

@@ -20,7 +20,8 @@ pub type Verdict =
 // `price` is that of the cheapest calls that are enough, if it can be known in advance.
 pub data Shortage { left: Budget, price: Int? }
 
-// `passed_over` names the skipped turbines that could have told something new, in order of name.
+// `passed_over` names the skipped turbines that could have told something that matters, in order of
+// name.
 // For an average, `undecided` names the skipped or unreachable ones that may or may not pass.
 pub data Answer {
   estimate: Estimate?,
@@ -80,6 +81,16 @@ pub fn answer(
   claim every name in result.passed_over { skipped.has(name) }
   claim every turbine in fleet.turbines {
     if result.passed_over.has(turbine.name) { not term_of(query, turbine).is_settled() }
+  }
+
+  // If a maximum is sure to have an answer, such a turbine may also be above the range's low end.
+  claim if query.aggregate is :max and result.estimate is some(found) and not found.may_be_empty {
+    every turbine in fleet.turbines {
+      if result.passed_over.has(turbine.name) {
+        term_of(query, turbine).range() is some(range)
+          and range.high * found.low.count > found.low.total
+      }
+    }
   }
 
   // Nor would calling any or all of the other turbines have met it, or any tolerance below
@@ -176,12 +187,12 @@ pub fn answer(
 
     proof ledger.keeps_truth(fleet, old fleet)
     estimate = bounds.estimate(query, fleet.turbines)
-    candidates = candidates_of(query, fleet.turbines, ledger)
+    candidates = candidates_of(query, fleet.turbines, estimate, ledger)
     rest = goal.after_spending(ledger.spent)
     if reason_to_stop(query.aggregate, estimate, candidates, rest) is some(verdict) {
-      passed_over = names_passed_over(query, fleet.turbines, skipped)
+      passed_over = names_passed_over(query, fleet.turbines, estimate, skipped)
       undecided = names_undecided(query.aggregate, fleet.turbines, candidates)
-      proof later_terms_follow(query, fleet, ledger, old fleet, candidates, passed_over)
+      proof later_terms_follow(query, fleet, estimate, ledger, old fleet, candidates, passed_over)
       proof ledger.names_differ(fleet, old fleet)
       return Answer { estimate, verdict, calls: ledger.calls, passed_over, undecided }
     }
@@ -263,33 +274,47 @@ fn suffices(found: Estimate?, tolerance: Tolerance) -> Bool {
   not estimate.may_be_empty and estimate.width().is_at_most(tolerance)
 }
 
-fn candidates_of(query: Query, turbines: [Turbine], ledger: Ledger) -> List<Candidate> {
+fn candidates_of(
+  query: Query,
+  turbines: [Turbine],
+  estimate: Estimate?,
+  ledger: Ledger,
+) -> List<Candidate> {
   proved require ledger.call_of.size == turbines.size
-  claim describes(result, query, turbines, ledger)
+  claim describes(result, query, turbines, estimate, ledger)
 
   List.filled_by(turbines.size, index => {
     turbine = turbines[index]
     Candidate {
       term: term_of(query, turbine),
       cost: turbine.cost,
-      is_stuck: ledger.is_stuck(index) or is_passed_over(query, turbine, ledger.skipped),
+      is_stuck: ledger.is_stuck(index) or is_passed_over(query, turbine, estimate, ledger.skipped),
     }
   })
 }
 
-// Whether the turbine is skipped, though a call to it could tell something new.
-fn is_passed_over(query: Query, turbine: Turbine, skipped: Set<Text>) -> Bool {
-  skipped.has(turbine.name) and term_of(query, turbine).is_in_doubt()
+// Whether the turbine is skipped, though a call to it could tell something that matters.
+fn is_passed_over(query: Query, turbine: Turbine, estimate: Estimate?, skipped: Set<Text>) -> Bool {
+  if not skipped.has(turbine.name) { return false }
+  term = term_of(query, turbine)
+  term.is_in_doubt() and not (query.aggregate is :max and maximum.is_too_low(term, estimate))
 }
 
-fn names_passed_over(query: Query, turbines: [Turbine], skipped: Set<Text>) -> List<Text> {
+fn names_passed_over(
+  query: Query,
+  turbines: [Turbine],
+  estimate: Estimate?,
+  skipped: Set<Text>,
+) -> List<Text> {
   proved require is_in_order(turbines)
   claim every name in result { skipped.has(name) }
   claim every turbine in turbines {
-    result.has(turbine.name) == is_passed_over(query, turbine, skipped)
+    result.has(turbine.name) == is_passed_over(query, turbine, estimate, skipped)
   }
 
-  turbines.filter(turbine => is_passed_over(query, turbine, skipped)).map(turbine => turbine.name)
+  turbines
+    .filter(turbine => is_passed_over(query, turbine, estimate, skipped))
+    .map(turbine => turbine.name)
 }
 
 fn names_undecided(
@@ -465,6 +490,7 @@ spec fn describes(
   candidates: [Candidate],
   query: Query,
   turbines: [Turbine],
+  estimate: Estimate?,
   ledger: Ledger,
 ) -> Bool {
   candidates.size == turbines.size
@@ -474,21 +500,23 @@ spec fn describes(
         and candidate.cost == turbines[i].cost
         and candidate.is_stuck
           == ((ledger.call_of[i] is some(at) and ledger.calls.get(at)?.is_answered == false)
-            or is_passed_over(query, turbines[i], ledger.skipped))
+            or is_passed_over(query, turbines[i], estimate, ledger.skipped))
     }
 }
 
 proof fn later_terms_follow(
   query: Query,
   fleet: Fleet,
+  estimate: Estimate?,
   ledger: Ledger,
   start: Fleet,
   candidates: [Candidate],
   passed_over: [Text],
 ) {
-  require ledger.accounts_for(fleet, start), describes(candidates, query, fleet.turbines, ledger)
+  require ledger.accounts_for(fleet, start),
+    describes(candidates, query, fleet.turbines, estimate, ledger)
   require every turbine in fleet.turbines {
-    passed_over.has(turbine.name) == is_passed_over(query, turbine, ledger.skipped)
+    passed_over.has(turbine.name) == is_passed_over(query, turbine, estimate, ledger.skipped)
   }
 
   claim every later: List<Turbine> {

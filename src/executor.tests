@@ -327,9 +327,13 @@ test "every rule holds with values told earlier, and turbines that break their b
   for case in cases { check_each_form(case) }
 }
 
+fn candidates_now(query: Query, fleet: Fleet, ledger: Ledger) -> List<Candidate> {
+  candidates_of(query, fleet.turbines, bounds.estimate(query, fleet.turbines), ledger)
+}
+
 // Whether the executor would start another round.
 fn goes_on(query: Query, goal: Goal, fleet: Fleet, ledger: Ledger) -> Bool {
-  candidates = candidates_of(query, fleet.turbines, ledger)
+  candidates = candidates_now(query, fleet, ledger)
   estimate = bounds.estimate(query, fleet.turbines)
   reason_to_stop(query.aggregate, estimate, candidates, goal.after_spending(ledger.spent)) is none
 }
@@ -346,7 +350,7 @@ fn check_one_round(
   var fleet = Fleet(turbines: turbines)
   var ledger = Ledger(fleet, goal.budget(), skipped)
   while goes_on(query, goal, fleet, ledger) {
-    candidates = candidates_of(query, fleet.turbines, ledger)
+    candidates = candidates_now(query, fleet, ledger)
     narrow(query.aggregate, candidates, goal, Int.max_value(), true, index => {
       ledger.call_once(edit fleet, index)
       if ledger.has_reply(index) { term_of(query, fleet.turbines[index]) } else { none }
@@ -354,7 +358,7 @@ fn check_one_round(
 
     has_got_price = goal is :within(_, _)
       and not has_price(query.aggregate, candidates)
-      and has_price(query.aggregate, candidates_of(query, fleet.turbines, ledger))
+      and has_price(query.aggregate, candidates_now(query, fleet, ledger))
     expect has_got_price or not goes_on(query, goal, fleet, ledger)
   }
 }

@@ -37,6 +37,12 @@ pub fn estimate(terms: [Term]) -> Estimate? {
   }
 }
 
+// Whether there's sure to be an answer, and the term can't be above its low end.
+pub fn is_too_low(term: Term, found: Estimate?) -> Bool {
+  (some(range), some(bounds)) = (term.range(), found) else return false
+  not bounds.may_be_empty and range.high <= bounds.low.floor()
+}
+
 // The top can't come down below a stuck turbine's, nor the bottom go up above what the others
 // allow.
 pub fn least_width(candidates: [Candidate]) -> Fraction {

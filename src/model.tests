@@ -212,8 +212,8 @@ pub fn call_sets(known: [Sketch], is_stuck: [Bool]) -> List<CallSet> {
   sets
 }
 
-// Whether it's fair to blame this one of the `sketches` if it's skipped. It could give more than one
-// thing to the question, and for a maximum, more than the answer is sure to reach.
+// Whether it's fair to blame this one of the `sketches` if it's skipped. It could give more than
+// one thing to the question, and for a maximum, more than the answer is sure to reach.
 pub fn Question.may_blame(self, sketch: Sketch, sketches: [Sketch]) -> Bool {
   outcomes = @outcomes(sketch)
   if outcomes.size == 1 { return false }

@@ -46,7 +46,8 @@ pub fn Goal.after_spending(self, spent: Int) -> Goal {
 
 pub fn can_afford(left: Budget?, cost: Int) -> Bool { cost <= (left else return true) }
 
-// A turbine is stuck if it didn't answer or is skipped, so that its term can't be narrowed.
+// A turbine is stuck if it didn't answer or is skipped, so that its term can't be narrowed. A
+// skipped one that can't matter isn't counted as stuck, and it's the ledger that refuses its call.
 pub data Candidate { term: Term, cost: Cost, is_stuck: Bool }
 
 // Whether a call could tell anything new.
