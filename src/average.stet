@@ -19,7 +19,9 @@ pub fn estimate(terms: [Term]) -> Estimate? {
   claim if (every term in terms { term.is_settled() }) { is_exact_enough(result, 0) }
   claim terms.any(term => term is :sure(_)) == (result is some(found) and not found.may_be_empty)
   claim (result is none) == terms.all(term => term is :excluded)
-  claim if result is some(found) { has_room(terms, found) }
+  claim if result is some(found) {
+    has_room(terms, found) and found.high.total > i128.min_value()
+  }
 
   if terms.all(term => term is :excluded) { return none }
   mirrored = terms.map(term => term.negated())
@@ -54,9 +56,8 @@ pub fn estimate(terms: [Term]) -> Estimate? {
 // in every average.
 fn lowest(terms: [Term], others: Pool = Pool {}) -> Fraction {
   claim terms.sum(term => surplus(term, result)) + others.surplus(result) >= 0
-  claim if is_decided(terms) {
-    result.total * (sure_count(terms) + others.count)
-      == (sure_total(terms) + others.total) * result.count
+  claim if is_decided(terms) and others == Pool {} {
+    result.total * sure_count(terms) == sure_total(terms) * result.count
   }
 
   var guess = Fraction { total: max_value }
@@ -72,6 +73,10 @@ data Pool { total: i128 = 0, count: Int = 0 }
 
 fn pool_under(terms: [Term], guess: Fraction, others: Pool) -> Pool {
   claim result.surplus(guess) == terms.sum(term => surplus(term, guess)) + others.surplus(guess)
+  claim every other: Fraction {
+    result.surplus(other) >= terms.sum(term => surplus(term, other)) + others.surplus(other)
+  }
+
   claim if is_decided(terms) {
     result.total == sure_total(terms) + others.total
       and result.count == sure_count(terms) + others.count

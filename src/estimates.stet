@@ -27,6 +27,8 @@ pub fn Fraction.is_below(self, other: Fraction) -> Bool {
   claim result == (@total * other.count < other.total * @count)
 
   (whole, other_whole) = (@floor(), other.floor())
+  proof floors_order(self, other, whole, other_whole)
+  proof floors_order(other, self, other_whole, whole)
   if whole != other_whole { return whole < other_whole }
   (@total - whole * @count) * other.count < (other.total - whole * other.count) * @count
 }
@@ -62,4 +64,15 @@ pub fn Estimate.rounded(self) -> Rounded {
   }
 
   Rounded { low: @low.floor(), high: @high.ceiling(), width: @width().ceiling() }
+}
+
+proof fn floors_order(a: Fraction, b: Fraction, a_floor: Int, b_floor: Int) {
+  require a.total < (a_floor + 1) * a.count, b_floor * b.count <= b.total
+  claim if a_floor < b_floor { a.total * b.count < b.total * a.count }
+
+  if a_floor < b_floor {
+    mul_monotonic(a_floor + 1, b_floor, a.count)
+    mul_monotonic(a.total + 1, b_floor * a.count, b.count)
+    mul_monotonic(b_floor * b.count, b.total, a.count)
+  }
 }

@@ -250,6 +250,7 @@ fn reason_to_stop(
 
       // These come first, since more money wouldn't help.
       if aggregate is :avg and average.narrowest_above(candidates, tolerance) is some(least_width) {
+        proof least_width_rules_out(least_width, tolerance)
         return :out_of_reach(least_width)
       }
 
@@ -410,7 +411,9 @@ fn price_of(aggregate: Aggregate, candidates: [Candidate], tolerance: Tolerance)
 fn least_width_of(aggregate: Aggregate, candidates: [Candidate]) -> Fraction {
   claim result.total == 0 or any candidate in candidates { candidate.is_stuck }
   claim every later: List<Term> {
-    if may_follow(later, candidates) { is_no_better(bounds.of_terms(aggregate, later), result) }
+    if bounds.of_terms(aggregate, later) returns found {
+      if may_follow(later, candidates) { is_no_better(found, result) }
+    }
   }
 
   match aggregate {

@@ -23,16 +23,16 @@ pub fn narrowest_above(candidates: [Candidate], tolerance: Tolerance) -> Fractio
   }
 
   outlook = Outlook(candidates)
-  var first = outlook.least_total, last = outlook.most_total, narrowest: Fraction? = none
-  while first <= last {
-    middle = first + (last - first) / 2
-    range = outlook.range_at(middle)
-    width = range.width()
-    if width.is_at_most(tolerance) { return none }
-    if narrowest is not some(least) or width.is_below(least) { narrowest = width }
-
-    // The end that's shared among fewer turbines moves faster as the total grows.
-    if range.high.count <= range.low.count { last = middle - 1 } else { first = middle + 1 }
+  narrowest = outlook.narrowest_above(tolerance)
+  prove every later: List<Term> {
+    if estimate(later) returns outcome {
+      if may_follow(later, candidates) {
+        outcome is some(found)
+          and outlook.least_total <= sure_total(later) <= outlook.most_total
+          and outlook.allows(sure_total(later), found)
+          and (narrowest is not some(least) or is_no_better(found, least))
+      }
+    }
   }
 
   narrowest
@@ -50,6 +50,31 @@ data Outlook {
 }
 
 fn Outlook.new(candidates: [Candidate]) -> Outlook {
+  proved require every each in candidates { each.is_stuck or each.term is not :maybe(_) }
+  claim result.mirrored == result.undecided.map(term => term.negated())
+  claim every later: List<Term> {
+    every found: Estimate {
+      if may_follow(later, candidates)
+          and has_room(later, found)
+          and found.high.total > i128.min_value() {
+        result.least_total <= sure_total(later) <= result.most_total
+          and result.allows(sure_total(later), found)
+      }
+    }
+  } by {
+    if may_follow(later, candidates) {
+      totals_follow(candidates, later)
+      surplus_splits(candidates, later, found.low)
+      headroom_splits(candidates, later, found.high)
+      mul_monotonic(
+        sure_total(later)
+          + candidates.sum(each => if each.is_stuck { sure_width(each.term) } else { 0 }),
+        later.sum(term => term.sure_range()?.high else 0),
+        found.high.count,
+      )
+    }
+  }
+
   undecided = candidates.map(each => each.term).filter(term => term is :maybe(_))
   least_total = candidates.sum(each => i128(each.term.sure_range()?.low else 0))
   Outlook {
@@ -69,15 +94,174 @@ fn sure_width(term: Term) -> Int {
   if term is :sure(range) { range.high - range.low } else { 0 }
 }
 
+fn Outlook.narrowest_above(self, tolerance: Tolerance) -> Fraction? {
+  proved require @mirrored == @undecided.map(term => term.negated())
+  claim if result is some(least) { least.total > tolerance * least.count }
+  claim if result is some(least) {
+    every total: i128 {
+      every found: Estimate {
+        if @least_total <= total <= @most_total and @allows(total, found) {
+          is_no_better(found, least)
+        }
+      }
+    }
+  }
+
+  var first = @least_total, last = @most_total, narrowest: Fraction? = none
+  while first <= last {
+    invariant if narrowest is some(least) { least.total > tolerance * least.count }
+    invariant every total: i128 {
+      every found: Estimate {
+        if @least_total <= total <= @most_total and @allows(total, found) {
+          first <= total <= last or (narrowest is some(least) and is_no_better(found, least))
+        }
+      }
+    }
+
+    middle = first + (last - first) / 2
+    range = @range_at(middle)
+    width = range.width()
+    if width.is_at_most(tolerance) { return none }
+    if narrowest is some(least) {
+      proof narrower_is_no_better(least, width)
+      proof narrower_is_no_better(width, least)
+    }
+
+    if narrowest is not some(least) or width.is_below(least) { narrowest = width }
+
+    // The end that's shared among fewer turbines moves faster as the total grows.
+    is_rising = range.high.count <= range.low.count
+    prove every total: i128 {
+      every found: Estimate {
+        if (if is_rising { total >= middle } else { total <= middle }) and @allows(total, found) {
+          is_no_better(found, width)
+        }
+      }
+    } by {
+      widens_away(found, range, width, total - middle)
+    }
+
+    if is_rising { last = middle - 1 } else { first = middle + 1 }
+  }
+
+  narrowest
+}
+
 // The range once all have told their values, if the low ends then add up to `total`. Each end's
 // count is that of the turbines that pass there.
 fn Outlook.range_at(self, total: i128) -> Estimate {
+  proved require @mirrored == @undecided.map(term => term.negated())
+  claim every other: i128 {
+    every found: Estimate {
+      if @allows(other, found) { spans(found, result, other - total) }
+    }
+  } by {
+    if @allows(other, found) {
+      headroom_mirrors_surplus(
+        @undecided,
+        Fraction { total: -found.high.total, count: found.high.count },
+        found.high,
+      )
+    }
+  }
+
   low = lowest_with(@undecided, Pool { total, count: @count })
   mirrored_low = lowest_with(@mirrored, Pool { total: -total - @stuck_width, count: @count })
   Estimate { low, high: mirrored_low.negated() }
 }
 
 fn lowest_with(undecided: [Term], sure: Pool) -> Fraction {
+  claim every other: Fraction {
+    result.total * other.count - other.total * result.count
+      >= undecided.sum(term => surplus(term, other)) + sure.surplus(other)
+  }
+
   pool = pool_under(undecided, lowest(undecided, sure), sure)
   Fraction { total: pool.total, count: pool.count }
+}
+
+// No average can be outside the estimate, if the sure turbines' low ends add up to `total`.
+spec fn Outlook.allows(self, total: Int, found: Estimate) -> Bool {
+  opaque
+  Estimate { low, high, .. } = found
+  high.total > i128.min_value()
+    and @undecided.sum(term => surplus(term, low)) + total * low.count >= low.total * @count
+    and @undecided.sum(term => headroom(term, high)) + high.total * @count
+      >= (total + @stuck_width) * high.count
+}
+
+// `found` takes in both ends of `range`, once `shift` is added to their totals.
+spec fn spans(found: Estimate, range: Estimate, shift: Int) -> Bool {
+  found.low.total * range.low.count <= (range.low.total + shift) * found.low.count
+    and (range.high.total + shift) * found.high.count <= found.high.total * range.high.count
+}
+
+// On one side of a total, the range can only be wider.
+proof fn widens_away(found: Estimate, range: Estimate, width: Fraction, shift: Int) {
+  require width.total == span(range), width.count == range.high.count * range.low.count
+  claim if spans(found, range, shift)
+      and (if range.high.count <= range.low.count { shift >= 0 } else { shift <= 0 }) {
+    is_no_better(found, width)
+  }
+}
+
+proof fn narrower_is_no_better(narrow: Fraction, wide: Fraction) {
+  claim every found: Estimate {
+    if narrow.total * wide.count <= wide.total * narrow.count and is_no_better(found, wide) {
+      is_no_better(found, narrow)
+    }
+  } by {
+    order_is_transitive(narrow, wide, span(found), found.high.count * found.low.count)
+  }
+}
+
+proof fn order_is_transitive(a: Fraction, b: Fraction, total: Int, count: Int) {
+  require count > 0
+  claim if a.total * b.count <= b.total * a.count and b.total * count <= total * b.count {
+    a.total * count <= total * a.count
+  }
+}
+
+proof fn totals_follow(candidates: [Candidate], later: [Term]) {
+  require may_follow(later, candidates)
+  require every each in candidates { each.is_stuck or each.term is not :maybe(_) }
+  claim 0
+    <= sure_total(later) - candidates.sum(each => each.term.sure_range()?.low else 0)
+    <= candidates.sum(each => if each.is_stuck { 0 } else { sure_width(each.term) })
+
+  if later.size > 0 {
+    totals_follow(candidates[..later.size - 1], later[..later.size - 1])
+  }
+}
+
+proof fn surplus_splits(candidates: [Candidate], later: [Term], low: Fraction) {
+  require may_follow(later, candidates)
+  require every each in candidates { each.is_stuck or each.term is not :maybe(_) }
+  claim later.sum(term => surplus(term, low))
+    == candidates
+        .map(each => each.term)
+        .filter(term => term is :maybe(_))
+        .sum(term => surplus(term, low))
+      + sure_total(later) * low.count
+      - low.total * candidates.count(each => each.term is :sure(_))
+
+  if later.size > 0 {
+    surplus_splits(candidates[..later.size - 1], later[..later.size - 1], low)
+  }
+}
+
+proof fn headroom_splits(candidates: [Candidate], later: [Term], high: Fraction) {
+  require may_follow(later, candidates)
+  require every each in candidates { each.is_stuck or each.term is not :maybe(_) }
+  claim later.sum(term => headroom(term, high))
+      + later.sum(term => term.sure_range()?.high else 0) * high.count
+    == candidates
+        .map(each => each.term)
+        .filter(term => term is :maybe(_))
+        .sum(term => headroom(term, high))
+      + high.total * candidates.count(each => each.term is :sure(_))
+
+  if later.size > 0 {
+    headroom_splits(candidates[..later.size - 1], later[..later.size - 1], high)
+  }
 }
