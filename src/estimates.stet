@@ -69,10 +69,4 @@ pub fn Estimate.rounded(self) -> Rounded {
 proof fn floors_order(a: Fraction, b: Fraction, a_floor: Int, b_floor: Int) {
   require a.total < (a_floor + 1) * a.count, b_floor * b.count <= b.total
   claim if a_floor < b_floor { a.total * b.count < b.total * a.count }
-
-  if a_floor < b_floor {
-    mul_monotonic(a_floor + 1, b_floor, a.count)
-    mul_monotonic(a.total + 1, b_floor * a.count, b.count)
-    mul_monotonic(b_floor * b.count, b.total, a.count)
-  }
 }

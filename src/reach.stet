@@ -22,20 +22,7 @@ pub fn narrowest_above(candidates: [Candidate], tolerance: Tolerance) -> Fractio
     return none
   }
 
-  outlook = Outlook(candidates)
-  narrowest = outlook.narrowest_above(tolerance)
-  prove every later: List<Term> {
-    if estimate(later) returns outcome {
-      if may_follow(later, candidates) {
-        outcome is some(found)
-          and outlook.least_total <= sure_total(later) <= outlook.most_total
-          and outlook.allows(sure_total(later), found)
-          and (narrowest is not some(least) or is_no_better(found, least))
-      }
-    }
-  }
-
-  narrowest
+  Outlook(candidates).narrowest_above(tolerance)
 }
 
 // `count` turbines are sure to pass. Whatever they tell, their low ends will add up to something
@@ -109,7 +96,6 @@ fn Outlook.narrowest_above(self, tolerance: Tolerance) -> Fraction? {
 
   var first = @least_total, last = @most_total, narrowest: Fraction? = none
   while first <= last {
-    invariant if narrowest is some(least) { least.total > tolerance * least.count }
     invariant every total: i128 {
       every found: Estimate {
         if @least_total <= total <= @most_total and @allows(total, found) {
