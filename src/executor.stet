@@ -198,13 +198,13 @@ pub fn answer(
     }
 
     if rounds >= careful_rounds { patience = min(patience * 2, fleet.turbines.size) }
-    is_exact = is_small and has_price(query.aggregate, candidates)
+    keeps_cheapest = is_small and has_price(query.aggregate, candidates)
     calls_before = ledger.calls.size
     narrow(
       query.aggregate,
       candidates,
       rest,
-      if is_exact { 1 } else { patience },
+      if keeps_cheapest { 1 } else { patience },
       is_small,
       index => {
         invariant ledger.accounts_for(fleet, old fleet)

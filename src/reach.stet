@@ -29,7 +29,6 @@ pub fn narrowest_above(candidates: [Candidate], tolerance: Tolerance) -> Fractio
 // from `least_total` to `most_total`, and their high ends to `stuck_width` more than that.
 data Outlook {
   undecided: List<Term>,
-  mirrored: List<Term>,
   count: Int,
   least_total: i128,
   most_total: i128,
@@ -38,7 +37,6 @@ data Outlook {
 
 fn Outlook.new(candidates: [Candidate]) -> Outlook {
   proved require every each in candidates { each.is_stuck or each.term is not :maybe(_) }
-  claim result.mirrored == result.undecided.map(term => term.negated())
   claim every later: List<Term> {
     every found: Estimate {
       if may_follow(later, candidates)
@@ -62,11 +60,9 @@ fn Outlook.new(candidates: [Candidate]) -> Outlook {
     }
   }
 
-  undecided = candidates.map(each => each.term).filter(term => term is :maybe(_))
   least_total = candidates.sum(each => i128(each.term.sure_range()?.low else 0))
   Outlook {
-    undecided,
-    mirrored: undecided.map(term => term.negated()),
+    undecided: candidates.map(each => each.term).filter(term => term is :maybe(_)),
     count: candidates.count(each => each.term is :sure(_)),
     least_total,
     most_total: least_total
@@ -82,7 +78,6 @@ fn sure_width(term: Term) -> Int {
 }
 
 fn Outlook.narrowest_above(self, tolerance: Tolerance) -> Fraction? {
-  proved require @mirrored == @undecided.map(term => term.negated())
   claim if result is some(least) { least.total > tolerance * least.count }
   claim if result is some(least) {
     every total: i128 {
@@ -136,7 +131,6 @@ fn Outlook.narrowest_above(self, tolerance: Tolerance) -> Fraction? {
 // The range once all have told their values, if the low ends then add up to `total`. Each end's
 // count is that of the turbines that pass there.
 fn Outlook.range_at(self, total: i128) -> Estimate {
-  proved require @mirrored == @undecided.map(term => term.negated())
   claim every other: i128 {
     every found: Estimate {
       if @allows(other, found) { spans(found, result, other - total) }
@@ -152,10 +146,12 @@ fn Outlook.range_at(self, total: i128) -> Estimate {
   }
 
   low = lowest_with(@undecided, Pool { total, count: @count })
-  mirrored_low = lowest_with(@mirrored, Pool { total: -total - @stuck_width, count: @count })
+  mirrored = @undecided.map(term => term.negated())
+  mirrored_low = lowest_with(mirrored, Pool { total: -total - @stuck_width, count: @count })
   Estimate { low, high: mirrored_low.negated() }
 }
 
+// Unlike `lowest`'s, this fraction's count is always that of the turbines in the average.
 fn lowest_with(undecided: [Term], sure: Pool) -> Fraction {
   claim every other: Fraction {
     result.total * other.count - other.total * result.count
@@ -166,7 +162,8 @@ fn lowest_with(undecided: [Term], sure: Pool) -> Fraction {
   Fraction { total: pool.total, count: pool.count }
 }
 
-// No average can be outside the estimate, if the sure turbines' low ends add up to `total`.
+// No average can be outside the estimate, if the sure turbines' low ends add up to `total`. Its
+// high end also has to be one that can be negated.
 spec fn Outlook.allows(self, total: Int, found: Estimate) -> Bool {
   opaque
   Estimate { low, high, .. } = found
