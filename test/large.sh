@@ -26,16 +26,21 @@ check() {
   cp -R loaded db
   code=0
   options="${2:+--within $2} ${5:+--budget $5}"
-  (ulimit -t "$seconds" && "$PROGRAM" db ask "$1" $options ${skip:+--skip $skip} \
-    --script sea > out) || code=$?
+  echo "$skip" > skipped
+
+  # A long list doesn't fit in one argument.
+  skips=$(awk -v RS=, 'NF { printf "%s%s", NR % 10000 == 1 ? " --skip " : ",", $1 }' skipped)
+  (ulimit -t "$seconds" && "$PROGRAM" db ask "$1" $options $skips --script sea > out) || code=$?
   [ "$code" = "$3" ] || { echo "$1 $options: exit code $code"; exit 1; }
   truth=$(awk -F '[ =]' '
     { sum += $5; if ($5 > top) top = $5; if ($7 > 12) { windy_sum += $5; windy++ } }
     END { printf "%.6f", '"$4"' }' sea)
-  sed 's/\.\./ /' out | awk -v truth="$truth" -v within="$2" -v code="$3" -v budget="${5:-}" \
-    -v skip="$skip" '
+  sed 's/\.\./ /' out | awk -v truth="$truth" -v within="$2" -v code="$3" -v budget="${5:-}" '
     # A call to a skipped turbine counts as a repeat.
-    BEGIN { for (n = split(skip, names, ","); n > 0; n--) called[names[n]] = 1 }
+    BEGIN {
+      getline skip < "skipped"
+      for (n = split(skip, names, ","); n > 0; n--) called[names[n]] = 1
+    }
     $1 == "called" { spent += $4; if (called[$2]++) repeats++ }
     $1 == "range:" { is_inside = $2 <= truth + 0 && truth + 0 <= $3 }
     $1 == "width:" { is_met = $2 <= within + 0 }
@@ -79,6 +84,16 @@ check 'sum power' 1000000 3 sum
 grep -q '^cost: 0 for 0 calls$' out
 check 'max power' '' 0 top 100
 check 'avg power where wind > 12' 300 0 'windy_sum / windy'
+
+# All the undecided turbines are skipped. Just under the narrowest width, no budget would help. At
+# that width one might, and without one, calls go on until the replies rule it out.
+windy='avg power where wind > 12'
+skip=$(awk -F '[ =.]' '$9 > 8 && $9 <= 12 { print $1 }' fleet | paste -s -d , -)
+check "$windy" 0 3 'windy_sum / windy'
+narrowest=$(tail -1 out | awk '{ print $NF }')
+check "$windy" "$(awk "BEGIN { printf \"%.3f\", $narrowest - 0.001 }")" 3 'windy_sum / windy' 0
+check "$windy" "$narrowest" 4 'windy_sum / windy' 0
+check "$windy" "$narrowest" 3 'windy_sum / windy'
 skip=
 
 for n in 1 2 3 4 5 6; do "$PROGRAM" db remove "T$n" > /dev/null & done
