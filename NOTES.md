@@ -1,9 +1,9 @@
 # Notes
 
 ## Open questions
-- The ticket for `--skip` doesn't say what happens when skipped turbines put the width out of reach. Going
-  by rule 3, the question exits with 3, and its last line names them: "NOT met, because A was skipped".
-  Is that the code and the wording that you want?
+- Keeping to the cheapest set takes a search after every unanswered call. In a fleet of 1,000 with 600 misses,
+  and costs so large and varied that each search reached its step limit, that took 1 to 3 minutes. Would you
+  rather it kept a plan for longer once a search has reached its limit, though it might then overpay?
 
 ## Rules that must always hold
 1. However little I spend, the true answer is inside the range that I'm given, as long as turbines
@@ -20,7 +20,8 @@
 6. A damaged database is refused, and never gives me a wrong answer.
 7. `ask` never answers from an exact value that its script contradicts.
 8. A fleet file or a script means the same, whichever line ends it has.
-9. If `ask` made calls, I'm told their cost, even when it then can't save or print.
+9. If `ask` made calls, I'm told their cost, even when it then can't save or print. An `ask` that's
+   interrupted may lose its bill.
 10. A question's calls never cost more than its budget, whatever the turbines do.
 11. A budget that covers what a question would cost to meet without one changes neither its calls nor
     its output, as long as turbines honor their bounds, and the search stays within its step limit.
@@ -38,9 +39,11 @@
 - Calls stop once the precision is known to be out of reach. The engine knows at once, except for an
   average that has an unreachable undecided turbine, and another undecided one that could still be called.
   There it goes by the first one's width and its distance from the range, so some calls may still be in
-  vain, and "a width of at least" may be less than any replies could give.
+  vain, and "a width of at least" may be less than any replies could give. README.md has the limit for a
+  fleet of over 1,000.
 - A skipped turbine counts as unreachable from the start, whether or not it's down. So a question that
-  can't do without it exits with 3, even with `--budget 0`, and gives no price.
+  can't do without it exits with 3, even with `--budget 0`, and gives no price. An average may exit with 4
+  instead, while it has an undecided turbine that more money could call.
 - That answer's last line names the turbines that didn't answer, and then the skipped ones, in order of
   name. It leaves out a skipped one whose part in the question is known exactly, or that's sure to fail
   the filter. A maximum that's sure to have an answer also leaves out a skipped one that can't be above the

@@ -88,7 +88,7 @@ precision: NOT met, because B1 was skipped, which leaves a width of at least 600
 It exits with 1 for a mistake in the input or a problem with the database, 2 for a command line that
 it can't parse, 3 if unreachable or skipped turbines rule out the precision, and otherwise 4 if the
 budget does. If `ask` has made calls and then can't save or print, it exits with 1, and their cost
-follows the error on standard error.
+follows the error on standard error. An `ask` that's interrupted, as by Ctrl-C, may lose its bill.
 
 **A budget** is a whole number from 0 to 10^15, and is for one question. Reports stay free.
 
@@ -195,19 +195,22 @@ Proved, for every fleet and question:
   turbine is called twice. The calls on the bill are those that were made, each at its turbine's cost,
   and nothing but a question calls a turbine.
 - **The bill.** Once a question has finished its calls, their total cost is in an answer that was written
-  out, or else it's sent to standard error, whichever save or print fails. The number of calls in that
-  line, its place after the error, and that there's none without a call, are only tested.
+  out, or else it's sent to standard error, whichever save or print fails, unless it's interrupted. The
+  number of calls in that line, its place after the error, and that there's none without a call, are only
+  tested.
 - **The verdict.** The precision is said to be met exactly when a width was asked for, the final range is
   narrow enough, and there's no doubt whether an answer exists.
 - **Skipping.** A turbine that's named in a list to skip is never called, and isn't on the bill. Only such
   a turbine is blamed as skipped, and only if its stored ranges leave its part in the question in doubt.
-  Refusing a bad name is only tested.
+  A maximum that's sure to have an answer blames it only if it may be above the range's low end. Refusing a
+  bad name is only tested.
 - **The budget.** A question's calls never cost more than its budget, whatever the turbines do, and what's
   left is the budget less their cost.
 - **Stopping short.** These rules are about the turbines that could still be called, which are those that
   weren't skipped and haven't failed to answer. They assume that those turbines are within their bounds.
   - If turbines are blamed, one of them didn't answer or was skipped. Calling the others wouldn't have met
-    the precision, or any tolerance below the least width that was worked out.
+    the precision, or any tolerance below the least width that was worked out. Here the others include the
+    skipped turbines that aren't blamed. That some replies could give an average's least width is only tested.
   - If the budget is blamed with no price, no calls that it could still pay for would have met the precision.
   - If there's a price, it's more than what's left. That it's the cheapest is only tested, so it isn't
     proved that such a budget was too small.
@@ -215,8 +218,7 @@ Proved, for every fleet and question:
     change it.
 
   That it stops before it wastes calls is only tested. Nor is it proved that more money would help when
-  the budget is blamed, and for an average with an undecided turbine that's skipped or unreachable, it
-  may not (see REVIEWS.md).
+  the budget is blamed, and an average's last line says when an undecided turbine means that it may not.
 - **Printing.** The range's ends are rounded outward and its width upward, by less than 0.001 each. The
   range, the total cost, and "met", "NOT met" or the `budget:` line in an answer's text are that answer's
   own. Turning a number into digits, the exact ends in brackets, and the words that say that there's no
@@ -234,14 +236,15 @@ Only tested:
 - Against a brute-force model, with turbines that are down, are skipped, break their bounds or have told
   values earlier: the bounds are as tight as they can be, no more calls are made once the range suffices
   or the precision is out of reach (NOTES.md has an exception, for averages), each broken bound that a call
-  finds gets a warning, and no turbine is named for a maximum that it can't have. The cheapest set is
-  compared with a textbook solver.
-- Budgets, against the same model and solver: a price is the cheapest and is checked at each plan, a budget
-  alone buys the best set where that's known, and it calls no turbine that can't affect the answer. A
-  budget that's enough is compared with none, for the same calls and answer.
-- Speed: a planner ends a round early only to plan again after a surprise, and questions to 100,000
-  turbines run under a time limit. One exception is known: a maximum with `--within` plans again after each
-  leader that turns out to be below its bounds, so tens of thousands of those take minutes.
+  finds gets a warning, and no turbine is named for a maximum that it can't have. Each call that has a price
+  is one of a cheapest set, and the search for that set is compared with a textbook solver.
+- Budgets, against the same model and solver: a price is the cheapest and is checked before each call, a
+  budget alone buys the best set where that's known, and it calls no turbine that can't affect the answer.
+  A budget that's enough is compared with none, for the same calls and answer.
+- Speed: a planner ends a round early only to plan again after a surprise, or when an average first has a
+  price, and questions to 100,000 turbines run under a time limit. One exception is known: a maximum with
+  `--within` plans again after each leader that turns out to be below its bounds, so tens of thousands of
+  those take minutes.
 - The commands, which put the proved parts together. Drawn runs of `load`, `remove`, `advance` and `ask`
   over several ticks, with edits to the script, are compared with a model of the farm, for what's
   printed, what's stored and the exit code. That covers the lines for reports, calls, all warnings, and
