@@ -21,8 +21,7 @@ pub type Verdict =
 pub data Shortage { left: Budget, price: Int? }
 
 // `passed_over` names the skipped turbines that could have told something that matters, in order of
-// name.
-// For an average, `undecided` names the skipped or unreachable ones that may or may not pass.
+// name. For an average, `undecided` names the skipped or unreachable ones that may or may not pass.
 pub data Answer {
   estimate: Estimate?,
   verdict: Verdict,

@@ -211,6 +211,9 @@ proof fn totals_follow(candidates: [Candidate], later: [Term]) {
   claim 0
     <= sure_total(later) - candidates.sum(each => each.term.sure_range()?.low else 0)
     <= candidates.sum(each => if each.is_stuck { 0 } else { sure_width(each.term) })
+  claim later.sum(term => term.sure_range()?.high else 0)
+    >= sure_total(later)
+      + candidates.sum(each => if each.is_stuck { sure_width(each.term) } else { 0 })
 
   if later.size > 0 {
     totals_follow(candidates[..later.size - 1], later[..later.size - 1])
