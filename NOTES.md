@@ -1,10 +1,5 @@
 # Notes
 
-## Open questions
-- Keeping to the cheapest set takes a search after every unanswered call. In a fleet of 1,000 with 600 misses,
-  and costs so large and varied that each search reached its step limit, that took 1 to 3 minutes. Would you
-  rather it kept a plan for longer once a search has reached its limit, though it might then overpay?
-
 ## Rules that must always hold
 1. However little I spend, the true answer is inside the range that I'm given, as long as turbines
    honor their bounds.
