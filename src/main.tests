@@ -375,6 +375,49 @@ test "a session with a dead turbine, an edited script and mixed line ends" with 
   })
 }
 
+test "a session with a doubtful filter, a silent turbine and a name that isn't there"
+    with scenarios {
+  fleet = """
+    N1 cost=2 power=3800..4200 bearing=60..68 wind=10..14
+    N2 cost=3 power=2000..2500 bearing=66..78 wind=11..13
+    N3 cost=4 power=4400..5000 bearing=70..82 wind=6..9
+
+    """
+  sea = """
+    0 N1 power=4000 bearing=63 wind=13
+    0 N2 power=2210 bearing=71 wind=12
+    0 N3 power=4730 bearing=79.5 wind=7
+    2 N3 silent power=900
+
+    """
+
+  with_fleet(fleet, sea, () => {
+    expect output_of("db bounds 'max bearing where wind > 12'")
+      == "range: 60..78, if any turbine passes the filter\nwidth: 18\nturbine: N1 or N2\n"
+    expect output_of("db bounds 'avg power where wind > 12 and bearing < 60'")
+      == "range: none, since no turbine passes the filter\n"
+    expect output_of("db advance --to 2 --script sea") == "it's now tick 2\n"
+    expect output_of(ask_total("900")) == """
+      called N3 for 4
+      warning: N3 has power=900, and never reported leaving 4400..5000
+      range: 6700..7600
+      width: 900
+      cost: 4 for 1 call
+      precision: met
+
+      """
+    expect run_command("db advance --to 1 --script sea")
+      == refusal("it's already tick 2, and the clock can't go back")
+    expect output_of("db remove N2 N9") == "removed 1 turbine\n"
+    expect output_of("db show") == """
+      # at tick 2
+      N1 cost=2 power=3800..4200 bearing=60..68 wind=10..14
+      N3 cost=4 power=600..1200 bearing=70..82 wind=6..9
+
+      """
+  })
+}
+
 // A tolerance, and what standard error gets after the error if the answer is lost.
 table Billing | within: Str | bill: Str {
   no_call     | "80"        | ""
