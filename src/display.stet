@@ -2,7 +2,7 @@
 import ./amounts { format }
 import ./estimates { Estimate, Fraction }
 import ./executor { Answer, Shortage }
-import ./fleet { Loss, Tick }
+import ./fleet { DroppedRange, Tick }
 import ./planning { Tolerance }
 import ./sea { Contradiction, Report }
 
@@ -45,10 +45,10 @@ pub fn reports(reports: [Report]) -> Text {
   text
 }
 
-pub fn losses(losses: [Loss]) -> Text {
+pub fn dropped_ranges(drops: [DroppedRange]) -> Text {
   var text = ""
-  for loss in losses {
-    text.add("warning: {loss.turbine} had {loss.sensor}={loss.before}, which is now {loss.after}\n")
+  for drop in drops {
+    text.add("warning: {drop.turbine} had {drop.sensor}={drop.before}, which is now {drop.after}\n")
   }
 
   text

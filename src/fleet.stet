@@ -184,46 +184,51 @@ pub fn Fleet.put_all(edit self, take turbines: List<Turbine>) {
 }
 
 // A sensor whose agreed range is replaced by one that leaves out some of it.
-pub data Loss { turbine: Text, sensor: Text, before: Range, after: Range }
+pub data DroppedRange { turbine: Text, sensor: Text, before: Range, after: Range }
 
 // What `put_all` would drop of the agreed ranges, in order of turbine and then sensor.
-pub fn Fleet.losses(self, turbines: [Turbine]) -> List<Loss> {
+pub fn Fleet.dropped_ranges(self, turbines: [Turbine]) -> List<DroppedRange> {
   claim every loaded in turbines {
     every stored in @turbines {
-      if stored.name == loaded.name { tells_losses(result, stored, loaded) }
+      if stored.name == loaded.name { lists_drops(result, stored, loaded) }
     }
   }
 
-  var losses = List<Loss>()
+  var drops = List<DroppedRange>()
   for at, loaded in turbines {
     invariant every done in turbines[..at] {
       every stored in @turbines {
-        if stored.name == done.name { tells_losses(losses, stored, done) }
+        if stored.name == done.name { lists_drops(drops, stored, done) }
       }
     }
 
-    if @find(loaded.name) is some(index) { losses.append(@turbines[index].losses(loaded)) }
+    if @find(loaded.name) is some(index) { drops.append(@turbines[index].dropped_ranges(loaded)) }
   }
 
-  losses.sorted_by(loss => (loss.turbine[..], loss.sensor[..]))
+  drops.sorted_by(drop => (drop.turbine[..], drop.sensor[..]))
 }
 
-fn Turbine.losses(self, loaded: Turbine) -> List<Loss> {
-  claim tells_losses(result, self, loaded)
+fn Turbine.dropped_ranges(self, loaded: Turbine) -> List<DroppedRange> {
+  claim lists_drops(result, self, loaded)
 
   loaded.readings.filter_map((sensor, reading) => {
     (before, after) = (try @readings.get(sensor)?.agreed, reading.agreed)
     if after.has(before.low) and after.has(before.high) { return none }
-    Loss { turbine: @name, sensor, before, after }
+    DroppedRange { turbine: @name, sensor, before, after }
   })
 }
 
 // Each sensor that's kept has all of its old range, or else it's listed with both ranges.
-spec fn tells_losses(losses: [Loss], stored: Turbine, loaded: Turbine) -> Bool {
+spec fn lists_drops(drops: [DroppedRange], stored: Turbine, loaded: Turbine) -> Bool {
   every sensor: Text {
     if (stored.readings.get(sensor), loaded.readings.get(sensor)) is (some(was), some(now)) {
       (now.agreed.low <= was.agreed.low and was.agreed.high <= now.agreed.high)
-        or losses.has(Loss { turbine: stored.name, sensor, before: was.agreed, after: now.agreed })
+        or drops.has(DroppedRange {
+          turbine: stored.name,
+          sensor,
+          before: was.agreed,
+          after: now.agreed,
+        })
     }
   }
 }

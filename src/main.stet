@@ -70,8 +70,8 @@ fn load(database: Path, file: Path) {
 
   store.change(database, may_create: true, fleet => {
     // The warnings come before the save, since a second load couldn't repeat any that were lost.
-    losses = fleet.losses(turbines)
-    if not losses.is_empty() { io.write_stdout(display.losses(losses)) }
+    drops = fleet.dropped_ranges(turbines)
+    if not drops.is_empty() { io.write_stdout(display.dropped_ranges(drops)) }
     fleet.put_all(turbines)
   })
 
