@@ -1,13 +1,11 @@
 // Chooses the cheapest calls that remove enough uncertainty, which is a covering knapsack problem,
 // or the calls that remove the most for a budget.
+import ./fleet { Cost }
 
 pub type Gain = Int where it > 0
 
-// A call's cost, or its gain if `choose_within` has swapped the two.
-type Loss = Int where it >= 0
-
 // Calling the turbine at `index` costs `cost`, and removes `gain` of the uncertainty.
-pub data Offer { index: Size, cost: Loss, gain: Gain }
+pub data Offer { index: Size, cost: Cost, gain: Gain }
 
 // The problem is NP-hard, so the search settles for the best plan that it has found after this many
 // steps, which take some tens of milliseconds. Each step looks at one plan.
@@ -18,7 +16,7 @@ const usual_effort = 1 << 20
 // more than the cheapest.
 pub fn call_order(take offers: List<Offer>, need: i128, effort: Int = usual_effort) -> List<Offer> {
   offers.sort_with(is_better_value)
-  chosen_first(offers, choose(offers, need, effort))
+  chosen_first(offers, choose_cheapest(offers, need, effort))
 }
 
 // Returns the offers that the budget could buy, starting with the set that gains the most for it,
@@ -31,9 +29,9 @@ pub fn buying_order(
 ) -> List<Offer> {
   offers.retain(offer => offer.cost <= budget)
   offers.sort_with(is_better_value)
-  richest = choose_within(offers, budget, effort)
+  richest = choose_richest(offers, budget, effort)
   (cost, gain) = totals(offers, richest)
-  cheapest = choose(offers, gain, effort)
+  cheapest = choose_cheapest(offers, gain, effort)
   chosen_first(offers, if totals(offers, cheapest).0 <= cost { cheapest } else { richest })
 }
 
@@ -70,31 +68,41 @@ pub fn price(take offers: List<Offer>, need: i128) -> Int {
   cost
 }
 
-// `offers` has the best value first. Choosing what to leave out is a covering problem too, with
-// cost and gain swapped: it has to save all that's over the budget, and give up the least.
-fn choose_within(offers: [Offer], budget: Int, effort: Int) -> List<Bool> {
+// Marks the cheapest set whose gains reach `need`. `offers` has the best value first.
+fn choose_cheapest(offers: [Offer], need: i128, effort: Int) -> List<Bool> {
+  lightest_cover(offers.map(offer => Item { weight: offer.cost, cover: offer.gain }), need, effort)
+}
+
+// Marks the set that gains the most for the budget, by choosing what to leave out. The savings have
+// to cover all that's over the budget, and give up the least gain. `offers` has the best value
+// first.
+fn choose_richest(offers: [Offer], budget: Int, effort: Int) -> List<Bool> {
   savings = offers.reversed()
     .filter(offer => offer.cost > 0)
-    .map(offer => Offer { ..offer, cost: offer.gain, gain: offer.cost })
-  is_left_out = choose(savings, offers.sum(offer => i128(offer.cost)) - budget, effort)
+    .map(offer => Item { weight: offer.gain, cover: offer.cost })
+  is_left_out = lightest_cover(savings, offers.sum(offer => i128(offer.cost)) - budget, effort)
   List.filled_by(offers.size, at => offers[at].cost == 0 or not is_left_out[offers.size - 1 - at])
 }
 
-// A set of offers, told by how it differs from the greedy one. `shortfall` is the need that's left,
-// which is negative if it has gain to spare.
-data Plan { cost: i128, shortfall: i128, last_flip: Size? = none }
+// The search knows nothing of calls. Its items each `cover` part of a need, and add some `weight`.
+data Item { weight: Int, cover: Int } where weight >= 0 and cover > 0
 
-// A link in a chain of offers that were added to the greedy set or dropped from it.
-data Flip { offer: Size, previous: Size? }
+// A set of items, told by how it differs from the greedy one. `shortfall` is the need that's left,
+// which is negative if it has cover to spare.
+data Plan { weight: i128, shortfall: i128, last_flip: Size? = none }
 
-// `offers` has the best value first. This starts from the greedy set and works outward from its
-// edge, trying each offer in and out, until no plan can beat the best (Pisinger's expanding core).
-fn choose(offers: [Offer], need: i128, effort: Int) -> List<Bool> {
-  var best = Plan { cost: 0, shortfall: need }, edge = 0
-  while best.shortfall > 0 and edge < offers.size {
+// A link in a chain of items that were added to the greedy set or dropped from it.
+data Flip { item: Size, previous: Size? }
+
+// Marks the lightest set of items whose cover reaches `need`. `items` has the least weight for its
+// cover first. This starts from the greedy set and works outward from its edge, trying each item in
+// and out, until no plan can beat the best (Pisinger's expanding core).
+fn lightest_cover(items: [Item], need: i128, effort: Int) -> List<Bool> {
+  var best = Plan { weight: 0, shortfall: need }, edge = 0
+  while best.shortfall > 0 and edge < items.size {
     best = Plan {
-      cost: best.cost + offers[edge].cost,
-      shortfall: best.shortfall - offers[edge].gain,
+      weight: best.weight + items[edge].weight,
+      shortfall: best.shortfall - items[edge].cover,
     }
 
     edge += 1
@@ -102,46 +110,46 @@ fn choose(offers: [Offer], need: i128, effort: Int) -> List<Bool> {
 
   var plans: List<Plan> = if best.shortfall <= 0 { [best] } else { [] }
   var flips = List<Flip>(), first = edge, end = edge, steps = 0  // first..end have been tried.
-  while not plans.is_empty() and steps < effort and end - first < offers.size {
+  while not plans.is_empty() and steps < effort and end - first < items.size {
     steps += plans.size
-    drops = first > 0 and (end == offers.size or edge - first <= end - edge)
+    drops = first > 0 and (end == items.size or edge - first <= end - edge)
     if drops { first -= 1 } else { end += 1 }
     at = if drops { first } else { end - 1 }
     sign = if drops { -1 } else { 1 }
     flipped = plans.map(plan => {
-      flips.push(Flip { offer: at, previous: plan.last_flip })
+      flips.push(Flip { item: at, previous: plan.last_flip })
       Plan {
-        cost: plan.cost + sign * offers[at].cost,
-        shortfall: plan.shortfall - sign * offers[at].gain,
+        weight: plan.weight + sign * items[at].weight,
+        shortfall: plan.shortfall - sign * items[at].cover,
         last_flip: flips.size - 1,
       }
     })
 
     plans = merge(plans, flipped)
-    if plans.first_where(plan => plan.shortfall <= 0) is some(plan) and plan.cost < best.cost {
+    if plans.first_where(plan => plan.shortfall <= 0) is some(plan) and plan.weight < best.weight {
       best = plan
     }
 
-    plans.retain(plan => may_beat(plan, best.cost, offers.get(first - 1), offers.get(end)))
+    plans.retain(plan => may_beat(plan, best.weight, items.get(first - 1), items.get(end)))
   }
 
-  var is_chosen = List.filled_by(offers.size, at => at < edge), next = best.last_flip
+  var is_chosen = List.filled_by(items.size, at => at < edge), next = best.last_flip
   while next is some(link) {
-    is_chosen[flips[link].offer] = flips[link].offer >= edge
+    is_chosen[flips[link].item] = flips[link].item >= edge
     next = flips[link].previous
   }
 
   is_chosen
 }
 
-// Merges two lists that are in order of cost. It leaves out a plan if another does as much for no
-// more, so each plan that's left costs more than the one before, and does more.
+// Merges two lists that are in order of weight. It leaves out a plan if another does as much for no
+// more, so each plan that's left weighs more than the one before, and does more.
 fn merge(left: [Plan], right: [Plan]) -> List<Plan> {
   var merged = List<Plan>(), i = 0, j = 0
   while i < left.size or j < right.size {
     is_left = j == right.size
       or (i < left.size
-        and (left[i].cost, left[i].shortfall) <= (right[j].cost, right[j].shortfall))
+        and (left[i].weight, left[i].shortfall) <= (right[j].weight, right[j].shortfall))
     plan = if is_left { left[i] } else { right[j] }
     if is_left { i += 1 } else { j += 1 }
     if merged.last() is some(last) and last.shortfall <= plan.shortfall { continue }
@@ -151,9 +159,9 @@ fn merge(left: [Plan], right: [Plan]) -> List<Plan> {
   merged
 }
 
-// Whether the plan would cost less than `best_cost` if it could buy its shortfall, or sell what it
-// has to spare, at the rate of the next offer to try. No later offer has a better rate.
-fn may_beat(plan: Plan, best_cost: i128, next_drop: Offer?, next_add: Offer?) -> Bool {
+// Whether the plan would weigh less than `least_weight` if it could buy its shortfall, or sell what
+// it has to spare, at the rate of the next item to try. No later item has a better rate.
+fn may_beat(plan: Plan, least_weight: i128, next_drop: Item?, next_add: Item?) -> Bool {
   rate = (if plan.shortfall > 0 { next_add } else { next_drop }) else return false
-  plan.shortfall * rate.cost <= (best_cost - 1 - plan.cost) * rate.gain
+  plan.shortfall * rate.weight <= (least_weight - 1 - plan.weight) * rate.cover
 }
