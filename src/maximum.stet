@@ -26,16 +26,20 @@ pub fn estimate(terms: [Term]) -> Estimate? {
   }
 
   high = try terms.filter_map(term => term.range()?.high).max()
-  sure_low = terms.filter_map(term => term.sure_range()?.low).max()
+  assured = sure_low(terms)
 
   // If no turbine is sure to pass, the lowest may be the only one that does.
-  low = try (sure_low else terms.filter_map(term => term.range()?.low).min())
+  low = try (assured else terms.filter_map(term => term.range()?.low).min())
   Estimate {
     low: Fraction { total: low },
     high: Fraction { total: high },
-    may_be_empty: sure_low is none,
+    may_be_empty: assured is none,
   }
 }
+
+// The value that the maximum is sure to reach: the highest low end of the turbines that are sure to
+// pass. It's none if there's no such turbine.
+fn sure_low(terms: [Term]) -> Value? { terms.filter_map(term => term.sure_range()?.low).max() }
 
 // Whether there's sure to be an answer, and the term can't be above its low end.
 pub fn is_too_low(term: Term, found: Estimate?) -> Bool {
@@ -92,7 +96,7 @@ fn Search.reaches(self, goal: Int) -> Bool { @low is some(low) and low >= goal }
 pub fn narrow(round: Round, call: fn(Size) -> Term?) {
   contenders = contenders_of(round.candidates)
   var search = Search {
-    low: round.candidates.filter_map(candidate => candidate.term.sure_range()?.low).max(),
+    low: sure_low(round.candidates.map(each => each.term)),
     stuck_high: stuck_high(round.candidates),
   }
 
@@ -119,7 +123,7 @@ pub fn narrow(round: Round, call: fn(Size) -> Term?) {
   }
 }
 
-// Whether a turbine may be above what the maximum is sure to reach. No other can affect it.
+// Whether a turbine may be above the sure low. No other can affect it.
 pub fn may_narrow(candidates: [Candidate]) -> Bool {
   claim every later: List<Term> {
     if not result and may_follow(later, candidates) {
@@ -128,14 +132,14 @@ pub fn may_narrow(candidates: [Candidate]) -> Bool {
   } by {
     if not result and may_follow(later, candidates) {
       terms = candidates.map(each => each.term)
-      match terms.filter_map(term => term.sure_range()?.low).max() {
-        some(floor) => changes_under_floor_are_unseen(terms, later, floor)
+      match sure_low(terms) {
+        some(assured) => low_changes_are_unseen(terms, later, assured)
         none => prove later == terms
       }
     }
   }
 
-  low = candidates.filter_map(each => each.term.sure_range()?.low).max()
+  low = sure_low(candidates.map(each => each.term))
   candidates.any(
     each => each.is_open() and each.term.range() is some(range) and is_above(range.high, low)
   )
@@ -170,23 +174,28 @@ fn contenders_of(candidates: [Candidate]) -> List<Contender> {
   contenders
 }
 
-spec fn is_under(term: Term, floor: Value) -> Bool { (term.range()?.high else floor) <= floor }
+spec fn is_under(term: Term, assured: Value) -> Bool {
+  (term.range()?.high else assured) <= assured
+}
 
-// Terms that can't be above the highest sure value may change, so long as that value itself stays.
-proof fn changes_under_floor_are_unseen(terms: [Term], later: [Term], floor: Value) {
+// Terms that can't be above the sure low may change, so long as that value itself stays.
+proof fn low_changes_are_unseen(terms: [Term], later: [Term], assured: Value) {
   require terms.size == later.size
-  require terms.filter_map(term => term.sure_range()?.low).max() == floor
+  require sure_low(terms) == assured
   require every i in 0..later.size {
     later[i] == terms[i]
-      or (is_under(terms[i], floor)
-        and is_under(later[i], floor)
-        and terms[i] != :sure(Range { low: floor, high: floor }))
+      or (is_under(terms[i], assured)
+        and is_under(later[i], assured)
+        and terms[i] != :sure(Range { low: assured, high: assured }))
   }
 
   claim estimate(later) == estimate(terms)
 
-  prove any i in 0..terms.size { terms[i].sure_range()?.low == floor and later[i] == terms[i] }
-  prove later.filter_map(term => term.sure_range()?.low).max() == floor
+  prove any i in 0..terms.size {
+    terms[i].sure_range()?.low == assured and later[i] == terms[i]
+  }
+
+  prove sure_low(later) == assured
   prove later.filter_map(term => term.range()?.high).max()
     == terms.filter_map(term => term.range()?.high).max()
 }
