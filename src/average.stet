@@ -100,7 +100,7 @@ fn pooled_value(term: Term, guess: Fraction) -> Int? {
   }
 }
 
-// Each stuck turbine keeps its spread, shared among at most all that may pass.
+// Each blocked turbine keeps its spread, shared among at most all that may pass.
 pub fn least_width(candidates: [Candidate]) -> Fraction {
   claim every later: List<Term> {
     if estimate(later) returns found {
@@ -130,10 +130,10 @@ pub fn least_width(candidates: [Candidate]) -> Fraction {
   least
 }
 
-// If the turbine is stuck, how far apart the values are that it may bring to an average between
+// If the turbine is blocked, how far apart the values are that it may bring to an average between
 // `bottom` and `top`. Leaving an undecided one out is like giving it the average itself.
 fn spread(candidate: Candidate, bottom: Value, top: Value) -> Int {
-  match (candidate.is_stuck, candidate.term) {
+  match (candidate.is_blocked(), candidate.term) {
     (true, :maybe(range)) => max(range.high, bottom) - min(range.low, top)
     (true, :sure(range)) => range.high - range.low
     else => 0
@@ -171,7 +171,7 @@ pub fn narrow(round: Round, call: fn(Size) -> Term?) {
     if outcome is some(term) {
       now[offer.index].term = term
     } else {
-      now[offer.index].is_stuck = true
+      now[offer.index].access = :unreachable
     }
 
     if round.is_small and narrowest_above(now, round.tolerance) is not none { return }
@@ -318,7 +318,8 @@ spec fn touches(found: Estimate, bottom: Int, top: Int) -> Bool {
     and found.high.total >= bottom * found.high.count
 }
 
-// No calls can bring the width below the stuck turbines' spreads, shared among those that may pass.
+// No calls can bring the width below the blocked turbines' spreads, shared among those that may
+// pass.
 proof fn spreads_stay(
   candidates: [Candidate],
   later: [Term],
@@ -395,7 +396,7 @@ proof fn spread_fits(
   top: Value,
 ) {
   require later == candidate.term
-    or (not candidate.is_stuck and candidate.term.may_settle_as(later))
+    or (not candidate.is_blocked() and candidate.term.may_settle_as(later))
   require touches(found, bottom, top)
   claim surplus(later, found.low) * found.high.count
       + headroom(later, found.high) * found.low.count

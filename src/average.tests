@@ -26,10 +26,11 @@ test "the narrowest width is the least that any total of the replies gives" (see
     low = origin + rng.below(150)
     range = Range { low, high: low + rng.below(if is_undecided { 30 } else { 102 }) }
     term: Term = if is_undecided { :maybe(range) } else { :sure(range) }
-    Candidate { term, cost: 1, is_stuck: is_undecided or rng.below(5) == 0 }
+    is_skipped = is_undecided or rng.below(5) == 0
+    Candidate { term, cost: 1, access: if is_skipped { :skipped } else { :callable } }
   })
 
-  room = candidates.sum(each => if each.is_stuck { 0 } else { sure_width(each.term) })
+  room = candidates.sum(each => if each.is_blocked() { 0 } else { sure_width(each.term) })
   widths = List.filled_by(room + 1, extra => {
     (estimate(after_replies(candidates, extra)) else panic("some turbine may pass")).width()
   })

@@ -5,7 +5,9 @@ import ./estimates { Estimate, Fraction }
 import ./fleet { Fleet, Turbine, has_recorded, is_in_order }
 import ./ledger { Call, Ledger, Turbines, are_truthful, listed, made }
 import ./maximum
-import ./planning { Budget, Candidate, Goal, Round, Tolerance, may_buy, may_follow, within_means }
+import ./planning {
+  Access, Budget, Candidate, Goal, Round, Tolerance, may_buy, may_follow, within_means,
+}
 import ./query { Aggregate, Query }
 import ./terms { Term, term_of }
 import ./total
@@ -186,7 +188,7 @@ pub fn answer(
 
     proof ledger.keeps_truth(fleet, old fleet)
     estimate = bounds.estimate(query, fleet.turbines)
-    candidates = candidates_of(query, fleet.turbines, estimate, ledger)
+    candidates = candidates_of(query, fleet.turbines, ledger)
     rest = goal.after_spending(ledger.spent)
     if reason_to_stop(query.aggregate, estimate, candidates, rest) is some(verdict) {
       passed_over = names_passed_over(query, fleet.turbines, estimate, skipped)
@@ -274,22 +276,21 @@ fn suffices(found: Estimate?, tolerance: Tolerance) -> Bool {
   not estimate.may_be_empty and estimate.width().is_at_most(tolerance)
 }
 
-fn candidates_of(
-  query: Query,
-  turbines: [Turbine],
-  estimate: Estimate?,
-  ledger: Ledger,
-) -> List<Candidate> {
+fn candidates_of(query: Query, turbines: [Turbine], ledger: Ledger) -> List<Candidate> {
   proved require ledger.call_of.size == turbines.size
-  claim describes(result, query, turbines, estimate, ledger)
+  claim describes(result, query, turbines, ledger)
 
   List.filled_by(turbines.size, index => {
     turbine = turbines[index]
-    Candidate {
-      term: term_of(query, turbine),
-      cost: turbine.cost,
-      is_stuck: ledger.is_stuck(index) or is_passed_over(query, turbine, estimate, ledger.skipped),
+    access: Access = if ledger.skipped.has(turbine.name) {
+      :skipped
+    } else if ledger.is_unreachable(index) {
+      :unreachable
+    } else {
+      :callable
     }
+
+    Candidate { term: term_of(query, turbine), cost: turbine.cost, access }
   })
 }
 
@@ -325,7 +326,7 @@ fn names_undecided(
   var names = Set<Text>()
   if aggregate is not :avg { return names }
   for index, candidate in candidates {
-    if candidate.is_stuck and candidate.term is :maybe(_) { names.add(turbines[index].name) }
+    if candidate.is_blocked() and candidate.term is :maybe(_) { names.add(turbines[index].name) }
   }
 
   names
@@ -341,7 +342,7 @@ fn reason_to_give_up(
     bounds.of_terms(aggregate, candidates.map(each => each.term)),
     tolerance,
   )
-  claim result is none or any candidate in candidates { candidate.is_stuck }
+  claim result is none or any candidate in candidates { candidate.is_blocked() }
   claim every later: List<Term> {
     if bounds.of_terms(aggregate, later) returns found {
       if result is some(least_width) and may_follow(later, candidates) {
@@ -408,7 +409,7 @@ fn price_of(aggregate: Aggregate, candidates: [Candidate], tolerance: Tolerance)
 }
 
 fn least_width_of(aggregate: Aggregate, candidates: [Candidate]) -> Fraction {
-  claim result.total == 0 or any candidate in candidates { candidate.is_stuck }
+  claim result.total == 0 or any candidate in candidates { candidate.is_blocked() }
   claim every later: List<Term> {
     if bounds.of_terms(aggregate, later) returns found {
       if may_follow(later, candidates) { is_no_better(found, result) }
@@ -492,7 +493,6 @@ spec fn describes(
   candidates: [Candidate],
   query: Query,
   turbines: [Turbine],
-  estimate: Estimate?,
   ledger: Ledger,
 ) -> Bool {
   candidates.size == turbines.size
@@ -500,9 +500,14 @@ spec fn describes(
     and every i, candidate in candidates {
       candidate.term == term_of(query, turbines[i])
         and candidate.cost == turbines[i].cost
-        and candidate.is_stuck
-          == ((ledger.call_of[i] is some(at) and ledger.calls.get(at)?.is_answered == false)
-            or is_passed_over(query, turbines[i], estimate, ledger.skipped))
+        and candidate.access
+          == if ledger.skipped.has(turbines[i].name) {
+            Access.skipped
+          } else if ledger.call_of[i] is some(at) and ledger.calls.get(at)?.is_answered == false {
+            Access.unreachable
+          } else {
+            Access.callable
+          }
     }
 }
 
@@ -515,8 +520,7 @@ proof fn later_terms_follow(
   candidates: [Candidate],
   passed_over: [Text],
 ) {
-  require ledger.accounts_for(fleet, start),
-    describes(candidates, query, fleet.turbines, estimate, ledger)
+  require ledger.accounts_for(fleet, start), describes(candidates, query, fleet.turbines, ledger)
   require every turbine in fleet.turbines {
     passed_over.has(turbine.name) == is_passed_over(query, turbine, estimate, ledger.skipped)
   }

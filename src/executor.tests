@@ -4,7 +4,7 @@ import ./fleet { Turbine }
 import ./fleet_file
 import ./model {
   CallSet, Question, Sketch, Sketches, Small, SmallCost, call_sets, extent, is_precise, parts,
-  split_stuck, turbines_of,
+  split_blocked, turbines_of,
 }
 
 // A turbine that has no entry doesn't answer.
@@ -134,17 +134,17 @@ fn check_rules(case: Case, goal: Goal) {
 
   // Each call was made while the range was still too wide but the precision could yet be met, to a
   // new turbine that could be afforded, and is on the bill, with a warning for each broken bound.
-  // A skipped turbine is stuck from the start.
+  // A skipped turbine is blocked from the start.
   called = Turbines.call.calls[earlier_calls..].map(call => call.args.turbine)
   expect found.calls.map(call => call.turbine) == called
-  var cost = 0, is_stuck = is_skipped, had_price = false
+  var cost = 0, is_blocked = is_skipped, had_price = false
   for at_call, call in found.calls {
     expect not is_precise(question.answers(known), tolerance)
     if goal is :narrowest(most) {
-      check_purchase(question, known, is_stuck, most - cost, found.calls[at_call..])
+      check_purchase(question, known, is_blocked, most - cost, found.calls[at_call..])
     } else {
       left = budget.map(most => most - cost)
-      check_hope(question, known, is_stuck, tolerance, left)
+      check_hope(question, known, is_blocked, tolerance, left)
 
       // A large fleet is sure of a fresh look only at the start, when it first has a price, and
       // after a miss while the rounds are careful.
@@ -154,8 +154,8 @@ fn check_rules(case: Case, goal: Goal) {
         or (not found.calls[at_call - 1].is_answered and at_call <= careful_rounds)
       had_price = question.has_price(known)
       if is_fresh {
-        expect (question.narrowest(known, is_stuck) else 0) <= tolerance * parts
-        check_price(question, known, is_stuck, tolerance, left, call.index)
+        expect (question.narrowest(known, is_blocked) else 0) <= tolerance * parts
+        check_price(question, known, is_blocked, tolerance, left, call.index)
       }
     }
 
@@ -165,7 +165,7 @@ fn check_rules(case: Case, goal: Goal) {
     expect call.is_answered == not quirks[index].is_down
     broken = if call.is_answered { broken_sensors(known[index], real[index]) } else { [] }
     expect call.breaches.map(breach => breach.sensor) == broken
-    if call.is_answered { known[index] = real[index] } else { is_stuck[index] = true }
+    if call.is_answered { known[index] = real[index] } else { is_blocked[index] = true }
     cost += sketches[index].cost
     expect cost <= (budget else cost)
   }
@@ -205,7 +205,7 @@ fn check_rules(case: Case, goal: Goal) {
   // wouldn't do, as long as those are within their bounds.
   if found.verdict is :out_of_reach(least_width) {
     expect found.calls.any(call => not call.is_answered) or is_blamed.has(true)
-    if question.narrowest(known, is_stuck) is some(narrowest) and narrowest > tolerance * parts {
+    if question.narrowest(known, is_blocked) is some(narrowest) and narrowest > tolerance * parts {
       expect least_width.total * parts == i128(narrowest) * least_width.count
     }
 
@@ -223,17 +223,17 @@ fn check_rules(case: Case, goal: Goal) {
     expect budget == left + cost
     expect (price is not none) == question.has_price(known)
     if price is not none {
-      expect price == question.least_price(known, is_stuck, tolerance)
+      expect price == question.least_price(known, is_blocked, tolerance)
     }
 
-    for calls in call_sets(known, is_stuck) {
+    for calls in call_sets(known, is_blocked) {
       if calls.cost <= left {
         expect not is_precise(question.answers(calls.known), tolerance)
       }
     }
 
-    expect has_hope(question, known, is_stuck, tolerance)
-    expect (question.narrowest(known, is_stuck) else 0) <= tolerance * parts
+    expect has_hope(question, known, is_blocked, tolerance)
+    expect (question.narrowest(known, is_blocked) else 0) <= tolerance * parts
   }
 
   // With a budget alone, it stops only when no calls that it can afford would change anything.
@@ -241,21 +241,21 @@ fn check_rules(case: Case, goal: Goal) {
   if found.verdict is :spent(left) {
     expect budget == left + cost
     for at, sketch in known {
-      expect is_stuck[at] or sketch.cost > left or not question.may_be_affected(known, at)
+      expect is_blocked[at] or sketch.cost > left or not question.may_be_affected(known, at)
     }
 
-    for calls in call_sets(known, is_stuck).filter(each => each.cost <= left) {
+    for calls in call_sets(known, is_blocked).filter(each => each.cost <= left) {
       expect extent(question.answers(calls.known)) == extent(question.answers(known))
     }
   }
 }
 
 // Checks that a call toward a tolerance isn't known to be in vain.
-fn check_hope(question: Question, known: [Sketch], is_stuck: [Bool], tolerance: Int, left: Int?) {
-  expect has_hope(question, known, is_stuck, tolerance)
+fn check_hope(question: Question, known: [Sketch], is_blocked: [Bool], tolerance: Int, left: Int?) {
+  expect has_hope(question, known, is_blocked, tolerance)
   most = left else return
   if question.aggregate is not :sum {
-    is_lost = List.filled_by(known.size, at => is_stuck[at] or known[at].cost > most)
+    is_lost = List.filled_by(known.size, at => is_blocked[at] or known[at].cost > most)
     expect has_hope(question, known, is_lost, tolerance)
   }
 }
@@ -264,36 +264,42 @@ fn check_hope(question: Question, known: [Sketch], is_stuck: [Bool], tolerance: 
 fn check_price(
   question: Question,
   known: [Sketch],
-  is_stuck: [Bool],
+  is_blocked: [Bool],
   tolerance: Int,
   left: Int?,
   index: Size,
 ) {
   if not question.has_price(known) { return }
-  price = question.least_price(known, is_stuck, tolerance)
+  price = question.least_price(known, is_blocked, tolerance)
   expect price <= (left else price)
 
   var told = copy known
   told[index] = known[index].revealed()
-  expect known[index].cost + question.least_price(told, is_stuck, tolerance) == price
+  expect known[index].cost + question.least_price(told, is_blocked, tolerance) == price
 }
 
 // Checks the calls that are still to come, with a budget alone. The first can affect the answer. If
 // their effect is known, no set for the money would narrow the range more, or as much for less.
-fn check_purchase(question: Question, known: [Sketch], is_stuck: [Bool], left: Int, calls: [Call]) {
+fn check_purchase(
+  question: Question,
+  known: [Sketch],
+  is_blocked: [Bool],
+  left: Int,
+  calls: [Call],
+) {
   expect question.may_be_affected(known, calls[0].index)
   if not question.has_price(known) { return }
 
   var bought = CallSet { cost: calls.sum(call => call.cost), known }
   for call in calls { bought.known[call.index] = known[call.index].revealed() }
-  for other in call_sets(known, is_stuck).filter(each => each.cost <= left) {
+  for other in call_sets(known, is_blocked).filter(each => each.cost <= left) {
     expect (bought.width(question), bought.cost) <= (other.width(question), other.cost)
   }
 }
 
-fn has_hope(question: Question, known: [Sketch], is_stuck: [Bool], tolerance: Int) -> Bool {
-  (stuck, others) = split_stuck(known, is_stuck)
-  stuck.is_empty() or question.has_hope(stuck, others, tolerance)
+fn has_hope(question: Question, known: [Sketch], is_blocked: [Bool], tolerance: Int) -> Bool {
+  (blocked, others) = split_blocked(known, is_blocked)
+  blocked.is_empty() or question.has_hope(blocked, others, tolerance)
 }
 
 test "every rule holds for a small fleet" (
@@ -327,13 +333,9 @@ test "every rule holds with values told earlier, and turbines that break their b
   for case in cases { check_each_form(case) }
 }
 
-fn candidates_now(query: Query, fleet: Fleet, ledger: Ledger) -> List<Candidate> {
-  candidates_of(query, fleet.turbines, bounds.estimate(query, fleet.turbines), ledger)
-}
-
 // Whether the executor would start another round.
 fn goes_on(query: Query, goal: Goal, fleet: Fleet, ledger: Ledger) -> Bool {
-  candidates = candidates_now(query, fleet, ledger)
+  candidates = candidates_of(query, fleet.turbines, ledger)
   estimate = bounds.estimate(query, fleet.turbines)
   reason_to_stop(query.aggregate, estimate, candidates, goal.after_spending(ledger.spent)) is none
 }
@@ -350,7 +352,7 @@ fn check_one_round(
   var fleet = Fleet(turbines: turbines)
   var ledger = Ledger(fleet, goal.budget(), skipped)
   while goes_on(query, goal, fleet, ledger) {
-    candidates = candidates_now(query, fleet, ledger)
+    candidates = candidates_of(query, fleet.turbines, ledger)
     narrow(query.aggregate, candidates, goal, Int.max_value(), true, index => {
       ledger.call_once(edit fleet, index)
       if ledger.has_reply(index) { term_of(query, fleet.turbines[index]) } else { none }
@@ -358,7 +360,7 @@ fn check_one_round(
 
     has_got_price = goal is :within(_, _)
       and not has_price(query.aggregate, candidates)
-      and has_price(query.aggregate, candidates_now(query, fleet, ledger))
+      and has_price(query.aggregate, candidates_of(query, fleet.turbines, ledger))
     expect has_got_price or not goes_on(query, goal, fleet, ledger)
   }
 }

@@ -39,7 +39,7 @@ pub fn Ledger.new(fleet: Fleet, budget: Budget?, take skipped: Set<Text> = Set()
   Ledger { calls: [], call_of: List.filled(fleet.turbines.size, none), budget, skipped }
 }
 
-pub fn Ledger.is_stuck(self, index: Size) -> Bool {
+pub fn Ledger.is_unreachable(self, index: Size) -> Bool {
   @call_of[index] is some(at) and not @calls[at].is_answered
 }
 

@@ -8,7 +8,7 @@ test "a turbine that's asked for twice is called once, whether or not it answere
   for _ in 0..2 { ledger.call_once(edit fleet, 1) }
   expect Turbines.call.calls.map(call => call.args.turbine) == ["B"]
   expect ledger.calls.map(call => call.cost) == [2]
-  expect (ledger.is_stuck(0), ledger.is_stuck(1)) == (false, not is_up)
+  expect (ledger.is_unreachable(0), ledger.is_unreachable(1)) == (false, not is_up)
 }
 
 test "a skipped turbine isn't called, even if a planner asks for it" {

@@ -1152,11 +1152,11 @@ fn check_ask(edit expected: Farm, question: Question, limits: Limits, skip: [Nam
   } else if is_precise(answers, within) {
     expect (outcome.exit_code, printed) == (0, "{text}precision: met\n")
   } else if limits is :both(_, most) and outcome.exit_code == 4 {
-    is_stuck = expected.names().map(name => missing.has(name.name) or skip.has(name))
+    is_blocked = expected.names().map(name => missing.has(name.name) or skip.has(name))
     var line = "the budget has {most - cost} left"
     if question.has_price(expected.known()) {
       line.add(
-        ", and the calls that are needed cost {question.least_price(expected.known(), is_stuck, within)}"
+        ", and the calls that are needed cost {question.least_price(expected.known(), is_blocked, within)}"
       )
     }
 

@@ -47,14 +47,14 @@ pub fn is_too_low(term: Term, found: Estimate?) -> Bool {
   not bounds.may_be_empty and range.high <= bounds.low.floor()
 }
 
-// The top can't come down below a stuck turbine's, nor the bottom go up above what the others
+// The top can't come down below a blocked turbine's, nor the bottom go up above what the others
 // allow.
 pub fn least_width(candidates: [Candidate]) -> Fraction {
   claim every later: List<Term> {
     if may_follow(later, candidates) { is_no_better(estimate(later), result) }
   }
 
-  top = stuck_high(candidates) else return Fraction { total: 0 }
+  top = blocked_high(candidates) else return Fraction { total: 0 }
   bottom = candidates.filter_map(candidate => best_low(candidate)).max()
     else return Fraction { total: 0 }
   Fraction { total: max(top - bottom, 0) }
@@ -65,8 +65,10 @@ fn best_low(candidate: Candidate) -> Value? {
   if candidate.is_open() { candidate.term.range()?.high } else { candidate.term.sure_range()?.low }
 }
 
-fn stuck_high(candidates: [Candidate]) -> Value? {
-  candidates.filter_map(each => if each.is_stuck { each.term.range()?.high } else { none }).max()
+fn blocked_high(candidates: [Candidate]) -> Value? {
+  candidates
+    .filter_map(each => if each.is_blocked() { each.term.range()?.high } else { none })
+    .max()
 }
 
 // A turbine that's worth a call, with the high end of its range.
@@ -75,14 +77,14 @@ data Contender { index: Size, cost: Cost, high: Value }
 fn is_cheaper(a: Contender, b: Contender) -> Bool { (a.cost, b.high) < (b.cost, a.high) }
 
 // What a round has learned. `low` is a value that the maximum is sure to reach.
-type Search { low: Value?, stuck_high: Value?, called: Set<Size> = Set() }
+type Search { low: Value?, blocked_high: Value?, called: Set<Size> = Set() }
 
 fn Search.ask(edit self, contender: Contender, call: fn(Size) -> Term?) {
   @called.add(contender.index)
   match call(contender.index) {
     some(:sure(range)) => @low = max(range.low, @low else range.low)
     some(:excluded | :maybe(_)) => {}
-    none => @stuck_high = max(contender.high, @stuck_high else contender.high)
+    none => @blocked_high = max(contender.high, @blocked_high else contender.high)
   }
 }
 
@@ -97,13 +99,13 @@ pub fn narrow(round: Round, call: fn(Size) -> Term?) {
   contenders = contenders_of(round.candidates)
   var search = Search {
     low: sure_low(round.candidates.map(each => each.term)),
-    stuck_high: stuck_high(round.candidates),
+    blocked_high: blocked_high(round.candidates),
   }
 
   var rivals = Heap<Contender>(), next_rival = 0
   for leader in contenders {
     if search.called.has(leader.index) { continue }
-    goal = max(leader.high, search.stuck_high else leader.high) - round.tolerance
+    goal = max(leader.high, search.blocked_high else leader.high) - round.tolerance
     if search.reaches(goal) or leader.high < goal { return }
     while contenders.get(next_rival) is some(rival) and rival.high >= goal {
       rivals.push(rival, is_cheaper)

@@ -117,29 +117,30 @@ fn Question.answer_for(self, values: [Int]) -> Int? {
   }
 }
 
-// Whether the `others` could tell values that would make the answer precise without the `stuck`.
+// Whether the `others` could tell values that would make the answer precise without the `blocked`.
 //
-// For an average with an undecided turbine stuck, that's as hard as subset sum. So there it's
+// For an average with an undecided turbine blocked, that's as hard as subset sum. So there it's
 // enough if each such turbine could fit by itself, with all the rest at one level in the range.
-pub fn Question.has_hope(self, stuck: [Sketch], others: [Sketch], tolerance: Int) -> Bool {
-  hard = stuck.filter(each => @aggregate is :avg and @is_undecided(each))
-  easy = stuck.filter(each => not hard.has(each))
+pub fn Question.has_hope(self, blocked: [Sketch], others: [Sketch], tolerance: Int) -> Bool {
+  hard = blocked.filter(each => @aggregate is :avg and @is_undecided(each))
+  easy = blocked.filter(each => not hard.has(each))
   if not @fits(easy, @worlds(others + hard), tolerance) { return false }
 
-  answers = @answers(stuck + others).filter_map(answer => answer)
+  answers = @answers(blocked + others).filter_map(answer => answer)
   (some(low), some(high)) = (answers.min(), answers.max()) else return true
-  count = (stuck + others).count(each => @outcomes(each).any(outcome => outcome is not none))
+  count = (blocked + others).count(each => @outcomes(each).any(outcome => outcome is not none))
   (bottom, top) = (low.floor_div(parts), high.ceil_div(parts))
   levels = List.filled_by(top - bottom + 1, step => List.filled(count - 1, bottom + step))
   hard.all(each => @fits([each], levels, tolerance))
 }
 
-// For an average whose undecided turbines are all stuck, the narrowest width that any replies from
-// the others could give, in sixtieths. It's none for another question, or if there's no answer.
-pub fn Question.narrowest(self, sketches: [Sketch], is_stuck: [Bool]) -> Int? {
-  (stuck, others) = split_stuck(sketches, is_stuck)
+// For an average whose undecided turbines are all blocked, the narrowest width that any replies
+// from the others could give, in sixtieths. It's none for another question, or if there's no
+// answer.
+pub fn Question.narrowest(self, sketches: [Sketch], is_blocked: [Bool]) -> Int? {
+  (blocked, others) = split_blocked(sketches, is_blocked)
   if @aggregate is not :avg or others.any(each => @is_undecided(each)) { return none }
-  worlds = @worlds(stuck)
+  worlds = @worlds(blocked)
   widths = @worlds(others).filter_map(told => {
     (low, high, _) = extent(worlds.map(world => @answer_for(world + told)))
     (try high) - (try low)
@@ -148,13 +149,14 @@ pub fn Question.narrowest(self, sketches: [Sketch], is_stuck: [Bool]) -> Int? {
   widths.min()
 }
 
-pub fn split_stuck(sketches: [Sketch], is_stuck: [Bool]) -> (List<Sketch>, List<Sketch>) {
-  var stuck = List<Sketch>(), others = List<Sketch>()
+// A turbine is blocked if it can't be called, whether it's unreachable, skipped or too dear.
+pub fn split_blocked(sketches: [Sketch], is_blocked: [Bool]) -> (List<Sketch>, List<Sketch>) {
+  var blocked = List<Sketch>(), others = List<Sketch>()
   for at, sketch in sketches {
-    if is_stuck[at] { stuck.push(sketch) } else { others.push(sketch) }
+    if is_blocked[at] { blocked.push(sketch) } else { others.push(sketch) }
   }
 
-  (stuck, others)
+  (blocked, others)
 }
 
 // Whether anything that the turbine at `index` could tell would move an end of the range, or settle
@@ -180,8 +182,8 @@ pub fn Question.has_price(self, sketches: [Sketch]) -> Bool {
 }
 
 // What the cheapest calls cost that would make the answer precise.
-pub fn Question.least_price(self, known: [Sketch], is_stuck: [Bool], tolerance: Int) -> Int {
-  call_sets(known, is_stuck)
+pub fn Question.least_price(self, known: [Sketch], is_blocked: [Bool], tolerance: Int) -> Int {
+  call_sets(known, is_blocked)
       .filter(calls => is_precise(@answers(calls.known), tolerance))
       .map(calls => calls.cost)
       .min()
@@ -196,10 +198,10 @@ pub fn CallSet.width(self, question: Question) -> Int {
   high - low
 }
 
-pub fn call_sets(known: [Sketch], is_stuck: [Bool]) -> List<CallSet> {
+pub fn call_sets(known: [Sketch], is_blocked: [Bool]) -> List<CallSet> {
   var sets: List<CallSet> = [CallSet { cost: 0, known }]
   for at, sketch in known {
-    if is_stuck[at] { continue }
+    if is_blocked[at] { continue }
     var more = copy sets
     for edit each in more {
       each.cost += sketch.cost
@@ -227,8 +229,8 @@ pub fn Question.is_undecided(self, sketch: Sketch) -> Bool {
 }
 
 // Whether the answer would be precise if the other turbines told any one of these lists of values.
-fn Question.fits(self, stuck: [Sketch], tellings: [List<Int>], tolerance: Int) -> Bool {
-  worlds = @worlds(stuck)
+fn Question.fits(self, blocked: [Sketch], tellings: [List<Int>], tolerance: Int) -> Bool {
+  worlds = @worlds(blocked)
   tellings.any(told => is_precise(worlds.map(world => @answer_for(world + told)), tolerance))
 }
 

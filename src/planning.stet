@@ -46,14 +46,22 @@ pub fn Goal.after_spending(self, spent: Int) -> Goal {
 
 pub fn can_afford(left: Budget?, cost: Int) -> Bool { cost <= (left else return true) }
 
-// A turbine is stuck if it didn't answer or is skipped, so that its term can't be narrowed. A
-// skipped one that can't matter isn't counted as stuck, and it's the ledger that refuses its call.
-pub data Candidate { term: Term, cost: Cost, is_stuck: Bool }
+// Whether a turbine can be called for this question, or else why not.
+pub type Access =
+  | callable
+  | unreachable  // It was called, and didn't answer.
+  | skipped      // The operator said not to call it.
+  | too_dear     // It costs more than what's left of the budget. Only `within_means` marks these.
+
+pub data Candidate { term: Term, cost: Cost, access: Access }
+
+// Whether it can't be called, for whichever reason, so that its term will stay as it is.
+pub fn Candidate.is_blocked(self) -> Bool { @access is not :callable }
 
 // Whether a call could tell anything new.
-pub fn Candidate.is_open(self) -> Bool { not @is_stuck and @term.is_in_doubt() }
+pub fn Candidate.is_open(self) -> Bool { not @is_blocked() and @term.is_in_doubt() }
 
-// What's left only shrinks, so a turbine that costs more than that is as good as stuck.
+// What's left only shrinks, so a turbine that costs more than that will never be called.
 pub fn within_means(candidates: [Candidate], left: Budget) -> List<Candidate> {
   claim result.map(each => each.term) == candidates.map(each => each.term)
   claim every later: List<Term> {
@@ -61,16 +69,17 @@ pub fn within_means(candidates: [Candidate], left: Budget) -> List<Candidate> {
   }
 
   candidates.map(each => {
-    Candidate { ..each, is_stuck: each.is_stuck or not can_afford(left, each.cost) }
+    is_too_dear = each.access is :callable and not can_afford(left, each.cost)
+    if is_too_dear { Candidate { ..each, access: :too_dear } } else { each }
   })
 }
 
 // Whether more calls could lead to these terms. Each is as it is now, unless its turbine isn't
-// stuck, and has told a value that it admitted.
+// blocked, and has told a value that it admitted.
 pub spec fn may_follow(later: [Term], candidates: [Candidate]) -> Bool {
   later.size == candidates.size and every i in 0..later.size {
     later[i] == candidates[i].term
-      or (not candidates[i].is_stuck and candidates[i].term.may_settle_as(later[i]))
+      or (not candidates[i].is_blocked() and candidates[i].term.may_settle_as(later[i]))
   }
 }
 

@@ -7,19 +7,19 @@ import ./fleet { Cost }
 import ./planning { Budget, Candidate, Tolerance, can_afford }
 import ./terms { Term }
 
-// `mirrored` and `stuck_below` hold negated values. `stuck_above` has the low ends of the stuck
-// turbines that are undecided, and `stuck_below` has their high ends.
+// `mirrored` and `blocked_below` hold negated values. `blocked_above` has the low ends of the
+// blocked turbines that are undecided, and `blocked_below` has their high ends.
 //
 // Under a budget, the open turbines are in `affordable`, with the dearest last. One that's never
-// called counts as stuck once it costs more than what's `left`.
+// called counts as blocked once it costs more than what's `left`.
 pub type Progress {
   lowest: Lowest,
   mirrored: Lowest,
   sure_count: Int,
   possible_count: Int,
-  stuck_width: i128 = 0,
-  stuck_above: Excess = Excess {},
-  stuck_below: Excess = Excess {},
+  blocked_width: i128 = 0,
+  blocked_above: Excess = Excess {},
+  blocked_below: Excess = Excess {},
   left: Budget?,
   affordable: List<Open> = [],
   is_called: List<Bool>,
@@ -39,7 +39,7 @@ pub fn Progress.new(candidates: [Candidate], left: Budget?) -> Progress {
   }
 
   for index, candidate in candidates {
-    if candidate.is_stuck { progress.add_stuck(candidate.term) }
+    if candidate.is_blocked() { progress.add_blocked(candidate.term) }
     if left is not none and candidate.is_open() {
       progress.affordable.push(Open { index, cost: candidate.cost, term: candidate.term })
     }
@@ -62,7 +62,7 @@ pub fn Progress.record(edit self, index: Size, called: Candidate, outcome: Term?
   @drop_unaffordable()
 
   before = called.term
-  after = outcome else return @add_stuck(before)
+  after = outcome else return @add_blocked(before)
   @lowest.settle(index, after.sure_range()?.low)
   @mirrored.settle(index, after.negated().sure_range()?.low)
 
@@ -74,15 +74,15 @@ pub fn Progress.record(edit self, index: Size, called: Candidate, outcome: Term?
 fn Progress.drop_unaffordable(edit self) {
   while @affordable.last() is some(dearest) and not @can_afford(dearest.cost) {
     _ = @affordable.pop()
-    if not @is_called[dearest.index] { @add_stuck(dearest.term) }
+    if not @is_called[dearest.index] { @add_blocked(dearest.term) }
   }
 }
 
-fn Progress.add_stuck(edit self, term: Term) {
-  if term.range() is some(range) { @stuck_width += range.high - range.low }
+fn Progress.add_blocked(edit self, term: Term) {
+  if term.range() is some(range) { @blocked_width += range.high - range.low }
   if term is :maybe(range) {
-    @stuck_above.add(range.low)
-    @stuck_below.add(-range.high)
+    @blocked_above.add(range.low)
+    @blocked_below.add(-range.high)
   }
 }
 
@@ -99,7 +99,7 @@ pub fn Progress.suffices(self, tolerance: Tolerance) -> Bool {
 pub fn Progress.is_over(edit self, tolerance: Tolerance) -> Bool {
   if @suffices(tolerance) { return true }
   (low, high) = @ends() else panic("having no answer suffices")
-  total = @stuck_width + @stuck_above.over(high.ceiling()) + @stuck_below.over(-low.floor())
+  total = @blocked_width + @blocked_above.over(high.ceiling()) + @blocked_below.over(-low.floor())
   not Fraction { total, count: @possible_count }.is_at_most(tolerance)
 }
 

@@ -4,13 +4,13 @@ import ./planning { within_means }
 
 type Level = Int where -20 <= it <= 20
 type Slack = Int where 0 <= it <= 20
-type Reply = passes(Level) | is_left_out | no_answer | was_stuck
+type Reply = passes(Level) | is_left_out | no_answer | was_skipped
 data Guess { ends: (Level, Level), is_sure: Bool, cost: Slack, reply: Reply }
 
 fn Guess.candidate(self) -> Candidate {
   range = Range { low: min(@ends.0, @ends.1), high: max(@ends.0, @ends.1) }
   term: Term = if @is_sure { :sure(range) } else { :maybe(range) }
-  Candidate { term, cost: @cost, is_stuck: @reply is :was_stuck }
+  Candidate { term, cost: @cost, access: if @reply is :was_skipped { :skipped } else { :callable } }
 }
 
 // What the executor would find, by looking at the whole fleet.
@@ -34,13 +34,13 @@ test "a round is over just when a fresh look says so, whatever the turbines tell
       :passes(value) => :sure(Range { low: value, high: value })
       :is_left_out => :excluded
       :no_answer => none
-      :was_stuck => continue
+      :was_skipped => continue
     }
 
     progress.record(index, candidates[index], outcome)
     left = left.map(each => Budget(each - guess.cost))
     edit candidate = candidates[index]
-    if outcome is some(term) { candidate.term = term } else { candidate.is_stuck = true }
+    if outcome is some(term) { candidate.term = term } else { candidate.access = :unreachable }
     expect progress.is_known() == average.is_known(candidates)
     reachable = if left is some(most) { within_means(candidates, most) } else { candidates }
     expect progress.is_over(tolerance) == is_really_over(reachable, tolerance)

@@ -9,7 +9,7 @@ part of average
 // none while an undecided turbine can be called, or if none is undecided.
 pub fn narrowest_above(candidates: [Candidate], tolerance: Tolerance) -> Fraction? {
   claim if result is some(least) {
-    least.total > tolerance * least.count and any candidate in candidates { candidate.is_stuck }
+    least.total > tolerance * least.count and any candidate in candidates { candidate.is_blocked() }
   }
 
   claim every later: List<Term> {
@@ -18,7 +18,8 @@ pub fn narrowest_above(candidates: [Candidate], tolerance: Tolerance) -> Fractio
     }
   }
 
-  if is_known(candidates) or candidates.any(each => each.term is :maybe(_) and not each.is_stuck) {
+  if is_known(candidates)
+      or candidates.any(each => each.term is :maybe(_) and not each.is_blocked()) {
     return none
   }
 
@@ -26,17 +27,17 @@ pub fn narrowest_above(candidates: [Candidate], tolerance: Tolerance) -> Fractio
 }
 
 // `count` turbines are sure to pass. Whatever they tell, their low ends will add up to something
-// from `least_total` to `most_total`, and their high ends to `stuck_width` more than that.
+// from `least_total` to `most_total`, and their high ends to `blocked_width` more than that.
 data Outlook {
   undecided: List<Term>,
   count: Int,
   least_total: i128,
   most_total: i128,
-  stuck_width: i128,
+  blocked_width: i128,
 }
 
 fn Outlook.new(candidates: [Candidate]) -> Outlook {
-  proved require every each in candidates { each.is_stuck or each.term is not :maybe(_) }
+  proved require every each in candidates { each.is_blocked() or each.term is not :maybe(_) }
   claim every later: List<Term> {
     every found: Estimate {
       if may_follow(later, candidates)
@@ -53,7 +54,7 @@ fn Outlook.new(candidates: [Candidate]) -> Outlook {
       headroom_splits(candidates, later, found.high)
       mul_monotonic(
         sure_total(later)
-          + candidates.sum(each => if each.is_stuck { sure_width(each.term) } else { 0 }),
+          + candidates.sum(each => if each.is_blocked() { sure_width(each.term) } else { 0 }),
         later.sum(term => term.sure_range()?.high else 0),
         found.high.count,
       )
@@ -66,9 +67,9 @@ fn Outlook.new(candidates: [Candidate]) -> Outlook {
     count: candidates.count(each => each.term is :sure(_)),
     least_total,
     most_total: least_total
-      + candidates.sum(each => i128(if each.is_stuck { 0 } else { sure_width(each.term) })),
-    stuck_width: candidates.sum(
-      each => i128(if each.is_stuck { sure_width(each.term) } else { 0 })
+      + candidates.sum(each => i128(if each.is_blocked() { 0 } else { sure_width(each.term) })),
+    blocked_width: candidates.sum(
+      each => i128(if each.is_blocked() { sure_width(each.term) } else { 0 })
     ),
   }
 }
@@ -147,7 +148,7 @@ fn Outlook.range_at(self, total: i128) -> Estimate {
 
   low = lowest_with(@undecided, Pool { total, count: @count })
   mirrored = @undecided.map(term => term.negated())
-  mirrored_low = lowest_with(mirrored, Pool { total: -total - @stuck_width, count: @count })
+  mirrored_low = lowest_with(mirrored, Pool { total: -total - @blocked_width, count: @count })
   Estimate { low, high: mirrored_low.negated() }
 }
 
@@ -170,7 +171,7 @@ spec fn Outlook.allows(self, total: Int, found: Estimate) -> Bool {
   high.total > i128.min_value()
     and @undecided.sum(term => surplus(term, low)) + total * low.count >= low.total * @count
     and @undecided.sum(term => headroom(term, high)) + high.total * @count
-      >= (total + @stuck_width) * high.count
+      >= (total + @blocked_width) * high.count
 }
 
 // `found` takes in both ends of `range`, once `shift` is added to their totals.
@@ -207,13 +208,13 @@ proof fn order_is_transitive(a: Fraction, b: Fraction, total: Int, count: Int) {
 
 proof fn totals_follow(candidates: [Candidate], later: [Term]) {
   require may_follow(later, candidates)
-  require every each in candidates { each.is_stuck or each.term is not :maybe(_) }
+  require every each in candidates { each.is_blocked() or each.term is not :maybe(_) }
   claim 0
     <= sure_total(later) - candidates.sum(each => each.term.sure_range()?.low else 0)
-    <= candidates.sum(each => if each.is_stuck { 0 } else { sure_width(each.term) })
+    <= candidates.sum(each => if each.is_blocked() { 0 } else { sure_width(each.term) })
   claim later.sum(term => term.sure_range()?.high else 0)
     >= sure_total(later)
-      + candidates.sum(each => if each.is_stuck { sure_width(each.term) } else { 0 })
+      + candidates.sum(each => if each.is_blocked() { sure_width(each.term) } else { 0 })
 
   if later.size > 0 {
     totals_follow(candidates[..later.size - 1], later[..later.size - 1])
@@ -222,7 +223,7 @@ proof fn totals_follow(candidates: [Candidate], later: [Term]) {
 
 proof fn surplus_splits(candidates: [Candidate], later: [Term], low: Fraction) {
   require may_follow(later, candidates)
-  require every each in candidates { each.is_stuck or each.term is not :maybe(_) }
+  require every each in candidates { each.is_blocked() or each.term is not :maybe(_) }
   claim later.sum(term => surplus(term, low))
     == candidates
         .map(each => each.term)
@@ -238,7 +239,7 @@ proof fn surplus_splits(candidates: [Candidate], later: [Term], low: Fraction) {
 
 proof fn headroom_splits(candidates: [Candidate], later: [Term], high: Fraction) {
   require may_follow(later, candidates)
-  require every each in candidates { each.is_stuck or each.term is not :maybe(_) }
+  require every each in candidates { each.is_blocked() or each.term is not :maybe(_) }
   claim later.sum(term => headroom(term, high))
       + later.sum(term => term.sure_range()?.high else 0) * high.count
     == candidates

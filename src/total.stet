@@ -44,7 +44,9 @@ pub fn least_width(candidates: [Candidate]) -> i128 {
     if may_follow(later, candidates) { is_no_better(estimate(later), Fraction { total: result }) }
   }
 
-  candidates.sum(candidate => i128(if candidate.is_stuck { width_of(candidate.term) } else { 0 }))
+  candidates.sum(
+    candidate => i128(if candidate.is_blocked() { width_of(candidate.term) } else { 0 })
+  )
 }
 
 fn whole_width(candidates: [Candidate]) -> i128 {
@@ -55,7 +57,7 @@ fn offers_of(candidates: [Candidate]) -> List<Offer> {
   var offers = List<Offer>()
   for index, candidate in candidates {
     gain = width_of(candidate.term)
-    if gain > 0 and not candidate.is_stuck {
+    if gain > 0 and not candidate.is_blocked() {
       offers.push(Offer { index, cost: candidate.cost, gain })
     }
   }
@@ -71,16 +73,16 @@ pub fn price(candidates: [Candidate], width: i128) -> Int {
 // What a call removes is known in advance, so only a turbine that doesn't answer upsets the plan.
 pub fn narrow(round: Round, call: fn(Size) -> Term?) {
   var width = whole_width(round.candidates)
-  var stuck_width = least_width(round.candidates), misses = 0
+  var blocked_width = least_width(round.candidates), misses = 0
   for offer in knapsack.call_order(offers_of(round.candidates), width - round.tolerance) {
     if call(offer.index) is none {
-      stuck_width += offer.gain
+      blocked_width += offer.gain
       misses += 1
     } else {
       width -= offer.gain
     }
 
-    if width <= round.tolerance or stuck_width > round.tolerance or misses >= round.patience {
+    if width <= round.tolerance or blocked_width > round.tolerance or misses >= round.patience {
       return
     }
   }
@@ -93,7 +95,7 @@ pub fn may_narrow(candidates: [Candidate]) -> Bool {
     }
   }
 
-  candidates.any(each => not each.is_stuck and width_of(each.term) > 0)
+  candidates.any(each => not each.is_blocked() and width_of(each.term) > 0)
 }
 
 // A call that isn't answered costs as much as one that is, so the rest of the set is still the best
