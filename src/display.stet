@@ -1,10 +1,11 @@
 // Answers as the operator reads them.
 import ./amounts { format }
 import ./estimates { Estimate, Fraction }
-import ./executor { Answer, Shortage }
+import ./executor { Answer }
 import ./fleet { DroppedRange, Tick }
 import ./planning { Tolerance }
 import ./sea { Contradiction, Report }
+import ./verdicts { Shortage }
 
 pub fn estimate(found: Estimate?) -> Text {
   claim if found?.rounded() is some(shown) {

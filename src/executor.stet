@@ -1,26 +1,15 @@
 // Answers a question to a tolerance or a budget, by rounds of calls to turbines.
-import ./average
+import ./aggregates
 import ./bounds
-import ./estimates { Estimate, Fraction }
+import ./estimates { Estimate }
 import ./fleet { Fleet, Turbine, has_recorded, is_in_order }
 import ./ledger { Call, Ledger, Turbines, are_truthful, listed, made }
 import ./maximum
-import ./planning {
-  Access, Budget, Candidate, Goal, Round, Tolerance, may_buy, may_follow, within_means,
-}
+import ./planning { Access, Budget, Candidate, Goal, may_buy, may_follow }
 import ./query { Aggregate, Query }
-import ./terms { Term, term_of }
-import ./total
+import ./terms { term_of }
 import ./truth { State, all_honor, contribution, covers, honors, is_exact_enough, is_no_better }
-
-pub type Verdict =
-  | met
-  | out_of_reach(least_width: Fraction)  // No further calls could meet a tolerance below this.
-  | over_budget(Shortage)                // More money might have met it.
-  | spent(left: Budget)                  // There was only a budget, and it can buy nothing more.
-
-// `price` is that of the cheapest calls that are enough, if it can be known in advance.
-pub data Shortage { left: Budget, price: Int? }
+import ./verdicts { Shortage, Verdict, reason_to_stop }
 
 // `passed_over` names the skipped turbines that could have told something that matters, in order of
 // name. For an average, `undecided` names the skipped or unreachable ones that may or may not pass.
@@ -199,9 +188,9 @@ pub fn answer(
     }
 
     if rounds >= careful_rounds { patience = min(patience * 2, fleet.turbines.size) }
-    keeps_cheapest = is_small and has_price(query.aggregate, candidates)
+    keeps_cheapest = is_small and aggregates.has_price(query.aggregate, candidates)
     calls_before = ledger.calls.size
-    narrow(
+    aggregates.run_round(
       query.aggregate,
       candidates,
       rest,
@@ -218,62 +207,6 @@ pub fn answer(
     if ledger.calls.size == calls_before { panic("a planner makes a call whenever one could help") }
     rounds += 1
   }
-}
-
-// Returns none if another round could help. The goal has what's left of the budget.
-fn reason_to_stop(
-  aggregate: Aggregate,
-  estimate: Estimate?,
-  candidates: [Candidate],
-  goal: Goal,
-) -> Verdict? {
-  proved require estimate == bounds.of_terms(aggregate, candidates.map(each => each.term))
-  claim if is_exact_enough(estimate, goal.tolerance()) { result is not none }
-  claim (result is some(:met))
-    == (goal is :within(tolerance, _) and is_exact_enough(estimate, tolerance))
-  claim every later: List<Term> {
-    if bounds.of_terms(aggregate, later) returns found {
-      match result {
-        some(:out_of_reach(least_width)) if may_follow(later, candidates) =>
-          not is_exact_enough(found, goal.tolerance()) and is_no_better(found, least_width)
-        some(:over_budget(Shortage { left, price: none })) if may_buy(later, candidates, left) =>
-          not is_exact_enough(found, goal.tolerance())
-        some(:spent(left)) if may_buy(later, candidates, left) =>
-          is_exact_enough(estimate, 0) or found == estimate
-        else => true
-      }
-    }
-  }
-
-  match goal {
-    :within(tolerance, left) => {
-      if suffices(estimate, tolerance) { return :met }
-
-      // These come first, since more money wouldn't help.
-      if aggregate is :avg and average.narrowest_above(candidates, tolerance) is some(least_width) {
-        proof least_width_rules_out(least_width, tolerance)
-        return :out_of_reach(least_width)
-      }
-
-      if reason_to_give_up(aggregate, candidates, tolerance) is some(least_width) {
-        return :out_of_reach(least_width)
-      }
-
-      :over_budget(try shortage(aggregate, candidates, tolerance, try left))
-    }
-    :narrowest(left) => {
-      may_help = not suffices(estimate, 0) and may_narrow(aggregate, within_means(candidates, left))
-      if may_help { none } else { :spent(left) }
-    }
-  }
-}
-
-// Knowing that there's no answer is exact. Not knowing whether there is one never suffices.
-fn suffices(found: Estimate?, tolerance: Tolerance) -> Bool {
-  claim result == is_exact_enough(found, tolerance)
-
-  estimate = found else return true
-  not estimate.may_be_empty and estimate.width().is_at_most(tolerance)
 }
 
 fn candidates_of(query: Query, turbines: [Turbine], ledger: Ledger) -> List<Candidate> {
@@ -330,139 +263,6 @@ fn names_undecided(
   }
 
   names
-}
-
-// Returns the least width if no more calls could meet the tolerance, which isn't met now.
-fn reason_to_give_up(
-  aggregate: Aggregate,
-  candidates: [Candidate],
-  tolerance: Tolerance,
-) -> Fraction? {
-  proved require not is_exact_enough(
-    bounds.of_terms(aggregate, candidates.map(each => each.term)),
-    tolerance,
-  )
-  claim result is none or any candidate in candidates { candidate.is_blocked() }
-  claim every later: List<Term> {
-    if bounds.of_terms(aggregate, later) returns found {
-      if result is some(least_width) and may_follow(later, candidates) {
-        not is_exact_enough(found, tolerance) and is_no_better(found, least_width)
-      }
-    }
-  } by {
-    if not candidates.any(each => each.is_open()) {
-      prove later == candidates.map(each => each.term)
-    }
-  }
-
-  least_width = least_width_of(aggregate, candidates)
-  proof least_width_rules_out(least_width, tolerance)
-  may_help = least_width.is_at_most(tolerance) and candidates.any(each => each.is_open())
-  if may_help { none } else { least_width }
-}
-
-// Returns none if what's left may be enough. The unreachable turbines mustn't rule out the
-// tolerance.
-fn shortage(
-  aggregate: Aggregate,
-  candidates: [Candidate],
-  tolerance: Tolerance,
-  left: Budget,
-) -> Shortage? {
-  proved require not is_exact_enough(
-    bounds.of_terms(aggregate, candidates.map(each => each.term)),
-    tolerance,
-  )
-  claim if result is some(short) { short.left == left and left < (short.price else left + 1) }
-  claim every later: List<Term> {
-    if bounds.of_terms(aggregate, later) returns found {
-      if result is some(Shortage { price: none, .. }) and may_buy(later, candidates, left) {
-        not is_exact_enough(found, tolerance)
-      }
-    }
-  }
-
-  price = price_of(aggregate, candidates, tolerance)
-  is_short = match price {
-    some(needed) => needed > left
-    none => reason_to_give_up(aggregate, within_means(candidates, left), tolerance) is not none
-  }
-
-  if is_short { Shortage { left, price } } else { none }
-}
-
-// Whether it's known in advance what each call will remove.
-fn has_price(aggregate: Aggregate, candidates: [Candidate]) -> Bool {
-  match aggregate {
-    :sum => true
-    :max => false
-    :avg => average.is_known(candidates)
-  }
-}
-
-fn price_of(aggregate: Aggregate, candidates: [Candidate], tolerance: Tolerance) -> Int? {
-  match aggregate {
-    :sum => total.price(candidates, tolerance)
-    :max => none
-    :avg => average.price(candidates, tolerance)
-  }
-}
-
-fn least_width_of(aggregate: Aggregate, candidates: [Candidate]) -> Fraction {
-  claim result.total == 0 or any candidate in candidates { candidate.is_blocked() }
-  claim every later: List<Term> {
-    if bounds.of_terms(aggregate, later) returns found {
-      if may_follow(later, candidates) { is_no_better(found, result) }
-    }
-  }
-
-  match aggregate {
-    :sum => Fraction { total: total.least_width(candidates) }
-    :max => maximum.least_width(candidates)
-    :avg => average.least_width(candidates)
-  }
-}
-
-// Whether a call could narrow a range that isn't exact, or settle whether there's an answer.
-fn may_narrow(aggregate: Aggregate, candidates: [Candidate]) -> Bool {
-  claim every later: List<Term> {
-    if not result and may_follow(later, candidates) {
-      bounds.of_terms(aggregate, later)
-        == bounds.of_terms(aggregate, candidates.map(each => each.term))
-    }
-  }
-
-  match aggregate {
-    :sum => total.may_narrow(candidates)
-    :max => maximum.may_narrow(candidates)
-    :avg => average.may_narrow(candidates)
-  }
-}
-
-// `call` calls the turbine at an index, and returns its new term, or none if there's no reply.
-fn narrow(
-  aggregate: Aggregate,
-  take candidates: List<Candidate>,
-  goal: Goal,
-  patience: Int,
-  is_small: Bool,
-  call: fn(Size) -> Term?,
-) {
-  match goal {
-    :within(tolerance, left) => {
-      round = Round { candidates, tolerance, left, patience, is_small }
-      match aggregate {
-        :sum => total.narrow(round, call)
-        :max => maximum.narrow(round, call)
-        :avg => average.narrow(round, call)
-      }
-    }
-    :narrowest(left) => match aggregate {
-      :sum => total.spend(candidates, left, call)
-      :max => maximum.spend(candidates, call)
-      :avg => average.spend(candidates, left, patience, call)
-    }
-  }
 }
 
 // Whether more calls could turn `turbines` into `later`. Each turbine is as it was, or else it has
@@ -533,14 +333,6 @@ proof fn later_terms_follow(
           if keeps_dearer(later, fleet.turbines, left) { may_buy(terms, candidates, left) }
         }
       }
-    }
-  }
-}
-
-proof fn least_width_rules_out(least: Fraction, tolerance: Tolerance) {
-  claim every found: Estimate? {
-    if least.total > tolerance * least.count and is_no_better(found, least) {
-      not is_exact_enough(found, tolerance)
     }
   }
 }

@@ -6,6 +6,7 @@ import ./model {
   CallSet, Question, Sketch, Sketches, Small, SmallCost, call_sets, extent, is_precise, parts,
   split_blocked, turbines_of,
 }
+import ./planning { Tolerance }
 
 // A turbine that has no entry doesn't answer.
 shared type FakeTurbines { states: Map<Text, Map<Text, Value>> = Map() }
@@ -353,14 +354,14 @@ fn check_one_round(
   var ledger = Ledger(fleet, goal.budget(), skipped)
   while goes_on(query, goal, fleet, ledger) {
     candidates = candidates_of(query, fleet.turbines, ledger)
-    narrow(query.aggregate, candidates, goal, Int.max_value(), true, index => {
+    aggregates.run_round(query.aggregate, candidates, goal, Int.max_value(), true, index => {
       ledger.call_once(edit fleet, index)
       if ledger.has_reply(index) { term_of(query, fleet.turbines[index]) } else { none }
     })
 
     has_got_price = goal is :within(_, _)
-      and not has_price(query.aggregate, candidates)
-      and has_price(query.aggregate, candidates_of(query, fleet.turbines, ledger))
+      and not aggregates.has_price(query.aggregate, candidates)
+      and aggregates.has_price(query.aggregate, candidates_of(query, fleet.turbines, ledger))
     expect has_got_price or not goes_on(query, goal, fleet, ledger)
   }
 }

@@ -15,6 +15,7 @@ import ./query { Query }
 import ./script { Event }
 import ./sea
 import ./store
+import ./verdicts { Verdict }
 
 // Every write goes through the store, which saves a change whole or not at all.
 claim never uses files except [files.read, store.read, store.change]
@@ -156,7 +157,7 @@ spec fn is_listed(name: Str, lists: [Text]) -> Bool {
   any list in lists { list.split(',').remaining().has(name) }
 }
 
-table exit_code(verdict: executor.Verdict) -> u8 {
+table exit_code(verdict: Verdict) -> u8 {
   :met             => 0
   :out_of_reach(_) => 3
   :over_budget(_)  => 4

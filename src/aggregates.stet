@@ -1,0 +1,84 @@
+// Hands each job of planning to the question's aggregate. bounds.stet does that for the range.
+import ./average
+import ./bounds
+import ./estimates { Fraction }
+import ./maximum
+import ./planning { Candidate, Goal, Round, Tolerance, may_follow }
+import ./query { Aggregate }
+import ./terms { Term }
+import ./total
+import ./truth { is_no_better }
+
+// Whether it's known in advance what each call will remove.
+pub fn has_price(aggregate: Aggregate, candidates: [Candidate]) -> Bool {
+  match aggregate {
+    :sum => true
+    :max => false
+    :avg => average.is_known(candidates)
+  }
+}
+
+pub fn price(aggregate: Aggregate, candidates: [Candidate], tolerance: Tolerance) -> Int? {
+  match aggregate {
+    :sum => total.price(candidates, tolerance)
+    :max => none
+    :avg => average.price(candidates, tolerance)
+  }
+}
+
+pub fn least_width(aggregate: Aggregate, candidates: [Candidate]) -> Fraction {
+  claim result.total == 0 or any candidate in candidates { candidate.is_blocked() }
+  claim every later: List<Term> {
+    if bounds.of_terms(aggregate, later) returns found {
+      if may_follow(later, candidates) { is_no_better(found, result) }
+    }
+  }
+
+  match aggregate {
+    :sum => Fraction { total: total.least_width(candidates) }
+    :max => maximum.least_width(candidates)
+    :avg => average.least_width(candidates)
+  }
+}
+
+// Whether a call could narrow a range that isn't exact, or settle whether there's an answer.
+pub fn may_narrow(aggregate: Aggregate, candidates: [Candidate]) -> Bool {
+  claim every later: List<Term> {
+    if not result and may_follow(later, candidates) {
+      bounds.of_terms(aggregate, later)
+        == bounds.of_terms(aggregate, candidates.map(each => each.term))
+    }
+  }
+
+  match aggregate {
+    :sum => total.may_narrow(candidates)
+    :max => maximum.may_narrow(candidates)
+    :avg => average.may_narrow(candidates)
+  }
+}
+
+// `call` calls the turbine at an index, and returns its new term, or none if there's no reply.
+pub fn run_round(
+  aggregate: Aggregate,
+  take candidates: List<Candidate>,
+  goal: Goal,
+  patience: Int,
+  is_small: Bool,
+  call: fn(Size) -> Term?,
+) {
+  match goal {
+    :within(tolerance, left) => {
+      round = Round { candidates, tolerance, left, patience, is_small }
+      match aggregate {
+        :sum => total.narrow(round, call)
+        :max => maximum.narrow(round, call)
+        :avg => average.narrow(round, call)
+      }
+    }
+    :narrowest(left) => match aggregate {
+      :sum => total.spend(candidates, left, call)
+      :max => maximum.spend(candidates, call)
+      :avg => average.spend(candidates, left, patience, call)
+    }
+  }
+}

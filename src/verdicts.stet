@@ -1,0 +1,142 @@
+// Decides, before each round, whether to stop calling and why.
+import ./aggregates
+import ./average
+import ./bounds
+import ./estimates { Estimate, Fraction }
+import ./planning { Budget, Candidate, Goal, Tolerance, may_buy, may_follow, within_means }
+import ./query { Aggregate }
+import ./terms { Term }
+import ./truth { is_exact_enough, is_no_better }
+
+pub type Verdict =
+  | met
+  | out_of_reach(least_width: Fraction)  // No further calls could meet a tolerance below this.
+  | over_budget(Shortage)                // More money might have met it.
+  | spent(left: Budget)                  // There was only a budget, and it can buy nothing more.
+
+// `price` is that of the cheapest calls that are enough, if it can be known in advance.
+pub data Shortage { left: Budget, price: Int? }
+
+// Returns none if another round could help. The goal has what's left of the budget.
+pub fn reason_to_stop(
+  aggregate: Aggregate,
+  estimate: Estimate?,
+  candidates: [Candidate],
+  goal: Goal,
+) -> Verdict? {
+  proved require estimate == bounds.of_terms(aggregate, candidates.map(each => each.term))
+  claim if is_exact_enough(estimate, goal.tolerance()) { result is not none }
+  claim (result is some(:met))
+    == (goal is :within(tolerance, _) and is_exact_enough(estimate, tolerance))
+  claim every later: List<Term> {
+    if bounds.of_terms(aggregate, later) returns found {
+      match result {
+        some(:out_of_reach(least_width)) if may_follow(later, candidates) =>
+          not is_exact_enough(found, goal.tolerance()) and is_no_better(found, least_width)
+        some(:over_budget(Shortage { left, price: none })) if may_buy(later, candidates, left) =>
+          not is_exact_enough(found, goal.tolerance())
+        some(:spent(left)) if may_buy(later, candidates, left) =>
+          is_exact_enough(estimate, 0) or found == estimate
+        else => true
+      }
+    }
+  }
+
+  match goal {
+    :within(tolerance, left) => {
+      if suffices(estimate, tolerance) { return :met }
+
+      // These come first, since more money wouldn't help.
+      if aggregate is :avg and average.narrowest_above(candidates, tolerance) is some(least_width) {
+        proof least_width_rules_out(least_width, tolerance)
+        return :out_of_reach(least_width)
+      }
+
+      if reason_to_give_up(aggregate, candidates, tolerance) is some(least_width) {
+        return :out_of_reach(least_width)
+      }
+
+      :over_budget(try shortage(aggregate, candidates, tolerance, try left))
+    }
+    :narrowest(left) => {
+      may_help = not suffices(estimate, 0)
+        and aggregates.may_narrow(aggregate, within_means(candidates, left))
+      if may_help { none } else { :spent(left) }
+    }
+  }
+}
+
+// Knowing that there's no answer is exact. Not knowing whether there is one never suffices.
+fn suffices(found: Estimate?, tolerance: Tolerance) -> Bool {
+  claim result == is_exact_enough(found, tolerance)
+
+  estimate = found else return true
+  not estimate.may_be_empty and estimate.width().is_at_most(tolerance)
+}
+
+// Returns the least width if no more calls could meet the tolerance, which isn't met now.
+fn reason_to_give_up(
+  aggregate: Aggregate,
+  candidates: [Candidate],
+  tolerance: Tolerance,
+) -> Fraction? {
+  proved require not is_exact_enough(
+    bounds.of_terms(aggregate, candidates.map(each => each.term)),
+    tolerance,
+  )
+  claim result is none or any candidate in candidates { candidate.is_blocked() }
+  claim every later: List<Term> {
+    if bounds.of_terms(aggregate, later) returns found {
+      if result is some(least_width) and may_follow(later, candidates) {
+        not is_exact_enough(found, tolerance) and is_no_better(found, least_width)
+      }
+    }
+  } by {
+    if not candidates.any(each => each.is_open()) {
+      prove later == candidates.map(each => each.term)
+    }
+  }
+
+  least_width = aggregates.least_width(aggregate, candidates)
+  proof least_width_rules_out(least_width, tolerance)
+  may_help = least_width.is_at_most(tolerance) and candidates.any(each => each.is_open())
+  if may_help { none } else { least_width }
+}
+
+// Returns none if what's left may be enough. The unreachable turbines mustn't rule out the
+// tolerance.
+fn shortage(
+  aggregate: Aggregate,
+  candidates: [Candidate],
+  tolerance: Tolerance,
+  left: Budget,
+) -> Shortage? {
+  proved require not is_exact_enough(
+    bounds.of_terms(aggregate, candidates.map(each => each.term)),
+    tolerance,
+  )
+  claim if result is some(short) { short.left == left and left < (short.price else left + 1) }
+  claim every later: List<Term> {
+    if bounds.of_terms(aggregate, later) returns found {
+      if result is some(Shortage { price: none, .. }) and may_buy(later, candidates, left) {
+        not is_exact_enough(found, tolerance)
+      }
+    }
+  }
+
+  price = aggregates.price(aggregate, candidates, tolerance)
+  is_short = match price {
+    some(needed) => needed > left
+    none => reason_to_give_up(aggregate, within_means(candidates, left), tolerance) is not none
+  }
+
+  if is_short { Shortage { left, price } } else { none }
+}
+
+proof fn least_width_rules_out(least: Fraction, tolerance: Tolerance) {
+  claim every found: Estimate? {
+    if least.total > tolerance * least.count and is_no_better(found, least) {
+      not is_exact_enough(found, tolerance)
+    }
+  }
+}
