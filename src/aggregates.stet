@@ -11,22 +11,44 @@ import ./truth { is_no_better }
 
 // Whether it's known in advance what each call will remove.
 pub fn has_price(aggregate: Aggregate, candidates: [Candidate]) -> Bool {
-  match aggregate {
-    :sum => true
-    :max => false
-    :avg => average.is_known(candidates)
-  }
+  divisor(aggregate, candidates) is not none
 }
 
+// What the cheapest calls cost that meet the tolerance, which has to be within reach.
 pub fn price(aggregate: Aggregate, candidates: [Candidate], tolerance: Tolerance) -> Int? {
+  total.price(candidates, i128(tolerance) * try divisor(aggregate, candidates))
+}
+
+// A question has a price just if its answer is a sum divided by a known number, which this returns.
+fn divisor(aggregate: Aggregate, candidates: [Candidate]) -> Int? {
   match aggregate {
-    :sum => total.price(candidates, tolerance)
+    :sum => 1
     :max => none
-    :avg => average.price(candidates, tolerance)
+    :avg => average.known_count(candidates)
   }
 }
 
-pub fn least_width(aggregate: Aggregate, candidates: [Candidate]) -> Fraction {
+// A width that no calls could get below. It's the best that's known, for judging this tolerance.
+pub fn least_width(
+  aggregate: Aggregate,
+  candidates: [Candidate],
+  tolerance: Tolerance,
+) -> Fraction {
+  claim result.total == 0 or any candidate in candidates { candidate.is_blocked() }
+  claim every later: List<Term> {
+    if bounds.of_terms(aggregate, later) returns found {
+      if may_follow(later, candidates) { is_no_better(found, result) }
+    }
+  }
+
+  match aggregate {
+    :sum | :max => quick_floor(aggregate, candidates)
+    :avg => average.narrowest_above(candidates, tolerance) else quick_floor(aggregate, candidates)
+  }
+}
+
+// The same, without the search that may find a higher floor for an average.
+pub fn quick_floor(aggregate: Aggregate, candidates: [Candidate]) -> Fraction {
   claim result.total == 0 or any candidate in candidates { candidate.is_blocked() }
   claim every later: List<Term> {
     if bounds.of_terms(aggregate, later) returns found {

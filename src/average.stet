@@ -7,7 +7,6 @@ import ./knapsack { Offer }
 import ./planning { Budget, Candidate, Round, Tolerance, may_follow }
 import ./progress { Progress }
 import ./terms { Term, all_admit }
-import ./total
 import ./truth { count_of, covers, is_exact_enough, is_inside, is_no_better, sum_of }
 
 // Returns none if no turbine can pass the filter.
@@ -145,10 +144,9 @@ pub fn is_known(candidates: [Candidate]) -> Bool {
   candidates.all(each => each.term is not :maybe(_))
 }
 
-// The price of meeting the tolerance, if the turbines are known.
-pub fn price(candidates: [Candidate], tolerance: Tolerance) -> Int? {
-  if not is_known(candidates) { return none }
-  total.price(candidates, i128(tolerance) * candidates.count(each => each.term is :sure(_)))
+// How many turbines pass the filter, if that's known.
+pub fn known_count(candidates: [Candidate]) -> Int? {
+  if is_known(candidates) { candidates.count(each => each.term is :sure(_)) } else { none }
 }
 
 // If it's known which turbines pass the filter, this is a sum's problem, and the plan is the

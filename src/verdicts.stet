@@ -1,6 +1,5 @@
 // Decides, before each round, whether to stop calling and why.
 import ./aggregates
-import ./average
 import ./bounds
 import ./estimates { Estimate, Fraction }
 import ./planning { Budget, Candidate, Goal, Tolerance, may_buy, may_follow, within_means }
@@ -46,16 +45,9 @@ pub fn reason_to_stop(
     :within(tolerance, left) => {
       if suffices(estimate, tolerance) { return :met }
 
-      // These come first, since more money wouldn't help.
-      if aggregate is :avg and average.narrowest_above(candidates, tolerance) is some(least_width) {
-        proof least_width_rules_out(least_width, tolerance)
-        return :out_of_reach(least_width)
-      }
-
-      if reason_to_give_up(aggregate, candidates, tolerance) is some(least_width) {
-        return :out_of_reach(least_width)
-      }
-
+      // This comes before the budget, since more money wouldn't help.
+      least_width = aggregates.least_width(aggregate, candidates, tolerance)
+      if is_hopeless(candidates, least_width, tolerance) { return :out_of_reach(least_width) }
       :over_budget(try shortage(aggregate, candidates, tolerance, try left))
     }
     :narrowest(left) => {
@@ -74,37 +66,21 @@ fn suffices(found: Estimate?, tolerance: Tolerance) -> Bool {
   not estimate.may_be_empty and estimate.width().is_at_most(tolerance)
 }
 
-// Returns the least width if no more calls could meet the tolerance, which isn't met now.
-fn reason_to_give_up(
-  aggregate: Aggregate,
-  candidates: [Candidate],
-  tolerance: Tolerance,
-) -> Fraction? {
-  proved require not is_exact_enough(
-    bounds.of_terms(aggregate, candidates.map(each => each.term)),
-    tolerance,
-  )
-  claim result is none or any candidate in candidates { candidate.is_blocked() }
+// Whether no more calls could meet a tolerance that isn't met now, given a floor under the width.
+fn is_hopeless(candidates: [Candidate], floor: Fraction, tolerance: Tolerance) -> Bool {
   claim every later: List<Term> {
-    if bounds.of_terms(aggregate, later) returns found {
-      if result is some(least_width) and may_follow(later, candidates) {
-        not is_exact_enough(found, tolerance) and is_no_better(found, least_width)
+    every found: Estimate? {
+      if result and may_follow(later, candidates) and is_no_better(found, floor) {
+        later == candidates.map(each => each.term) or not is_exact_enough(found, tolerance)
       }
-    }
-  } by {
-    if not candidates.any(each => each.is_open()) {
-      prove later == candidates.map(each => each.term)
     }
   }
 
-  least_width = aggregates.least_width(aggregate, candidates)
-  proof least_width_rules_out(least_width, tolerance)
-  may_help = least_width.is_at_most(tolerance) and candidates.any(each => each.is_open())
-  if may_help { none } else { least_width }
+  proof floor_rules_out(floor, tolerance)
+  not floor.is_at_most(tolerance) or not candidates.any(each => each.is_open())
 }
 
-// Returns none if what's left may be enough. The unreachable turbines mustn't rule out the
-// tolerance.
+// Returns none if what's left may be enough. The blocked turbines mustn't rule out the tolerance.
 fn shortage(
   aggregate: Aggregate,
   candidates: [Candidate],
@@ -127,15 +103,18 @@ fn shortage(
   price = aggregates.price(aggregate, candidates, tolerance)
   is_short = match price {
     some(needed) => needed > left
-    none => reason_to_give_up(aggregate, within_means(candidates, left), tolerance) is not none
+    none => {
+      affordable = within_means(candidates, left)
+      is_hopeless(affordable, aggregates.quick_floor(aggregate, affordable), tolerance)
+    }
   }
 
   if is_short { Shortage { left, price } } else { none }
 }
 
-proof fn least_width_rules_out(least: Fraction, tolerance: Tolerance) {
+proof fn floor_rules_out(floor: Fraction, tolerance: Tolerance) {
   claim every found: Estimate? {
-    if least.total > tolerance * least.count and is_no_better(found, least) {
+    if floor.total > tolerance * floor.count and is_no_better(found, floor) {
       not is_exact_enough(found, tolerance)
     }
   }
