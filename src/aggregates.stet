@@ -1,7 +1,7 @@
 // Hands each job of planning to the question's aggregate. bounds.stet does that for the range.
 import ./average
 import ./bounds
-import ./estimates { Fraction }
+import ./estimates { Estimate, Fraction }
 import ./maximum
 import ./planning { Candidate, Goal, Round, Tolerance, may_follow }
 import ./query { Aggregate }
@@ -61,6 +61,21 @@ pub fn quick_floor(aggregate: Aggregate, candidates: [Candidate]) -> Fraction {
     :max => maximum.least_width(candidates)
     :avg => average.least_width(candidates)
   }
+}
+
+// Whether anything that this turbine could tell might matter to the question.
+pub fn may_matter(aggregate: Aggregate, term: Term, estimate: Estimate?) -> Bool {
+  claim result == is_relevant(aggregate, term, estimate)
+
+  term.is_in_doubt() and not (aggregate is :max and maximum.is_too_low(term, estimate))
+}
+
+// The turbine's part in the question isn't known. If it's a maximum that's sure to have an answer,
+// the turbine may also be above the range's low end.
+pub spec fn is_relevant(aggregate: Aggregate, term: Term, estimate: Estimate?) -> Bool {
+  if term.is_settled() { return false }
+  (:max, some(Estimate { low, may_be_empty: false, .. })) = (aggregate, estimate) else return true
+  term.range() is some(range) and range.high * low.count > low.total
 }
 
 // Whether a call could narrow a range that isn't exact, or settle whether there's an answer.

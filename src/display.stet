@@ -1,5 +1,6 @@
 // Answers as the operator reads them.
 import ./amounts { format }
+import ./blame { Blame }
 import ./estimates { Estimate, Fraction }
 import ./executor { Answer }
 import ./fleet { DroppedRange, Tick }
@@ -81,13 +82,9 @@ pub fn answer(answer: Answer, holder_names: [Text], tolerance: Tolerance) -> Tex
 // A turbine that's down can't report, so it's the likeliest to have left its bounds. An answer that
 // they put out of reach names such turbines in its verdict.
 fn reliance(answer: Answer) -> Text {
-  missing = unanswered(answer)
+  missing = answer.calls.filter(call => not call.is_answered).map(call => call.turbine)
   if missing.is_empty() or answer.verdict is :out_of_reach(_) { return "" }
   "warning: the range relies on the stored bounds of {missing.join(", ")}, which couldn't be reached\n"
-}
-
-fn unanswered(answer: Answer) -> List<Text> {
-  answer.calls.filter(call => not call.is_answered).map(call => call.turbine)
 }
 
 fn summary(answer: Answer, holder_names: [Text], tolerance: Tolerance) -> Text {
@@ -115,26 +112,25 @@ fn verdict(answer: Answer, tolerance: Tolerance) -> Text {
   match answer.verdict {
     :met => "precision: met"
     :out_of_reach(least_width) => {
-      text = "precision: NOT met, because {obstacles(unanswered(answer), answer.passed_over)}"
+      text = "precision: NOT met, because {obstacles(answer.blame)}"
       if least_width.is_at_most(tolerance) { return text }
       "{text}, which leaves a width of at least {format(least_width.ceiling())}"
     }
     :over_budget(Shortage { left, price }) => {
       text = "precision: NOT met, because the budget has {left} left"
       if price is some(needed) { return "{text}, and the calls that are needed cost {needed}" }
-      if answer.undecided.is_empty() { return text }
-      missing = unanswered(answer).filter(name => answer.undecided.has(name))
-      skipped = answer.passed_over.filter(name => answer.undecided.has(name))
-      "{text}, and more may not help, since {obstacles(missing, skipped)}"
+      if answer.blame.is_empty() { return text }
+      "{text}, and more may not help, since {obstacles(answer.blame)}"
     }
     :spent(left) => "budget: {left} left"
   }
 }
 
 // The turbines that are in the way of the precision.
-fn obstacles(missing: [Text], skipped: [Text]) -> Text {
+fn obstacles(blame: Blame) -> Text {
+  Blame { unreachable, skipped } = blame
   var reasons = List<Text>()
-  if not missing.is_empty() { reasons.push("{missing.join(", ")} couldn't be reached") }
+  if not unreachable.is_empty() { reasons.push("{unreachable.join(", ")} couldn't be reached") }
   if not skipped.is_empty() {
     verb = if skipped.size == 1 { "was" } else { "were" }
     reasons.push("{skipped.join(", ")} {verb} skipped")

@@ -1,5 +1,3 @@
-import ./ledger { Call }
-
 // Reads a printed number as thousandths, without the program's own parser.
 fn thousandths(text: Str) -> i128 {
   (whole, places) = text.trim_prefix("-").cut('.')
@@ -63,35 +61,33 @@ test "the printed range is the tightest one that holds the exact range" (
   }
 }
 
-fn missed_call(turbine: Str) -> Call {
-  Call { index: 0, turbine, cost: 1, reply: proof_only(:no_answer) }
-}
-
 test "an answer that's out of reach names who didn't answer, and then who was skipped" {
-  (missing, passed_over, reason) = each(
-    ("B", "", "B couldn't be reached"),
-    ("", "A", "A was skipped"),
-    ("D B", "A C", "D, B couldn't be reached and A, C were skipped"),
+  (blame, reason) = each(
+    (Blame { unreachable: ["B"] }, "B couldn't be reached"),
+    (Blame { skipped: ["A"] }, "A was skipped"),
+    (
+      Blame { unreachable: ["D", "B"], skipped: ["A", "C"] },
+      "D, B couldn't be reached and A, C were skipped",
+    ),
   )
 
   found = Answer {
     estimate: none,
     verdict: :out_of_reach(Fraction { total: 2000 }),
-    calls: missing.words().map(turbine => missed_call(turbine)),
-    passed_over: passed_over.words().map(name => "{name}"),
+    calls: [],
+    blame,
   }
 
   expect verdict(found, 1000)
     == "precision: NOT met, because {reason}, which leaves a width of at least 2"
 }
 
-test "an average that's short of money names only the undecided, in the same form and order" {
+test "an answer that's short of money names those that it blames in the same form" {
   found = Answer {
     estimate: none,
     verdict: :over_budget(Shortage { left: 5, price: none }),
-    calls: ["F", "D", "B"].map(turbine => missed_call(turbine)),
-    passed_over: ["A", "C", "E"],
-    undecided: Set.of(["A", "B", "E", "F"]),
+    calls: [],
+    blame: Blame { unreachable: ["F", "B"], skipped: ["A", "E"] },
   }
 
   expect verdict(found, 1000)

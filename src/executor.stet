@@ -1,25 +1,18 @@
 // Answers a question to a tolerance or a budget, by rounds of calls to turbines.
-import ./aggregates
+import ./aggregates { is_relevant }
+import ./blame { Blame }
 import ./bounds
 import ./estimates { Estimate }
 import ./fleet { Fleet, Turbine, has_recorded, is_in_order }
 import ./ledger { Call, Ledger, Turbines, are_truthful, listed, made }
-import ./maximum
 import ./planning { Access, Budget, Candidate, Goal, may_buy, may_follow }
 import ./query { Aggregate, Query }
 import ./terms { term_of }
 import ./truth { State, all_honor, contribution, covers, honors, is_exact_enough, is_no_better }
 import ./verdicts { Shortage, Verdict, reason_to_stop }
 
-// `passed_over` names the skipped turbines that could have told something that matters, in order of
-// name. For an average, `undecided` names the skipped or unreachable ones that may or may not pass.
-pub data Answer {
-  estimate: Estimate?,
-  verdict: Verdict,
-  calls: List<Call>,
-  passed_over: List<Text>,
-  undecided: Set<Text> = Set(),
-}
+// `blame` has the turbines that the verdict names, if any.
+pub data Answer { estimate: Estimate?, verdict: Verdict, calls: List<Call>, blame: Blame }
 
 pub fn Answer.cost(self) -> Int { @calls.sum(call => call.cost) }
 
@@ -60,26 +53,23 @@ pub fn answer(
   claim (result.verdict is :met)
     == (goal is :within(tolerance, _) and is_exact_enough(result.estimate, tolerance))
 
-  // If it isn't met, then the budget stopped it, or some turbine didn't answer or was passed over.
+  // If it isn't met, then the budget stopped it, or some turbine is blamed.
   claim if result.verdict is :over_budget(_) { goal is :within(_, some(_)) }
   claim (result.verdict is :spent(_)) == (goal is :narrowest(_))
-  claim if result.verdict is :out_of_reach(_) {
-    (any call in result.calls { not call.is_answered }) or not result.passed_over.is_empty()
+  claim if result.verdict is :out_of_reach(_) { not result.blame.is_empty() }
+  claim every name in result.blame.unreachable {
+    any call in result.calls { call.turbine == name and not call.is_answered }
   }
 
-  // A turbine is passed over only if it was skipped, and its part in the question isn't known.
-  claim every name in result.passed_over { skipped.has(name) }
+  // A turbine is blamed as skipped only if it was, and is relevant. If the precision is out of
+  // reach, each such turbine is.
+  claim every name in result.blame.skipped { skipped.has(name) }
   claim every turbine in fleet.turbines {
-    if result.passed_over.has(turbine.name) { not term_of(query, turbine).is_settled() }
-  }
-
-  // If a maximum is sure to have an answer, such a turbine may also be above the range's low end.
-  claim if query.aggregate is :max and result.estimate is some(found) and not found.may_be_empty {
-    every turbine in fleet.turbines {
-      if result.passed_over.has(turbine.name) {
-        term_of(query, turbine).range() is some(range)
-          and range.high * found.low.count > found.low.total
-      }
+    is_missed = is_missed_for(query, result, skipped, turbine)
+    if result.blame.skipped.has(turbine.name) {
+      is_missed
+    } else {
+      not (is_missed and result.verdict is :out_of_reach(_))
     }
   }
 
@@ -89,7 +79,7 @@ pub fn answer(
     every later: List<Turbine> {
       every states: List<State> {
         if bounds.estimate(query, later) returns found {
-          if may_learn(later, fleet.turbines, states, result.calls, result.passed_over) {
+          if may_learn(later, fleet.turbines, states, query, result, skipped) {
             not is_exact_enough(found, goal.tolerance()) and is_no_better(found, least_width)
           }
         }
@@ -108,13 +98,13 @@ pub fn answer(
 
   // If the budget is blamed, then the price that's given is more than what's left. With no price,
   // not even calling every turbine that what's left could pay for would have met the precision,
-  // leaving aside those that were passed over.
+  // leaving aside those that were skipped and are relevant.
   claim if result.verdict is :over_budget(Shortage { left, price: some(price) }) { price > left }
   claim if result.verdict is :over_budget(Shortage { left, price: none }) {
     every later: List<Turbine> {
       every states: List<State> {
         if bounds.estimate(query, later) returns found {
-          if may_learn(later, fleet.turbines, states, result.calls, result.passed_over)
+          if may_learn(later, fleet.turbines, states, query, result, skipped)
               and keeps_dearer(later, fleet.turbines, left) {
             not is_exact_enough(found, goal.tolerance())
           }
@@ -124,12 +114,12 @@ pub fn answer(
   }
 
   // With a budget alone, the answer is exact, or no calls that it can still afford would change it,
-  // leaving aside the turbines that were passed over.
+  // leaving aside the turbines that were skipped and are relevant.
   claim if result.verdict is :spent(left) and not is_exact_enough(result.estimate, 0) {
     every later: List<Turbine> {
       every states: List<State> {
         if bounds.estimate(query, later) returns found {
-          if may_learn(later, fleet.turbines, states, result.calls, result.passed_over)
+          if may_learn(later, fleet.turbines, states, query, result, skipped)
               and keeps_dearer(later, fleet.turbines, left) {
             found == result.estimate
           }
@@ -180,11 +170,9 @@ pub fn answer(
     candidates = candidates_of(query, fleet.turbines, ledger)
     rest = goal.after_spending(ledger.spent)
     if reason_to_stop(query.aggregate, estimate, candidates, rest) is some(verdict) {
-      passed_over = names_passed_over(query, fleet.turbines, estimate, skipped)
-      undecided = names_undecided(query.aggregate, fleet.turbines, candidates)
-      proof later_terms_follow(query, fleet, estimate, ledger, old fleet, candidates, passed_over)
+      blame = Blame(verdict, query.aggregate, estimate, candidates, fleet.turbines, ledger.calls)
       proof ledger.names_differ(fleet, old fleet)
-      return Answer { estimate, verdict, calls: ledger.calls, passed_over, undecided }
+      return Answer { estimate, verdict, calls: ledger.calls, blame }
     }
 
     if rounds >= careful_rounds { patience = min(patience * 2, fleet.turbines.size) }
@@ -227,60 +215,29 @@ fn candidates_of(query: Query, turbines: [Turbine], ledger: Ledger) -> List<Cand
   })
 }
 
-// Whether the turbine is skipped, though a call to it could tell something that matters.
-fn is_passed_over(query: Query, turbine: Turbine, estimate: Estimate?, skipped: Set<Text>) -> Bool {
-  if not skipped.has(turbine.name) { return false }
-  term = term_of(query, turbine)
-  term.is_in_doubt() and not (query.aggregate is :max and maximum.is_too_low(term, estimate))
-}
-
-fn names_passed_over(
-  query: Query,
-  turbines: [Turbine],
-  estimate: Estimate?,
-  skipped: Set<Text>,
-) -> List<Text> {
-  proved require is_in_order(turbines)
-  claim every name in result { skipped.has(name) }
-  claim every turbine in turbines {
-    result.has(turbine.name) == is_passed_over(query, turbine, estimate, skipped)
-  }
-
-  turbines
-    .filter(turbine => is_passed_over(query, turbine, estimate, skipped))
-    .map(turbine => turbine.name)
-}
-
-fn names_undecided(
-  aggregate: Aggregate,
-  turbines: [Turbine],
-  candidates: [Candidate],
-) -> Set<Text> {
-  var names = Set<Text>()
-  if aggregate is not :avg { return names }
-  for index, candidate in candidates {
-    if candidate.is_blocked() and candidate.term is :maybe(_) { names.add(turbines[index].name) }
-  }
-
-  names
-}
-
 // Whether more calls could turn `turbines` into `later`. Each turbine is as it was, or else it has
-// told values that are within its bounds, and isn't one that failed to answer or was passed over.
+// told values that are within its bounds, and isn't one that failed to answer or was skipped and is
+// relevant.
 spec fn may_learn(
   later: [Turbine],
   turbines: [Turbine],
   states: [State],
-  calls: [Call],
-  passed_over: [Text],
+  query: Query,
+  found: Answer,
+  skipped: Set<Text>,
 ) -> Bool {
   later.size == turbines.size and states.size == turbines.size and every i in 0..later.size {
     identical(later[i], turbines[i])
       or (honors(turbines[i], states[i])
         and has_recorded(later[i], turbines[i], states[i])
-        and not passed_over.has(turbines[i].name)
-        and every call in calls { call.index != i or call.is_answered })
+        and not is_missed_for(query, found, skipped, turbines[i])
+        and every call in found.calls { call.index != i or call.is_answered })
   }
+}
+
+spec fn is_missed_for(query: Query, found: Answer, skipped: Set<Text>, turbine: Turbine) -> Bool {
+  skipped.has(turbine.name)
+    and is_relevant(query.aggregate, term_of(query, turbine), found.estimate)
 }
 
 // Each turbine that costs more than what's left is as it was.
@@ -309,30 +266,4 @@ spec fn describes(
             Access.callable
           }
     }
-}
-
-proof fn later_terms_follow(
-  query: Query,
-  fleet: Fleet,
-  estimate: Estimate?,
-  ledger: Ledger,
-  start: Fleet,
-  candidates: [Candidate],
-  passed_over: [Text],
-) {
-  require ledger.accounts_for(fleet, start), describes(candidates, query, fleet.turbines, ledger)
-  require every turbine in fleet.turbines {
-    passed_over.has(turbine.name) == is_passed_over(query, turbine, estimate, ledger.skipped)
-  }
-
-  claim every later: List<Turbine> {
-    every states: List<State> {
-      if may_learn(later, fleet.turbines, states, ledger.calls, passed_over) {
-        terms = later.map(turbine => term_of(query, turbine))
-        may_follow(terms, candidates) and every left: Budget {
-          if keeps_dearer(later, fleet.turbines, left) { may_buy(terms, candidates, left) }
-        }
-      }
-    }
-  }
 }

@@ -200,7 +200,19 @@ fn check_rules(case: Case, goal: Goal) {
   // A skipped turbine is blamed just if its part in the question isn't known, and could matter.
   is_blamed =
     List.filled_by(known.size, at => is_skipped[at] and question.may_blame(known[at], known))
-  expect found.passed_over == names_of(turbines, is_blamed).keys()
+  missed = found.calls.filter(call => not call.is_answered)
+  is_undecided = known.map(sketch => question.is_undecided(sketch))
+  expect found.blame == match found.verdict {
+    :out_of_reach(_) => Blame {
+      unreachable: missed.map(call => call.turbine),
+      skipped: names_of(turbines, is_blamed).keys(),
+    }
+    :over_budget(_) if question.aggregate is :avg => Blame {
+      unreachable: missed.filter(call => is_undecided[call.index]).map(call => call.turbine),
+      skipped: names_of(turbines, is_undecided).keys().filter(name => skipped.has(name)),
+    }
+    else => Blame {}
+  }
 
   // It gives up only if some turbine didn't answer or is blamed, and calling all the others
   // wouldn't do, as long as those are within their bounds.
