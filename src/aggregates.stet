@@ -3,6 +3,7 @@ import ./average
 import ./bounds
 import ./estimates { Estimate, Fraction }
 import ./maximum
+import ./pacing { Pace }
 import ./planning { Candidate, Goal, Round, Tolerance, may_follow }
 import ./query { Aggregate }
 import ./terms { Term }
@@ -99,13 +100,12 @@ pub fn run_round(
   aggregate: Aggregate,
   take candidates: List<Candidate>,
   goal: Goal,
-  patience: Int,
-  is_small: Bool,
+  pace: Pace,
   call: fn(Size) -> Term?,
 ) {
   match goal {
     :within(tolerance, left) => {
-      round = Round { candidates, tolerance, left, patience, is_small }
+      round = Round { candidates, tolerance, left, pace }
       match aggregate {
         :sum => total.narrow(round, call)
         :max => maximum.narrow(round, call)
@@ -115,7 +115,7 @@ pub fn run_round(
     :narrowest(left) => match aggregate {
       :sum => total.spend(candidates, left, call)
       :max => maximum.spend(candidates, call)
-      :avg => average.spend(candidates, left, patience, call)
+      :avg => average.spend(candidates, left, pace, call)
     }
   }
 }

@@ -4,6 +4,7 @@ part reach
 import ./amounts { Value, max_value }
 import ./estimates { Estimate, Fraction }
 import ./knapsack { Offer }
+import ./pacing { Pace }
 import ./planning { Budget, Candidate, Round, Tolerance, may_follow }
 import ./progress { Progress }
 import ./terms { Term, all_admit }
@@ -161,10 +162,10 @@ pub fn narrow(round: Round, call: fn(Size) -> Term?) {
     outcome = call(offer.index)
     progress.record(offer.index, candidate, outcome)
     if candidate.term is :maybe(_) or outcome is not some(:sure(_)) { surprises += 1 }
-    if surprises >= round.patience or progress.is_over(round.tolerance) { return }
-
-    // However patient the round, a guess isn't kept once there's a price and a cheapest set.
-    if candidate.term is :maybe(_) and progress.is_known() { return }
+    has_new_price = candidate.term is :maybe(_) and progress.is_known()
+    if round.pace.drops_plan(surprises, has_new_price) or progress.is_over(round.tolerance) {
+      return
+    }
 
     if outcome is some(term) {
       now[offer.index].term = term
@@ -172,7 +173,9 @@ pub fn narrow(round: Round, call: fn(Size) -> Term?) {
       now[offer.index].access = :unreachable
     }
 
-    if round.is_small and narrowest_above(now, round.tolerance) is not none { return }
+    if round.pace.checks_exact_floor and narrowest_above(now, round.tolerance) is not none {
+      return
+    }
   }
 }
 
@@ -188,7 +191,7 @@ pub fn may_narrow(candidates: [Candidate]) -> Bool {
 // This values each call as `narrow` does, for a tolerance of 0, and plans again as undecided
 // turbines answer. The others are valued exactly, so once only they remain, the rest of the set is
 // the best.
-pub fn spend(candidates: [Candidate], left: Budget, patience: Int, call: fn(Size) -> Term?) {
+pub fn spend(candidates: [Candidate], left: Budget, pace: Pace, call: fn(Size) -> Term?) {
   current = estimate(candidates.map(candidate => candidate.term)) else return
   var progress = Progress(candidates, left), decided = 0
   for offer in knapsack.buying_order(offers_of(candidates, current, 0).0, left) {
@@ -197,7 +200,7 @@ pub fn spend(candidates: [Candidate], left: Budget, patience: Int, call: fn(Size
     outcome = call(offer.index)
     progress.record(offer.index, candidate, outcome)
     if candidate.term is :maybe(_) and outcome is not none { decided += 1 }
-    if decided >= patience or progress.suffices(0) { return }
+    if pace.drops_plan(decided) or progress.suffices(0) { return }
   }
 }
 

@@ -5,6 +5,7 @@ import ./bounds
 import ./estimates { Estimate }
 import ./fleet { Fleet, Turbine, has_recorded, is_in_order }
 import ./ledger { Call, Ledger, Turbines, are_truthful, listed, made }
+import ./pacing { Pacing }
 import ./planning { Access, Budget, Candidate, Goal, may_buy, may_follow }
 import ./query { Aggregate, Query }
 import ./terms { term_of }
@@ -16,22 +17,13 @@ pub data Answer { estimate: Estimate?, verdict: Verdict, calls: List<Call>, blam
 
 pub fn Answer.cost(self) -> Int { @calls.sum(call => call.cost) }
 
-// Each round looks at the whole fleet. So after this many, a plan is kept for longer and longer,
-// or a large outage would take a round for every turbine.
-const usual_careful_rounds = 32
-
-// A fleet of up to this many can be looked at after every call, wherever that's needed to keep to
-// the cheapest set, or to stop in time.
-const usual_small_fleet = 1000
-
 // What the turbines tell is recorded in `fleet`. Those that are named in `skipped` aren't called.
 pub fn answer(
   edit fleet: Fleet,
   query: Query,
   goal: Goal,
   skipped: Set<Text>,
-  careful_rounds: Int = usual_careful_rounds,
-  small_fleet: Int = usual_small_fleet,
+  pacing: Pacing = Pacing {},
 ) -> Answer {
   // The answer is the bounds of what's now stored.
   claim result.estimate == bounds.estimate(query, fleet.turbines)
@@ -154,8 +146,7 @@ pub fn answer(
       or any call in result.calls { call.index == index }
   }
 
-  is_small = fleet.turbines.size <= small_fleet
-  var ledger = Ledger(fleet, goal.budget(), skipped), rounds = 0, patience = 1
+  var ledger = Ledger(fleet, goal.budget(), skipped), rounds = 0
   loop {
     invariant ledger.accounts_for(fleet, old fleet)
     invariant identical(listed(ledger.calls), made(Turbines.call.calls))
@@ -175,22 +166,14 @@ pub fn answer(
       return Answer { estimate, verdict, calls: ledger.calls, blame }
     }
 
-    if rounds >= careful_rounds { patience = min(patience * 2, fleet.turbines.size) }
-    keeps_cheapest = is_small and aggregates.has_price(query.aggregate, candidates)
+    pace = pacing.pace(rounds, candidates.size, aggregates.has_price(query.aggregate, candidates))
     calls_before = ledger.calls.size
-    aggregates.run_round(
-      query.aggregate,
-      candidates,
-      rest,
-      if keeps_cheapest { 1 } else { patience },
-      is_small,
-      index => {
-        invariant ledger.accounts_for(fleet, old fleet)
+    aggregates.run_round(query.aggregate, candidates, rest, pace, index => {
+      invariant ledger.accounts_for(fleet, old fleet)
 
-        ledger.call_once(edit fleet, index)
-        if ledger.has_reply(index) { term_of(query, fleet.turbines[index]) } else { none }
-      },
-    )
+      ledger.call_once(edit fleet, index)
+      if ledger.has_reply(index) { term_of(query, fleet.turbines[index]) } else { none }
+    })
 
     if ledger.calls.size == calls_before { panic("a planner makes a call whenever one could help") }
     rounds += 1

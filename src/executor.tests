@@ -6,6 +6,7 @@ import ./model {
   CallSet, Question, Sketch, Sketches, Small, SmallCost, call_sets, extent, is_precise, parts,
   split_blocked, turbines_of,
 }
+import ./pacing { Pace }
 import ./planning { Tolerance }
 
 // A turbine that has no entry doesn't answer.
@@ -131,7 +132,8 @@ fn check_rules(case: Case, goal: Goal) {
   var fleet = Fleet(turbines: turbines)
   skipped = names_of(turbines, is_skipped)
   small_fleet = sketches.size - if is_large { 1 } else { 0 }
-  found = answer(edit fleet, question.query(), goal, skipped, careful_rounds, small_fleet)
+  found =
+    answer(edit fleet, question.query(), goal, skipped, Pacing { careful_rounds, small_fleet })
 
   // Each call was made while the range was still too wide but the precision could yet be met, to a
   // new turbine that could be afforded, and is on the bill, with a warning for each broken bound.
@@ -353,6 +355,8 @@ fn goes_on(query: Query, goal: Goal, fleet: Fleet, ledger: Ledger) -> Bool {
   reason_to_stop(query.aggregate, estimate, candidates, goal.after_spending(ledger.spent)) is none
 }
 
+const endless_pace = Pace { patience: Int.max_value(), checks_exact_floor: true }
+
 // Each round looks at the whole fleet, and only the growing patience limits how many there are. So
 // a planner mustn't end its round early for any other reason, except once, when an average first
 // has a price.
@@ -366,7 +370,7 @@ fn check_one_round(
   var ledger = Ledger(fleet, goal.budget(), skipped)
   while goes_on(query, goal, fleet, ledger) {
     candidates = candidates_of(query, fleet.turbines, ledger)
-    aggregates.run_round(query.aggregate, candidates, goal, Int.max_value(), true, index => {
+    aggregates.run_round(query.aggregate, candidates, goal, endless_pace, index => {
       ledger.call_once(edit fleet, index)
       if ledger.has_reply(index) { term_of(query, fleet.turbines[index]) } else { none }
     })
@@ -525,21 +529,20 @@ test "with enough patience, one round is enough though turbines are skipped" (se
 }
 
 test "a budget that's enough changes nothing" (seed: u64) {
-  (is_skipping, small_fleet) = (each(false, true), each(0, usual_small_fleet))
+  (is_skipping, small_fleet) = (each(false, true), each(0, Pacing {}.small_fleet))
   var rng = random.new(seed)
   for _ in 0..40 {
     turbines = draw_farm(edit rng, may_stray: false)
     (query, tolerance) = (draw_question(edit rng).query(), Tolerance(rng.below(8)))
-    careful_rounds = rng.below(4)
+    pacing = Pacing { careful_rounds: rng.below(4), small_fleet }
     skipped = if is_skipping { draw_skipped(edit rng, turbines) } else { Set<Text>() }
     var fleet = Fleet(turbines: turbines)
-    usual =
-      answer(edit fleet, query, :within(tolerance, none), skipped, careful_rounds, small_fleet)
+    usual = answer(edit fleet, query, :within(tolerance, none), skipped, pacing)
     if usual.verdict is not :met { continue }
     for budget in [usual.cost(), usual.cost() + rng.below(5)] {
       fleet = Fleet(turbines: turbines)
       goal: Goal = :within(tolerance, Budget(budget))
-      found = answer(edit fleet, query, goal, skipped, careful_rounds, small_fleet)
+      found = answer(edit fleet, query, goal, skipped, pacing)
       expect found.calls.map(call => call.turbine) == usual.calls.map(call => call.turbine)
       expect (found.estimate, found.verdict) == (usual.estimate, usual.verdict)
     }

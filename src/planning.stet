@@ -1,13 +1,13 @@
 // What the executor and the planners pass each other.
 //
 // Each aggregate has a planner, which makes one round of calls. The executor starts a round only if
-// a call could help, so it has to make at least one. It ends the round as soon as the range may be
-// narrow enough. Planners only decide what's spent: the executor works out the answer, and when to
-// give up, by itself.
+// a call could help, so it has to make at least one. pacing.stet says when the round ends. Planners
+// only decide what's spent: the executor works out the answer, and when to give up, by itself.
 //
 // A planner's `narrow` aims at a tolerance, and its `spend` has only a budget.
 import ./amounts { Value }
 import ./fleet { Cost }
+import ./pacing { Pace }
 import ./terms { Term }
 
 // The greatest width, high minus low, that the operator accepts.
@@ -89,15 +89,6 @@ pub spec fn may_buy(later: [Term], candidates: [Candidate], left: Int) -> Bool {
     and every i in 0..later.size { candidates[i].cost <= left or later[i] == candidates[i].term }
 }
 
-// `patience` is how many outcomes that the plan didn't foresee end the round, for a new plan. If
-// the fleet `is_small`, a planner can afford to look at all of it after each call.
-//
 // A plan takes no account of what's `left`, so that a budget that's enough changes no call. A call
 // that costs more than that isn't made, and comes back as if it weren't answered.
-pub data Round {
-  candidates: List<Candidate>,
-  tolerance: Tolerance,
-  left: Budget?,
-  patience: Int,
-  is_small: Bool,
-}
+pub data Round { candidates: List<Candidate>, tolerance: Tolerance, left: Budget?, pace: Pace }

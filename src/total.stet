@@ -70,7 +70,7 @@ pub fn price(candidates: [Candidate], width: i128) -> Int {
   knapsack.price(offers_of(candidates), whole_width(candidates) - width)
 }
 
-// What a call removes is known in advance, so only a turbine that doesn't answer upsets the plan.
+// What a call removes is known in advance, so the only surprise is a call that isn't answered.
 pub fn narrow(round: Round, call: fn(Size) -> Term?) {
   var width = whole_width(round.candidates)
   var blocked_width = least_width(round.candidates), misses = 0
@@ -82,7 +82,9 @@ pub fn narrow(round: Round, call: fn(Size) -> Term?) {
       width -= offer.gain
     }
 
-    if width <= round.tolerance or blocked_width > round.tolerance or misses >= round.patience {
+    if width <= round.tolerance
+        or blocked_width > round.tolerance
+        or round.pace.drops_plan(misses) {
       return
     }
   }
