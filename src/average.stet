@@ -151,32 +151,31 @@ pub fn known_count(candidates: [Candidate]) -> Int? {
 }
 
 // If it's known which turbines pass the filter, this is a sum's problem, and the plan is the
-// cheapest. What an undecided turbine's call will remove is a guess, so it counts as unforeseen.
-pub fn narrow(round: Round, call: fn(Size) -> Term?) {
-  current = estimate(round.candidates.map(candidate => candidate.term)) else return
-  var progress = Progress(round.candidates, round.left), now = copy round.candidates, surprises = 0
-  (offers, need) = offers_of(round.candidates, current, round.tolerance)
+// cheapest. What an undecided turbine's call will remove is a guess, so any outcome is a surprise.
+pub fn narrow(take round: Round, call: fn(Size) -> Term?) {
+  Round { candidates, tolerance, left, pace } = take round
+  current = estimate(candidates.map(candidate => candidate.term)) else return
+  (offers, need) = offers_of(candidates, current, tolerance)
+  var progress = Progress(candidates, left), surprises = 0
   for offer in knapsack.call_order(offers, need) {
-    candidate = round.candidates[offer.index]
-    if not progress.can_afford(candidate.cost) { continue }
+    if not progress.can_afford(offer.cost) { continue }
+    was_undecided = progress.candidates[offer.index].term is :maybe(_)
     outcome = call(offer.index)
-    progress.record(offer.index, candidate, outcome)
-    if candidate.term is :maybe(_) or outcome is not some(:sure(_)) { surprises += 1 }
-    has_new_price = candidate.term is :maybe(_) and progress.is_known()
-    if round.pace.drops_plan(surprises, has_new_price) or progress.is_over(round.tolerance) {
-      return
-    }
+    progress.record(offer.index, outcome)
+    if was_undecided or outcome is not some(:sure(_)) { surprises += 1 }
 
-    if outcome is some(term) {
-      now[offer.index].term = term
-    } else {
-      now[offer.index].access = :unreachable
-    }
-
-    if round.pace.checks_exact_floor and narrowest_above(now, round.tolerance) is not none {
+    has_new_price = was_undecided and progress.is_known()
+    if pace.drops_plan(surprises, has_new_price) or has_verdict(edit progress, tolerance, pace) {
       return
     }
   }
+}
+
+// Whether the range is narrow enough, or a floor under its width shows that it never will be.
+fn has_verdict(edit progress: Progress, tolerance: Tolerance, pace: Pace) -> Bool {
+  progress.suffices(tolerance)
+    or not progress.tracked_floor().is_at_most(tolerance)
+    or (pace.checks_exact_floor and narrowest_above(progress.candidates, tolerance) is not none)
 }
 
 // While the average isn't exact, any call that tells something new may narrow it.
@@ -188,19 +187,20 @@ pub fn may_narrow(candidates: [Candidate]) -> Bool {
   candidates.any(each => each.is_open())
 }
 
-// This values each call as `narrow` does, for a tolerance of 0, and plans again as undecided
-// turbines answer. The others are valued exactly, so once only they remain, the rest of the set is
+// This values each call as `narrow` does, for a tolerance of 0. The only surprise is an undecided
+// turbine's reply. The others are valued exactly, so once only they remain, the rest of the set is
 // the best.
-pub fn spend(candidates: [Candidate], left: Budget, pace: Pace, call: fn(Size) -> Term?) {
+pub fn spend(take candidates: List<Candidate>, left: Budget, pace: Pace, call: fn(Size) -> Term?) {
   current = estimate(candidates.map(candidate => candidate.term)) else return
-  var progress = Progress(candidates, left), decided = 0
-  for offer in knapsack.buying_order(offers_of(candidates, current, 0).0, left) {
-    candidate = candidates[offer.index]
-    if not progress.can_afford(candidate.cost) { continue }
+  (offers, _) = offers_of(candidates, current, 0)
+  var progress = Progress(candidates, left), surprises = 0
+  for offer in knapsack.buying_order(offers, left) {
+    if not progress.can_afford(offer.cost) { continue }
+    was_undecided = progress.candidates[offer.index].term is :maybe(_)
     outcome = call(offer.index)
-    progress.record(offer.index, candidate, outcome)
-    if candidate.term is :maybe(_) and outcome is not none { decided += 1 }
-    if pace.drops_plan(decided) or progress.suffices(0) { return }
+    progress.record(offer.index, outcome)
+    if was_undecided and outcome is not none { surprises += 1 }
+    if pace.drops_plan(surprises) or progress.suffices(0) { return }
   }
 }
 

@@ -1,5 +1,5 @@
-// Follows an average's width and least width through a round, without looking at the whole fleet
-// after each call. It only decides when the round ends.
+// Follows an average through a round, without looking at the whole fleet after each call. It only
+// decides when the round ends.
 import ./amounts { Value }
 import ./estimates { Fraction }
 import ./extremes { Lowest }
@@ -7,12 +7,15 @@ import ./fleet { Cost }
 import ./planning { Budget, Candidate, Tolerance, can_afford }
 import ./terms { Term }
 
+// `candidates` is up to date with the calls so far, but marks none as too dear.
+//
 // `mirrored` and `blocked_below` hold negated values. `blocked_above` has the low ends of the
 // blocked turbines that are undecided, and `blocked_below` has their high ends.
 //
 // Under a budget, the open turbines are in `affordable`, with the dearest last. One that's never
 // called counts as blocked once it costs more than what's `left`.
 pub type Progress {
+  pub readonly candidates: List<Candidate>,
   lowest: Lowest,
   mirrored: Lowest,
   sure_count: Int,
@@ -22,26 +25,26 @@ pub type Progress {
   blocked_below: Excess = Excess {},
   left: Budget?,
   affordable: List<Open> = [],
-  is_called: List<Bool>,
 }
 
-data Open { index: Size, cost: Cost, term: Term }
+data Open { index: Size, cost: Cost }
 
-pub fn Progress.new(candidates: [Candidate], left: Budget?) -> Progress {
+pub fn Progress.new(take candidates: List<Candidate>, left: Budget?) -> Progress {
   terms = candidates.map(candidate => candidate.term)
   var progress = Progress {
+    candidates,
     lowest: Lowest(terms),
     mirrored: Lowest(terms.map(term => term.negated())),
     sure_count: terms.count(term => term is :sure(_)),
     possible_count: terms.count(term => term is not :excluded),
     left,
-    is_called: List.filled(candidates.size, false),
   }
 
-  for index, candidate in candidates {
+  for index in 0..terms.size {
+    candidate = progress.candidates[index]
     if candidate.is_blocked() { progress.add_blocked(candidate.term) }
     if left is not none and candidate.is_open() {
-      progress.affordable.push(Open { index, cost: candidate.cost, term: candidate.term })
+      progress.affordable.push(Open { index, cost: candidate.cost })
     }
   }
 
@@ -56,13 +59,22 @@ pub fn Progress.can_afford(self, cost: Cost) -> Bool { can_afford(@left, cost) }
 pub fn Progress.is_known(self) -> Bool { @sure_count == @possible_count }
 
 // Takes in the outcome of a call to an open turbine: its new term, or none if it didn't answer.
-pub fn Progress.record(edit self, index: Size, called: Candidate, outcome: Term?) {
-  @is_called[index] = true
-  if @left is some(left) { @left = left - called.cost }
-  @drop_unaffordable()
+pub fn Progress.record(edit self, index: Size, outcome: Term?) {
+  Candidate { term: before, cost, .. } = @candidates[index]
+  match outcome {
+    some(after) => @settle(index, before, after)
+    none => {
+      @candidates[index].access = :unreachable
+      @add_blocked(before)
+    }
+  }
 
-  before = called.term
-  after = outcome else return @add_blocked(before)
+  if @left is some(left) { @left = left - cost }
+  @drop_unaffordable()
+}
+
+fn Progress.settle(edit self, index: Size, before: Term, after: Term) {
+  @candidates[index].term = after
   @lowest.settle(index, after.sure_range()?.low)
   @mirrored.settle(index, after.negated().sure_range()?.low)
 
@@ -74,7 +86,8 @@ pub fn Progress.record(edit self, index: Size, called: Candidate, outcome: Term?
 fn Progress.drop_unaffordable(edit self) {
   while @affordable.last() is some(dearest) and not @can_afford(dearest.cost) {
     _ = @affordable.pop()
-    if not @is_called[dearest.index] { @add_blocked(dearest.term) }
+    candidate = @candidates[dearest.index]
+    if candidate.is_open() { @add_blocked(candidate.term) }
   }
 }
 
@@ -95,12 +108,11 @@ pub fn Progress.suffices(self, tolerance: Tolerance) -> Bool {
   @sure_count > 0 and high.minus(low).is_at_most(tolerance)
 }
 
-// Whether the range is narrow enough, or the least width shows that it never will be.
-pub fn Progress.is_over(edit self, tolerance: Tolerance) -> Bool {
-  if @suffices(tolerance) { return true }
-  (low, high) = @ends() else panic("having no answer suffices")
+// What `average.least_width` would now give, with the turbines that are too dear as blocked.
+pub fn Progress.tracked_floor(edit self) -> Fraction {
+  (low, high) = @ends() else return Fraction { total: 0 }
   total = @blocked_width + @blocked_above.over(high.ceiling()) + @blocked_below.over(-low.floor())
-  not Fraction { total, count: @possible_count }.is_at_most(tolerance)
+  Fraction { total, count: @possible_count }
 }
 
 // Values that are split at a limit which moves. `total` adds up those that are `above` it.

@@ -14,13 +14,12 @@ fn Guess.candidate(self) -> Candidate {
 }
 
 // What the executor would find, by looking at the whole fleet.
-fn is_really_over(candidates: [Candidate], tolerance: Tolerance) -> Bool {
+fn really_suffices(candidates: [Candidate], tolerance: Tolerance) -> Bool {
   found = average.estimate(candidates.map(each => each.term)) else return true
-  (not found.may_be_empty and found.width().is_at_most(tolerance))
-    or not average.least_width(candidates).is_at_most(tolerance)
+  not found.may_be_empty and found.width().is_at_most(tolerance)
 }
 
-test "a round is over just when a fresh look says so, whatever the turbines tell" (
+test "progress agrees with a fresh look after each call, whatever the turbines tell" (
   guesses: List<Guess>,
   tolerance: Slack,
   budget: u8?,
@@ -37,12 +36,14 @@ test "a round is over just when a fresh look says so, whatever the turbines tell
       :was_skipped => continue
     }
 
-    progress.record(index, candidates[index], outcome)
+    progress.record(index, outcome)
     left = left.map(each => Budget(each - guess.cost))
     edit candidate = candidates[index]
     if outcome is some(term) { candidate.term = term } else { candidate.access = :unreachable }
+    expect progress.candidates == candidates
     expect progress.is_known() == average.is_known(candidates)
     reachable = if left is some(most) { within_means(candidates, most) } else { candidates }
-    expect progress.is_over(tolerance) == is_really_over(reachable, tolerance)
+    expect progress.suffices(tolerance) == really_suffices(candidates, tolerance)
+    expect progress.tracked_floor() == average.least_width(reachable)
   }
 }
