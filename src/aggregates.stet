@@ -44,7 +44,7 @@ pub fn least_width(
 
   match aggregate {
     :sum | :max => quick_floor(aggregate, candidates)
-    :avg => average.narrowest_above(candidates, tolerance) else quick_floor(aggregate, candidates)
+    :avg => average.exact_floor_above(candidates, tolerance) else quick_floor(aggregate, candidates)
   }
 }
 
@@ -60,7 +60,7 @@ pub fn quick_floor(aggregate: Aggregate, candidates: [Candidate]) -> Fraction {
   match aggregate {
     :sum => Fraction { total: total.least_width(candidates) }
     :max => maximum.least_width(candidates)
-    :avg => average.least_width(candidates)
+    :avg => average.quick_floor(candidates)
   }
 }
 

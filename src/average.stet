@@ -25,8 +25,8 @@ pub fn estimate(terms: [Term]) -> Estimate? {
 
   if terms.all(term => term is :excluded) { return none }
   mirrored = terms.map(term => term.negated())
-  low = lowest(terms)
-  mirrored_low = lowest(mirrored)
+  low = low_end(terms)
+  mirrored_low = low_end(mirrored)
   prove every values: List<Value?> {
     if all_admit(terms, values) {
       low.total * count_of(values) <= sum_of(values) * low.count
@@ -50,11 +50,11 @@ pub fn estimate(terms: [Term]) -> Estimate? {
   Estimate { low, high, may_be_empty: not terms.any(term => term is :sure(_)) }
 }
 
-// The lowest average puts every turbine at the low end of its range, and takes in an undecided one
-// only if that pulls the average down. Which ones do depends on the average itself, so this lowers
-// a guess until it stands still (Dinkelbach's method, which takes a few passes). The `others` are
-// in every average.
-fn lowest(terms: [Term], others: Pool = Pool {}) -> Fraction {
+// The low end of the range. The lowest average puts every turbine at the low end of its range, and
+// takes in an undecided one only if that pulls the average down. Which ones do depends on the
+// average itself, so this lowers a guess until it stands still (Dinkelbach's method, which takes a
+// few passes). The `others` are in every average.
+fn low_end(terms: [Term], others: Pool = Pool {}) -> Fraction {
   claim terms.sum(term => surplus(term, result)) + others.surplus(result) >= 0
   claim if is_decided(terms) and others == Pool {} {
     result.total * sure_count(terms) == sure_total(terms) * result.count
@@ -100,8 +100,9 @@ fn pooled_value(term: Term, guess: Fraction) -> Int? {
   }
 }
 
-// Each blocked turbine keeps its spread, shared among at most all that may pass.
-pub fn least_width(candidates: [Candidate]) -> Fraction {
+// A floor that takes a few passes over the fleet, and always applies, but may be below any width
+// that replies could give. Each blocked turbine keeps its spread, shared among all that may pass.
+pub fn quick_floor(candidates: [Candidate]) -> Fraction {
   claim every later: List<Term> {
     if estimate(later) returns found {
       if may_follow(later, candidates) { is_no_better(found, result) }
@@ -175,7 +176,7 @@ pub fn narrow(take round: Round, call: fn(Size) -> Term?) {
 fn has_verdict(edit progress: Progress, tolerance: Tolerance, pace: Pace) -> Bool {
   progress.suffices(tolerance)
     or not progress.tracked_floor().is_at_most(tolerance)
-    or (pace.checks_exact_floor and narrowest_above(progress.candidates, tolerance) is not none)
+    or (pace.checks_exact_floor and exact_floor_above(progress.candidates, tolerance) is not none)
 }
 
 // While the average isn't exact, any call that tells something new may narrow it.

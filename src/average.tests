@@ -36,9 +36,9 @@ test "the narrowest width is the least that any total of the replies gives" (see
   })
 
   least = widths.map(width => width.ceiling()).min() else panic("there's at least one total")
-  expect narrowest_above(candidates, Tolerance(least)) is none
+  expect exact_floor_above(candidates, Tolerance(least)) is none
   if least == 0 { return }
-  found = narrowest_above(candidates, Tolerance(least - 1)) else panic("no total is that narrow")
+  found = exact_floor_above(candidates, Tolerance(least - 1)) else panic("no total is that narrow")
   expect widths.map(width => width.minus(found).total).min() == 0
 }
 

@@ -2,22 +2,22 @@
 // decides when the round ends.
 import ./amounts { Value }
 import ./estimates { Fraction }
-import ./extremes { Lowest }
+import ./low_end_tracker { LowEndTracker }
 import ./fleet { Cost }
 import ./planning { Budget, Candidate, Tolerance, can_afford }
 import ./terms { Term }
 
 // `candidates` is up to date with the calls so far, but marks none as too dear.
 //
-// `mirrored` and `blocked_below` hold negated values. `blocked_above` has the low ends of the
-// blocked turbines that are undecided, and `blocked_below` has their high ends.
+// `mirrored_low_end` and `blocked_below` hold negated values. `blocked_above` has the low ends of
+// the blocked turbines that are undecided, and `blocked_below` has their high ends.
 //
 // Under a budget, the open turbines are in `affordable`, with the dearest last. One that's never
 // called counts as blocked once it costs more than what's `left`.
 pub type Progress {
   pub readonly candidates: List<Candidate>,
-  lowest: Lowest,
-  mirrored: Lowest,
+  low_end: LowEndTracker,
+  mirrored_low_end: LowEndTracker,
   sure_count: Int,
   possible_count: Int,
   blocked_width: i128 = 0,
@@ -33,8 +33,8 @@ pub fn Progress.new(take candidates: List<Candidate>, left: Budget?) -> Progress
   terms = candidates.map(candidate => candidate.term)
   var progress = Progress {
     candidates,
-    lowest: Lowest(terms),
-    mirrored: Lowest(terms.map(term => term.negated())),
+    low_end: LowEndTracker(terms),
+    mirrored_low_end: LowEndTracker(terms.map(term => term.negated())),
     sure_count: terms.count(term => term is :sure(_)),
     possible_count: terms.count(term => term is not :excluded),
     left,
@@ -75,8 +75,8 @@ pub fn Progress.record(edit self, index: Size, outcome: Term?) {
 
 fn Progress.settle(edit self, index: Size, before: Term, after: Term) {
   @candidates[index].term = after
-  @lowest.settle(index, after.sure_range()?.low)
-  @mirrored.settle(index, after.negated().sure_range()?.low)
+  @low_end.settle(index, after.sure_range()?.low)
+  @mirrored_low_end.settle(index, after.negated().sure_range()?.low)
 
   // Even one that was sure to pass may not, if it has broken its bounds.
   if before is :sure(_) { @sure_count -= 1 }
@@ -100,7 +100,7 @@ fn Progress.add_blocked(edit self, term: Term) {
 }
 
 fn Progress.ends(self) -> (Fraction, Fraction)? {
-  (try @lowest.average(), (try @mirrored.average()).negated())
+  (try @low_end.average(), (try @mirrored_low_end.average()).negated())
 }
 
 pub fn Progress.suffices(self, tolerance: Tolerance) -> Bool {
@@ -108,7 +108,7 @@ pub fn Progress.suffices(self, tolerance: Tolerance) -> Bool {
   @sure_count > 0 and high.minus(low).is_at_most(tolerance)
 }
 
-// What `average.least_width` would now give, with the turbines that are too dear as blocked.
+// What `average.quick_floor` would now give, with the turbines that are too dear as blocked.
 pub fn Progress.tracked_floor(edit self) -> Fraction {
   (low, high) = @ends() else return Fraction { total: 0 }
   total = @blocked_width + @blocked_above.over(high.ceiling()) + @blocked_below.over(-low.floor())

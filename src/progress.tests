@@ -44,6 +44,6 @@ test "progress agrees with a fresh look after each call, whatever the turbines t
     expect progress.is_known() == average.is_known(candidates)
     reachable = if left is some(most) { within_means(candidates, most) } else { candidates }
     expect progress.suffices(tolerance) == really_suffices(candidates, tolerance)
-    expect progress.tracked_floor() == average.least_width(reachable)
+    expect progress.tracked_floor() == average.quick_floor(reachable)
   }
 }

@@ -5,9 +5,9 @@
 // greatest of others. So the width falls and then rises, and a binary search finds its least value.
 part of average
 
-// Returns the narrowest width that any replies could give, if that's above the tolerance. It's also
-// none while an undecided turbine can be called, or if none is undecided.
-pub fn narrowest_above(candidates: [Candidate], tolerance: Tolerance) -> Fraction? {
+// The narrowest width that any replies could give, if that's above the tolerance. It takes a
+// search. It's none while an undecided turbine can be called, or if none is undecided.
+pub fn exact_floor_above(candidates: [Candidate], tolerance: Tolerance) -> Fraction? {
   claim if result is some(least) {
     least.total > tolerance * least.count and any candidate in candidates { candidate.is_blocked() }
   }
@@ -23,7 +23,7 @@ pub fn narrowest_above(candidates: [Candidate], tolerance: Tolerance) -> Fractio
     return none
   }
 
-  Outlook(candidates).narrowest_above(tolerance)
+  Outlook(candidates).exact_floor_above(tolerance)
 }
 
 // `count` turbines are sure to pass. Whatever they tell, their low ends will add up to something
@@ -78,7 +78,7 @@ fn sure_width(term: Term) -> Int {
   if term is :sure(range) { range.high - range.low } else { 0 }
 }
 
-fn Outlook.narrowest_above(self, tolerance: Tolerance) -> Fraction? {
+fn Outlook.exact_floor_above(self, tolerance: Tolerance) -> Fraction? {
   claim if result is some(least) { least.total > tolerance * least.count }
   claim if result is some(least) {
     every total: i128 {
@@ -146,20 +146,21 @@ fn Outlook.range_at(self, total: i128) -> Estimate {
     }
   }
 
-  low = lowest_with(@undecided, Pool { total, count: @count })
+  low = counted_low_end(@undecided, Pool { total, count: @count })
   mirrored = @undecided.map(term => term.negated())
-  mirrored_low = lowest_with(mirrored, Pool { total: -total - @blocked_width, count: @count })
+  mirrored_low = counted_low_end(mirrored, Pool { total: -total - @blocked_width, count: @count })
   Estimate { low, high: mirrored_low.negated() }
 }
 
-// Unlike `lowest`'s, this fraction's count is always that of the turbines in the average.
-fn lowest_with(undecided: [Term], sure: Pool) -> Fraction {
+// The same value as `low_end`, but as a fraction whose count is that of the turbines that pass
+// there. The search needs that count for its slope.
+fn counted_low_end(undecided: [Term], sure: Pool) -> Fraction {
   claim every other: Fraction {
     result.total * other.count - other.total * result.count
       >= undecided.sum(term => surplus(term, other)) + sure.surplus(other)
   }
 
-  pool = pool_under(undecided, lowest(undecided, sure), sure)
+  pool = pool_under(undecided, low_end(undecided, sure), sure)
   Fraction { total: pool.total, count: pool.count }
 }
 

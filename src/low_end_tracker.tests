@@ -13,7 +13,7 @@ test "it's the estimate's low end after each reply, even one that breaks its bou
   guesses: List<Guess>,
 ) {
   var terms = guesses.map(guess => guess.term())
-  var lowest = Lowest(terms)
+  var tracker = LowEndTracker(terms)
   for index, guess in guesses {
     terms[index] = if guess.reply is some(value) {
       :sure(Range { low: value, high: value })
@@ -21,8 +21,8 @@ test "it's the estimate's low end after each reply, even one that breaks its bou
       :excluded
     }
 
-    lowest.settle(index, terms[index].sure_range()?.low)
-    match (lowest.average(), average.estimate(terms)) {
+    tracker.settle(index, terms[index].sure_range()?.low)
+    match (tracker.average(), average.estimate(terms)) {
       (some(low), some(found)) => expect low.minus(found.low).total == 0
       (low, found) => expect low is none and found is none
     }
