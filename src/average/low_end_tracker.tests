@@ -1,6 +1,6 @@
-import ./amounts { Range }
-import ./average
-import ./model { Small }
+import ../amounts { Range }
+import ../average
+import ../model { Small }
 
 data Guess { ends: (Small, Small), is_sure: Bool, reply: Small? }
 

@@ -1,8 +1,8 @@
 // The low end of an average's range, kept up to date as calls settle the terms one by one. It's
 // only for planning. To follow the high end, give it the negated terms.
-import ./amounts { Value }
-import ./estimates { Fraction }
-import ./terms { Term }
+import ../amounts { Value }
+import ../estimates { Fraction }
+import ../terms { Term }
 
 // A turbine that may pass the filter, with the low end of its range.
 data Undecided { index: Size, low: Value }

@@ -1,11 +1,11 @@
 // Follows an average through a round, without looking at the whole fleet after each call. It only
 // decides when the round ends.
-import ./amounts { Value }
-import ./estimates { Fraction }
+import ../amounts { Value }
+import ../estimates { Fraction }
+import ../fleet { Cost }
+import ../planning { Budget, Candidate, Tolerance, can_afford }
+import ../terms { Term }
 import ./low_end_tracker { LowEndTracker }
-import ./fleet { Cost }
-import ./planning { Budget, Candidate, Tolerance, can_afford }
-import ./terms { Term }
 
 // `candidates` is up to date with the calls so far, but marks none as too dear.
 //

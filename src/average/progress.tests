@@ -1,6 +1,6 @@
-import ./amounts { Range }
-import ./average
-import ./planning { within_means }
+import ../amounts { Range }
+import ../average
+import ../planning { within_means }
 
 type Level = Int where -20 <= it <= 20
 type Slack = Int where 0 <= it <= 20

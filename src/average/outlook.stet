@@ -1,30 +1,9 @@
-// How narrow an average could get, once no undecided turbine can be called.
+// The search for an average's exact floor, once no undecided turbine can be called.
 //
 // The replies then matter only by their total. The range's low end is the least of some lines in
 // that total, one for each set of undecided turbines that may pass, and its high end is the
 // greatest of others. So the width falls and then rises, and a binary search finds its least value.
 part of average
-
-// The narrowest width that any replies could give, if that's above the tolerance. It takes a
-// search. It's none while an undecided turbine can be called, or if none is undecided.
-pub fn exact_floor_above(candidates: [Candidate], tolerance: Tolerance) -> Fraction? {
-  claim if result is some(least) {
-    least.total > tolerance * least.count and any candidate in candidates { candidate.is_blocked() }
-  }
-
-  claim every later: List<Term> {
-    if estimate(later) returns found {
-      if result is some(least) and may_follow(later, candidates) { is_no_better(found, least) }
-    }
-  }
-
-  if is_known(candidates)
-      or candidates.any(each => each.term is :maybe(_) and not each.is_blocked()) {
-    return none
-  }
-
-  Outlook(candidates).exact_floor_above(tolerance)
-}
 
 // `count` turbines are sure to pass. Whatever they tell, their low ends will add up to something
 // from `least_total` to `most_total`, and their high ends to `blocked_width` more than that.
@@ -179,77 +158,4 @@ spec fn Outlook.allows(self, total: Int, found: Estimate) -> Bool {
 spec fn spans(found: Estimate, range: Estimate, shift: Int) -> Bool {
   found.low.total * range.low.count <= (range.low.total + shift) * found.low.count
     and (range.high.total + shift) * found.high.count <= found.high.total * range.high.count
-}
-
-// On one side of a total, the range can only be wider.
-proof fn widens_away(found: Estimate, range: Estimate, width: Fraction, shift: Int) {
-  require width.total == span(range), width.count == range.high.count * range.low.count
-  claim if spans(found, range, shift)
-      and (if range.high.count <= range.low.count { shift >= 0 } else { shift <= 0 }) {
-    is_no_better(found, width)
-  }
-}
-
-proof fn narrower_is_no_better(narrow: Fraction, wide: Fraction) {
-  claim every found: Estimate {
-    if narrow.total * wide.count <= wide.total * narrow.count and is_no_better(found, wide) {
-      is_no_better(found, narrow)
-    }
-  } by {
-    order_is_transitive(narrow, wide, span(found), found.high.count * found.low.count)
-  }
-}
-
-proof fn order_is_transitive(a: Fraction, b: Fraction, total: Int, count: Int) {
-  require count > 0
-  claim if a.total * b.count <= b.total * a.count and b.total * count <= total * b.count {
-    a.total * count <= total * a.count
-  }
-}
-
-proof fn totals_follow(candidates: [Candidate], later: [Term]) {
-  require may_follow(later, candidates)
-  require every each in candidates { each.is_blocked() or each.term is not :maybe(_) }
-  claim 0
-    <= sure_total(later) - candidates.sum(each => each.term.sure_range()?.low else 0)
-    <= candidates.sum(each => if each.is_blocked() { 0 } else { sure_width(each.term) })
-  claim later.sum(term => term.sure_range()?.high else 0)
-    >= sure_total(later)
-      + candidates.sum(each => if each.is_blocked() { sure_width(each.term) } else { 0 })
-
-  if later.size > 0 {
-    totals_follow(candidates[..later.size - 1], later[..later.size - 1])
-  }
-}
-
-proof fn surplus_splits(candidates: [Candidate], later: [Term], low: Fraction) {
-  require may_follow(later, candidates)
-  require every each in candidates { each.is_blocked() or each.term is not :maybe(_) }
-  claim later.sum(term => surplus(term, low))
-    == candidates
-        .map(each => each.term)
-        .filter(term => term is :maybe(_))
-        .sum(term => surplus(term, low))
-      + sure_total(later) * low.count
-      - low.total * candidates.count(each => each.term is :sure(_))
-
-  if later.size > 0 {
-    surplus_splits(candidates[..later.size - 1], later[..later.size - 1], low)
-  }
-}
-
-proof fn headroom_splits(candidates: [Candidate], later: [Term], high: Fraction) {
-  require may_follow(later, candidates)
-  require every each in candidates { each.is_blocked() or each.term is not :maybe(_) }
-  claim later.sum(term => headroom(term, high))
-      + later.sum(term => term.sure_range()?.high else 0) * high.count
-    == candidates
-        .map(each => each.term)
-        .filter(term => term is :maybe(_))
-        .sum(term => headroom(term, high))
-      + high.total * candidates.count(each => each.term is :sure(_))
-
-  if later.size > 0 {
-    headroom_splits(candidates[..later.size - 1], later[..later.size - 1], high)
-  }
 }

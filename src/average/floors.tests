@@ -1,5 +1,5 @@
 import random
-import ./amounts { Range }
+import ../amounts { Range }
 
 // What the ranges would be if the open turbines' values added up to `extra` over their low ends.
 fn after_replies(candidates: [Candidate], extra: Int) -> List<Term> {
