@@ -1,6 +1,6 @@
 // Hands each job of planning to the question's aggregate. bounds.stet does that for the range.
 import ./average
-import ./bounds
+import ./bounds { is_relevant }
 import ./estimates { Estimate, Fraction }
 import ./maximum
 import ./pacing { Pace }
@@ -35,7 +35,10 @@ pub fn least_width(
   candidates: [Candidate],
   tolerance: Tolerance,
 ) -> Fraction {
-  claim result.total == 0 or any candidate in candidates { candidate.is_blocked() }
+  claim if bounds.of_terms(aggregate, candidates.map(each => each.term)) returns now {
+    result.total == 0 or has_obstacle(aggregate, candidates, now)
+  }
+
   claim every later: List<Term> {
     if bounds.of_terms(aggregate, later) returns found {
       if may_follow(later, candidates) { is_no_better(found, result) }
@@ -50,7 +53,10 @@ pub fn least_width(
 
 // The same, without the search that may find a higher floor for an average.
 pub fn quick_floor(aggregate: Aggregate, candidates: [Candidate]) -> Fraction {
-  claim result.total == 0 or any candidate in candidates { candidate.is_blocked() }
+  claim if bounds.of_terms(aggregate, candidates.map(each => each.term)) returns now {
+    result.total == 0 or has_obstacle(aggregate, candidates, now)
+  }
+
   claim every later: List<Term> {
     if bounds.of_terms(aggregate, later) returns found {
       if may_follow(later, candidates) { is_no_better(found, result) }
@@ -64,19 +70,22 @@ pub fn quick_floor(aggregate: Aggregate, candidates: [Candidate]) -> Fraction {
   }
 }
 
+// Some turbine that's relevant can't be called.
+pub spec fn has_obstacle(
+  aggregate: Aggregate,
+  candidates: [Candidate],
+  estimate: Estimate?,
+) -> Bool {
+  any each in candidates {
+    each.is_blocked() and is_relevant(aggregate, each.term, estimate)
+  }
+}
+
 // Whether anything that this turbine could tell might matter to the question.
 pub fn may_matter(aggregate: Aggregate, term: Term, estimate: Estimate?) -> Bool {
   claim result == is_relevant(aggregate, term, estimate)
 
   term.is_in_doubt() and not (aggregate is :max and maximum.is_too_low(term, estimate))
-}
-
-// The turbine's part in the question isn't known. If it's a maximum that's sure to have an answer,
-// the turbine may also be above the range's low end.
-pub spec fn is_relevant(aggregate: Aggregate, term: Term, estimate: Estimate?) -> Bool {
-  if term.is_settled() { return false }
-  (:max, some(Estimate { low, may_be_empty: false, .. })) = (aggregate, estimate) else return true
-  term.range() is some(range) and range.high * low.count > low.total
 }
 
 // Whether a call could narrow a range that isn't exact, or settle whether there's an answer.

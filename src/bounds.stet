@@ -21,13 +21,21 @@ pub fn estimate(query: Query, turbines: [Turbine]) -> Estimate? {
 }
 
 pub fn of_terms(aggregate: Aggregate, terms: [Term]) -> Estimate? {
-  claim if (every term in terms { term.is_settled() }) { is_exact_enough(result, 0) }
+  claim is_exact_enough(result, 0) or any term in terms { is_relevant(aggregate, term, result) }
 
   match aggregate {
     :sum => total.estimate(terms)
     :max => maximum.estimate(terms)
     :avg => average.estimate(terms)
   }
+}
+
+// The turbine's part in the question isn't known. If it's a maximum that's sure to have an answer,
+// the turbine may also be above the range's low end.
+pub spec fn is_relevant(aggregate: Aggregate, term: Term, estimate: Estimate?) -> Bool {
+  if term.is_settled() { return false }
+  (:max, some(Estimate { low, may_be_empty: false, .. })) = (aggregate, estimate) else return true
+  term.range() is some(range) and range.high * low.count > low.total
 }
 
 // The names of the turbines that could hold a maximum, given its estimate. Other questions have

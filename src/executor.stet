@@ -1,15 +1,22 @@
 // Answers a question to a tolerance or a budget, by rounds of calls to turbines.
-import ./aggregates { is_relevant }
-import ./blame { Blame }
-import ./bounds
+//
+// Before each round, verdicts.stet says whether to stop. If so, blame.stet picks the turbines to
+// name. If not, pacing.stet says how long the next plan is kept, and aggregates.stet hands the
+// round to a planner, whose calls go through the ledger.
+part executor/promises, executor/proofs
+
+import ./aggregates
+import ./blame { Blame, agree_with }
+import ./bounds { is_relevant }
 import ./estimates { Estimate }
-import ./fleet { Fleet, Turbine, has_recorded, is_in_order }
+import ./fleet { Fleet, Turbine, has_recorded }
 import ./ledger { Call, Ledger, Turbines, are_truthful, listed, made }
+import ./maximum
 import ./pacing { Pacing }
-import ./planning { Access, Budget, Candidate, Goal, may_buy, may_follow }
-import ./query { Aggregate, Query }
-import ./terms { term_of }
-import ./truth { State, all_honor, contribution, covers, honors, is_exact_enough, is_no_better }
+import ./planning { Access, Candidate, Goal }
+import ./query { Query }
+import ./terms { Term, term_of }
+import ./truth { State, all_honor, contribution, covers, honors, is_exact_enough }
 import ./verdicts { Shortage, Verdict, reason_to_stop }
 
 // `blame` has the turbines that the verdict names, if any.
@@ -25,97 +32,19 @@ pub fn answer(
   skipped: Set<Text>,
   pacing: Pacing = Pacing {},
 ) -> Answer {
-  // The answer is the bounds of what's now stored.
+  // executor/promises.stet spells out the terms of these claims.
   claim result.estimate == bounds.estimate(query, fleet.turbines)
+  claim result.holds_the_truth(query, fleet.turbines, old fleet.turbines)
+  claim result.has_fitting_verdict(goal)
+  claim result.keeps_budget(goal)
+  claim result.blames_fairly(query, fleet.turbines, skipped)
+  claim result.explains(fleet, old fleet)
 
-  // If the turbines were within their bounds and told the truth, then they're within what's now
-  // stored, and the true answer is inside the range.
-  claim every states: List<State> {
-    if all_honor(old fleet.turbines, states) and are_truthful(result.calls, states) {
-      all_honor(fleet.turbines, states)
-        and covers(
-          result.estimate,
-          query.aggregate,
-          states.map(state => contribution(query, state)),
-        )
-    }
-  }
-
-  // The precision is said to be met exactly when it is.
-  claim (result.verdict is :met)
-    == (goal is :within(tolerance, _) and is_exact_enough(result.estimate, tolerance))
-
-  // If it isn't met, then the budget stopped it, or some turbine is blamed.
-  claim if result.verdict is :over_budget(_) { goal is :within(_, some(_)) }
-  claim (result.verdict is :spent(_)) == (goal is :narrowest(_))
-  claim if result.verdict is :out_of_reach(_) { not result.blame.is_empty() }
-  claim every name in result.blame.unreachable {
-    any call in result.calls { call.turbine == name and not call.is_answered }
-  }
-
-  // A turbine is blamed as skipped only if it was, and is relevant. If the precision is out of
-  // reach, each such turbine is.
-  claim every name in result.blame.skipped { skipped.has(name) }
-  claim every turbine in fleet.turbines {
-    is_missed = is_missed_for(query, result, skipped, turbine)
-    if result.blame.skipped.has(turbine.name) {
-      is_missed
-    } else {
-      not (is_missed and result.verdict is :out_of_reach(_))
-    }
-  }
-
-  // Nor would calling any or all of the other turbines have met it, or any tolerance below
-  // the least width, whatever values within their bounds they had told.
-  claim if result.verdict is :out_of_reach(least_width) {
-    every later: List<Turbine> {
-      every states: List<State> {
-        if bounds.estimate(query, later) returns found {
-          if may_learn(later, fleet.turbines, states, query, result, skipped) {
-            not is_exact_enough(found, goal.tolerance()) and is_no_better(found, least_width)
-          }
-        }
-      }
-    }
-  }
-
-  // The calls never cost more than the budget, and what's said to be left is the rest of it.
-  claim if goal is :within(_, some(budget)) | :narrowest(budget) {
-    cost = result.calls.sum(call => call.cost)
-    cost <= budget and match result.verdict {
-      :over_budget(Shortage { left, .. }) | :spent(left) => left == budget - cost
-      :met | :out_of_reach(_) => true
-    }
-  }
-
-  // If the budget is blamed, then the price that's given is more than what's left. With no price,
-  // not even calling every turbine that what's left could pay for would have met the precision,
-  // leaving aside those that were skipped and are relevant.
-  claim if result.verdict is :over_budget(Shortage { left, price: some(price) }) { price > left }
-  claim if result.verdict is :over_budget(Shortage { left, price: none }) {
-    every later: List<Turbine> {
-      every states: List<State> {
-        if bounds.estimate(query, later) returns found {
-          if may_learn(later, fleet.turbines, states, query, result, skipped)
-              and keeps_dearer(later, fleet.turbines, left) {
-            not is_exact_enough(found, goal.tolerance())
-          }
-        }
-      }
-    }
-  }
-
-  // With a budget alone, the answer is exact, or no calls that it can still afford would change it,
-  // leaving aside the turbines that were skipped and are relevant.
-  claim if result.verdict is :spent(left) and not is_exact_enough(result.estimate, 0) {
-    every later: List<Turbine> {
-      every states: List<State> {
-        if bounds.estimate(query, later) returns found {
-          if may_learn(later, fleet.turbines, states, query, result, skipped)
-              and keeps_dearer(later, fleet.turbines, left) {
-            found == result.estimate
-          }
-        }
+  // It never stops short while further calls could help.
+  claim every later: List<Turbine> {
+    if bounds.estimate(query, later) returns found {
+      if result.may_learn(later, fleet.turbines, query, skipped) {
+        result.verdict.stands(result.estimate, found, goal.tolerance())
       }
     }
   }
@@ -133,19 +62,6 @@ pub fn answer(
   claim identical(listed(result.calls), made(Turbines.call.calls))
   claim Turbines.call.calls.all_distinct(call => call.args.turbine)
 
-  // Each is charged at its turbine's cost, and its reply is stored with that turbine.
-  claim fleet.now == old fleet.now and fleet.turbines.size == old fleet.turbines.size
-  claim every call in result.calls {
-    call.index < fleet.turbines.size
-      and call.explains(fleet.turbines[call.index], (old fleet.turbines)[call.index])
-  }
-
-  // Nothing else changes.
-  claim every index, turbine in fleet.turbines {
-    identical(turbine, (old fleet.turbines)[index])
-      or any call in result.calls { call.index == index }
-  }
-
   var ledger = Ledger(fleet, goal.budget(), skipped), rounds = 0
   loop {
     invariant ledger.accounts_for(fleet, old fleet)
@@ -161,8 +77,14 @@ pub fn answer(
     candidates = candidates_of(query, fleet.turbines, ledger)
     rest = goal.after_spending(ledger.spent)
     if reason_to_stop(query.aggregate, estimate, candidates, rest) is some(verdict) {
+      proof candidates_agree_with_calls(query, fleet, old fleet, ledger, candidates)
       blame = Blame(verdict, query.aggregate, estimate, candidates, fleet.turbines, ledger.calls)
-      proof ledger.names_differ(fleet, old fleet)
+      proof {
+        ledger.names_differ(fleet, old fleet)
+        found = Answer { estimate, verdict, calls: ledger.calls, blame }
+        later_terms_follow(query, fleet, old fleet, ledger, candidates, found)
+      }
+
       return Answer { estimate, verdict, calls: ledger.calls, blame }
     }
 
@@ -196,57 +118,4 @@ fn candidates_of(query: Query, turbines: [Turbine], ledger: Ledger) -> List<Cand
 
     Candidate { term: term_of(query, turbine), cost: turbine.cost, access }
   })
-}
-
-// Whether more calls could turn `turbines` into `later`. Each turbine is as it was, or else it has
-// told values that are within its bounds, and isn't one that failed to answer or was skipped and is
-// relevant.
-spec fn may_learn(
-  later: [Turbine],
-  turbines: [Turbine],
-  states: [State],
-  query: Query,
-  found: Answer,
-  skipped: Set<Text>,
-) -> Bool {
-  later.size == turbines.size and states.size == turbines.size and every i in 0..later.size {
-    identical(later[i], turbines[i])
-      or (honors(turbines[i], states[i])
-        and has_recorded(later[i], turbines[i], states[i])
-        and not is_missed_for(query, found, skipped, turbines[i])
-        and every call in found.calls { call.index != i or call.is_answered })
-  }
-}
-
-spec fn is_missed_for(query: Query, found: Answer, skipped: Set<Text>, turbine: Turbine) -> Bool {
-  skipped.has(turbine.name)
-    and is_relevant(query.aggregate, term_of(query, turbine), found.estimate)
-}
-
-// Each turbine that costs more than what's left is as it was.
-spec fn keeps_dearer(later: [Turbine], turbines: [Turbine], left: Int) -> Bool {
-  later.size == turbines.size
-    and every i in 0..later.size { turbines[i].cost <= left or identical(later[i], turbines[i]) }
-}
-
-spec fn describes(
-  candidates: [Candidate],
-  query: Query,
-  turbines: [Turbine],
-  ledger: Ledger,
-) -> Bool {
-  candidates.size == turbines.size
-    and ledger.call_of.size == turbines.size
-    and every i, candidate in candidates {
-      candidate.term == term_of(query, turbines[i])
-        and candidate.cost == turbines[i].cost
-        and candidate.access
-          == if ledger.skipped.has(turbines[i].name) {
-            Access.skipped
-          } else if ledger.call_of[i] is some(at) and ledger.calls.get(at)?.is_answered == false {
-            Access.unreachable
-          } else {
-            Access.callable
-          }
-    }
 }

@@ -7,7 +7,8 @@ import ./model {
   split_blocked, turbines_of,
 }
 import ./pacing { Pace }
-import ./planning { Tolerance }
+import ./planning { Budget, Tolerance }
+import ./query { Aggregate }
 
 // A turbine that has no entry doesn't answer.
 shared type FakeTurbines { states: Map<Text, Map<Text, Value>> = Map() }

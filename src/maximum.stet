@@ -201,3 +201,24 @@ proof fn low_changes_are_unseen(terms: [Term], later: [Term], assured: Value) {
   prove later.filter_map(term => term.range()?.high).max()
     == terms.filter_map(term => term.range()?.high).max()
 }
+
+// Whatever the other turbines go on to tell, replies from those that are too low now change
+// nothing. `later` has those replies, and `kept` doesn't.
+pub proof fn too_low_replies_are_unseen(terms: [Term], kept: [Term], later: [Term]) {
+  require kept.size == terms.size, later.size == terms.size
+  require every i, term in terms { kept[i] == term or term.may_settle_as(kept[i]) }
+  require every i, term in terms {
+    later[i] == kept[i]
+      or (kept[i] == term and is_too_low(term, estimate(terms)) and term.may_settle_as(later[i]))
+  }
+
+  claim estimate(later) == estimate(kept)
+
+  if sure_low(terms) is some(assured) {
+    prove any i in 0..terms.size { kept[i] is :sure(range) and range.low >= assured }
+    prove sure_low(kept) is some(raised) and raised >= assured
+    low_changes_are_unseen(kept, later, sure_low(kept) else assured)
+  } else {
+    prove later == kept
+  }
+}

@@ -1,5 +1,5 @@
 // Decides, before each round, whether to stop calling and why.
-import ./aggregates
+import ./aggregates { has_obstacle }
 import ./bounds
 import ./estimates { Estimate, Fraction }
 import ./planning { Budget, Candidate, Goal, Tolerance, may_buy, may_follow, within_means }
@@ -27,16 +27,19 @@ pub fn reason_to_stop(
   claim if is_exact_enough(estimate, goal.tolerance()) { result is not none }
   claim (result is some(:met))
     == (goal is :within(tolerance, _) and is_exact_enough(estimate, tolerance))
+  claim if goal is :narrowest(left) { result is none or result == :spent(left) }
+  claim match result {
+    some(:out_of_reach(_)) => has_obstacle(aggregate, candidates, estimate)
+    some(:over_budget(Shortage { left, price })) =>
+      goal.budget() == left and left < (price else left + 1)
+    some(:spent(_)) => goal is :narrowest(_)
+    some(:met) | none => true
+  }
+
   claim every later: List<Term> {
     if bounds.of_terms(aggregate, later) returns found {
-      match result {
-        some(:out_of_reach(least_width)) if may_follow(later, candidates) =>
-          not is_exact_enough(found, goal.tolerance()) and is_no_better(found, least_width)
-        some(:over_budget(Shortage { left, price: none })) if may_buy(later, candidates, left) =>
-          not is_exact_enough(found, goal.tolerance())
-        some(:spent(left)) if may_buy(later, candidates, left) =>
-          is_exact_enough(estimate, 0) or found == estimate
-        else => true
+      if result is some(verdict) and verdict.may_lead_to(later, candidates) {
+        verdict.stands(estimate, found, goal.tolerance())
       }
     }
   }
@@ -110,6 +113,32 @@ fn shortage(
   }
 
   if is_short { Shortage { left, price } } else { none }
+}
+
+// Whether the verdict on `estimate` is still right if further calls would have led to `found`.
+pub spec fn Verdict.stands(self, estimate: Estimate?, found: Estimate?, tolerance: Int) -> Bool {
+  match self {
+    :out_of_reach(least_width) =>
+      not is_exact_enough(found, tolerance) and is_no_better(found, least_width)
+    :over_budget(Shortage { price: none, .. }) => not is_exact_enough(found, tolerance)
+    :spent(_) => is_exact_enough(estimate, 0) or found == estimate
+
+    // That a price is the cheapest is only tested.
+    :over_budget(Shortage { price: some(_), .. }) | :met => true
+  }
+}
+
+// A verdict about the budget speaks only of the calls that what's left could pay for.
+pub spec fn Verdict.leaves_enough_for(self, cost: Int) -> Bool {
+  if self is :over_budget(Shortage { left, .. }) | :spent(left) { cost <= left }
+}
+
+// Whether the calls that the verdict speaks of could lead to these terms.
+pub spec fn Verdict.may_lead_to(self, later: [Term], candidates: [Candidate]) -> Bool {
+  match self {
+    :over_budget(Shortage { left, .. }) | :spent(left) => may_buy(later, candidates, left)
+    :met | :out_of_reach(_) => may_follow(later, candidates)
+  }
 }
 
 proof fn floor_rules_out(floor: Fraction, tolerance: Tolerance) {

@@ -9,11 +9,12 @@
 //   looking at the whole fleet, so that a round can end in time. No verdict relies on it.
 part of average
 
-// The narrowest width that any replies could give, if that's above the tolerance. It's
-// none while an undecided turbine can be called, or if none is undecided.
+// The narrowest width that any replies could give, if that's above the tolerance. It's none
+// while an undecided turbine can be called, or if none is undecided.
 pub fn exact_floor_above(candidates: [Candidate], tolerance: Tolerance) -> Fraction? {
   claim if result is some(least) {
-    least.total > tolerance * least.count and any candidate in candidates { candidate.is_blocked() }
+    least.total > tolerance * least.count
+      and any each in candidates { each.is_blocked() and not each.term.is_settled() }
   }
 
   claim every later: List<Term> {
