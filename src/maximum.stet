@@ -216,7 +216,6 @@ pub proof fn too_low_replies_are_unseen(terms: [Term], kept: [Term], later: [Ter
 
   if sure_low(terms) is some(assured) {
     prove any i in 0..terms.size { kept[i] is :sure(range) and range.low >= assured }
-    prove sure_low(kept) is some(raised) and raised >= assured
     low_changes_are_unseen(kept, later, sure_low(kept) else assured)
   } else {
     prove later == kept

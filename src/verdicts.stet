@@ -79,7 +79,6 @@ fn is_hopeless(candidates: [Candidate], floor: Fraction, tolerance: Tolerance) -
     }
   }
 
-  proof floor_rules_out(floor, tolerance)
   not floor.is_at_most(tolerance) or not candidates.any(each => each.is_open())
 }
 
@@ -138,13 +137,5 @@ pub spec fn Verdict.may_lead_to(self, later: [Term], candidates: [Candidate]) ->
   match self {
     :over_budget(Shortage { left, .. }) | :spent(left) => may_buy(later, candidates, left)
     :met | :out_of_reach(_) => may_follow(later, candidates)
-  }
-}
-
-proof fn floor_rules_out(floor: Fraction, tolerance: Tolerance) {
-  claim every found: Estimate? {
-    if floor.total > tolerance * floor.count and is_no_better(found, floor) {
-      not is_exact_enough(found, tolerance)
-    }
   }
 }
