@@ -28,13 +28,24 @@ const weather = """
 
   """
 
-// Runs a test's commands on a machine where the database `db` holds the farm.
+// Runs a test's commands on a machine that has no files yet.
+fn with_machine(scene: fn()) { scenarios.run(main, autostart: false, scene) }
+
+// The same, with the files `fleet` and `sea`, and the fleet loaded into the database `db`.
+fn with_fleet(fleet: Str, sea: Str, scene: fn()) {
+  with_machine(() => {
+    write_file("fleet", fleet)
+    write_file("sea", sea)
+    count = fleet.count(" cost=")
+    expect output_of("db load fleet") == "loaded {count.with_noun("turbine", "turbines")}\n"
+    scene()
+  })
+}
+
+// The same, for `farm` and `weather`. There's also a second fleet file, `more`.
 fn with_farm(scene: fn()) {
-  scenarios.run(main, autostart: false, () => {
-    write_file("farm", farm)
-    write_file("sea", weather)
+  with_fleet(farm, weather, () => {
     write_file("more", "B cost=7 power=1..2\nAA cost=0 wind=0..0\n")
-    expect output_of("db load farm") == "loaded 3 turbines\n"
     scene()
   })
 }
@@ -60,14 +71,9 @@ test "turbines are added, replaced and removed" with scenarios {
 }
 
 test "a load that undoes a report says so, in order of turbine and then sensor" with scenarios {
-  scenarios.run(main, autostart: false, () => {
-    write_file(
-      "fleet",
-      "NEAR cost=2 power=0..100\nA cost=1 output=4000..4200 wind=10..14\n"
-        + "B cost=9 output=2000..2200 wind=13..15\nZ cost=1 level=3800..4200\n",
-    )
-    write_file("sea", "0 Z level=4000\n3 Z level=100\n4 Z down\n")
-    expect output_of("db load fleet") == "loaded 4 turbines\n"
+  fleet = "NEAR cost=2 power=0..100\nA cost=1 output=4000..4200 wind=10..14\n"
+    + "B cost=9 output=2000..2200 wind=13..15\nZ cost=1 level=3800..4200\n"
+  with_fleet(fleet, "0 Z level=4000\n3 Z level=100\n4 Z down\n", () => {
     expect output_of("db advance --to 5 --script sea")
       == "tick 3: Z reported level=100, so its range is now -100..300\nit's now tick 5\n"
 
@@ -335,16 +341,11 @@ test "a reported value can't be edited either, until the clock moves" with scena
 }
 
 test "a session with a dead turbine, an edited script and mixed line ends" with scenarios {
-  scenarios.run(main, autostart: false, () => {
-    write_file(
-      "fleet",
-      "# Power is in kW.\rA cost=1 power=3800..4200 # near\rB cost=2 power=3800..4200\r\n"
-        + "C cost=5 power=3000..3200\n",
-    )
-    expect output_of("db load fleet") == "loaded 3 turbines\n"
-
+  fleet = "# Power is in kW.\rA cost=1 power=3800..4200 # near\rB cost=2 power=3800..4200\r\n"
+    + "C cost=5 power=3000..3200\n"
+  sea = "# A is down.\r0 A down power=4000\r0 B power=4120\r0 C power=3100\r"
+  with_fleet(fleet, sea, () => {
     range = "range: 10920..11520\nwidth: 600\n"
-    write_file("sea", "# A is down.\r0 A down power=4000\r0 B power=4120\r0 C power=3100\r")
     expect output_of(ask_total("600"))
       == "called A for 1: no answer\ncalled B for 2\n"
         + "warning: the range relies on the stored bounds of A, which couldn't be reached\n"
@@ -535,10 +536,7 @@ fn expect_answer(question: Str, exit_code: u8, stdout: Str) {
 }
 
 test "a session on a budget" with scenarios {
-  scenarios.run(main, autostart: false, () => {
-    write_file("fleet", priced_farm)
-    write_file("sea", priced_weather)
-    expect output_of("db load fleet") == "loaded 5 turbines\n"
+  with_fleet(priced_farm, priced_weather, () => {
     warning = "warning: the range relies on the stored bounds of A, which couldn't be reached\n"
     short = "precision: NOT met, because the budget has"
     expect_answer(
@@ -586,13 +584,9 @@ fn unknown_skip(name: Str) -> CommandResult {
 }
 
 test "a session that skips turbines" with scenarios {
-  scenarios.run(main, autostart: false, () => {
-    write_file("fleet", priced_farm + "F cost=2 power=900..1200 bearing=40..48\n")
-    write_file(
-      "sea",
-      priced_weather.replace("bearing=57", "bearing=64") + "0 F down power=1000 bearing=45\n",
-    )
-    expect output_of("db load fleet") == "loaded 6 turbines\n"
+  fleet = priced_farm + "F cost=2 power=900..1200 bearing=40..48\n"
+  sea = priced_weather.replace("bearing=57", "bearing=64") + "0 F down power=1000 bearing=45\n"
+  with_fleet(fleet, sea, () => {
     expect_answer(
       "sum power --within 2200 --budget 0 --skip A,F,D",
       4,
@@ -655,16 +649,6 @@ test "a question that can't do without skipped turbines exits with 3, and names 
 // A line for each of the turbines from `prefix` 01 to `prefix` `count`.
 fn numbered(prefix: Str, count: Int, rest: Str) -> Text {
   List.filled_by(count, at => "{prefix}{(at + 1).zero_pad(2)}{rest}\n").join("")
-}
-
-// Runs a test's commands on a machine where the database `db` holds this fleet.
-fn with_fleet(fleet: Str, sea: Str, scene: fn()) {
-  scenarios.run(main, autostart: false, () => {
-    write_file("fleet", fleet)
-    write_file("sea", sea)
-    _ = output_of("db load fleet")
-    scene()
-  })
 }
 
 test "a sum still takes the cheapest call after 33 go unanswered" with scenarios {
@@ -821,14 +805,13 @@ test "whatever fails, a change is saved whole or not at all" with scenarios {
 }
 
 test "whatever fails, a new database appears whole or not at all" with scenarios {
-  with_farm(() => check_all_or_nothing("new load farm", reads: ["new show"]))
+  with_farm(() => check_all_or_nothing("new load fleet", reads: ["new show"]))
 }
 
 // Runs a test's commands on a database that has 20 turbines in base-1, and one change in its head.
 fn with_base(scene: fn()) {
-  scenarios.run(main, autostart: false, () => {
-    write_file("large", List.filled_by(20, n => "T{n} cost=1 power=0..{n}\n").join(""))
-    for command in ["db load large", "db load large", "db remove T0"] { _ = output_of(command) }
+  with_fleet(List.filled_by(20, n => "T{n} cost=1 power=0..{n}\n").join(""), "", () => {
+    for command in ["db load fleet", "db remove T0"] { _ = output_of(command) }
     scene()
   })
 }
@@ -870,7 +853,7 @@ test "a lost or damaged file is refused" (position: u16?, is_head: Bool) with sc
       remove_file(path)
     }
 
-    for command in ["db show", "db load large"] {
+    for command in ["db show", "db load fleet"] {
       expect run_command(command) == refusal("{path} is damaged or missing")
     }
   })
@@ -878,7 +861,7 @@ test "a lost or damaged file is refused" (position: u16?, is_head: Bool) with sc
 
 test "a base from another database is refused" with scenarios {
   with_base(() => {
-    for command in ["other load large", "other remove T5"] { _ = output_of(command) }
+    for command in ["other load fleet", "other remove T5"] { _ = output_of(command) }
     write_file("db/base-1", read_file_bytes("other/base-1") else panic("the removal wrote it"))
     expect run_command("db show") == refusal("db/base-1 is damaged or missing")
   })
@@ -930,7 +913,7 @@ test "no command touches a file that the database didn't write, or leaves an old
     write_file("more", "C cost=1 power=0..1\n")
     write_file("sea", List.filled_by(19, n => "0 T{n + 1} power=0\n").join(""))
     for change in changes {
-      for command in [change.command, large_change, "db load large"] {
+      for command in [change.command, large_change, "db load fleet"] {
         _ = output_of(command)
         expect kept.all((path, contents) => read_file_bytes("db/{path}") == contents)
       }
@@ -991,14 +974,21 @@ type Action =
   | ask_skipping(Question, Limits, [Name; 2])
   | add_line(Line)
 
+// Runs a test's actions on a database and a model that both hold a turbine for each agreement.
+fn with_model(script: [Line], agreements: [Agreement], scene: fn(edit Farm)) {
+  with_machine(() => {
+    var expected = Farm(script)
+    for name in Name.all { act(edit expected, :load(name, agreements[Int(name)])) }
+    scene(edit expected)
+  })
+}
+
 test "questions, time and loads agree with a plain model" (
   agreements: [Agreement; 3],
   script: [Line; 10],
   actions: [Action; 12],
 ) with scenarios {
-  scenarios.run(main, autostart: false, () => {
-    var expected = Farm(script)
-    for name in Name.all { act(edit expected, :load(name, agreements[Int(name)])) }
+  with_model(script, agreements, expected => {
     for action in actions { act(edit expected, action) }
   })
 }
@@ -1012,9 +1002,7 @@ test "a script that's edited between two questions agrees with a plain model" (
   question: Question,
   limits: Limits,
 ) with scenarios {
-  scenarios.run(main, autostart: false, () => {
-    var expected = Farm(script)
-    for name in Name.all { act(edit expected, :load(name, agreements[Int(name)])) }
+  with_model(script, agreements, expected => {
     act(edit expected, :advance(ticks))
     act(edit expected, :ask(Question { aggregate: :sum, conditions: [] }, :within(0)))
     for line in edits {
@@ -1035,13 +1023,12 @@ test "an average on a tight budget agrees with a plain model" (seed: u64) with s
     Line { tick: 0, name, link: Link.all[rng.below(3)], power: 0, wind: rng.below(2) }
   })
 
-  scenarios.run(main, autostart: false, () => {
-    var expected = Farm(script)
-    for name in Name.all {
-      wind = (Level(rng.below(2)), Level(1))
-      act(edit expected, :load(name, Agreement { cost: rng.below(4), power: (-1, 1), wind }))
-    }
+  agreements = Name.all.map(_ => {
+    wind = (Level(rng.below(2)), Level(1))
+    Agreement { cost: rng.below(4), power: (-1, 1), wind }
+  })
 
+  with_model(script, agreements, expected => {
     question = Question { aggregate: :avg, conditions: [(:wind, :above, 0)] }
     for name in Name.all {
       act(edit expected, :ask_skipping(question, :both(1, rng.below(4)), [name; 2]))
