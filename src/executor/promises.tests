@@ -1,0 +1,380 @@
+// Drawn questions to small fleets, with all that happens checked against the model.
+import random
+import ../fake_turbines {
+  FakeTurbines, Quirks, draw_farm, draw_question, draw_quirks, draw_sketch, draw_skipped, names_of,
+  set_up, values_of,
+}
+import ../model {
+  CallSet, Question, Sketch, Sketches, Small, call_sets, extent, is_precise, parts, split_blocked,
+}
+import ../planning { Budget, Tolerance }
+
+with Turbines = FakeTurbines {}
+
+type Slack = Int where 0 <= it <= 6
+type SmallBudget = Int where 0 <= it <= 15
+
+// The sensors whose real values are outside what's known of them.
+fn broken_sensors(known: Sketch, real: Sketch) -> List<Text> {
+  var broken = List<Text>()
+  if not spans(known.power, real.power[1]) { broken.push("power") }
+  if (known.wind, real.wind) is (some(ends), some(wind)) and not spans(ends, wind[1]) {
+    broken.push("wind")
+  }
+
+  broken
+}
+
+fn spans(triple: [Small; 3], value: Int) -> Bool {
+  triple.any(end => end <= value) and triple.any(end => end >= value)
+}
+
+data Case {
+  question: Question,
+  sketches: Sketches,
+  quirks: [Quirks; 5],
+  is_skipped: [Bool; 5],
+  tolerance: Slack,
+  budget: SmallBudget,
+  careful_rounds: Slack,
+  is_large: Bool,  // The executor is to treat the fleet as it would one of over 1,000.
+}
+
+// Asks the question with a tolerance alone, with both, and with a budget alone. Each is asked with
+// nothing skipped too.
+fn check_each_form(skipping: Case) {
+  for case in [Case { ..skipping, is_skipped: [false; 5] }, skipping] {
+    check_rules(case, :within(case.tolerance, none))
+    check_rules(case, :within(case.tolerance, case.budget))
+    check_rules(case, :narrowest(case.budget))
+  }
+}
+
+// Asks a question of a small fleet, and checks all that happens against the model.
+fn check_rules(case: Case, goal: Goal) {
+  Case { question, sketches, quirks, is_skipped, careful_rounds, is_large, .. } = case
+  (tolerance, budget) = match goal {
+    :within(width, most) => (Int(width), most)
+    :narrowest(most) => (0, some(most))
+  }
+
+  earlier_calls = Turbines.call.calls.size
+  real = List.filled_by(sketches.size, index => quirks[index].real(sketches[index]))
+  var known = List.filled_by(sketches.size, index => quirks[index].stored(sketches[index]))
+  turbines = set_up(sketches, quirks)
+  var fleet = Fleet(turbines: turbines)
+  skipped = names_of(turbines, is_skipped)
+  small_fleet = sketches.size - if is_large { 1 } else { 0 }
+  found =
+    answer(edit fleet, question.query(), goal, skipped, Pacing { careful_rounds, small_fleet })
+
+  // Each call was made while the range was still too wide but the precision could yet be met, to a
+  // new turbine that could be afforded, and is on the bill, with a warning for each broken bound.
+  // A skipped turbine is blocked from the start.
+  called = Turbines.call.calls[earlier_calls..].map(call => call.args.turbine)
+  expect found.calls.map(call => call.turbine) == called
+  var cost = 0, is_blocked = is_skipped, had_price = false
+  for at_call, call in found.calls {
+    expect not is_precise(question.answers(known), tolerance)
+    if goal is :narrowest(most) {
+      check_purchase(question, known, is_blocked, most - cost, found.calls[at_call..])
+    } else {
+      left = budget.map(most => most - cost)
+      check_hope(question, known, is_blocked, tolerance, left)
+
+      // A large fleet is sure of a fresh look only at the start, when it first has a price, and
+      // after a miss while the rounds are careful.
+      is_fresh = not is_large
+        or at_call == 0
+        or (question.has_price(known) and not had_price)
+        or (not found.calls[at_call - 1].is_answered and at_call <= careful_rounds)
+      had_price = question.has_price(known)
+      if is_fresh {
+        expect (question.narrowest(known, is_blocked) else 0) <= tolerance * parts
+        check_price(question, known, is_blocked, tolerance, left, call.index)
+      }
+    }
+
+    expect called.count(name => name == call.turbine) == 1
+    index = turbines.find_where(each => each.name == call.turbine) else panic("it's in the fleet")
+    expect not is_skipped[index]
+    expect call.is_answered == not quirks[index].is_down
+    broken = if call.is_answered { broken_sensors(known[index], real[index]) } else { [] }
+    expect call.breaches.map(breach => breach.sensor) == broken
+    if call.is_answered { known[index] = real[index] } else { is_blocked[index] = true }
+    cost += sketches[index].cost
+    expect cost <= (budget else cost)
+  }
+
+  expect found.cost() == cost
+  expect (found.verdict is :met)
+    == (goal is :within(_, _) and is_precise(question.answers(known), tolerance))
+
+  // Each reply is stored with its own turbine, and the others are as they were.
+  for index, turbine in fleet.turbines {
+    if called.has(turbine.name) and not quirks[index].is_down {
+      values = values_of(real[index])
+      expect turbine.readings.all((sensor, reading) => reading.exact == values.get(sensor))
+    } else {
+      expect turbine == turbines[index]
+    }
+  }
+
+  // The true answer is inside the range, unless a broken bound went unnoticed.
+  if every index in 0..real.size { broken_sensors(known[index], real[index]).is_empty() } {
+    match question.answers(real)[0] {
+      some(truth) => {
+        estimate = found.estimate else panic("there's an answer")
+        expect estimate.low.total * parts <= i128(truth) * estimate.low.count
+        expect estimate.high.total * parts >= i128(truth) * estimate.high.count
+      }
+      none => expect found.estimate?.may_be_empty != false
+    }
+  }
+
+  // A skipped turbine is blamed just if its part in the question isn't known, and could matter.
+  is_blamed =
+    List.filled_by(known.size, at => is_skipped[at] and question.may_blame(known[at], known))
+  missed = found.calls.filter(call => not call.is_answered)
+  is_undecided = known.map(sketch => question.is_undecided(sketch))
+  expect found.blame == match found.verdict {
+    :out_of_reach(_) => Blame {
+      unreachable: missed.map(call => call.turbine),
+      skipped: names_of(turbines, is_blamed).keys(),
+    }
+    :over_budget(_) if question.aggregate is :avg => Blame {
+      unreachable: missed.filter(call => is_undecided[call.index]).map(call => call.turbine),
+      skipped: names_of(turbines, is_undecided).keys().filter(name => skipped.has(name)),
+    }
+    else => Blame {}
+  }
+
+  // It gives up only if some turbine didn't answer or is blamed, and calling all the others
+  // wouldn't do, as long as those are within their bounds.
+  if found.verdict is :out_of_reach(least_width) {
+    expect found.calls.any(call => not call.is_answered) or is_blamed.has(true)
+    if question.narrowest(known, is_blocked) is some(narrowest) and narrowest > tolerance * parts {
+      expect least_width.total * parts == i128(narrowest) * least_width.count
+    }
+
+    for index in 0..known.size {
+      if not (quirks[index].is_down or is_blamed[index]) { known[index] = known[index].revealed() }
+    }
+
+    expect not is_precise(question.answers(known), tolerance)
+    expect not is_precise(question.answers(known), Int(least_width.ceiling()) - 1)
+  }
+
+  // It blames the budget only if no calls that it can still pay for would do, and the unreachable
+  // turbines aren't known to be at fault by themselves.
+  if found.verdict is :over_budget(Shortage { left, price }) {
+    expect budget == left + cost
+    expect (price is not none) == question.has_price(known)
+    if price is not none {
+      expect price == question.least_price(known, is_blocked, tolerance)
+    }
+
+    for calls in call_sets(known, is_blocked) {
+      if calls.cost <= left {
+        expect not is_precise(question.answers(calls.known), tolerance)
+      }
+    }
+
+    expect has_hope(question, known, is_blocked, tolerance)
+    expect (question.narrowest(known, is_blocked) else 0) <= tolerance * parts
+  }
+
+  // With a budget alone, it stops only when no calls that it can afford would change anything.
+  expect (found.verdict is :spent(_)) == (goal is :narrowest(_))
+  if found.verdict is :spent(left) {
+    expect budget == left + cost
+    for at, sketch in known {
+      expect is_blocked[at] or sketch.cost > left or not question.may_be_affected(known, at)
+    }
+
+    for calls in call_sets(known, is_blocked).filter(each => each.cost <= left) {
+      expect extent(question.answers(calls.known)) == extent(question.answers(known))
+    }
+  }
+}
+
+// Checks that a call toward a tolerance isn't known to be in vain.
+fn check_hope(question: Question, known: [Sketch], is_blocked: [Bool], tolerance: Int, left: Int?) {
+  expect has_hope(question, known, is_blocked, tolerance)
+  most = left else return
+  if question.aggregate is not :sum {
+    is_lost = List.filled_by(known.size, at => is_blocked[at] or known[at].cost > most)
+    expect has_hope(question, known, is_lost, tolerance)
+  }
+}
+
+// If there's a price, what's left covers it, and the call to `index` is one of a cheapest set.
+fn check_price(
+  question: Question,
+  known: [Sketch],
+  is_blocked: [Bool],
+  tolerance: Int,
+  left: Int?,
+  index: Size,
+) {
+  if not question.has_price(known) { return }
+  price = question.least_price(known, is_blocked, tolerance)
+  expect price <= (left else price)
+
+  var told = copy known
+  told[index] = known[index].revealed()
+  expect known[index].cost + question.least_price(told, is_blocked, tolerance) == price
+}
+
+// Checks the calls that are still to come, with a budget alone. The first can affect the answer. If
+// their effect is known, no set for the money would narrow the range more, or as much for less.
+fn check_purchase(
+  question: Question,
+  known: [Sketch],
+  is_blocked: [Bool],
+  left: Int,
+  calls: [Call],
+) {
+  expect question.may_be_affected(known, calls[0].index)
+  if not question.has_price(known) { return }
+
+  var bought = CallSet { cost: calls.sum(call => call.cost), known }
+  for call in calls { bought.known[call.index] = known[call.index].revealed() }
+  for other in call_sets(known, is_blocked).filter(each => each.cost <= left) {
+    expect (bought.width(question), bought.cost) <= (other.width(question), other.cost)
+  }
+}
+
+fn has_hope(question: Question, known: [Sketch], is_blocked: [Bool], tolerance: Int) -> Bool {
+  (blocked, others) = split_blocked(known, is_blocked)
+  blocked.is_empty() or question.has_hope(blocked, others, tolerance)
+}
+
+test "every rule holds for a small fleet" (
+  question: Question,
+  sketches: Sketches,
+  is_down: [Bool; 5],
+  is_skipped: [Bool; 5],
+  tolerance: Slack,
+  budget: SmallBudget,
+  careful_rounds: Slack,
+  is_large: Bool,
+) {
+  var quirks = [Quirks { is_down: false, told_power: false, told_wind: false, stray: none }; 5]
+  for index, edit each in quirks { each.is_down = is_down[index] }
+  check_each_form(Case {
+    question,
+    sketches,
+    quirks,
+    is_skipped,
+    tolerance,
+    budget,
+    careful_rounds,
+    is_large,
+  })
+}
+
+// A case is quick, and the telling ones are rare, so each run has many.
+test "every rule holds with values told earlier, and turbines that break their bounds" (
+  cases: [Case; 40],
+) {
+  for case in cases { check_each_form(case) }
+}
+
+test "every rule holds for a fleet that's drawn evenly" (seed: u64) {
+  var rng = random.new(seed)
+  for _ in 0..10 {
+    var quirks = [Quirks { is_down: false, told_power: false, told_wind: false, stray: none }; 5]
+    for edit each in quirks { each = draw_quirks(edit rng, may_stray: true) }
+    var is_skipped = [false; 5]
+    for edit each in is_skipped { each = rng.below(4) == 0 }
+    check_each_form(Case {
+      question: draw_question(edit rng),
+      sketches: List.filled_by(5, _ => draw_sketch(edit rng)),
+      quirks,
+      is_skipped,
+      tolerance: rng.below(4),
+      budget: rng.below(12),
+      careful_rounds: rng.below(4),
+      is_large: rng.below(2) == 0,
+    })
+  }
+}
+
+// It takes several misses to upset a plan, and the fleets above seldom have that many.
+test "every rule holds in an outage" (seed: u64) {
+  var rng = random.new(seed)
+  for _ in 0..20 {
+    var quirks = [Quirks { is_down: false, told_power: false, told_wind: false, stray: none }; 5]
+    for edit each in quirks { each.is_down = rng.below(2) == 0 }
+    case = Case {
+      question: draw_question(edit rng),
+      sketches: List.filled_by(5, _ => draw_sketch(edit rng)),
+      quirks,
+      is_skipped: [false; 5],
+      tolerance: rng.below(7),
+      budget: rng.below(16),
+      careful_rounds: rng.below(2),
+      is_large: false,
+    }
+
+    for budget in [none, some(Budget(case.budget))] {
+      check_rules(case, :within(case.tolerance, budget))
+    }
+  }
+}
+
+// The first turbines are undecided, and perhaps most of those are skipped. The rest are sure to
+// pass.
+test "every rule holds for an average that calls its undecided turbines or does without" (
+  seed: u64,
+) {
+  is_skipping = each(true, false)
+  var rng = random.new(seed)
+  for _ in 0..20 {
+    undecided = 1 + rng.below(3)
+    var sketches = List.filled_by(5, _ => draw_sketch(edit rng)), is_skipped = [false; 5]
+    var quirks = [Quirks { is_down: false, told_power: false, told_wind: false, stray: none }; 5]
+    for at, edit sketch in sketches {
+      sketch.wind = if at < undecided { [0, rng.below(2), 1] } else { [1, 1, 1] }
+      quirks[at] = draw_quirks(edit rng, may_stray: true)
+      is_skipped[at] = is_skipping and at < undecided and rng.below(3) > 0
+    }
+
+    case = Case {
+      question: Question { aggregate: :avg, conditions: [(:wind, :above, 0)] },
+      sketches,
+      quirks,
+      is_skipped,
+      tolerance: rng.below(3),
+      budget: rng.below(12),
+      careful_rounds: rng.below(3),
+      is_large: rng.below(4) == 0,
+    }
+
+    for budget in [none, some(Budget(case.budget))] {
+      check_rules(case, :within(case.tolerance, budget))
+    }
+  }
+}
+
+test "a budget that's enough changes nothing" (seed: u64) {
+  (is_skipping, small_fleet) = (each(false, true), each(0, Pacing {}.small_fleet))
+  var rng = random.new(seed)
+  for _ in 0..40 {
+    turbines = draw_farm(edit rng, may_stray: false)
+    (query, tolerance) = (draw_question(edit rng).query(), Tolerance(rng.below(8)))
+    pacing = Pacing { careful_rounds: rng.below(4), small_fleet }
+    skipped = if is_skipping { draw_skipped(edit rng, turbines) } else { Set<Text>() }
+    var fleet = Fleet(turbines: turbines)
+    usual = answer(edit fleet, query, :within(tolerance, none), skipped, pacing)
+    if usual.verdict is not :met { continue }
+    for budget in [usual.cost(), usual.cost() + rng.below(5)] {
+      fleet = Fleet(turbines: turbines)
+      goal: Goal = :within(tolerance, Budget(budget))
+      found = answer(edit fleet, query, goal, skipped, pacing)
+      expect found.calls.map(call => call.turbine) == usual.calls.map(call => call.turbine)
+      expect (found.estimate, found.verdict) == (usual.estimate, usual.verdict)
+    }
+  }
+}
