@@ -1,5 +1,6 @@
 // Drawn questions to small fleets, with all that happens checked against the model.
 import random
+import ../estimates { Fraction }
 import ../fake_turbines {
   FakeTurbines, Quirks, draw_farm, draw_question, draw_quirks, draw_sketch, draw_skipped, names_of,
   set_up, values_of,
@@ -40,6 +41,13 @@ data Case {
   is_large: Bool,  // The executor is to treat the fleet as it would one of over 1,000.
 }
 
+fn Case.pacing(self) -> Pacing {
+  Pacing {
+    careful_rounds: @careful_rounds,
+    small_fleet: @sketches.size - if @is_large { 1 } else { 0 },
+  }
+}
+
 // Asks the question with a tolerance alone, with both, and with a budget alone. Each is asked with
 // nothing skipped too.
 fn check_each_form(skipping: Case) {
@@ -52,149 +60,212 @@ fn check_each_form(skipping: Case) {
 
 // Asks a question of a small fleet, and checks all that happens against the model.
 fn check_rules(case: Case, goal: Goal) {
-  Case { question, sketches, quirks, is_skipped, careful_rounds, is_large, .. } = case
+  earlier_calls = Turbines.call.calls.size
+  turbines = set_up(case.sketches, case.quirks)
+  var fleet = Fleet(turbines: turbines)
+  skipped = names_of(turbines, case.is_skipped)
+  found = answer(edit fleet, case.question.query(), goal, skipped, case.pacing())
+
+  // The bill lists the calls that were made, and no turbine is called twice.
+  called = Turbines.call.calls[earlier_calls..].map(call => call.args.turbine)
+  expect found.calls.map(call => call.turbine) == called
+  expect Set.of(called).size == called.size
+
+  var replay = Replay(case, goal, turbines)
+  for at, call in found.calls {
+    replay.check_choice(found.calls, at)
+    replay.follow(call)
+  }
+
+  expect found.cost() == replay.cost
+  replay.check_stored(fleet, called)
+  replay.check_range(found.estimate)
+  replay.check_blame(found)
+  replay.check_verdict(found)
+}
+
+// The model's view of a question, after some of its calls. `turbines` is what was stored before it,
+// and `had_price` says whether there was a price before the latest call.
+data Replay {
+  case: Case,
+  question: Question,
+  goal: Goal,
+  tolerance: Int,
+  budget: Int?,
+  turbines: List<Turbine>,
+  real: List<Sketch>,
+  known: List<Sketch>,
+  is_blocked: [Bool; 5],
+  cost: Int = 0,
+  had_price: Bool = false,
+}
+
+fn Replay.new(case: Case, goal: Goal, turbines: [Turbine]) -> Replay {
+  Case { question, sketches, quirks, is_skipped, .. } = case
   (tolerance, budget) = match goal {
     :within(width, most) => (Int(width), most)
     :narrowest(most) => (0, some(most))
   }
 
-  earlier_calls = Turbines.call.calls.size
-  real = List.filled_by(sketches.size, index => quirks[index].real(sketches[index]))
-  var known = List.filled_by(sketches.size, index => quirks[index].stored(sketches[index]))
-  turbines = set_up(sketches, quirks)
-  var fleet = Fleet(turbines: turbines)
-  skipped = names_of(turbines, is_skipped)
-  small_fleet = sketches.size - if is_large { 1 } else { 0 }
-  found =
-    answer(edit fleet, question.query(), goal, skipped, Pacing { careful_rounds, small_fleet })
+  Replay {
+    case,
+    question,
+    goal,
+    tolerance,
+    budget,
+    turbines,
+    real: List.filled_by(sketches.size, index => quirks[index].real(sketches[index])),
+    known: List.filled_by(sketches.size, index => quirks[index].stored(sketches[index])),
+    is_blocked: is_skipped,
+  }
+}
 
-  // Each call was made while the range was still too wide but the precision could yet be met, to a
-  // new turbine that could be afforded, and is on the bill, with a warning for each broken bound.
-  // A skipped turbine is blocked from the start.
-  called = Turbines.call.calls[earlier_calls..].map(call => call.args.turbine)
-  expect found.calls.map(call => call.turbine) == called
-  var cost = 0, is_blocked = is_skipped, had_price = false
-  for at_call, call in found.calls {
-    expect not is_precise(question.answers(known), tolerance)
-    if goal is :narrowest(most) {
-      check_purchase(question, known, is_blocked, most - cost, found.calls[at_call..])
-    } else {
-      left = budget.map(most => most - cost)
-      check_hope(question, known, is_blocked, tolerance, left)
+fn Replay.is_met(self) -> Bool { is_precise(@question.answers(@known), @tolerance) }
 
-      // A large fleet is sure of a fresh look only at the start, when it first has a price, and
-      // after a miss while the rounds are careful.
-      is_fresh = not is_large
-        or at_call == 0
-        or (question.has_price(known) and not had_price)
-        or (not found.calls[at_call - 1].is_answered and at_call <= careful_rounds)
-      had_price = question.has_price(known)
-      if is_fresh {
-        expect (question.narrowest(known, is_blocked) else 0) <= tolerance * parts
-        check_price(question, known, is_blocked, tolerance, left, call.index)
-      }
-    }
+// Whether an average's exact floor, if it has one, leaves room for the tolerance.
+fn Replay.is_floor_low_enough(self) -> Bool {
+  (@question.narrowest(@known, @is_blocked) else 0) <= @tolerance * parts
+}
 
-    expect called.count(name => name == call.turbine) == 1
-    index = turbines.find_where(each => each.name == call.turbine) else panic("it's in the fleet")
-    expect not is_skipped[index]
-    expect call.is_answered == not quirks[index].is_down
-    broken = if call.is_answered { broken_sensors(known[index], real[index]) } else { [] }
-    expect call.breaches.map(breach => breach.sensor) == broken
-    if call.is_answered { known[index] = real[index] } else { is_blocked[index] = true }
-    cost += sketches[index].cost
-    expect cost <= (budget else cost)
+// The call `at` this position is made while the range is too wide, but the goal can yet be served.
+fn Replay.check_choice(self, calls: [Call], at: Size) {
+  expect not @is_met()
+  if @goal is :narrowest(most) {
+    return check_purchase(@question, @known, @is_blocked, most - @cost, calls[at..])
   }
 
-  expect found.cost() == cost
-  expect (found.verdict is :met)
-    == (goal is :within(_, _) and is_precise(question.answers(known), tolerance))
+  left = @budget.map(most => most - @cost)
+  check_hope(@question, @known, @is_blocked, @tolerance, left)
 
-  // Each reply is stored with its own turbine, and the others are as they were.
+  // A large fleet is sure of a fresh look only at the start, when it first has a price, and after a
+  // miss while the rounds are careful.
+  is_fresh = not @case.is_large
+    or at == 0
+    or (@question.has_price(@known) and not @had_price)
+    or (not calls[at - 1].is_answered and at <= @case.careful_rounds)
+  if is_fresh {
+    expect @is_floor_low_enough()
+    check_price(@question, @known, @is_blocked, @tolerance, left, calls[at].index)
+  }
+}
+
+// Takes in a call. It's to a turbine that isn't skipped and can be afforded, and it has a warning
+// for each broken bound.
+fn Replay.follow(edit self, call: Call) {
+  index = call.index
+  expect call.turbine == @turbines[index].name and not @case.is_skipped[index]
+  expect call.is_answered == not @case.quirks[index].is_down
+  broken = if call.is_answered { broken_sensors(@known[index], @real[index]) } else { [] }
+  expect call.breaches.map(breach => breach.sensor) == broken
+
+  @had_price = @question.has_price(@known)
+  if call.is_answered { @known[index] = @real[index] } else { @is_blocked[index] = true }
+  @cost += @case.sketches[index].cost
+  expect @cost <= (@budget else @cost)
+}
+
+// Each reply is stored with its own turbine, and the others are as they were.
+fn Replay.check_stored(self, fleet: Fleet, called: [Text]) {
   for index, turbine in fleet.turbines {
-    if called.has(turbine.name) and not quirks[index].is_down {
-      values = values_of(real[index])
+    if called.has(turbine.name) and not @case.quirks[index].is_down {
+      values = values_of(@real[index])
       expect turbine.readings.all((sensor, reading) => reading.exact == values.get(sensor))
     } else {
-      expect turbine == turbines[index]
+      expect turbine == @turbines[index]
     }
   }
+}
 
-  // The true answer is inside the range, unless a broken bound went unnoticed.
-  if every index in 0..real.size { broken_sensors(known[index], real[index]).is_empty() } {
-    match question.answers(real)[0] {
-      some(truth) => {
-        estimate = found.estimate else panic("there's an answer")
-        expect estimate.low.total * parts <= i128(truth) * estimate.low.count
-        expect estimate.high.total * parts >= i128(truth) * estimate.high.count
-      }
-      none => expect found.estimate?.may_be_empty != false
+// The true answer is inside the range, unless a broken bound went unnoticed.
+fn Replay.check_range(self, found: Estimate?) {
+  if any at in 0..@real.size { not broken_sensors(@known[at], @real[at]).is_empty() } { return }
+  match @question.answers(@real)[0] {
+    some(truth) => {
+      estimate = found else panic("there's an answer")
+      expect estimate.low.total * parts <= i128(truth) * estimate.low.count
+      expect estimate.high.total * parts >= i128(truth) * estimate.high.count
     }
+    none => expect found?.may_be_empty != false
+  }
+}
+
+// Whether the turbine is skipped, though its part in the question isn't known, and could matter.
+fn Replay.is_missed(self, at: Size) -> Bool {
+  @case.is_skipped[at] and @question.may_blame(@known[at], @known)
+}
+
+// An answer that's out of reach names each turbine that didn't answer or is missed. An average
+// that's short of money names those that are undecided, and no other answer names any.
+fn Replay.check_blame(self, found: Answer) {
+  is_named = List.filled_by(@known.size, at => match found.verdict {
+    :out_of_reach(_) => not @case.is_skipped[at] or @is_missed(at)
+    :over_budget(_) => @question.aggregate is :avg and @question.is_undecided(@known[at])
+    :met | :spent(_) => false
+  })
+
+  expect found.blame.unreachable
+    == found.calls
+      .filter(call => not call.is_answered and is_named[call.index])
+      .map(call => call.turbine)
+  is_named_skip = List.filled_by(@known.size, at => is_named[at] and @case.is_skipped[at])
+  expect found.blame.skipped == names_of(@turbines, is_named_skip).keys()
+}
+
+fn Replay.check_verdict(self, found: Answer) {
+  expect (found.verdict is :met) == (@goal is :within(_, _) and @is_met())
+  expect (found.verdict is :spent(_)) == (@goal is :narrowest(_))
+  match found.verdict {
+    :met => {}
+    :out_of_reach(least_width) => @check_out_of_reach(least_width, found.blame)
+    :over_budget(shortage) => @check_over_budget(shortage)
+    :spent(left) => @check_spent(left)
+  }
+}
+
+// It gives up only if some turbine is blamed, and calling all the others wouldn't do, as long as
+// those are within their bounds.
+fn Replay.check_out_of_reach(self, least_width: Fraction, blame: Blame) {
+  expect not blame.is_empty()
+  if @question.narrowest(@known, @is_blocked) is some(narrowest)
+      and narrowest > @tolerance * parts {
+    expect least_width.total * parts == i128(narrowest) * least_width.count
   }
 
-  // A skipped turbine is blamed just if its part in the question isn't known, and could matter.
-  is_blamed =
-    List.filled_by(known.size, at => is_skipped[at] and question.may_blame(known[at], known))
-  missed = found.calls.filter(call => not call.is_answered)
-  is_undecided = known.map(sketch => question.is_undecided(sketch))
-  expect found.blame == match found.verdict {
-    :out_of_reach(_) => Blame {
-      unreachable: missed.map(call => call.turbine),
-      skipped: names_of(turbines, is_blamed).keys(),
-    }
-    :over_budget(_) if question.aggregate is :avg => Blame {
-      unreachable: missed.filter(call => is_undecided[call.index]).map(call => call.turbine),
-      skipped: names_of(turbines, is_undecided).keys().filter(name => skipped.has(name)),
-    }
-    else => Blame {}
+  told = List.filled_by(@known.size, at => {
+    if @case.quirks[at].is_down or @is_missed(at) { @known[at] } else { @known[at].revealed() }
+  })
+
+  expect not is_precise(@question.answers(told), @tolerance)
+  expect not is_precise(@question.answers(told), Int(least_width.ceiling()) - 1)
+}
+
+// It blames the budget only if no calls that it can still pay for would do, and the blocked
+// turbines aren't known to be at fault by themselves.
+fn Replay.check_over_budget(self, shortage: Shortage) {
+  Shortage { left, price } = shortage
+  expect @budget == left + @cost
+  expect (price is not none) == @question.has_price(@known)
+  if price is not none {
+    expect price == @question.least_price(@known, @is_blocked, @tolerance)
   }
 
-  // It gives up only if some turbine didn't answer or is blamed, and calling all the others
-  // wouldn't do, as long as those are within their bounds.
-  if found.verdict is :out_of_reach(least_width) {
-    expect found.calls.any(call => not call.is_answered) or is_blamed.has(true)
-    if question.narrowest(known, is_blocked) is some(narrowest) and narrowest > tolerance * parts {
-      expect least_width.total * parts == i128(narrowest) * least_width.count
-    }
-
-    for index in 0..known.size {
-      if not (quirks[index].is_down or is_blamed[index]) { known[index] = known[index].revealed() }
-    }
-
-    expect not is_precise(question.answers(known), tolerance)
-    expect not is_precise(question.answers(known), Int(least_width.ceiling()) - 1)
+  for calls in call_sets(@known, @is_blocked).filter(each => each.cost <= left) {
+    expect not is_precise(@question.answers(calls.known), @tolerance)
   }
 
-  // It blames the budget only if no calls that it can still pay for would do, and the unreachable
-  // turbines aren't known to be at fault by themselves.
-  if found.verdict is :over_budget(Shortage { left, price }) {
-    expect budget == left + cost
-    expect (price is not none) == question.has_price(known)
-    if price is not none {
-      expect price == question.least_price(known, is_blocked, tolerance)
-    }
+  expect has_hope(@question, @known, @is_blocked, @tolerance)
+  expect @is_floor_low_enough()
+}
 
-    for calls in call_sets(known, is_blocked) {
-      if calls.cost <= left {
-        expect not is_precise(question.answers(calls.known), tolerance)
-      }
-    }
-
-    expect has_hope(question, known, is_blocked, tolerance)
-    expect (question.narrowest(known, is_blocked) else 0) <= tolerance * parts
+// With a budget alone, it stops only when no calls that it can afford would change anything.
+fn Replay.check_spent(self, left: Int) {
+  expect @budget == left + @cost
+  for at, sketch in @known {
+    expect @is_blocked[at] or sketch.cost > left or not @question.may_be_affected(@known, at)
   }
 
-  // With a budget alone, it stops only when no calls that it can afford would change anything.
-  expect (found.verdict is :spent(_)) == (goal is :narrowest(_))
-  if found.verdict is :spent(left) {
-    expect budget == left + cost
-    for at, sketch in known {
-      expect is_blocked[at] or sketch.cost > left or not question.may_be_affected(known, at)
-    }
-
-    for calls in call_sets(known, is_blocked).filter(each => each.cost <= left) {
-      expect extent(question.answers(calls.known)) == extent(question.answers(known))
-    }
+  for calls in call_sets(@known, @is_blocked).filter(each => each.cost <= left) {
+    expect extent(@question.answers(calls.known)) == extent(@question.answers(@known))
   }
 }
 
