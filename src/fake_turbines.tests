@@ -28,6 +28,8 @@ pub fn put_online(turbine: Turbine) {
 // real power and wind may be anywhere, whatever its bounds say.
 pub data Quirks { is_down: Bool, told_power: Bool, told_wind: Bool, stray: (Small, Small)? }
 
+pub const no_quirks = Quirks { is_down: false, told_power: false, told_wind: false, stray: none }
+
 // What the shore knows before the question.
 pub fn Quirks.stored(self, sketch: Sketch) -> Sketch {
   Sketch {

@@ -3,7 +3,7 @@ import random
 import ../estimates { Fraction }
 import ../fake_turbines {
   FakeTurbines, Quirks, draw_farm, draw_question, draw_quirks, draw_sketch, draw_skipped, names_of,
-  set_up, values_of,
+  no_quirks, set_up, values_of,
 }
 import ../model {
   CallSet, Question, Sketch, Sketches, Small, call_sets, extent, is_precise, parts, split_blocked,
@@ -48,12 +48,16 @@ fn Case.pacing(self) -> Pacing {
   }
 }
 
-// Asks the question with a tolerance alone, with both, and with a budget alone. Each is asked with
-// nothing skipped too.
+// Asks the question with its tolerance, first without its budget and then with it.
+fn check_within(case: Case) {
+  check_rules(case, :within(case.tolerance, none))
+  check_rules(case, :within(case.tolerance, case.budget))
+}
+
+// Asks it in both those ways and with the budget alone. Each is asked with nothing skipped too.
 fn check_each_form(skipping: Case) {
   for case in [Case { ..skipping, is_skipped: [false; 5] }, skipping] {
-    check_rules(case, :within(case.tolerance, none))
-    check_rules(case, :within(case.tolerance, case.budget))
+    check_within(case)
     check_rules(case, :narrowest(case.budget))
   }
 }
@@ -331,7 +335,7 @@ test "every rule holds for a small fleet" (
   careful_rounds: Slack,
   is_large: Bool,
 ) {
-  var quirks = [Quirks { is_down: false, told_power: false, told_wind: false, stray: none }; 5]
+  var quirks = [no_quirks; 5]
   for index, edit each in quirks { each.is_down = is_down[index] }
   check_each_form(Case {
     question,
@@ -352,23 +356,36 @@ test "every rule holds with values told earlier, and turbines that break their b
   for case in cases { check_each_form(case) }
 }
 
+// Draws five turbines with any quirks, and skips about a quarter of them. Each number is drawn from
+// below its limit here, and the fleet is treated as large in that many of four cases.
+fn draw_case(
+  edit rng: random.Rng,
+  tolerance_limit: Int,
+  budget_limit: Int,
+  rounds_limit: Int,
+  large_in_four: Int,
+) -> Case {
+  var quirks = [no_quirks; 5], is_skipped = [false; 5]
+  for edit each in quirks { each = draw_quirks(edit rng, may_stray: true) }
+  for edit each in is_skipped { each = rng.below(4) == 0 }
+  Case {
+    question: draw_question(edit rng),
+    sketches: List.filled_by(5, _ => draw_sketch(edit rng)),
+    quirks,
+    is_skipped,
+    tolerance: rng.below(tolerance_limit),
+    budget: rng.below(budget_limit),
+    careful_rounds: rng.below(rounds_limit),
+    is_large: rng.below(4) < large_in_four,
+  }
+}
+
 test "every rule holds for a fleet that's drawn evenly" (seed: u64) {
   var rng = random.new(seed)
   for _ in 0..10 {
-    var quirks = [Quirks { is_down: false, told_power: false, told_wind: false, stray: none }; 5]
-    for edit each in quirks { each = draw_quirks(edit rng, may_stray: true) }
-    var is_skipped = [false; 5]
-    for edit each in is_skipped { each = rng.below(4) == 0 }
-    check_each_form(Case {
-      question: draw_question(edit rng),
-      sketches: List.filled_by(5, _ => draw_sketch(edit rng)),
-      quirks,
-      is_skipped,
-      tolerance: rng.below(4),
-      budget: rng.below(12),
-      careful_rounds: rng.below(4),
-      is_large: rng.below(2) == 0,
-    })
+    check_each_form(
+      draw_case(edit rng, tolerance_limit: 4, budget_limit: 12, rounds_limit: 4, large_in_four: 2)
+    )
   }
 }
 
@@ -376,22 +393,11 @@ test "every rule holds for a fleet that's drawn evenly" (seed: u64) {
 test "every rule holds in an outage" (seed: u64) {
   var rng = random.new(seed)
   for _ in 0..20 {
-    var quirks = [Quirks { is_down: false, told_power: false, told_wind: false, stray: none }; 5]
-    for edit each in quirks { each.is_down = rng.below(2) == 0 }
-    case = Case {
-      question: draw_question(edit rng),
-      sketches: List.filled_by(5, _ => draw_sketch(edit rng)),
-      quirks,
-      is_skipped: [false; 5],
-      tolerance: rng.below(7),
-      budget: rng.below(16),
-      careful_rounds: rng.below(2),
-      is_large: false,
-    }
-
-    for budget in [none, some(Budget(case.budget))] {
-      check_rules(case, :within(case.tolerance, budget))
-    }
+    var case =
+      draw_case(edit rng, tolerance_limit: 7, budget_limit: 16, rounds_limit: 2, large_in_four: 0)
+    case.is_skipped = [false; 5]
+    for edit each in case.quirks { each = Quirks { ..no_quirks, is_down: rng.below(2) == 0 } }
+    check_within(case)
   }
 }
 
@@ -403,29 +409,16 @@ test "every rule holds for an average that calls its undecided turbines or does 
   is_skipping = each(true, false)
   var rng = random.new(seed)
   for _ in 0..20 {
+    var case =
+      draw_case(edit rng, tolerance_limit: 3, budget_limit: 12, rounds_limit: 3, large_in_four: 1)
+    case.question = Question { aggregate: :avg, conditions: [(:wind, :above, 0)] }
     undecided = 1 + rng.below(3)
-    var sketches = List.filled_by(5, _ => draw_sketch(edit rng)), is_skipped = [false; 5]
-    var quirks = [Quirks { is_down: false, told_power: false, told_wind: false, stray: none }; 5]
-    for at, edit sketch in sketches {
-      sketch.wind = if at < undecided { [0, rng.below(2), 1] } else { [1, 1, 1] }
-      quirks[at] = draw_quirks(edit rng, may_stray: true)
-      is_skipped[at] = is_skipping and at < undecided and rng.below(3) > 0
+    for at in 0..5 {
+      case.sketches[at].wind = if at < undecided { [0, rng.below(2), 1] } else { [1, 1, 1] }
+      case.is_skipped[at] = is_skipping and at < undecided and rng.below(3) > 0
     }
 
-    case = Case {
-      question: Question { aggregate: :avg, conditions: [(:wind, :above, 0)] },
-      sketches,
-      quirks,
-      is_skipped,
-      tolerance: rng.below(3),
-      budget: rng.below(12),
-      careful_rounds: rng.below(3),
-      is_large: rng.below(4) == 0,
-    }
-
-    for budget in [none, some(Budget(case.budget))] {
-      check_rules(case, :within(case.tolerance, budget))
-    }
+    check_within(case)
   }
 }
 
