@@ -11,7 +11,8 @@
 //   happens at most once.
 //
 // Each planner says what counts as a surprise. A maximum has none, since it adapts as it goes, and
-// nor has a sum with a budget alone.
+// nor has a sum with a budget alone. But a maximum may end its round too soon if a turbine turns
+// out to be below its bounds, and then it takes another.
 
 // A fleet is small if it has at most `small_fleet` turbines. Only tests change these numbers.
 pub data Pacing { careful_rounds: Int = 32, small_fleet: Int = 1000 }
