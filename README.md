@@ -1,57 +1,113 @@
 # ballpark
 
-Offshore turbines report a value only when it leaves an agreed range, so the shore knows only bounds.
-`ballpark` keeps those in a folder, and answers a question to the precision that you ask for. If the
-stored ranges are too wide, it pays for a cheap set of calls to scripted turbines.
+Offshore turbines report a value only when it leaves an agreed range, so the shore knows only
+bounds. A call to a turbine brings its exact values, but costs money.
 
-## Try it
-`stet build -o ballpark` builds it. With that on your PATH, from this folder:
+`ballpark` keeps the ranges in a folder, and answers a question about a sum, a maximum or an average
+with a range that's as narrow as you ask. If the stored ranges are too wide for that, it pays for a
+cheap set of calls. The turbines are simulated by a script.
+
+## An example
+Build the program with `stet build -o ballpark`, and run these commands from this folder.
+
+A *fleet file* gives the cost of a call to each turbine, and the agreed range of each of its
+sensors. A *script* says what the turbines really do at each tick of the clock.
 
 ```console
-$ ballpark db load examples/fleet.txt
+$ cat examples/fleet.txt
+# Power is in kW, bearings in °C and wind in m/s. The B row is farther out, and dearer to call.
+A1 cost=2 power=3800..4200 bearing=60..68 wind=11..14
+A2 cost=2 power=3900..4100 bearing=58..64 wind=12.5..15
+A3 cost=3 power=2000..2600 bearing=66..78 wind=7..10
+B1 cost=8 power=4400..5000 bearing=70..82 wind=13..16
+B2 cost=9 power=3000..3300 bearing=55..61 wind=10..13
+$ cat examples/sea.txt
+# What the turbines of fleet.txt really do.
+0 A1 power=4120 bearing=63.5 wind=13.1
+0 A2 power=3985 bearing=61 wind=13.4
+0 A3 power=2210 bearing=71 wind=8.2
+0 B1 power=4730 bearing=79.5 wind=14.8
+0 B2 power=3150 bearing=57 wind=11.2
+
+3 A3 power=2900 wind=9.6  # A gust takes its power out of range, so it reports.
+5 B1 down
+9 B1 up
+```
+
+First load the fleet into a new database called `db`, and see what the stored ranges alone say of
+the total power.
+
+```console
+$ ./ballpark db load examples/fleet.txt
 loaded 5 turbines
-$ ballpark db bounds sum power
+$ ./ballpark db bounds sum power
 range: 17100..19200
 width: 2100
-$ ballpark db ask max bearing --within 2 --script examples/sea.txt
+```
+
+Now ask for the hottest bearing, in a range that's at most 2 degrees wide. One call settles it. That
+call also brought B1's power, so the total is then known to within 1500 at no further cost.
+
+```console
+$ ./ballpark db ask max bearing --within 2 --script examples/sea.txt
 called B1 for 8
 range: 79.5..79.5
 width: 0
 turbine: B1
 cost: 8 for 1 call
 precision: met
-$ ballpark db ask sum power --within 1500 --script examples/sea.txt
+$ ./ballpark db ask sum power --within 1500 --script examples/sea.txt
 range: 17430..18930
 width: 1500
 cost: 0 for 0 calls
 precision: met
-$ ballpark db advance --to 5 --script examples/sea.txt
+```
+
+Let time pass, so that the turbines send their reports, which are free. Then ask for an average with
+a filter. A1 and B2 are *undecided*, which means that their ranges don't show whether they pass it.
+
+```console
+$ ./ballpark db advance --to 5 --script examples/sea.txt
 tick 3: A3 reported power=2900, so its range is now 2600..3200
 it's now tick 5
-$ ballpark db ask 'avg power where wind > 12' --within 300 --script examples/sea.txt
+$ ./ballpark db ask 'avg power where wind > 12' --within 300 --script examples/sea.txt
 called A1 for 2
 called B2 for 9
 range: 4140..4406.667 (exactly 4140..13220/3)
 width: 266.667
 cost: 11 for 2 calls
 precision: met
-$ ballpark db ask sum power --within 500 --script examples/sea.txt
+```
+
+B1 is down by now. If a question can't do without it, you still get a range, and are told what's in
+the way.
+
+```console
+$ ./ballpark db ask sum power --within 500 --script examples/sea.txt
 called A3 for 3
 called B1 for 8: no answer
 range: 18470..19270
 width: 800
 cost: 11 for 2 calls
 precision: NOT met, because B1 couldn't be reached, which leaves a width of at least 600
-(exit code 3)
-$ ballpark db advance --to 9 --script examples/sea.txt
+$ echo $?
+3
+```
+
+A budget limits what a question may spend. At a later tick, a budget of 0 gets a quote for the same
+question, and a budget with no width buys as narrow a range as it can.
+
+```console
+$ ./ballpark db advance --to 9 --script examples/sea.txt
 it's now tick 9
-$ ballpark db ask sum power --within 500 --budget 0 --script examples/sea.txt
+$ ./ballpark db ask sum power --within 500 --budget 0 --script examples/sea.txt
 range: 17700..19800
 width: 2100
 cost: 0 for 0 calls
 precision: NOT met, because the budget has 0 left, and the calls that are needed cost 13
-(exit code 4)
-$ ballpark db ask sum power --budget 8 --script examples/sea.txt
+$ echo $?
+4
+$ ./ballpark db ask sum power --budget 8 --script examples/sea.txt
 called A1 for 2
 called A3 for 3
 called A2 for 2
@@ -59,196 +115,147 @@ range: 18405..19305
 width: 900
 cost: 7 for 3 calls
 budget: 1 left
-$ ballpark db ask sum power --within 600 --skip B1 --script examples/sea.txt
+```
+
+If you don't want a turbine to be called, skip it. The others can meet a width of 600 without B1,
+but not 500.
+
+```console
+$ ./ballpark db ask sum power --within 600 --skip B1 --script examples/sea.txt
 called B2 for 9
 range: 18555..19155
 width: 600
 cost: 9 for 1 call
 precision: met
-$ ballpark db ask sum power --within 500 --skip B1 --script examples/sea.txt
+$ ./ballpark db ask sum power --within 500 --skip B1 --script examples/sea.txt
 range: 18555..19155
 width: 600
 cost: 0 for 0 calls
 precision: NOT met, because B1 was skipped, which leaves a width of at least 600
-(exit code 3)
+$ echo $?
+3
 ```
 
+## Commands
 | `ballpark DB …` | What it does |
 |-|-|
 | `load FILE` | Adds or replaces the turbines in a fleet file, and makes the database if need be. |
 | `remove TURBINE…` | Forgets turbines. |
 | `show` | Prints the agreed ranges, as a fleet file. |
 | `bounds QUESTION` | Answers from the stored ranges alone. |
-| `ask QUESTION --within WIDTH --script FILE` | Answers with a range no wider than WIDTH, calling turbines if it has to. |
-| `ask QUESTION --within WIDTH --budget N --script FILE` | The same, with calls that cost at most N in all, answered or not. |
-| `ask QUESTION --budget N --script FILE` | Answers with as narrow a range as N will buy, and ends with what wasn't spent. |
-| `ask … --skip A,B` | Any of those three, with no call to A or B. |
+| `ask QUESTION --within WIDTH --script FILE` | Answers with a range whose high end is at most WIDTH above its low end. |
+| `ask QUESTION --within WIDTH --budget N --script FILE` | Does the same, with calls that cost at most N in all. |
+| `ask QUESTION --budget N --script FILE` | Answers with as narrow a range as N will buy. |
+| `ask … --skip A,B` | Does any of those three with no call to A or B. |
 | `advance --to TICK --script FILE` | Lets time pass, and stores what the turbines report. |
 
-It exits with 1 for a mistake in the input or a problem with the database, 2 for a command line that
-it can't parse, 3 if unreachable or skipped turbines rule out the precision, and otherwise 4 if the
-budget does. If `ask` has made calls and then can't save or print, it exits with 1, and their cost
-follows the error on standard error. An `ask` that's interrupted, as by Ctrl-C, may lose its bill.
+The exit code is 1 for a mistake in the input or a problem with the database, and 2 for a command
+line that can't be parsed. It's 3 if unreachable or skipped turbines rule out the precision, and
+otherwise 4 if the budget does.
 
-**A budget** is a whole number from 0 to 10^15, and is for one question. Reports stay free.
-
-**A list to skip** has turbines' names, with commas between them and no spaces, and is for one question.
-An unknown or empty name is refused. If a list is too long for one argument, give `--skip` again.
-
-**A question** is `sum`, `max` or `avg`, then a sensor, then perhaps a filter, such as
+**A question** is `sum`, `max` or `avg`, then a sensor, then perhaps a filter such as
 `where wind > 12 and bearing <= 80`. Quote it if it has `<` or `>`.
 
-**A fleet file** has a line for each turbine: `NAME cost=N SENSOR=LOW..HIGH …`. The cost is that of
-one call, which brings all the turbine's sensors. Values have up to 3 decimal places and go up to
-10^12 either way, and costs are whole numbers up to 10^9. `#` starts a comment.
+**A fleet file** has lines of the form `NAME cost=N SENSOR=LOW..HIGH …`. Loading a turbine again
+replaces the ranges that its reports have moved, and warns of any part of a range that's dropped. So
+to add a turbine, load a file that has only that one, or edit what `show` prints.
 
-**To add a turbine** without undoing reports, load a file that has only the new turbine. Loading an old
-fleet file again replaces the ranges that reports have moved since. To start from the current ranges, edit
-what `show` prints. Whenever a new range leaves out any part of the stored one, `load` still replaces it
-and exits with 0, but first prints a line such as
-`warning: Z had level=-100..300, which is now 3800..4200`. These are in order of turbine and then sensor.
-A sensor that's added or dropped gets none.
+**A script** has lines of the form `TICK NAME [up|down|silent] [SENSOR=VALUE …]`, in order of time,
+and each holds until another changes it. A turbine that's `down` neither answers nor reports, and
+one that's `silent` answers but never reports, so either may break its bounds. Values don't change
+during a tick, so one that's told is exact until the clock advances, and then the agreed range
+applies again. To change a value, add a line for a later tick, and advance to it.
 
-**A script** says what the turbines really do: `TICK NAME [up|down|silent] [SENSOR=VALUE …]`, in order
-of time. Each line holds until another changes it. A turbine that's `down` neither answers nor
-reports, and one that's `silent` answers but never reports, so either may break its bounds. Values
-don't change during a tick, so a refresh is reused until the clock advances. To change a value, add a
-line for a later tick, and advance to it. Once it has heard the reports that are due, `ask` refuses a
-script that gives any sensor another value than the one that's stored as exact, and saves nothing.
-
-In both kinds of file, LF, CR LF and a bare CR each end one line, in any mixture.
+In both files, `#` starts a comment. Values have up to 3 decimal places and go up to 10^12 either
+way. Costs are whole numbers from 0 to 10^9, and budgets from 0 to 10^15.
 
 ## How it chooses calls
-- **A sum,** or an average whose turbines are known, takes the cheapest set of calls that's enough. If
-  that search reaches a million steps, the set may cost one call more than the cheapest.
-- **A maximum** works down from the turbine that may be highest, and tries cheap rivals of a dear one
-  first. There's no limit on how far its cost may exceed the cheapest.
+- **A sum, or an average with no undecided turbine, has a price,** since it's known what each call
+  will remove. It takes the cheapest set of calls that's enough. If that costs more than the budget
+  has left, it stops and gives the price, which assumes that every turbine answers. With a budget
+  alone, it takes the set that narrows the range most.
+- **A maximum** works down from the turbine that may be highest.
 - **An average with undecided turbines** guesses what each call is worth, and plans again as it
-  learns. Neither this nor a maximum is sure to be the cheapest, which depends on the unknown values.
+  learns.
 
-It plans around turbines that don't answer, and stops calling once it can tell that they put the
-precision out of reach. If the precision is met without them, a warning just before the range says that
-it relies on their stored bounds. So it does if the answer exits with 4, or had a budget alone. A
-question to 100,000 turbines usually takes 3 seconds or less, and up to twice that with a budget.
+A call that isn't answered costs its full price. The program plans around that turbine, and stops
+once it can tell that the precision is out of reach. With a budget alone, it carries on until no
+call that it can afford could help.
 
-Once only skipped or unreachable turbines are undecided, an average works out the narrowest width that any
-replies could give. If that's too wide, it makes no more calls, exits with 3 whatever the budget, and gives
-that as its "width of at least".
+## Limits on exactness and speed
+- **The range relies on turbines keeping to their bounds,** which one that's down or silent may not
+  do.
+- **A maximum, or an average with undecided turbines, may overpay,** since the best calls depend on
+  the unknown values. For a maximum there's no limit on how much. Either may run out of a budget
+  that was enough for other calls, or buy a wider range than it could have.
+- **An average may make calls in vain** while one undecided turbine can't be called and another can.
+  Its "width of at least" may then be less than any replies could give.
+- **The search for the best set of calls stops after a million steps.** The set, or its price, may
+  then be too dear by the cost of one call. So a budget may be turned down though a cheaper set
+  would have fitted it, or though the question would have been met for that much without a budget.
+  With a budget alone, the range may be wider than the best by what one call removes, or cost more
+  than it had to.
+- **In a fleet of up to 1,000 turbines,** a question that has a price and a width plans again after
+  every unanswered call. That usually takes under a second in all, but it can take minutes if
+  hundreds go unanswered and each search reaches its million steps.
+- **In a larger fleet,** each plan after the first 32 is kept for longer and longer. So in a large
+  outage, a question may overpay, or make calls that the rest of its budget can't complete. An
+  average there may also make calls in vain, since it works out its narrowest possible width only
+  when it plans.
+- **A question to 100,000 turbines** usually takes 3 seconds or less, and up to twice that with a
+  budget. But a maximum with `--within` takes minutes if tens of thousands of its highest turbines
+  turn out to be below their bounds.
 
-**With a width and a budget,** it makes the same calls as without one, so long as the budget covers them.
-- A sum, or an average whose turbines are known, checks the price of its set whenever it plans, and an
-  average plans as soon as none is undecided. If the price is more than what's left, it makes no more calls,
-  and gives it. So `--budget 0` gets a quote, which assumes that every turbine answers.
-- A maximum, or an average with undecided turbines, passes over those that it can't afford. It stops
-  once it can tell that those it can't afford or reach put the precision out of reach.
-- If an average exits with 4 while skipped or unreachable turbines are undecided, its last line names just
-  those, as in "and more may not help, since A was skipped".
+## What's proved, and what's only tested
+These rules are proved for every fleet and question:
+- **The range holds the true answer,** and is never wrong about whether there is one, if the
+  turbines are within their bounds and tell the truth. A turbine that has the maximum is among those
+  that are found for it.
+- **The precision is said to be met** exactly when a width was asked for, the range is narrow
+  enough, and there's no doubt whether an answer exists.
+- **No call is made if the stored ranges suffice.** Only a question calls a turbine, and it never
+  calls one twice, calls one that you skip, or goes over its budget.
+- **The bill lists the calls that were made,** each at its turbine's cost. Their total is printed,
+  or else sent to standard error, whichever save or print fails, unless the command is interrupted.
+- **A turbine is blamed only if it didn't answer, or was skipped and could matter.** An answer
+  that's out of reach blames at least one.
+- **It doesn't stop too soon.** This rule is about calls to any turbine, except one that didn't
+  answer, or that was skipped and could matter. It assumes that they're within their bounds. If the
+  precision is out of reach, no such calls would have met it, or any width below the least that was
+  worked out. If the budget is blamed with no price, no calls that it could still pay for would have
+  met it. If there's a price, that's more than what's left. A budget alone stops only when the
+  answer is exact, or no calls that it can afford could change it.
+- **Each reply is stored with its own turbine and sensors,** and a question's calls change nothing
+  else. A reply or a report moves a range only if the value has left it, and keeps its width.
+- **No exact value is stale.** After time passes, the only exact values are those reported at the
+  new tick, and each turbine that's up is within its ranges. `ask` finds a script to contradict an
+  exact value just when it does, and then gives no answer.
+- **A load finds every range that it cuts into,** for its warnings.
+- **Printing rounds the range outward and its width upward,** by less than 0.001. The range, the
+  total cost, and "met", "NOT met" or the `budget:` line in an answer's text are that answer's own.
+- **The fleet is always in order of name, with no name twice.** The list of changes that a save
+  writes leaves out none, and only the storage code writes files.
 
-**With a budget alone,** it carries on past turbines that don't answer, until no call that it can afford
-could narrow the range, or settle whether there's an answer.
-- A sum, or an average whose turbines are known, takes the set that narrows the range most, and of those
-  the cheapest. It calls the most narrowing for the money first.
-- A maximum, or an average with undecided turbines, has to guess, so other calls might have bought a
-  narrower range. A maximum works down from the turbine that may be highest.
+Two things are checked as the program runs. Every read checks a file's checksum and the order of its
+turbines. Every round of calls has to make at least one, or else the command stops with an error,
+and neither saves nor bills.
 
-**With `--skip`,** it plans and prices its calls among the other turbines, by the same rules. A skipped
-turbine still counts by what's stored for it, and its reports are heard, but it's left out of the warning.
-If the precision can't be met without it, the answer exits with 3, and its last line names it. A maximum
-doesn't name one that's too low to matter.
+Everything else is only tested, including these things that the proofs rely on or leave out:
+- **The commands put the proved parts together rightly,** and don't crash or hang. Drawn runs of
+  commands are compared with a model of the farm, for what's printed, what's stored and the exit
+  code. Those and smaller tests cover reading questions, options and files, playing a script's
+  values, the digits and names in an answer, the numbers after "NOT met", and all warnings.
+- **The range is no wider than it has to be, and calls aren't wasted,** apart from the limits above.
+  A brute-force model checks that on small fleets, and that some replies could give an average's
+  least width.
+- **A price is the cheapest, and a budget alone buys the best set,** where the calls' effects are
+  known. The search is compared with a textbook solver. So it isn't proved that a budget below the
+  price was too small, or that more money would help. That a budget which is enough changes nothing
+  is tested too.
+- **Storage is safe.** What's saved reads back the same, and a change is all or nothing under
+  simulated kills, power cuts and disk faults. Commands that run at once take turns, a damaged file
+  is refused, and your own files in the folder are left alone.
+- **It's fast enough.** Questions to 100,000 turbines run under a time limit.
 
-**In a fleet of up to 1,000 turbines,** a sum, or an average whose turbines are known, plans again after every
-call that goes unanswered. That usually takes under a second in all, but if hundreds go unanswered and each
-search reaches its million steps, it can take minutes. **In a larger fleet,** each plan after the first 32 is
-kept for longer and longer. So in a large outage it may pay more than the cheapest set, or make calls that
-the rest of the budget can't complete. An average there works out its narrowest width only when it plans, so
-it may make calls in vain before it exits with 3.
-
-**If a search reaches its million steps,** a price may be too high by the cost of one call. Then a budget
-may be turned down though a cheaper set would have fitted it, or though the question would have been met
-for that much without a budget, after a miss led to a better plan. With a budget alone, the range may be
-wider than the best by what one call removes, or cost more than it had to. The budget is never exceeded.
-
-## What's proved, and what's tested
-Four things that the rules below rely on are only tested:
-- That each command puts the proved parts together rightly, and doesn't crash or hang.
-- Reading your question, options and files, and writing the database and reading it back.
-- That the range that's worked out is no wider than it has to be.
-- The exit code, the turbines' names in an answer, and the numbers after "NOT met".
-
-Proved, for every fleet and question:
-- **The range.** If each turbine is within its stored range, or at the value that it told during this
-  tick, then the true sum, maximum or average is inside the range that's worked out. It's never wrong
-  about there being an answer, or none. That still holds after a question's calls, if the replies are
-  true. A turbine that has the maximum is among those that are found for it.
-- **What's stored.** Each reply is stored with its own turbine and sensors, and a question's calls change
-  nothing else. A reply or a report moves a range only if the value has left it, and keeps its width.
-- **Loading.** Each sensor whose new range leaves out part of its stored one is among those that are found
-  for a warning, with both ranges. That no other is, their order, and that they're printed before anything
-  is saved, are only tested.
-- **Time.** Once a script has been played to a later tick, the only exact values are those reported at that
-  tick. Whenever it has been played, each turbine that's up is within its agreed ranges. That the turbines
-  have the values that the script's text gives them is only tested.
-- **An edited script.** `ask` gives no answer while a value that's stored as exact differs from the one
-  that the script gives, and it finds such a contradiction only when there is one. Which one it
-  names, and that it then saves nothing, is only tested.
-- **The calls.** None is made if the range that's worked out from what's stored already suffices, and no
-  turbine is called twice. The calls on the bill are those that were made, each at its turbine's cost,
-  and nothing but a question calls a turbine.
-- **The bill.** Once a question has finished its calls, their total cost is in an answer that was written
-  out, or else it's sent to standard error, whichever save or print fails, unless it's interrupted. The
-  number of calls in that line, its place after the error, and that there's none without a call, are only
-  tested.
-- **The verdict.** The precision is said to be met exactly when a width was asked for, the final range is
-  narrow enough, and there's no doubt whether an answer exists.
-- **Skipping.** A turbine that's named in a list to skip is never called, and isn't on the bill. Only such
-  a turbine is blamed as skipped, and only if its stored ranges leave its part in the question in doubt.
-  A maximum that's sure to have an answer blames it only if it may be above the range's low end. Refusing a
-  bad name is only tested.
-- **The budget.** A question's calls never cost more than its budget, whatever the turbines do, and what's
-  left is the budget less their cost.
-- **Stopping short.** These rules are about the turbines that could still be called, which are those that
-  weren't skipped and haven't failed to answer. They assume that those turbines are within their bounds.
-  - If turbines are blamed, one of them didn't answer or was skipped. Calling the others wouldn't have met
-    the precision, or any tolerance below the least width that was worked out. Here the others include the
-    skipped turbines that aren't blamed. That some replies could give an average's least width is only tested.
-  - If the budget is blamed with no price, no calls that it could still pay for would have met the precision.
-  - If there's a price, it's more than what's left. That it's the cheapest is only tested, so it isn't
-    proved that such a budget was too small.
-  - With a budget alone, it stops only when the answer is exact, or no calls that it can afford could
-    change it.
-
-  That it stops before it wastes calls is only tested. Nor is it proved that more money would help when
-  the budget is blamed, and an average's last line says when an undecided turbine means that it may not.
-- **Printing.** The range's ends are rounded outward and its width upward, by less than 0.001 each. The
-  range, the total cost, and "met", "NOT met" or the `budget:` line in an answer's text are that answer's
-  own. Turning a number into digits, the exact ends in brackets, and the words that say that there's no
-  answer, or may be none, are only tested.
-- **The fleet** is always in order of name, with no name twice, so a lookup finds any turbine that's
-  there. A save lists the turbines that have changed since the last full copy, and that list leaves
-  out no change. Only the storage code writes files.
-
-Checked at run time:
-- Each file's checksum and the order of its turbines, on every read.
-- That a planner makes a call whenever one could help. If it didn't, the command would stop with an
-  error, and neither save nor bill its calls.
-
-Only tested:
-- Against a brute-force model, with turbines that are down, are skipped, break their bounds or have told
-  values earlier: the bounds are as tight as they can be, no more calls are made once the range suffices
-  or the precision is out of reach (NOTES.md has an exception, for averages), each broken bound that a call
-  finds gets a warning, and no turbine is named for a maximum that it can't have. Each call that has a price
-  is one of a cheapest set, and the search for that set is compared with a textbook solver.
-- Budgets, against the same model and solver: a price is the cheapest and is checked before each call, a
-  budget alone buys the best set where that's known, and it calls no turbine that can't affect the answer.
-  A budget that's enough is compared with none, for the same calls and answer.
-- Speed: a planner ends a round early only to plan again after a surprise, or when an average first has a
-  price, and questions to 100,000 turbines run under a time limit. One exception is known: a maximum with
-  `--within` plans again after each leader that turns out to be below its bounds, so tens of thousands of
-  those take minutes.
-- The commands, which put the proved parts together. Drawn runs of `load`, `remove`, `advance` and `ask`
-  over several ticks, with edits to the script, are compared with a model of the farm, for what's
-  printed, what's stored and the exit code. That covers the lines for reports, calls, all warnings, and
-  unreachable or skipped turbines.
-- Reading questions and files, with drawn mixtures of line ends, and the least width's place in the last line.
-- Storage: a change is all or nothing under simulated kills, power cuts and disk faults, commands that
-  run at once take turns, a damaged file is refused, and your own files in the folder are left alone.
+[NOTES.md](NOTES.md) has the rules that must always hold, and the finer points of how the program
+behaves.
