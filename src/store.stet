@@ -54,11 +54,11 @@ pub fn change<R, E>(
   found = read_head(folder)
   if found is none and not may_create { fail Problem.no_database }
   var head = found else Head {}
-  base = read_base(folder, head)
+  (base_id, base) = (head.base, read_base(folder, head))
   var fleet = head.changes.applied_to(base)
   outcome = work(edit fleet)
 
-  head = Head { now: fleet.now, base: head.base, changes: Changes.between(base, fleet) }
+  head = Head { now: fleet.now, base: base_id, changes: Changes.between(base, fleet) }
 
   // The first save writes no base, so a base with no head always means that the head was lost.
   if found is not none and head.changes.count() * turbines_per_change > base.turbines.size {
@@ -68,7 +68,10 @@ pub fn change<R, E>(
   io.save("{folder}/head", seal(bytes.encode(head)))
 
   // The change is committed, so this mustn't fail it. The next change tries again.
-  remove_old_bases(folder, head) catch e { Log.line("couldn't remove an old base file: {e}") }
+  remove_old_bases(folder, head, base_id) catch e {
+    Log.line("couldn't remove an old base file: {e}")
+  }
+
   outcome
 }
 
@@ -119,25 +122,30 @@ fn next_base_number(folder: Path, head: Head) -> Int {
   entries = io.list(folder)
   var number = (head.base?.number else 0) + 1
   while entries.first_where(each => each.name == base_name(number)) is some(entry) {
-    if is_sealed(folder, entry) { break }
+    if is_base(folder, entry) { break }
     number += 1
   }
 
   number
 }
 
-fn remove_old_bases(folder: Path, head: Head) {
+// `checked` is the base that this change started from, which needn't be read again.
+fn remove_old_bases(folder: Path, head: Head, checked: BaseId?) {
   current = head.base else return
   for entry in io.list(folder) {
     number = base_number(entry.name) else continue
-    if number < current.number and is_sealed(folder, entry) { io.remove("{folder}/{entry.name}") }
+    if number < current.number and (checked?.number == number or is_base(folder, entry)) {
+      io.remove("{folder}/{entry.name}")
+    }
   }
 }
 
-// Whether it begins as the store's own files do.
-fn is_sealed(folder: Path, entry: io.Entry) -> Bool {
+// Whether it's a whole base. A file of the user's is read only if it begins like one.
+fn is_base(folder: Path, entry: io.Entry) -> Bool {
+  path: Path = "{folder}/{entry.name}"
   entry.stat.kind is :file
-    and io.open("{folder}/{entry.name}").read_exact(0, magic.size) == magic.bytes
+    and io.open(path).read_exact(0, magic.size) == magic.bytes
+    and decode<Base>(io.read(path)) is not none
 }
 
 const magic = "ballpark 1\n"

@@ -110,6 +110,16 @@ test "a fleet file in the database's folder is kept, though it's named like a ba
   })
 }
 
+test "a file that's named like a base and only begins like one is kept" with scenarios {
+  text = "ballpark 1\n{each("", "These notes are longer than a checksum.\n")}"
+  with_base(() => {
+    write_file("db/base-2", text)
+    _ = output_of(large_change)
+    expect read_file_bytes("db/base-2") == text.bytes
+    expect read_file_bytes("db/base-1") is none and read_file_bytes("db/base-3") is not none
+  })
+}
+
 table Naming | before: Str | after: Str {
   plain      | "base-"     | ""
   padded     | "base-0"    | ""
